@@ -1,0 +1,90 @@
+// What has been typed. A transcript only grows, and knows nothing of names, matches or families.
+import json { Json }
+import ./place { Place }
+
+pub data Wording { text: Text, place: Place }
+
+// An entry's id is its position in the transcript. `above` is the entry that its ditto marks copy.
+// That's fixed when it's typed, so that slipping in a missed entry can't change what they mean.
+pub data Entry {
+  wording: Wording,
+  earlier: List<Wording> = [],
+  above: Size? = none,
+  is_struck: Bool = false,
+}
+
+// Every wording that an entry has had, oldest first.
+spec fn history(entry: Entry) -> [Wording] { entry.earlier + [entry.wording] }
+
+// Whether every wording in `was`, with its page reference, is still in the same entry of `now`.
+pub spec fn keeps(was: Transcript, now: Transcript) -> Bool {
+  was.entries.size <= now.entries.size and every id in 0..was.entries.size {
+    was.entries[id].earlier.size <= now.entries[id].earlier.size
+      and every n in 0..=was.entries[id].earlier.size {
+        history(now.entries[id])[n] == history(was.entries[id])[n]
+      }
+  }
+}
+
+pub type Transcript { pub readonly entries: List<Entry> = [] }
+  claim every method { keeps(old self, self) }
+
+pub Transcript is Json
+
+pub fn Transcript.new() -> Transcript { Transcript {} }
+
+pub fn Transcript.add(edit self, text: Str, place: Place) {
+  claim @entries.size == old @entries.size + 1
+  claim @entries[..old @entries.size] == old @entries
+  claim @entries[old @entries.size].wording.text == text
+  claim @entries[old @entries.size].wording.place == place
+
+  above = @entry_above(place, @entries.size)
+  @entries.push(Entry { wording: Wording { text, place }, above })
+}
+
+// Gives an entry a new wording, and files the old one under it.
+pub fn Transcript.correct(edit self, id: Size, text: Str, place: Place) {
+  require id < @entries.size
+  claim @entries.size == old @entries.size
+  claim @entries[id].wording.text == text and @entries[id].wording.place == place
+  claim every other in 0..@entries.size { other == id or @entries[other] == old @entries[other] }
+
+  was = copy @entries[id].wording
+  if was.text == text and was.place == place { return }
+
+  if was.place != place { @entries[id].above = @entry_above(place, id) }
+  @entries[id].earlier.push(was)
+  @entries[id].wording = Wording { text, place }
+}
+
+// An entry that's struck out stays in the transcript, but takes no part in any family.
+pub fn Transcript.set_struck(edit self, id: Size, is_struck: Bool) {
+  require id < @entries.size
+  claim @entries.size == old @entries.size
+  claim every n in 0..@entries.size { @entries[n].wording == old @entries[n].wording }
+
+  @entries[id].is_struck = is_struck
+}
+
+// The ids by volume and page, and within a page in the order that they were typed.
+pub fn Transcript.book_order(self) -> List<Size> {
+  claim result.size == @entries.size
+  claim every id in 0..@entries.size { result.has(id) }
+
+  var ids = List<Size>.filled_by(@entries.size, id => id)
+  ids.sort_by(id => (@entries[id].wording.place.volume, @entries[id].wording.place.page))
+  ids
+}
+
+// Of the first `count` entries, the nearest of the same kind on this page or an earlier one.
+fn Transcript.entry_above(self, place: Place, count: Size) -> Size? {
+  var nearest: Size? = none, nearest_page = 0
+  for id, entry in @entries[..count] {
+    other = entry.wording.place
+    if entry.is_struck or other.volume != place.volume or other.kind != place.kind { continue }
+    if nearest_page <= other.page <= place.page { (nearest, nearest_page) = (id, other.page) }
+  }
+
+  nearest
+}
