@@ -1,0 +1,95 @@
+// Splits a line of shorthand into its heading, its names and its note:
+//
+//     v1 p14 1762 b 3apr   John s Wm + Mary Hartley   , weaver
+//
+// Every word of the heading may be left out, and they can come in any order.
+import unicode
+import ./dates { TypedDate }
+import ./place { Kind, PageNumber, Volume, Year }
+
+pub data Heading {
+  volume: Volume? = none,
+  page: PageNumber? = none,
+  year: Year? = none,
+  kind: Kind? = none,
+}
+
+pub data Line {
+  heading: Heading = Heading {},
+  date: TypedDate? = none,
+  words: List<Text> = [],
+  note: Text = "",
+}
+
+const note_signs = ascii_set(",;")
+
+pub fn split(text: Str) -> Line {
+  (body, note) = text.cut_in(note_signs)
+  var line = Line { words: words_of(body), note: unicode.trim(note else "") }
+  loop {
+    used = line.read_heading_word()
+    if used == 0 { return line }
+    line.words.remove_range(0, used)
+  }
+}
+
+// A phone or a word processor may curl the ditto mark.
+fn words_of(body: Str) -> List<Text> {
+  plain = body.replace("“", "\"").replace("”", "\"").replace("&", "+")
+  spaced = plain.replace("+", " + ").replace("\"", " \" ")
+  unicode.words(spaced).map(word => "{word}")
+}
+
+// Returns how many words it used, which is two for a date such as "3 apr".
+fn Line.read_heading_word(edit self) -> Int {
+  word = copy (@words.first() else return 0)
+  if @heading.volume is none and numbered(word, "v") is some(volume) {
+    @heading.volume = volume
+  } else if @heading.page is none and numbered(word, "p") is some(page) {
+    @heading.page = page
+  } else if @heading.year is none and read_year(word) is some(year) {
+    @heading.year = year
+  } else if @heading.kind is none and Kind.all.first_where(it => it.letter == word) is some(kind) {
+    @heading.kind = kind
+  } else if @date is none and spaced_date(@words) is some(date) {
+    @date = date
+    return 2
+  } else if @date is none and dates.read(word) is some(date) {
+    @date = date
+  } else {
+    return 0
+  }
+
+  1
+}
+
+// In "3 May d Wm Hartley", May is the daughter and not the month.
+fn spaced_date(words: [Text]) -> TypedDate? {
+  [day, month, ..] = words else return none
+  if dates.read_month(month) is none or (month == "May" and words.get(2) == "d") { return none }
+  dates.read("{day}{month}")
+}
+
+pub fn numbered(word: Str, letter: Str) -> PageNumber? {
+  PageNumber.of(try (try word.lower_ascii().strip_prefix(letter)).trim_prefix(".").parse_digits(10))
+}
+
+// An Old Style year such as 1748/9 is read as the later one, so that its January sorts correctly.
+fn read_year(word: Str) -> Year? {
+  (first, second) = word.trim_suffix("?").cut('/')
+  year = try Year.of(try first.parse_digits(10))
+  ending = second else return year
+  if not ending.is_empty() and "{year + 1}".ends_with(ending) { Year.of(year + 1) } else { none }
+}
+
+pub fn Line.is_only_heading(self) -> Bool {
+  @date is none and @words.is_empty() and @note.is_empty()
+}
+
+// A word such as p0 or p12a, or a p15 among the names. If it were passed over, the entry would be
+// filed under the wrong page.
+pub fn Line.stray_reference(self) -> Text? {
+  @words.first_where(
+    word => word.lower_ascii().replace(".", "").bytes is ['v' | 'p', '0'..='9', ..]
+  )
+}
