@@ -1,10 +1,10 @@
 // The date of an entry, whose day or month may be missing or illegible.
 import ./place { Year }
 
-const months: List<Text> =
-  "January February March April May June July August September October November December".words()
-    .list()
-    .map(word => "{word}")
+const months: List<Text> = [
+  "January", "February", "March", "April", "May", "June", "July", "August", "September", "October",
+  "November", "December",
+]
 
 pub type Month = Int where 1 <= it <= 12
 pub type Day = Int where 1 <= it <= 31

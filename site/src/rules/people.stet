@@ -1,0 +1,189 @@
+// Reads the names of an entry:
+//
+//     John s Wm + Mary Hartley     a son, or with d a daughter
+//     Wm Hartley + Mary Sugden     a marriage
+//     Mary w Wm Hartley            a wife, or with wid a widow
+//     Wm Hartley 64y               anyone else, perhaps with an age
+import ./names { Name }
+import ./place { Kind }
+
+pub const ditto = "\""
+
+pub table Tie | sign: Str? {
+  son         | "s"
+  daughter    | "d"
+  child       | "ch"
+  wife        | "w"
+  widow       | "wid"
+  wedding     | none
+  alone       | none
+}
+
+pub fn Tie.is_child(self) -> Bool { self is :son | :daughter | :child }
+
+// `subject` is a child, or someone who's named alone. `man` and `woman` are the couple: the
+// parents, the groom and the bride, or the husband and the wife who's buried.
+pub data People {
+  tie: Tie,
+  surname: Name,
+  subject: Name? = none,
+  man: Name? = none,
+  woman: Name? = none,
+  maiden_name: Name? = none,
+  age: Int? = none,
+}
+
+pub table Problem | advice: Str {
+  no_names        | "There are no names in it."
+  no_surname      | "It needs a forename and a surname. Use * for one that you can't read."
+  nothing_above   | "The entry above has nothing for the ditto to copy."
+  stray_sign      | "A number or a + is out of place. Dates go first, and remarks after a comma."
+  not_a_couple    | "A marriage goes: Wm Hartley + Mary Sugden."
+  not_a_marriage  | "Put s or d before the parents, or begin with m for a marriage."
+}
+
+// `above` has the people that ditto marks copy.
+pub fn read(all_words: [Text], kind: Kind, above: People?) -> People fails Problem {
+  age = if all_words.last() is some(last) { read_age(last) } else { none }
+  words = if age is none { all_words } else { all_words[..all_words.size - 1] }
+  if words.is_empty() { fail Problem.no_names }
+  if words.any(word => word.bytes.any(sign => sign.is_digit())) { fail Problem.stray_sign }
+
+  found = match (find_tie(words), kind == :marriage, words.has("+")) {
+    (none, true, true) => read_couple(:wedding, words, above)
+    (_, true, _) => fail Problem.not_a_couple
+    (some((at, tie)), false, _) => read_relative(tie, words[..at], words[at + 1..], above)
+    (none, false, true) => fail Problem.not_a_marriage
+    (none, false, false) => read_alone(words, above)
+  }
+
+  People { ..found, age }
+}
+
+fn find_tie(words: [Text]) -> (Size, Tie)? {
+  for at, word in words {
+    if Tie.all.first_where(tie => tie.sign == word) is some(tie) { return (at, tie) }
+  }
+
+  none
+}
+
+// In whole years, so that 64, 64y, 18m, 3w, 2d and inf can all be compared.
+fn read_age(word: Str) -> Int? {
+  plain = word.trim_suffix("?")
+  if plain is "inf" | "infant" { return 0 }
+  for (unit, in_a_year) in [("", 1), ("y", 1), ("m", 12), ("w", 52), ("d", 365)] {
+    digits = plain.strip_suffix(unit) else continue
+    if digits.size <= 3 and digits.parse_digits(10) is some(count) { return count / in_a_year }
+  }
+
+  none
+}
+
+fn read_alone(words: [Text], above: People?) -> People {
+  if words.size < 2 { fail Problem.no_surname }
+  People {
+    tie: :alone,
+    surname: surname(words[words.size - 1], above?.surname),
+    subject: forename(words[..words.size - 1], above?.subject),
+  }
+}
+
+// `own` has the words before the s, d or w, and `kin` has those after it.
+fn read_relative(tie: Tie, own_words: [Text], kin_words: [Text], above: People?) -> People {
+  var own: List<Text> = own_words, kin = kin_words.filter(word => word != "of")
+
+  // In "John Hartley s Wm + Mary", the parents take their surname from the child.
+  if own.size > 1 and kin != [ditto] and (kin.size == 1 or kin is [_, "+", _]) {
+    kin.push(own.remove(own.size - 1))
+  }
+
+  couple = if kin == [ditto] { copy_couple(tie, above) } else { read_couple(tie, kin, above) }
+  if own.is_empty() { own.push("*") }
+  if tie.is_child() {
+    People { ..couple, subject: forename(own, above?.subject) }
+  } else {
+    People { ..couple, woman: forename(own, above?.woman) }
+  }
+}
+
+fn copy_couple(tie: Tie, above: People?) -> People {
+  other = above else fail Problem.nothing_above
+  if other.man is none and other.woman is none { fail Problem.nothing_above }
+  People { tie, surname: other.surname, man: other.man, woman: other.woman }
+}
+
+// Reads "Wm + Mary Hartley", "Wm Hartley + Mary", "Wm Hartley + Mary Sugden" or "+ Mary Hartley".
+fn read_couple(tie: Tie, words: [Text], above: People?) -> People {
+  plus = words.find("+") else return read_one_parent(tie, words, above)
+  (his, his_surname) = split_surname(words[..plus])
+  (hers, her_surname) = split_surname(words[plus + 1..])
+  var people = People {
+    tie,
+    surname: surname(his_surname else her_surname else fail Problem.no_surname, above?.surname),
+    man: forename(his, above?.man),
+    woman: forename(hers, above?.woman),
+  }
+
+  if his_surname is not none and her_surname is some(maiden_name) {
+    people.maiden_name = surname(maiden_name, above?.maiden_name)
+  }
+
+  people
+}
+
+// A parent who's named alone is the father, unless the name is known to be a woman's.
+fn read_one_parent(tie: Tie, words: [Text], above: People?) -> People {
+  (given, last) = split_surname(words)
+  family_name = surname(last else fail Problem.no_surname, above?.surname)
+  parent = forename(given, if above?.man is none { above?.woman } else { above?.man })
+  if tie.is_child() and (parent?.is_female() else false) {
+    People { tie, surname: family_name, woman: parent }
+  } else {
+    People { tie, surname: family_name, man: parent }
+  }
+}
+
+fn split_surname(words: [Text]) -> ([Text], Text?) {
+  if words.size < 2 { (words, none) } else { (words[..words.size - 1], words.last()) }
+}
+
+fn forename(words: [Text], above: Name?) -> Name? {
+  if words.is_empty() { return none }
+  if words.has("+") { fail Problem.stray_sign }
+  if words == [ditto] { return some(above else fail Problem.nothing_above) }
+  names.forename(words.join(" "))
+}
+
+fn surname(word: Str, above: Name?) -> Name {
+  if word == "+" { fail Problem.stray_sign }
+  if word == ditto { above else fail Problem.nothing_above } else { names.surname(word) }
+}
+
+// The names in plain words, with the dittos filled in and every spelling as it was typed.
+pub fn People.sentence(self) -> Text {
+  couple = if @maiden_name is not none or @tie == :wedding {
+    joined([full([@man, @surname]), full([@woman, @maiden_name])], " and ")
+  } else {
+    joined([joined([full([@man]), full([@woman])], " and "), @surname.written], " ")
+  }
+
+  who = match @tie {
+    :son | :daughter | :child => "{full([@subject])}, {@tie.name} of {couple}"
+    :wife | :widow => "{full([@woman])}, {@tie.name} of {full([@man, @surname])}"
+    :wedding => couple
+    :alone => full([@subject, @surname])
+  }
+
+  match @age {
+    none => who
+    some(0) => "{who}, an infant"
+    some(years) => "{who}, aged {years}"
+  }
+}
+
+fn full(parts: [Name?]) -> Text { parts.filter_map(part => part?.written).join(" ") }
+
+fn joined(parts: [Text], between: Str) -> Text {
+  parts.filter(part => not part.is_empty()).join(between)
+}

@@ -1,0 +1,68 @@
+// What each entry is taken to mean. Records are worked out from the transcript and never saved.
+import ./dates { Date }
+import ./line
+import ./people { People, Problem }
+import ./place { Place }
+import ./transcript { Entry, Transcript }
+
+// A record has people, or else the problem that kept them from being read.
+pub data Record {
+  key id: Size,
+  place: Place,
+  date: Date,
+  people: People? = none,
+  problem: Problem? = none,
+  above: Size?,
+  is_struck: Bool,
+}
+
+// Entries are numbered from 1 wherever a person sees them.
+pub fn number(id: Size) -> Text { "no. {id + 1}" }
+
+pub fn read_all(transcript: Transcript) -> List<Record> {
+  claim result.size == transcript.entries.size
+  claim every id, record in result {
+    record.id == id and record.place == transcript.entries[id].wording.place
+  }
+
+  var records = List<Record>()
+  for entry in transcript.entries { records.push(read(entry, records)) }
+  records
+}
+
+// Reads the entry that was typed after those in `earlier`.
+pub fn read(entry: Entry, earlier: [Record]) -> Record {
+  claim result.id == earlier.size and result.place == entry.wording.place
+
+  parts = line.split(entry.wording.text)
+  place = entry.wording.place
+  above = readable_above(entry.above, earlier)
+  record = Record {
+    id: earlier.size,
+    place,
+    date: dates.resolve(parts.date, place.year, above?.date),
+    above: entry.above,
+    is_struck: entry.is_struck,
+  }
+
+  found = people.read(parts.words, place.kind, above?.people) catch problem {
+    return Record { ..record, problem }
+  }
+
+  Record { ..record, people: found }
+}
+
+// A ditto looks past a remark such as ", foot of page torn".
+fn readable_above(first: Size?, records: [Record]) -> read Record? {
+  var next = first, limit = records.size
+  while next is some(id) and id < limit {
+    if records[id].people is not none { return records[id] }
+    (next, limit) = (records[id].above, id)
+  }
+
+  none
+}
+
+pub fn Record.sentence(self) -> Text {
+  "{@people?.sentence() else "Someone"}, {@place.kind.verb} {@date.label()}"
+}

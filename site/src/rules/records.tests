@@ -1,0 +1,66 @@
+import ./place { Kind }
+
+fn read_lines(kind: Kind, lines: [Text]) -> List<Record> {
+  var transcript = Transcript()
+  for text in lines {
+    transcript.add(text, Place { volume: 1, page: 1, year: 1760, kind })
+  }
+
+  read_all(transcript)
+}
+
+fn last_reading(kind: Kind, lines: [Text]) -> Text {
+  record = read_lines(kind, lines)[lines.size - 1]
+  if record.problem is some(problem) { problem.name } else { record.people?.sentence() else "" }
+}
+
+const john = "3apr John s Wm + Mary Hartley, weaver"
+
+test "a baptism may give the surname with the child or with either parent" {
+  text = each(john, "John Hartley s Wm & Mary", "John s of Wm Hartley+Mary")
+  expect last_reading(:baptism, [text]) == "John, son of Wm and Mary Hartley"
+}
+
+test "a lone parent is the mother if the name is a woman's, or follows a +" {
+  records = read_lines(:baptism, ["Ann d Wm Holt", "Ann d Betty Holt", "Ann d + Keziah Holt"])
+  expect records.map(it => it.people?.man?.written else "-") == ["Wm", "-", "-"]
+  expect records.map(it => it.people?.woman?.written else "-") == ["-", "Betty", "Keziah"]
+}
+
+test "marriages and burials are read" {
+  expect last_reading(:marriage, ["Wm Holt + Mary Sugden?"]) == "Wm Holt and Mary Sugden?"
+  expect last_reading(:burial, ["Mary wid Wm H_lt 80y"]) == "Mary, widow of Wm H_lt, aged 80"
+  expect last_reading(:burial, ["Mary Ann Holt 18m"]) == "Mary Ann Holt, aged 1"
+  expect last_reading(:burial, ["ch Wm Holt inf"]) == "*, child of Wm Holt, an infant"
+}
+
+test "a ditto copies the name in the same role from the entry above" {
+  expect last_reading(:baptism, [john, `Ann d "`]) == "Ann, daughter of Wm and Mary Hartley"
+  expect last_reading(:baptism, [john, `" s Tho + " "`]) == "John, son of Tho and Mary Hartley"
+  expect last_reading(:marriage, ["Wm Holt + Ann Lee", `Jas " + Sue "`]) == "Jas Holt and Sue Lee"
+}
+
+test "dittos and days carry down a run of entries, and past a remark" {
+  records = read_lines(:baptism, [john, `9 Ann d Tho + Sue "`, ", a blot", `20 Jas s "`])
+  expect records[3].sentence() == "Jas, son of Tho and Sue Hartley, baptized 20 Apr 1760"
+}
+
+test "a line that can't be read says why" {
+  expect last_reading(:baptism, [`Ann d "`]) == "nothing_above"
+  expect last_reading(:baptism, ["Ann d Wm"]) == "no_surname"
+  expect last_reading(:baptism, ["32apr Ann d Wm Holt"]) == "stray_sign"
+  expect last_reading(:baptism, ["Ann d Wm Holt 1761"]) == "stray_sign"
+  expect last_reading(:baptism, ["Wm Holt + Ann Lee"]) == "not_a_marriage"
+  expect last_reading(:marriage, [john]) == "not_a_couple"
+  expect last_reading(:burial, ["3apr, torn"]) == "no_names"
+}
+
+const signs: List<Text> = ["Wm", "Ann", "Holt", "s", "d", "w", "+", "\"", "*", "?", "3", "of", ","]
+
+test "any run of signs is read, or has a problem" (kind: Kind, picks: List<u8>) {
+  text = picks.map(pick => signs[pick % signs.size]).join(" ")
+  for record in read_lines(kind, [john, text, text]) {
+    expect (record.people is none) != (record.problem is none)
+    expect not record.sentence().is_empty()
+  }
+}
