@@ -1,0 +1,29 @@
+// What the historian has decided and searched. Marks are kept beside the transcript, never in it.
+import ./place { PageNumber, Volume }
+
+pub type Verdict = accepted | rejected
+
+// Says that two entries are about the same family, or that they aren't. It names entries and not a
+// family, so it still means the same after families are regrouped.
+pub data Decision { entry: Size, anchor: Size, verdict: Verdict }
+
+pub data Pages { volume: Volume, first: PageNumber, last: PageNumber } where first <= last
+
+pub fn Pages.has(self, volume: Int, page: Int) -> Bool {
+  @volume == volume and @first <= page <= @last
+}
+
+pub fn Pages.reference(self) -> Text {
+  if @first == @last { "v{@volume} p{@first}" } else { "v{@volume} p{@first}–{@last}" }
+}
+
+pub table Times | count: Int {
+  once          | 1
+  twice         | 2
+}
+
+// A search that found nothing.
+pub data Search { pages: Pages, times: Times, sought: Text }
+
+// One keystroke can mark several ranges as searched, and is undone as one.
+pub type Mark = decided(Decision) | searched(List<Search>)

@@ -1,0 +1,52 @@
+fn places(lines: Str) -> List<Text> {
+  notebook_of("Test", lines).transcript.entries.map(entry => {
+    place = entry.wording.place
+    "{place.reference()} {place.year} {place.kind.letter}"
+  })
+}
+
+test "the volume, page, year and kind carry forward" {
+  expect places("v1 p3 1760 A B\nC D\np4\nE F\n1761 d G H\nI J")
+    == ["v1 p3 1760 b", "v1 p3 1760 b", "v1 p4 1760 b", "v1 p4 1761 d", "v1 p4 1761 d"]
+}
+
+test "a year that's set by itself outlasts turning the page" {
+  expect places("p3\nv1\n1760 A B\n1765\np4 C D").last() == "v1 p4 1765 b"
+}
+
+test "turning back picks up that page's year, and a volume alone goes to its last page" {
+  expect places("v1 p3 1760 A B\np9 1770 C D\nv2 p1 1755 m E F\nv1 p4 G H\nv1 I J")[3..]
+    == ["v1 p4 1760 b", "v1 p9 1770 b"]
+}
+
+test "an entry is refused until it has a volume, a page and a year" {
+  expect places("A B") fails :no_volume
+  expect places("v1 A B") fails :no_page
+  expect places("v1 p1 A B") fails :no_year
+  expect places("v1 p7 1760 A B\nv2 C D") fails :no_page
+  expect places("v1 p7 1760\np8a C D") fails :stray_reference
+}
+
+test "a line that can't be read is kept all the same, spaces and all" {
+  expect notebook_of("Test", "v1 p1 1760\n  ??  12 +").transcript.entries[0].wording.text
+    == "  ??  12 +"
+}
+
+test "a correction stays on its entry's page unless it names another" {
+  var notebook = notebook_of("Test", "v1 p3 1760 A B\np4 C D")
+  notebook.apply(interpret(notebook, "A C", correcting: 0))
+  expect notebook.transcript.entries[0].wording.place.page == 3
+  notebook.apply(interpret(notebook, "p2 A C", correcting: 0))
+  expect notebook.transcript.entries[0].wording.place.page == 2 and notebook.position.page == 4
+  notebook.apply(interpret(notebook, "p5 C D", correcting: 1))
+  expect notebook.position.page == 5
+  expect interpret(notebook, "p6", correcting: 1) fails :empty_correction
+}
+
+test "nil notes a fruitless search, and doesn't turn the page" {
+  notebook = notebook_of("Test", "v1 p3 1760\nnil p12-15 any Hartley\nnil v2 p4 twice Ann, or Nan")
+  expect notebook.searches().map(it => "{it.pages.reference()}|{it.times.name}|{it.sought}")
+    == ["v1 p12–15|once|any Hartley", "v2 p4|twice|Ann, or Nan"]
+  expect notebook.position.page == 3 and notebook.transcript.entries.is_empty()
+  expect interpret(notebook, each("nil", "nil p5-3", "nil Hartley", "nil p0")) fails :bad_search
+}
