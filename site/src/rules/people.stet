@@ -43,7 +43,7 @@ pub table Problem | advice: Str {
 }
 
 // `above` has the people that ditto marks copy.
-pub fn read(all_words: [Text], kind: Kind, above: People?) -> People fails Problem {
+pub fn read(all_words: [Text], kind: Kind, above: read People?) -> People fails Problem {
   age = if all_words.last() is some(last) { read_age(last) } else { none }
   words = if age is none { all_words } else { all_words[..all_words.size - 1] }
   if words.is_empty() { fail Problem.no_names }
@@ -80,7 +80,7 @@ fn read_age(word: Str) -> Int? {
   none
 }
 
-fn read_alone(words: [Text], above: People?) -> People {
+fn read_alone(words: [Text], above: read People?) -> People {
   if words.size < 2 { fail Problem.no_surname }
   People {
     tie: :alone,
@@ -90,7 +90,7 @@ fn read_alone(words: [Text], above: People?) -> People {
 }
 
 // `own` has the words before the s, d or w, and `kin` has those after it.
-fn read_relative(tie: Tie, own_words: [Text], kin_words: [Text], above: People?) -> People {
+fn read_relative(tie: Tie, own_words: [Text], kin_words: [Text], above: read People?) -> People {
   var own: List<Text> = own_words, kin = kin_words.filter(word => word != "of")
 
   // In "John Hartley s Wm + Mary", the parents take their surname from the child.
@@ -107,14 +107,14 @@ fn read_relative(tie: Tie, own_words: [Text], kin_words: [Text], above: People?)
   }
 }
 
-fn copy_couple(tie: Tie, above: People?) -> People {
+fn copy_couple(tie: Tie, above: read People?) -> People {
   other = above else fail Problem.nothing_above
   if other.man is none and other.woman is none { fail Problem.nothing_above }
   People { tie, surname: other.surname, man: other.man, woman: other.woman }
 }
 
 // Reads "Wm + Mary Hartley", "Wm Hartley + Mary", "Wm Hartley + Mary Sugden" or "+ Mary Hartley".
-fn read_couple(tie: Tie, words: [Text], above: People?) -> People {
+fn read_couple(tie: Tie, words: [Text], above: read People?) -> People {
   plus = words.find("+") else return read_one_parent(tie, words, above)
   (his, his_surname) = split_surname(words[..plus])
   (hers, her_surname) = split_surname(words[plus + 1..])
@@ -133,7 +133,7 @@ fn read_couple(tie: Tie, words: [Text], above: People?) -> People {
 }
 
 // A parent who's named alone is the father, unless the name is known to be a woman's.
-fn read_one_parent(tie: Tie, words: [Text], above: People?) -> People {
+fn read_one_parent(tie: Tie, words: [Text], above: read People?) -> People {
   (given, last) = split_surname(words)
   family_name = surname(last else fail Problem.no_surname, above?.surname)
   parent = forename(given, if above?.man is none { above?.woman } else { above?.man })
@@ -148,14 +148,14 @@ fn split_surname(words: [Text]) -> ([Text], Text?) {
   if words.size < 2 { (words, none) } else { (words[..words.size - 1], words.last()) }
 }
 
-fn forename(words: [Text], above: Name?) -> Name? {
+fn forename(words: [Text], above: read Name?) -> Name? {
   if words.is_empty() { return none }
   if words.has("+") { fail Problem.stray_sign }
   if words == [ditto] { return some(above else fail Problem.nothing_above) }
   names.forename(words.join(" "))
 }
 
-fn surname(word: Str, above: Name?) -> Name {
+fn surname(word: Str, above: read Name?) -> Name {
   if word == "+" { fail Problem.stray_sign }
   if word == ditto { above else fail Problem.nothing_above } else { names.surname(word) }
 }
