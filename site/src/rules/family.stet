@@ -1,0 +1,97 @@
+// A couple and their children, as pieced together from a group of records.
+import ./dates { Date }
+import ./names { Name, are_alike }
+import ./people { People }
+import ./records { Record }
+
+// Ages in burial registers are often a year or two out.
+const age_tolerance = 2
+
+pub data Event { id: Size, date: Date }
+
+// A child has a baptism, a burial or both.
+pub data Child { name: Name, baptism: Event? = none, burial: Event? = none }
+
+// A family's id is that of its first entry, and `start` is that entry's date.
+pub data Family {
+  key id: Size,
+  start: Date,
+  surname: Name,
+  members: List<Size> = [],
+  father: Name? = none,
+  mother: Name? = none,
+  has_marriage: Bool = false,
+  children: List<Child> = [],
+  is_father_buried: Bool = false,
+  is_mother_buried: Bool = false,
+}
+
+pub fn Family.new(record: Record, people: People) -> Family {
+  claim result.members == [record.id]
+
+  var family = Family { id: record.id, start: record.date, surname: people.surname }
+  family.add(record, people)
+  family
+}
+
+// Baptisms have to be added before burials, so that each burial can find its child.
+pub fn Family.add(edit self, record: Record, people: People) {
+  claim @members == old @members + [record.id]
+
+  @members.push(record.id)
+  if people.surname.is_clear() and not @surname.is_clear() { @surname = people.surname }
+  prefer_clear(edit @father, people.man)
+  prefer_clear(edit @mother, people.woman)
+
+  event = Event { id: record.id, date: record.date }
+  match (record.place.kind, people.subject) {
+    (:marriage, _) => @has_marriage = true
+    (:baptism, some(name)) => @children.push(Child { name, baptism: event })
+    (:baptism, none) => {}
+    (:burial, some(name)) => @bury(name, event, people)
+    (:burial, none) => @is_mother_buried = true
+  }
+}
+
+fn prefer_clear(edit known: Name?, offered: Name?) {
+  name = offered else return
+  if known is none or (name.is_clear() and known?.is_clear() == false) { known = name }
+}
+
+fn Family.bury(edit self, name: Name, burial: Event, people: People) {
+  if @child_to_bury(name, burial.date, people.age) is some(at) {
+    @children[at].burial = burial
+  } else if people.tie.is_child() {
+    @children.push(Child { name, burial })
+  } else if @mother is some(mother) and are_alike(mother, name) {
+    @is_mother_buried = true
+  } else {
+    @is_father_buried = true
+  }
+}
+
+// The child that a burial is most likely for: the youngest of that name who was baptized by then.
+// Failing that, it's one whose baptism can't be told to be later.
+pub fn Family.child_to_bury(self, name: Name, date: Date, age: Int?) -> Size? {
+  var found: Size? = none
+  for at, child in @children {
+    born = child.baptism?.date else continue
+    if child.burial is not none or date.is_surely_before(born) { continue }
+    if age is some(years) and (date.year - years - born.year).abs() > age_tolerance { continue }
+    if are_alike(child.name, name) and (found is none or born.latest() <= date.earliest()) {
+      found = at
+    }
+  }
+
+  found
+}
+
+pub fn Family.baptisms(self) -> List<Event> { @children.filter_map(child => child.baptism) }
+
+// The date of the last baptism, or else of the first entry.
+pub fn Family.last_birth(self) -> Date { @baptisms().last()?.date else @start }
+
+pub fn Family.title(self) -> Text {
+  parents = [@father?.written, @mother?.written].filter_map(name => name).join(" & ")
+  if parents.is_empty() { @surname.written } else { "{parents} {@surname.written}" }
+}

@@ -1,0 +1,116 @@
+// Sorts records into families, by what has been decided and then by what's likely.
+import ./evidence { Evidence }
+import ./family { Family }
+import ./grouping { Grouping }
+import ./marks { Decision }
+import ./place { Kind }
+import ./records { Record }
+
+// A suggestion that `entry` belongs to the family whose first entry is `anchor`.
+pub data Match { entry: Size, anchor: Size, evidence: Evidence }
+
+// The families include the matches, which are listed with the newest entries first.
+pub data Assembly { families: List<Family>, matches: List<Match> }
+
+pub fn assemble(records: [Record], decisions: [Decision]) -> Assembly {
+  proved require every id, record in records { record.id == id }
+
+  // No family has both entries of a rejected match.
+  claim every decision in decisions {
+    if decision.verdict == :rejected and decision.entry != decision.anchor {
+      every family in result.families {
+        not (family.members.has(decision.entry) and family.members.has(decision.anchor))
+      }
+    }
+  }
+
+  order = matching_order(records)
+  var grouping = Grouping(records.size, decisions)
+  var matches = propose(records, order, edit grouping)
+  matches.sort_by(it => (-max(it.entry, it.anchor), it.entry))
+  Assembly { families: gather(records, order, grouping.labels).values(), matches }
+}
+
+// A marriage founds a family, baptisms fill it, and only then can a burial be placed.
+table stage(kind: Kind) -> Int {
+  :marriage => 0
+  :baptism  => 1
+  :burial   => 2
+}
+
+fn matching_order(records: [Record]) -> List<Size> {
+  var ids = List<Size>()
+  for id, record in records {
+    if not record.is_struck { ids.push(id) }
+  }
+
+  ids.sort_by(id => (stage(records[id].place.kind), records[id].date.middle()))
+  ids
+}
+
+// One family for each label.
+fn gather(records: [Record], order: [Size], labels: [Size]) -> Map<Size, Family> {
+  proved require every id, record in records { record.id == id }
+  claim every label, family in result { has_label(family, label, labels) }
+
+  var families = Map<Size, Family>()
+  for id in order {
+    invariant every label, family in families { has_label(family, label, labels) }
+
+    people = records[id].people else continue
+    if edit families.get(labels[id]) is some(family) {
+      family.add(records[id], people)
+    } else {
+      families[labels[id]] = Family(records[id], people)
+    }
+  }
+
+  families
+}
+
+spec fn has_label(family: Family, label: Size, labels: [Size]) -> Bool {
+  every id in family.members { id < labels.size and labels[id] == label }
+}
+
+// Each group of accepted entries joins the earlier family that its first entry fits best.
+fn propose(records: [Record], order: [Size], edit grouping: Grouping) -> List<Match> {
+  proved require every id, record in records { record.id == id }
+  claim grouping.decisions == old grouping.decisions
+  claim grouping.labels.size == old grouping.labels.size
+
+  var families = List<Family>(), matches = List<Match>()
+  for group in gather(records, order, grouping.labels).values() {
+    if join_best(records[group.id], families, edit grouping) is some((at, evidence)) {
+      matches.push(Match { entry: group.id, anchor: families[at].id, evidence })
+      for id in group.members {
+        families[at].add(records[id], records[id].people else continue)
+      }
+    } else {
+      families.push(group)
+    }
+  }
+
+  matches
+}
+
+// Of two families that fit equally, the one with the nearer last baptism is tried first.
+fn join_best(record: Record, families: [Family], edit grouping: Grouping) -> (Size, Evidence)? {
+  claim grouping.decisions == old grouping.decisions
+  claim grouping.labels.size == old grouping.labels.size
+
+  people = try record.people
+  var candidates = List<(Size, Evidence)>()
+  for at, family in families {
+    if evidence.weigh(record, people, family) is some(found) { candidates.push((at, found)) }
+  }
+
+  candidates.sort_by(((at, found)) => {
+    (-found.score, families[at].last_birth().months_until(record.date).abs())
+  })
+
+  for (at, found) in candidates {
+    if grouping.join(record.id, families[at].id) { return (at, found) }
+  }
+
+  none
+}

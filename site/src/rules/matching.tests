@@ -1,0 +1,79 @@
+import ./marks { Verdict }
+import ./records
+import ./typing { notebook_of }
+
+fn assembled(lines: Str, decisions: [Decision] = []) -> Assembly {
+  assemble(records.read_all(notebook_of("Test", "v1 p1\n{lines}").transcript), decisions)
+}
+
+fn groups(lines: Str, decisions: [Decision] = []) -> List<List<Size>> {
+  assembled(lines, decisions).families.map(family => family.members)
+}
+
+fn decide(verdict: Verdict, entry: Size, anchor: Size) -> Decision {
+  Decision { entry, anchor, verdict }
+}
+
+const hartleys = """
+  1760 b John s Wm + Mary H_rtley
+  1762 Ann d William + Molly Hartly
+  1758 m Wm Hartley + Mary Sugden
+  """
+
+test "a marriage gathers its children, however they're spelled and whenever it's typed" {
+  assembly = assembled(hartleys)
+  expect assembly.families.map(it => (it.title(), it.members)) == [("Wm & Mary Hartley", [2, 0, 1])]
+  expect assembly.matches.map(it => (it.entry, it.anchor)) == [(0, 2), (1, 2)]
+  expect assembly.matches[1].evidence.reasons
+    == ["Hartly sounds like Hartley", "William is a form of Wm", "Molly is a form of Mary"]
+}
+
+test "other parents, other years and too few names make no match" {
+  other = each(
+    "1761 b Ann d Wm + Grace Hartley",
+    "1761 b Ann d Tho + Mary Hartley",
+    "1761 b Ann d Mary Hartley",
+    "1786 b Ann d Wm + Mary Hartley",
+    "1756 b Ann d Wm + Mary Hartley",
+    "1761 b Ann d * + * Hartley",
+    "1757 d Ann d Wm Hartley",
+    "1770 d Wm Hartley 20y",
+    "1761 m Wm Hartley + Mary Lee",
+  )
+  expect groups("1758 m Wm Hartley + Mary Sugden\n{other}") == [[0], [1]]
+}
+
+test "an accepted match isn't asked again, and a rejected one leaves" {
+  decisions = [decide(:accepted, 0, 2), decide(:rejected, 1, 2)]
+  expect groups(hartleys, decisions) == [[2, 0], [1]]
+  expect assembled(hartleys, decisions).matches.is_empty()
+}
+
+test "decisions hold when a marriage turns up later" {
+  expect groups(hartleys, [decide(:rejected, 1, 0)]) == [[2, 0], [1]]
+  expect groups(hartleys, [decide(:accepted, 1, 0), decide(:rejected, 0, 2)]) == [[2], [0, 1]]
+}
+
+test "the better family is offered first, and the other after a rejection" {
+  lines = "1755 m Wm Hartly + Mary Lee\n1756 Wm Hartley + Mary Holt\n1760 b Ann d Wm + Mary Hartley"
+  expect groups(lines) == [[0], [1, 2]]
+  expect groups(lines, [decide(:rejected, 2, 1)]) == [[0, 2], [1]]
+}
+
+test "a baptism too soon after another is only possible, but a twin's is likely" {
+  (date, is_likely) = each(("3apr", true), ("3aug", false), ("20dec", true))
+  lines = "1760 3apr John s Wm + Mary Holt\n{date} Ann d Wm + Mary Holt"
+  expect assembled(lines).matches.map(it => it.evidence.is_likely()) == [is_likely]
+}
+
+test "a burial goes to the youngest child of its name, unless its age says otherwise" {
+  lines = "1760 John s Wm Holt\n1764 John s Wm Holt\n1765 d Jno Holt"
+  expect assembled(lines).families[0].children.map(it => it.burial?.id) == [none, 2]
+  expect assembled("{lines} 5y").families[0].children.map(it => it.burial?.id) == [2, none]
+}
+
+test "a parent is buried once, and not before the last child" {
+  lines = "1760 John s Wm + Mary Holt\n1758 d Mary w Wm Holt\n1770 Mary w Wm Holt\n1771 Wm Holt"
+  expect groups(lines) == [[0, 2, 3], [1]]
+  expect groups("{lines}\n1772 Mary Holt")[0] == [0, 2, 3]
+}
