@@ -9,8 +9,8 @@ const age_tolerance = 2
 
 pub data Event { id: Size, date: Date }
 
-// A child has a baptism, a burial or both.
-pub data Child { name: Name, baptism: Event? = none, burial: Event? = none }
+// A child has a baptism, a burial or both. `age` is from a burial that found no baptism.
+pub data Child { name: Name, baptism: Event? = none, burial: Event? = none, age: Int? = none }
 
 // A family's id is that of its first entry, and `start` is that entry's date.
 pub data Family {
@@ -62,7 +62,7 @@ fn Family.bury(edit self, name: Name, burial: Event, people: People) {
   if @child_to_bury(name, burial.date, people.age) is some(at) {
     @children[at].burial = burial
   } else if people.tie.is_child() {
-    @children.push(Child { name, burial })
+    @children.push(Child { name, burial, age: people.age })
   } else if @mother is some(mother) and are_alike(mother, name) {
     @is_mother_buried = true
   } else {
