@@ -1,0 +1,22 @@
+// Every parish's notebook. This is the value that's saved, and nothing on it can be thrown away.
+import json { Json }
+import ./notebook { Change, Notebook }
+import ./transcript { keeps }
+
+pub type Shelf { pub readonly notebooks: List<Notebook> } where notebooks.size > 0
+  claim every method {
+    old @notebooks.size <= @notebooks.size
+      and every at, was in old @notebooks { keeps(was.transcript, @notebooks[at].transcript) }
+  }
+
+pub Shelf is Json
+
+pub fn Shelf.new(take first: Notebook) -> Shelf { Shelf { notebooks: [first] } }
+
+// Returns the new notebook's position.
+pub fn Shelf.start_parish(edit self, name: Str) -> Size {
+  @notebooks.push(Notebook(name))
+  @notebooks.size - 1
+}
+
+pub fn Shelf.apply(edit self, at: Size, change: Change) { @notebooks[at].apply(change) }
