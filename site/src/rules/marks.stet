@@ -25,5 +25,9 @@ pub table Times | count: Int {
 // A search that found nothing.
 pub data Search { pages: Pages, times: Times, sought: Text }
 
+pub fn Search.summary(self) -> Text {
+  "{@pages.reference()}, searched {@times.name}{if @sought.is_empty() { "" } else { ": " }}{@sought}"
+}
+
 // One keystroke can mark several ranges as searched, and is undone as one.
 pub type Mark = decided(Decision) | searched(List<Search>)

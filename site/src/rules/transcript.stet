@@ -39,7 +39,7 @@ pub fn Transcript.add(edit self, text: Str, place: Place) {
   claim @entries[old @entries.size].wording.text == text
   claim @entries[old @entries.size].wording.place == place
 
-  above = @entry_above(place, @entries.size)
+  above = @entry_above(@entries.size, place)
   @entries.push(Entry { wording: Wording { text, place }, above })
 }
 
@@ -53,7 +53,7 @@ pub fn Transcript.correct(edit self, id: Size, text: Str, place: Place) {
   was = copy @entries[id].wording
   if was.text == text and was.place == place { return }
 
-  if was.place != place { @entries[id].above = @entry_above(place, id) }
+  @entries[id].above = @entry_above(id, place)
   @entries[id].earlier.push(was)
   @entries[id].wording = Wording { text, place }
 }
@@ -77,10 +77,13 @@ pub fn Transcript.book_order(self) -> List<Size> {
   ids
 }
 
-// Of the first `count` entries, the nearest of the same kind on this page or an earlier one.
-fn Transcript.entry_above(self, place: Place, count: Size) -> Size? {
+// What entry `own_id` would have above it at this place. Of those typed before it, that's the
+// nearest of the same kind on this page or an earlier one.
+pub fn Transcript.entry_above(self, own_id: Size, place: Place) -> Size? {
+  if @entries.get(own_id) is some(entry) and entry.wording.place == place { return entry.above }
+
   var nearest: Size? = none, nearest_page = 0
-  for id, entry in @entries[..count] {
+  for id, entry in @entries[..own_id] {
     other = entry.wording.place
     if entry.is_struck or other.volume != place.volume or other.kind != place.kind { continue }
     if nearest_page <= other.page <= place.page { (nearest, nearest_page) = (id, other.page) }

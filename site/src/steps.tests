@@ -1,0 +1,11 @@
+// Steps that the page tests share.
+import test_tabs { BrowserTab, css }
+
+pub fn enter(tab: BrowserTab, lines: Str) {
+  for text in lines.lines() {
+    tab.type("Entry", text)
+    tab.press("enter")
+  }
+}
+
+pub fn shown(tab: BrowserTab, selector: Str) -> List<Text> { tab.texts(css(selector)) }

@@ -1,0 +1,52 @@
+// The one field that everything is typed in, with what it's taken to mean.
+import ../rules/line { Heading }
+import ../state/desk
+
+pub view EntryLine() {
+  <form class="entry" on.submit={desk.enter()}>
+    <div class="above">
+      <Position position={desk.reading.position}/>
+      <p class="notice" role="status">{desk.notice}</p>
+    </div>
+    <input
+      id="line"
+      aria-label="Entry"
+      aria-describedby="reading"
+      placeholder="3apr John s Wm + Mary Hartley, weaver"
+      autofocus
+      autocomplete="off"
+      autocapitalize="off"
+      autocorrect="off"
+      spellcheck="false"
+      enterkeyhint="enter"
+      value={desk.text}
+      on.input={desk.set_text(value)}
+    />
+    <p id="reading" class.caution={desk.reading.is_warning}>{desk.reading.message}</p>
+    <ul class="signs" aria-label="Signs">
+      <li><kbd>"\""</kbd>" ditto"</li>
+      <li><kbd>"_"</kbd><kbd>"*"</kbd>" illegible"</li>
+      <li><kbd>"?"</kbd>" doubtful"</li>
+      <li><kbd>"p14"</kbd>" page"</li>
+      <li><kbd>"b"</kbd><kbd>"m"</kbd><kbd>"d"</kbd>" register"</li>
+    </ul>
+  </form>
+}
+
+view Position(position: Heading) {
+  <ul class="position kind-{(position.kind else :baptism).name}" aria-label="Carried forward">
+    <Part label="vol." number={position.volume}/>
+    <Part label="page" number={position.page}/>
+    <Part label="year" number={position.year}/>
+    <li class="register">{(position.kind else :baptism).plural}</li>
+  </ul>
+}
+
+view Part(label: Str, number: Int?) {
+  <li class.missing={number is none}>
+    "{label} "
+    <b>
+      if number is some(known) { "{known}" } else { "?" }
+    </b>
+  </li>
+}

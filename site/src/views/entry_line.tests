@@ -1,0 +1,60 @@
+import test_tabs { css, open_tab }
+import ../steps { enter, shown }
+
+with test_tabs
+
+test "the line is read back as it's typed, and Enter files it under the page that carries forward" {
+  tab = open_tab("/")
+  expect tab.is_focused("Entry")
+  expect shown(tab, ".position li") == ["vol. 1", "page 13", "year 1782", "baptisms"]
+  enter(tab, "p14 1783 9feb Ellen d Robt + Ellen Smith")
+  tab.type("Entry", `16 Robt s "`)
+  expect shown(tab, "#reading") == ["Robt, son of Robt and Ellen Smith, baptized 16 Feb 1783."]
+  tab.press("enter")
+  expect tab.value("Entry") == "" and shown(tab, ".notice") == ["Added no. 55 on v1 p14."]
+  tab.type("Find", "1783")
+  expect shown(tab, ".entry-row .typed")
+    == ["p14 1783 9feb Ellen d Robt + Ellen Smith", `16 Robt s "`]
+  expect shown(tab, ".entry-row .page") == ["v1 p14", "v1 p14"]
+}
+
+test "a line with no page isn't entered, and isn't lost" {
+  tab = open_tab("/")
+  enter(tab, "v9 Ann d Wm Holt")
+  expect tab.value("Entry") == "v9 Ann d Wm Holt" and tab.is_visible("53 entries")
+  expect shown(tab, ".notice") == ["Not entered. Which page is this? Begin with its number: p1."]
+}
+
+test "an entry that's already there is pointed out" {
+  tab = open_tab("/")
+  tab.type("Entry", "p2 1756 4.4 John s Wm & Mary Hartley")
+  expect tab.has_text(css("#reading"), "That's the same as no. 21.")
+}
+
+test "entries and a half-typed line outlast a reload" {
+  tab = open_tab("/")
+  enter(tab, "Ann d Wm Holt")
+  tab.type("Entry", "Jas s W")
+  tab.reload()
+  expect tab.value("Entry") == "Jas s W" and tab.is_visible("54 entries")
+}
+
+test "when the browser's storage is full, typing goes on and the page says so" {
+  tab = open_tab("/")
+  tab.set_storage_full(true)
+  enter(tab, "Ann d Wm Holt\nJas s Wm Holt")
+  expect tab.is_visible("55 entries") and tab.screen().contains("saved")
+  tab.set_storage_full(false)
+  enter(tab, "Tho s Wm Holt")
+  tab.reload()
+  expect tab.is_visible("56 entries")
+}
+
+test "two tabs keep each other's entries" {
+  (first, second) = (open_tab("/"), open_tab("/"))
+  first.type("Entry", "Ann d Wm Holt")
+  second.type("Entry", "Jas s Wm Holt")
+  first.press("enter")
+  second.press("enter")
+  expect first.is_visible("55 entries") and second.is_visible("55 entries")
+}
