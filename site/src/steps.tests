@@ -9,3 +9,11 @@ pub fn enter(tab: BrowserTab, lines: Str) {
 }
 
 pub fn shown(tab: BrowserTab, selector: Str) -> List<Text> { tab.texts(css(selector)) }
+
+pub fn hold_with_alt(tab: BrowserTab, key: Str) {
+  tab.key_down("alt")
+  tab.key_down(key)
+  tab.key_repeat(key)
+  tab.key_up(key)
+  tab.key_up("alt")
+}

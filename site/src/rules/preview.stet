@@ -28,6 +28,12 @@ pub fn of(notebook: Notebook, all: [Record], text: Str, correcting: Size?) -> Pr
   }
 }
 
+pub fn of_selected(notebook: Notebook, record: Record) -> Preview {
+  position = notebook.position
+  problem = record.problem else return Preview { position, message: "{record.sentence()}." }
+  Preview { position, message: "This is kept, but not matched. {problem.advice}", is_warning: true }
+}
+
 fn of_entry(notebook: Notebook, all: [Record], id: Size, take wording: Wording) -> Preview {
   position = heading_of(wording.place)
   above = notebook.transcript.entry_above(id, wording.place)

@@ -1,36 +1,94 @@
-// The line that's being typed.
+// The line that's being typed, which is a new entry or a correction.
+import json { Json }
 import storage
 import ../rules/preview
-import ../rules/records
+import ../rules/records { number }
 import ../rules/typing
+import ./browsing
 import ./store
 
-pub const line_id = "line"
+data Draft { text: Text = "", correcting: Size? = none }
+Draft is Json
 
 // A half-typed line outlasts a reload.
-live draft = storage.slot("line", "", area: :tab, shows_notice: false)
+live draft = storage.slot("line", Draft {}, area: :tab, shows_notice: false)
 
-pub live text = @draft.value
-pub live reading = preview.of(store.open, store.all_records, @text, none)
+pub live text = @draft.value.text
+
+pub live correcting: Size? = match @draft.value.correcting {
+  some(id) if id < store.entries.size => id
+  else => none
+}
+
+pub live reading = if @text.is_blank() and @correcting is none and browsing.selected is some(id) {
+  preview.of_selected(store.open, store.all_records[id])
+} else {
+  preview.of(store.open, store.all_records, @text, @correcting)
+}
 
 // What the last key did.
 pub var notice = ""
 
 pub fn say(message: Str) { @notice = message }
 
-pub fn set_text(typed: Str) { @draft.set(typed) }
+pub fn focus() { Window.focus("line") }
+
+pub fn set_text(typed: Str) { @draft.set(Draft { text: typed, correcting: @correcting }) }
 
 pub fn enter() {
-  change = typing.interpret(store.open, @text) catch refusal {
+  if @text.is_blank() and @correcting is none and browsing.selected is not none {
+    return begin_correction()
+  }
+
+  change = typing.interpret(store.open, @text, @correcting) catch refusal {
     if refusal != :blank { say("Not entered. {refusal.advice}") }
     return
   }
 
   store.apply(change)
-  set_text("")
+  @draft.set(Draft {})
+  browsing.reset()
   match change {
-    :add(_, place) => say("Added {records.number(store.entries.size - 1)} on {place.reference()}.")
+    :add(_, place) => say("Added {number(store.entries.size - 1)} on {place.reference()}.")
+    :correct(id, _, place) => say("Saved {number(id)} on {place.reference()}.")
     :mark(_) => say("Noted a fruitless search.")
     else => say("")
   }
+}
+
+pub fn begin_correction() {
+  id = browsing.current else return
+  if not @text.is_blank() {
+    return say("Enter or clear this line before you correct another.")
+  }
+
+  browsing.select(id)
+  @draft.set(Draft { text: store.entries[id].wording.text, correcting: id })
+  say("")
+  focus()
+}
+
+// While an entry is being corrected, it stays selected.
+pub fn browse(step: Int) {
+  if @correcting is none { browsing.move(step) }
+}
+
+pub fn toggle_struck() {
+  id = browsing.current else return
+  is_struck = not store.entries[id].is_struck
+  store.apply(:strike(id, is_struck))
+  say(
+    if is_struck {
+      "Struck out {number(id)}. The same key restores it."
+    } else {
+      "Restored {number(id)}."
+    }
+  )
+}
+
+// Gives up a correction, but never a new line that's half typed.
+pub fn return_to_line() {
+  if @correcting is not none { @draft.set(Draft {}) }
+  browsing.reset()
+  focus()
 }

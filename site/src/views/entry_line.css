@@ -27,3 +27,7 @@ input { width: 100%; height: 2.6rem; font: 1rem var(--font-typed) }
 
 .signs { gap: 0.2rem 0.7rem; color: var(--muted-foreground); font-size: 0.75rem }
 .signs kbd { color: var(--foreground); font-family: var(--font-typed) }
+
+.below { display: flex; flex-wrap: wrap; align-items: center; gap: 0.3rem; min-height: 1.8rem; font-size: 0.8rem }
+.below > b { margin-right: auto }
+.correcting input { background: var(--gap-wash) }

@@ -1,9 +1,14 @@
 // The one field that everything is typed in, with what it's taken to mean.
 import ../rules/line { Heading }
+import ../rules/records
+import ../state/browsing
+import ../state/commands
 import ../state/desk
+import ../state/store
+import ./key_button { KeyButton }
 
 pub view EntryLine() {
-  <form class="entry" on.submit={desk.enter()}>
+  <form class="entry" class.correcting={desk.correcting is not none} on.submit={desk.enter()}>
     <div class="above">
       <Position position={desk.reading.position}/>
       <p class="notice" role="status">{desk.notice}</p>
@@ -21,16 +26,37 @@ pub view EntryLine() {
       enterkeyhint="enter"
       value={desk.text}
       on.input={desk.set_text(value)}
+      on.keydown.up.prevent={commands.run(:entry_above)}
+      on.keydown.down.prevent={commands.run(:entry_below)}
     />
     <p id="reading" class.caution={desk.reading.is_warning}>{desk.reading.message}</p>
-    <ul class="signs" aria-label="Signs">
-      <li><kbd>"\""</kbd>" ditto"</li>
-      <li><kbd>"_"</kbd><kbd>"*"</kbd>" illegible"</li>
-      <li><kbd>"?"</kbd>" doubtful"</li>
-      <li><kbd>"p14"</kbd>" page"</li>
-      <li><kbd>"b"</kbd><kbd>"m"</kbd><kbd>"d"</kbd>" register"</li>
-    </ul>
+    <div class="below">
+      if desk.correcting is some(id) {
+        <b>"Correcting {records.number(id)}"</b>
+        <KeyButton command={:back} label="Cancel"/>
+      } else if browsing.selected is some(id) {
+        <b>"Selected {records.number(id)}"</b>
+        <KeyButton command={:correct} label="Correct"/>
+        <KeyButton
+          command={:strike}
+          label={if store.entries[id].is_struck { "Restore" } else { "Strike out" }}
+        />
+        <KeyButton command={:back} label="Done"/>
+      } else {
+        <Signs/>
+      }
+    </div>
   </form>
+}
+
+view Signs() {
+  <ul class="signs" aria-label="Signs">
+    <li><kbd>"\""</kbd>" ditto"</li>
+    <li><kbd>"_"</kbd><kbd>"*"</kbd>" illegible"</li>
+    <li><kbd>"?"</kbd>" doubtful"</li>
+    <li><kbd>"p14"</kbd>" page"</li>
+    <li><kbd>"b"</kbd><kbd>"m"</kbd><kbd>"d"</kbd>" register"</li>
+  </ul>
 }
 
 view Position(position: Heading) {

@@ -15,3 +15,9 @@
 
 .typed { font: 0.78rem/18px var(--font-typed); letter-spacing: -0.03em; white-space: pre-wrap; overflow-wrap: anywhere }
 .unsure { color: var(--primary-text); font-weight: 700 }
+
+.entry-row[aria-current="true"] td { background: var(--selected) }
+.entry-row[aria-current="true"] .page { box-shadow: inset 3px 0 var(--primary) }
+.struck .typed { color: var(--muted-foreground); text-decoration: line-through }
+.flag { margin-left: 0.5rem; color: var(--gap-ink); font-size: 0.7rem; white-space: nowrap }
+.earlier { display: block; color: var(--muted-foreground); font-size: 0.7rem; white-space: pre-wrap }

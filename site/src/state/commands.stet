@@ -1,0 +1,36 @@
+// Everything that a key can do. The buttons run the same commands, so none of them needs a mouse.
+import widgets/shortcuts
+import ./desk
+
+pub table Command | keys: Str | label: Str {
+  entry_above     | "up"      | "Select the entry above"
+  entry_below     | "down"    | "Select the entry below"
+  correct         | "alt+c"   | "Correct the entry"
+  strike          | "alt+x"   | "Strike out the entry, or restore it"
+  find            | "alt+s"   | "Find in the transcript"
+  back            | "escape"  | "Go back to typing"
+}
+
+pub live listed =
+  Command.all.map(it => shortcuts.Command { id: it, label: it.label, keys: it.keys })
+
+var listener = shortcuts.Listener(alt_in_fields: true)
+
+pub fn press(key: KeyEvent) {
+  // The arrows belong to the entry line and Find, which listen for them. Elsewhere they scroll.
+  if key.key is "ArrowUp" | "ArrowDown" { return }
+
+  // A key that's held down mustn't go on to act on something that hasn't been read.
+  if @listener.press(key, @listed) is some(command) and not key.repeat { run(command) }
+}
+
+pub fn run(command: Command) {
+  match command {
+    :entry_above => desk.browse(-1)
+    :entry_below => desk.browse(1)
+    :correct => desk.begin_correction()
+    :strike => desk.toggle_struck()
+    :find => Window.focus_match(".find input", 0)
+    :back => desk.return_to_line()
+  }
+}

@@ -1,0 +1,65 @@
+import test_tabs { css, open_tab }
+import ../steps { enter, hold_with_alt, shown }
+
+with test_tabs
+
+const selected = ".entry-row[aria-current=true]"
+
+test "the arrows go through the entries in book order, and the cursor stays in the line" {
+  tab = open_tab("/")
+  tab.press("up")
+  expect shown(tab, "{selected} .serial") == ["53"]
+  expect shown(tab, "#reading") == ["Mary, daughter of Jno and Eliz H_rtley?, baptized Apr 1782."]
+  tab.press("down")
+  expect shown(tab, "{selected} .page") == ["v2 p1"] and tab.is_focused("Entry")
+  tab.press("escape")
+  expect tab.count(css(selected)) == 0
+}
+
+test "a correction shows with the wording and the page that it replaced" {
+  tab = open_tab("/")
+  enter(tab, "Ann d Wm Hlot")
+  tab.press("up")
+  tab.press("enter")
+  expect tab.value("Entry") == "Ann d Wm Hlot"
+  tab.reload()
+  enter(tab, "p14 Ann d Wm Holt")
+  tab.type("Find", "Ann Wm Holt")
+  expect shown(tab, ".entry-row .typed").first() == "p14 Ann d Wm Holt"
+  expect shown(tab, ".earlier") == ["was, on v1 p13: Ann d Wm Hlot"]
+    and tab.is_visible("54 entries")
+}
+
+test "Escape gives up a correction, but nothing replaces or clears a half-typed line" {
+  tab = open_tab("/")
+  tab.press("alt+c")
+  expect tab.is_visible("Correcting no. 53")
+  tab.type("Entry", "a slip")
+  tab.press("escape")
+  expect tab.value("Entry") == "" and tab.count(css(".earlier")) == 0
+  tab.type("Entry", "Ann d W")
+  for key in ["up", "alt+c", "escape"] { tab.press(key) }
+  expect tab.value("Entry") == "Ann d W"
+}
+
+test "an entry that's struck out still shows, and can be restored" {
+  tab = open_tab("/")
+  enter(tab, "Ann d Wm Holt")
+  hold_with_alt(tab, "x")
+  expect shown(tab, ".struck .typed") == ["Ann d Wm Holt"]
+  tab.press("alt+x")
+  expect tab.count(css(".struck")) == 0
+}
+
+test "Find narrows what the arrows go through, until the next entry is typed" {
+  tab = open_tab("/")
+  tab.press("alt+s")
+  expect tab.is_focused("Find")
+  tab.type("Find", "Lumb")
+  tab.press("up")
+  tab.press("up")
+  expect shown(tab, ".entry-row .serial") == ["19", "27", "7"]
+  expect shown(tab, "{selected} .serial") == ["27"]
+  enter(tab, "what a scrawl 12 +")
+  expect tab.value("Find") == "" and shown(tab, ".flag") == ["not matched"]
+}
