@@ -6,8 +6,9 @@ import ./marks { Decision }
 import ./place { Kind }
 import ./records { Record }
 
-// A suggestion that `entry` belongs to the family whose first entry is `anchor`.
-pub data Match { entry: Size, anchor: Size, evidence: Evidence }
+// A suggestion that `entry` belongs to the family whose first entry is `anchor`. `members` has
+// `entry` and those already accepted with it, which would all go together.
+pub data Match { entry: Size, anchor: Size, members: List<Size>, evidence: Evidence }
 
 // The families include the matches, which are listed with the newest entries first.
 pub data Assembly { families: List<Family>, matches: List<Match> }
@@ -81,7 +82,13 @@ fn propose(records: [Record], order: [Size], edit grouping: Grouping) -> List<Ma
   var families = List<Family>(), matches = List<Match>()
   for group in gather(records, order, grouping.labels).values() {
     if join_best(records[group.id], families, edit grouping) is some((at, evidence)) {
-      matches.push(Match { entry: group.id, anchor: families[at].id, evidence })
+      matches.push(Match {
+        entry: group.id,
+        anchor: families[at].id,
+        members: group.members,
+        evidence,
+      })
+
       for id in group.members {
         families[at].add(records[id], records[id].people else continue)
       }

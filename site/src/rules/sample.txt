@@ -12,7 +12,7 @@ p2 1760 7jan Edwd Clegg 70y, parish clerk
 p3 1767 21dec Tho s Tho Pickles inf
 1770 4mar Judith Horsfall 66y
 p4 1771 12aug Geo Thomson 52y, miller
-1774 3feb Saml s Abm Greenwood inf
+1773 3feb Saml s Abm Greenwood inf
 p5 1776 15jun Alice Whittaker 4y
 1779 28oct Mary w Wm Hartley
 p6 1781 9apr Nathl Akroyd 59y
@@ -45,8 +45,8 @@ p10 1772 16aug Alice d Jno + Susannah Whitaker
 1773 4apr Nancy d Robt + Ellen Smyth
 p11 1774 9oct Mark s Jno + Susannah Whitaker, twin
 9 Matt s ", twin
+20nov Abm s Abm + Hannah Greenwood
 1775 7may Jas s Robt + Ellen Smith
-20aug Abm s Abm + Hannah Greenwood
 p12 1777 13jul Esther d Robt + Nelly Smith
 1778 1feb Rachel d Abm + Hannah Greenwood
 p13 1780 19mar Wm s John + Betty Hartley, weaver

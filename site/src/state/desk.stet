@@ -21,9 +21,9 @@ pub live correcting: Size? = match @draft.value.correcting {
 }
 
 pub live reading = if @text.is_blank() and @correcting is none and browsing.selected is some(id) {
-  preview.of_selected(store.open, store.all_records[id])
+  preview.of_selected(store.open, store.survey.records[id])
 } else {
-  preview.of(store.open, store.all_records, @text, @correcting)
+  preview.of(store.open, store.survey.records, @text, @correcting)
 }
 
 // What the last key did.

@@ -41,7 +41,7 @@ pub view TranscriptTable() {
 }
 
 view EntryRow(row: Row, starts_page: Bool) {
-  record = store.all_records.get(row.number - 1) else return
+  record = store.survey.records.get(row.number - 1) else return
 
   <tr
     class="entry-row kind-{record.place.kind.name}"

@@ -1,0 +1,2 @@
+.desk { display: flex; flex-direction: column; height: 100dvh }
+main { flex: 1; min-height: 0 }

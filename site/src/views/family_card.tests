@@ -1,0 +1,38 @@
+import test_tabs { BrowserTab, css, open_tab }
+import ../steps { enter, shown }
+
+with test_tabs
+
+const hartleys = `.all-families [aria-label="Wm & Mary Hartley"]`
+
+fn percent(tab: BrowserTab, selector: Str, name: Str) -> Text {
+  text = tab.attribute(css("{hartleys} {selector}"), name) else panic("it has no {name}")
+  (text.trim_suffix("%").to_float() else panic("it isn't a number")).to_fixed(1)
+}
+
+test "a timeline has each event at its date, and the gap between the right two" {
+  tab = open_tab("/")
+  expect shown(tab, "{hartleys} .dot text")
+    == ["", "John", "Ann", "Wm", "Tho", "Sarah", "Jos", "Mary 1779"]
+  expect shown(tab, "{hartleys} .year") == ["1755", "1760", "1765", "1770"]
+  expect shown(tab, "{hartleys} small") == ["6 children"]
+
+  // The 19 years from 1755 run from 6% to 94%. Wm is 5.38 years along, and Tho 10.03.
+  expect percent(tab, `[aria-label^="Wm, son"]`, "x") == "30.9"
+  expect percent(tab, `[aria-label^="Tho, son"]`, "x") == "52.5"
+  expect percent(tab, ".band rect", "x") == "30.9" and percent(tab, ".band rect", "width") == "21.6"
+  expect shown(tab, "{hartleys} .band") == ["4y 7m"]
+}
+
+test "a family appears with its second entry, which is hollow until it's accepted" {
+  tab = open_tab("/")
+  enter(tab, "3may Ann d Job + Kezia Abbot")
+  expect tab.is_visible("7 families")
+  enter(tab, `3 Ruth d "`)
+  abbots = `.all-families [aria-label="Job & Kezia Abbot"]`
+  expect tab.is_visible("8 families") and shown(tab, "{abbots} .unconfirmed") == ["Ruth"]
+
+  // The twins share a date, and their labels mustn't cover each other.
+  [ann, ruth] = tab.bounding_boxes(css("{abbots} .dot text")) else panic("there aren't two")
+  expect ann.y - ruth.y == 12.0
+}
