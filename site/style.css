@@ -45,3 +45,4 @@ h1, h2, h3, p { margin: 0 }
 
 .scroller { flex: 1; min-height: 0; padding: 0 0.8rem 0.8rem; overflow-y: auto; outline-offset: -2px }
 .nothing { padding: 0.8rem 0; color: var(--muted-foreground); font: italic 1rem/1.35 var(--font-heading) }
+.eyebrow { color: var(--muted-foreground); font-size: 0.72rem; font-weight: 700; letter-spacing: 0.03em }

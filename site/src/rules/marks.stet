@@ -1,11 +1,17 @@
 // What the historian has decided and searched. Marks are kept beside the transcript, never in it.
 import ./place { PageNumber, Volume }
+import ./records { number }
 
 pub type Verdict = accepted | rejected
 
 // Says that two entries are about the same family, or that they aren't. It names entries and not a
 // family, so it still means the same after families are regrouped.
 pub data Decision { entry: Size, anchor: Size, verdict: Verdict }
+
+pub fn Decision.summary(self) -> Text {
+  verb = if @verdict == :accepted { "Accepted" } else { "Rejected" }
+  "{verb} {number(@entry)} with {number(@anchor)}"
+}
 
 pub data Pages { volume: Volume, first: PageNumber, last: PageNumber } where first <= last
 
@@ -16,6 +22,8 @@ pub fn Pages.has(self, volume: Int, page: Int) -> Bool {
 pub fn Pages.reference(self) -> Text {
   if @first == @last { "v{@volume} p{@first}" } else { "v{@volume} p{@first}–{@last}" }
 }
+
+pub fn references(ranges: [Pages]) -> Text { ranges.map(it => it.reference()).join(", ") }
 
 pub table Times | count: Int {
   once          | 1
@@ -31,3 +39,13 @@ pub fn Search.summary(self) -> Text {
 
 // One keystroke can mark several ranges as searched, and is undone as one.
 pub type Mark = decided(Decision) | searched(List<Search>)
+
+pub fn Mark.summary(self) -> Text {
+  match self {
+    :decided(decision) => decision.summary()
+    :searched(searches) => {
+      times = searches.first()?.times else :once
+      "Marked {references(searches.map(it => it.pages))} as searched {times.name}"
+    }
+  }
+}

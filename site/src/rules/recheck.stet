@@ -185,5 +185,3 @@ fn add_page(edit ranges: List<Pages>, volume: Volume, page: PageNumber) {
     ranges.push(Pages { volume, first: page, last: page })
   }
 }
-
-pub fn references(ranges: [Pages]) -> Text { ranges.map(it => it.reference()).join(", ") }

@@ -1,4 +1,5 @@
 import ./dates { Date }
+import ./marks { references }
 import ./records
 import ./typing { notebook_of }
 

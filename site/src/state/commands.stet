@@ -1,8 +1,15 @@
 // Everything that a key can do. The buttons run the same commands, so none of them needs a mouse.
 import widgets/shortcuts
+import ./deciding
 import ./desk
 
 pub table Command | keys: Str | label: Str {
+  accept          | "alt+a"   | "Accept the match"
+  reject          | "alt+r"   | "Reject the match"
+  next_match      | "alt+j"   | "Show the next match"
+  previous_match  | "alt+k"   | "Show the match before"
+  undo            | "alt+z"   | "Undo the last match or search"
+  undo_match      | "alt+m"   | "Undo the entry's match"
   entry_above     | "up"      | "Select the entry above"
   entry_below     | "down"    | "Select the entry below"
   correct         | "alt+c"   | "Correct the entry"
@@ -26,6 +33,12 @@ pub fn press(key: KeyEvent) {
 
 pub fn run(command: Command) {
   match command {
+    :accept => deciding.decide(:accepted)
+    :reject => deciding.decide(:rejected)
+    :next_match => deciding.page(1)
+    :previous_match => deciding.page(-1)
+    :undo => deciding.undo_last()
+    :undo_match => deciding.undo_for_entry()
     :entry_above => desk.browse(-1)
     :entry_below => desk.browse(1)
     :correct => desk.begin_correction()

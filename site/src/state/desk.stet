@@ -5,6 +5,7 @@ import ../rules/preview
 import ../rules/records { number }
 import ../rules/typing
 import ./browsing
+import ./deciding
 import ./store
 
 data Draft { text: Text = "", correcting: Size? = none }
@@ -48,10 +49,11 @@ pub fn enter() {
   store.apply(change)
   @draft.set(Draft {})
   browsing.reset()
+  deciding.show_newest()
   match change {
     :add(_, place) => say("Added {number(store.entries.size - 1)} on {place.reference()}.")
     :correct(id, _, place) => say("Saved {number(id)} on {place.reference()}.")
-    :mark(_) => say("Noted a fruitless search.")
+    :mark(mark) => say("{mark.summary()}.")
     else => say("")
   }
 }

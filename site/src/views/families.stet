@@ -1,6 +1,7 @@
 // The middle column, where families take shape.
 import ../state/store
 import ./family_card { FamilyCard }
+import ./spotlight { Spotlight }
 
 pub view Families() {
   live grown = store.survey.families.filter(family => family.members.size > 1)
@@ -13,6 +14,7 @@ pub view Families() {
       <b class="kind-burial">"†"</b>" buried "<b class="kind-baptism">"○"</b>" undecided"
     </p>
   </header>
+  <Spotlight/>
   <div class="scroller all-families" tabindex="0" role="group" aria-label="All families">
     for family in @grown row_height 110 { <div class="spaced"><FamilyCard family={family}/></div> }
     if @grown.is_empty() {

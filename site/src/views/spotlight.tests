@@ -1,0 +1,66 @@
+import test_tabs { css, open_tab }
+import ../steps { enter, hold_with_alt, shown }
+
+with test_tabs
+
+const ellen = "p14 1783 9feb Ellen d Robert + Nelly Smyth"
+
+test "a new entry's match comes first, with its reasons and its family" {
+  tab = open_tab("/")
+  tab.press("alt+j")
+  enter(tab, ellen)
+  expect shown(tab, ".spotlight .eyebrow") == ["Likely match · no. 54 · v1 p14"]
+  expect shown(tab, ".reasons")
+    == ["Smyth sounds like Smith · Robert is a form of Robt · Nelly is a form of Ellen"]
+  expect shown(tab, ".spotlight h3") == ["Robt & Ellen Smith"]
+    and shown(tab, ".count") == ["1 of 4"]
+  expect shown(tab, ".spotlight .dot:has(.halo)") == ["Ellen"]
+}
+
+test "matches are decided in the middle of a line, which keeps its text and the cursor" {
+  tab = open_tab("/")
+  tab.type("Entry", "Ann d W")
+  tab.press("alt+a")
+  expect shown(tab, ".notice") == ["Accepted no. 53 with no. 6."]
+  tab.click("Reject")
+  expect shown(tab, `.all-families [aria-label="Robt & Ellen Smith"] .kind-baptism`)
+    == ["Henry", "Nancy", "Jas", "Esther"]
+  expect shown(tab, ".all-families .unconfirmed") == ["Benj"]
+  expect tab.is_focused("Entry") and tab.value("Entry") == "Ann d W"
+}
+
+test "a key that's held down decides only one match" {
+  tab = open_tab("/")
+  hold_with_alt(tab, "a")
+  expect shown(tab, ".count") == ["1 of 2"]
+}
+
+test "undoing a match asks it again, and leaves the transcript as it was" {
+  tab = open_tab("/")
+  tab.press("alt+k")
+  tab.press("alt+r")
+  enter(tab, ellen)
+  typed = shown(tab, ".entry-row")
+  tab.press("alt+z")
+  expect shown(tab, ".notice") == ["Undone: Rejected no. 51 with no. 4."]
+  expect shown(tab, ".spotlight .eyebrow") == ["Likely match · no. 51 · v1 p13"]
+  expect shown(tab, ".entry-row") == typed and tab.is_visible("54 entries")
+}
+
+test "an old match is undone by selecting its entry" {
+  tab = open_tab("/")
+  tab.type("Find", "Heartley")
+  tab.press("up")
+  tab.press("alt+r")
+  expect shown(tab, ".notice") == ["There's no match to decide here."]
+  expect shown(tab, ".reasons") == ["Accepted no. 32 with no. 1."]
+  tab.press("alt+m")
+  expect shown(tab, ".spotlight .unconfirmed") == ["Tho"] and shown(tab, ".count") == ["4 of 4"]
+}
+
+test "striking out an entry takes it out of its family" {
+  tab = open_tab("/")
+  tab.press("alt+x")
+  expect shown(tab, `.all-families [aria-label="John & Betty Hartley"] .kind-baptism`) == ["Wm"]
+  expect shown(tab, ".count") == ["1 of 2"]
+}
