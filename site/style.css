@@ -21,6 +21,7 @@
 
 body { background: var(--desk) }
 h1, h2, h3, p { margin: 0 }
+button:not(.primary, .ghost, .plain, .icon) { border: 1px solid var(--rule); background: var(--paper) }
 
 .kind-baptism { --kind: var(--baptism) }
 .kind-marriage { --kind: var(--marriage) }
@@ -46,3 +47,4 @@ h1, h2, h3, p { margin: 0 }
 .scroller { flex: 1; min-height: 0; padding: 0 0.8rem 0.8rem; overflow-y: auto; outline-offset: -2px }
 .nothing { padding: 0.8rem 0; color: var(--muted-foreground); font: italic 1rem/1.35 var(--font-heading) }
 .eyebrow { color: var(--muted-foreground); font-size: 0.72rem; font-weight: 700; letter-spacing: 0.03em }
+.spaced { padding-bottom: 0.5rem }

@@ -3,9 +3,14 @@ import widgets/tooltips
 import ./state/commands
 import ./views/entry_line { EntryLine }
 import ./views/families { Families }
+import ./views/rechecks { Rechecks }
 import ./views/transcript_table { TranscriptTable }
 
-const layout = [Pane { label: "Transcription", least: 380 }, Pane { label: "Families", least: 340 }]
+const layout = [
+  Pane { label: "Transcription", least: 380 },
+  Pane { label: "Families", least: 340 },
+  Pane { label: "Recheck", size: 310, least: 280 },
+]
 
 view Page() {
   <div class="desk" on.keydown={commands.press(event)}>
@@ -15,7 +20,8 @@ view Page() {
           <section class="column" aria-label={layout[index].label}>
             match index {
               0 => { <TranscriptTable/><EntryLine/> }
-              else => <Families/>
+              1 => <Families/>
+              else => <Rechecks/>
             }
           </section>
         }

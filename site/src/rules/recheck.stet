@@ -13,7 +13,7 @@ pub type Status = open | not_transcribed | exhausted
 pub fn Recheck.status(self) -> Status {
   if not @open.is_empty() {
     :open
-  } else if @pages.is_empty() {
+  } else if @pages.is_empty() or not @is_covered {
     :not_transcribed
   } else {
     :exhausted
@@ -128,6 +128,10 @@ pub fn times_searched(searches: [Search], volume: Int, page: Int) -> Int {
   claim (result >= 2) == is_searched_twice(searches, volume, page)
 
   searches.sum(it => if it.pages.has(volume, page) { it.times.count } else { 0 })
+}
+
+pub fn is_all_searched(range: Pages, searches: [Search]) -> Bool {
+  every page in range.first..=range.last { times_searched(searches, range.volume, page) > 0 }
 }
 
 fn still_open(ranges: [Pages], searches: [Search]) -> List<Pages> {

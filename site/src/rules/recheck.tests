@@ -43,3 +43,7 @@ test "years that aren't transcribed have no pages yet" {
   half = planned("v3 d p2 1761 A B\np3 1763 A B")
   expect references(half.open) == "v3 p2–3" and not half.is_covered
 }
+
+test "a gap isn't exhausted while some of its years are still to be transcribed" {
+  expect planned("v3 d p2 1761 A B\np3 1763 A B\nnil p2-3 twice").status() == :not_transcribed
+}

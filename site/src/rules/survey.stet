@@ -2,6 +2,7 @@
 // transcript.
 import ./family { Family }
 import ./gaps
+import ./marks { Search, references }
 import ./matching { Match }
 import ./notebook { Notebook }
 import ./recheck { Recheck }
@@ -15,6 +16,7 @@ pub data Survey {
   matches: List<Match>,
   unconfirmed: Set<Size>,
   rechecks: List<Recheck>,
+  searches: List<Search>,
 }
 
 pub fn Survey.new(notebook: Notebook) -> Survey {
@@ -29,9 +31,32 @@ pub fn Survey.new(notebook: Notebook) -> Survey {
     matches: assembly.matches,
     unconfirmed: Set.of(assembly.matches.flat_map(it => it.members)),
     rechecks: rechecks.sorted_by(it => it.pages.map(range => (range.volume, range.first))),
+    searches,
   }
 }
 
 pub fn Survey.family_of(self, id: Size) -> read Family? {
   @families.first_where(family => family.members.has(id))
+}
+
+// Why these pages are worth a look, and anything that would change how hard she looks.
+pub fn Survey.explain(self, it: Recheck) -> Text {
+  var sentences: List<Text> = [it.gap.reason()]
+  if it.gap.entries.any(id => @unconfirmed.has(id)) {
+    sentences.push("This rests on a match that's undecided.")
+  }
+
+  if not it.is_covered {
+    sentences.push("It may be on a page that isn't transcribed yet.")
+  }
+
+  if it.open != it.pages {
+    sentences.push("The rest of {references(it.pages)} has been searched twice.")
+  }
+
+  if it.open.all(range => recheck.is_all_searched(range, @searches)) {
+    sentences.push("Searched once already.")
+  }
+
+  sentences.join(" ")
 }

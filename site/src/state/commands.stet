@@ -2,6 +2,7 @@
 import widgets/shortcuts
 import ./deciding
 import ./desk
+import ./rechecking
 
 pub table Command | keys: Str | label: Str {
   accept          | "alt+a"   | "Accept the match"
@@ -10,6 +11,9 @@ pub table Command | keys: Str | label: Str {
   previous_match  | "alt+k"   | "Show the match before"
   undo            | "alt+z"   | "Undo the last match or search"
   undo_match      | "alt+m"   | "Undo the entry's match"
+  next_gap        | "alt+g"   | "Go to the next gap"
+  searched_once   | "alt+o"   | "Mark the gap's pages as searched once"
+  searched_twice  | "alt+t"   | "Mark the gap's pages as searched twice"
   entry_above     | "up"      | "Select the entry above"
   entry_below     | "down"    | "Select the entry below"
   correct         | "alt+c"   | "Correct the entry"
@@ -39,6 +43,9 @@ pub fn run(command: Command) {
     :previous_match => deciding.page(-1)
     :undo => deciding.undo_last()
     :undo_match => deciding.undo_for_entry()
+    :next_gap => rechecking.choose_next()
+    :searched_once => rechecking.mark_searched(:once)
+    :searched_twice => rechecking.mark_searched(:twice)
     :entry_above => desk.browse(-1)
     :entry_below => desk.browse(1)
     :correct => desk.begin_correction()

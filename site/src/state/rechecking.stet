@@ -1,0 +1,37 @@
+// The gap that's being looked into, and marking its pages as searched.
+import ../rules/gaps { Gap }
+import ../rules/marks { Mark, Search, Times }
+import ../rules/place { Kind }
+import ./desk
+import ./store
+
+pub live open = store.survey.rechecks.filter(it => it.status() == :open)
+
+// A gap is remembered by what it's about, since typing can move it up or down the list.
+var chosen: (Kind, List<Size>)? = none
+
+pub live position = @open.find_where(it => @chosen == identity(it.gap)) else 0
+pub live current = @open.get(@position)
+
+fn identity(gap: Gap) -> (Kind, List<Size>) { (gap.missing_kind(), gap.entries) }
+
+pub fn choose(at: Int) { @chosen = @open.get(at).map(it => identity(it.gap)) }
+
+// A new gap mustn't take the place of the one whose pages she's turning.
+task hold_current {
+  restart on @current
+
+  choose(@position)
+}
+
+pub fn choose_next() {
+  if not @open.is_empty() { choose((@position + 1) % @open.size) }
+}
+
+pub fn mark_searched(times: Times) {
+  recheck = @current else return desk.say("There are no pages to recheck.")
+  mark =
+    Mark.searched(recheck.open.map(pages => Search { pages, times, sought: recheck.gap.sought() }))
+  store.apply(:mark(mark))
+  desk.say("{mark.summary()}.")
+}

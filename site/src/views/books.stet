@@ -1,0 +1,50 @@
+// Each volume as a strip of its pages.
+import ../rules/page_map { Book, Shade }
+import ../state/rechecking
+import ../state/store
+
+// With more pages than this, there's no room to number them.
+const most_numbered = 18
+
+pub view Books() {
+  live books = page_map.books(store.survey)
+
+  if @books.is_empty() { return }
+  <div class="books">
+    for book in @books { <Strip book={book}/> }
+    <p class="shades">
+      for shade in [Shade.transcribed, :to_recheck, :searched_twice] {
+        <span><i class="{shade.name}"></i>{shade.label}</span>
+      }
+    </p>
+  </div>
+}
+
+view Strip(book: Book) {
+  (first, last) = book.years
+
+  <p class="caption">
+    <span><b>"v{book.volume}"</b>" {book.kinds.map(kind => "{kind.plural}").join(", ")}"</span>
+    <span>
+      if first == last { "{first}" } else { "{first}–{last}" }
+    </span>
+  </p>
+  <div
+    class="strip"
+    class.crowded={book.leaves.size > most_numbered}
+    role="img"
+    aria-label="Volume {book.volume}"
+  >
+    for leaf in book.leaves {
+      <span
+        class="{leaf.shade.name}"
+        class.current={
+          rechecking.current?.open.any(it => it.has(book.volume, leaf.page)) else false
+        }
+        data-tip="v{book.volume} p{leaf.page}: {leaf.shade.label}"
+      >
+        "{leaf.page}"
+      </span>
+    }
+  </div>
+}

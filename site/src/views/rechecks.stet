@@ -1,0 +1,82 @@
+// The last column: which pages to turn back to, while the book is still here.
+import ../rules/marks { references }
+import ../rules/recheck { Recheck }
+import ../state/rechecking
+import ../state/store
+import ./books { Books }
+import ./key_button { KeyButton }
+
+pub view Rechecks() {
+  live waiting = store.survey.rechecks.filter(it => it.status() == :not_transcribed)
+
+  task follow_current {
+    restart on rechecking.position
+
+    Window.reveal_row("errands", "{rechecking.position}")
+  }
+
+  <header>
+    <h2>"Recheck now"</h2>
+    <p>{rechecking.open.size.with_noun("gap", "gaps")}</p>
+    if rechecking.open.size > 1 {
+      <KeyButton command={:next_gap} label="Next gap" class="ghost next"/>
+    }
+  </header>
+  <div id="errands" class="scroller" tabindex="0" role="group" aria-label="Pages to recheck">
+    <Books/>
+    for at, it in rechecking.open key at row_height 100 { <Errand recheck={it} at={at}/> }
+    if rechecking.open.is_empty() {
+      <p class="nothing">
+        "No pages to recheck. A long gap between siblings, or a name given twice, will show here."
+      </p>
+    }
+    <Log
+      title="Watch for"
+      class="waiting"
+      lines={@waiting.map(it => "{it.gap.sought()}. Those years aren't all transcribed yet.")}
+    />
+    <Log
+      title="Fruitless searches"
+      class="fruitless"
+      lines={store.survey.searches.map(it => it.summary())}
+    />
+  </div>
+}
+
+view Errand(recheck: Recheck, at: Size) {
+  is_current = at == rechecking.position
+
+  <div class="spaced">
+    <article class="errand" aria-current={is_current}>
+      <h3>
+        <button
+          class="plain choose"
+          on.mousedown={event.prevent_default()}
+          on.click={rechecking.choose(at)}
+        >
+          {references(recheck.open)}
+        </button>
+      </h3>
+      <p class="sought">{recheck.gap.sought()}</p>
+      <p class="why">{store.survey.explain(recheck)}</p>
+      if is_current {
+        <div class="buttons">
+          <p class="eyebrow">"Found nothing? Mark it searched:"</p>
+          <KeyButton command={:searched_once} label="Once"/>
+          <KeyButton command={:searched_twice} label="Twice"/>
+        </div>
+      }
+    </article>
+  </div>
+}
+
+view Log(title: Str, lines: [Text], ...div) {
+  if lines.is_empty() { return }
+
+  <div class="log" ...>
+    <h3 class="eyebrow">{title}</h3>
+    <ul>
+      for at, text in lines key at { <li>{text}</li> }
+    </ul>
+  </div>
+}
