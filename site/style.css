@@ -48,3 +48,7 @@ button:not(.primary, .ghost, .plain, .icon) { border: 1px solid var(--rule); bac
 .nothing { padding: 0.8rem 0; color: var(--muted-foreground); font: italic 1rem/1.35 var(--font-heading) }
 .eyebrow { color: var(--muted-foreground); font-size: 0.72rem; font-weight: 700; letter-spacing: 0.03em }
 .spaced { padding-bottom: 0.5rem }
+
+dialog { background: var(--paper) }
+dialog h2 { font: 700 1.4rem var(--font-heading) }
+dialog.roomy { width: min(62rem, 100vw - 1.5rem); max-width: none }

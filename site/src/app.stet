@@ -2,8 +2,10 @@ import extra/panes { Pane, Panes }
 import widgets/tooltips
 import ./state/commands
 import ./views/entry_line { EntryLine }
+import ./views/export_dialog { ExportDialog }
 import ./views/families { Families }
 import ./views/rechecks { Rechecks }
+import ./views/top_bar { TopBar }
 import ./views/transcript_table { TranscriptTable }
 
 const layout = [
@@ -14,6 +16,7 @@ const layout = [
 
 view Page() {
   <div class="desk" on.keydown={commands.press(event)}>
+    <TopBar/>
     <main>
       <Panes panes={layout} class="thirds">
         view pane(index) {
@@ -27,6 +30,10 @@ view Page() {
         }
       </Panes>
     </main>
+    match commands.sheet {
+      some(:export_text) => <ExportDialog on.close={commands.close_sheet()}/>
+      none => {}
+    }
     <tooltips.Tooltips/>
   </div>
 }

@@ -100,7 +100,8 @@ fn propose(records: [Record], order: [Size], edit grouping: Grouping) -> List<Ma
   matches
 }
 
-// Of two families that fit equally, the one with the nearer last baptism is tried first.
+// Of two families that fit equally, the one with the nearer last baptism is tried first. But an
+// entry that's alone because it was rejected comes last, or it would draw the rest away after it.
 fn join_best(record: Record, families: [Family], edit grouping: Grouping) -> (Size, Evidence)? {
   claim grouping.decisions == old grouping.decisions
   claim grouping.labels.size == old grouping.labels.size
@@ -112,7 +113,9 @@ fn join_best(record: Record, families: [Family], edit grouping: Grouping) -> (Si
   }
 
   candidates.sort_by(((at, found)) => {
-    (-found.score, families[at].last_birth().months_until(record.date).abs())
+    is_outcast =
+      grouping.decisions.any(it => it.verdict == :rejected and families[at].members == [it.entry])
+    (-found.score, is_outcast, families[at].last_birth().months_until(record.date).abs())
   })
 
   for (at, found) in candidates {

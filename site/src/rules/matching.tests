@@ -77,3 +77,8 @@ test "a parent is buried once, and not before the last child" {
   expect groups(lines) == [[0, 2, 3], [1]]
   expect groups("{lines}\n1772 Mary Holt")[0] == [0, 2, 3]
 }
+
+test "a rejected child doesn't take its younger siblings with it" {
+  lines = "1760 John s Wm Holt\n1762 Ann d Wm Holt\n1764 Jas s Wm Holt"
+  expect groups(lines, [decide(:rejected, 1, 0)]) == [[0, 2], [1]]
+}

@@ -19,11 +19,22 @@ pub table Command | keys: Str | label: Str {
   correct         | "alt+c"   | "Correct the entry"
   strike          | "alt+x"   | "Strike out the entry, or restore it"
   find            | "alt+s"   | "Find in the transcript"
+  export_text     | "alt+w"   | "Export as text"
   back            | "escape"  | "Go back to typing"
 }
 
 pub live listed =
   Command.all.map(it => shortcuts.Command { id: it, label: it.label, keys: it.keys })
+
+pub type Sheet = | export_text
+
+// The dialog that's open. Only a command opens one, so none can interrupt her typing.
+pub var sheet: Sheet? = none
+
+pub fn close_sheet() {
+  @sheet = none
+  desk.focus()
+}
 
 var listener = shortcuts.Listener(alt_in_fields: true)
 
@@ -51,6 +62,7 @@ pub fn run(command: Command) {
     :correct => desk.begin_correction()
     :strike => desk.toggle_struck()
     :find => Window.focus_match(".find input", 0)
+    :export_text => @sheet = :export_text
     :back => desk.return_to_line()
   }
 }

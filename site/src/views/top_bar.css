@@ -1,0 +1,14 @@
+.top-bar {
+  display: flex;
+  flex: none;
+  flex-wrap: wrap;
+  align-items: center;
+  gap: 0.3rem 1.2rem;
+  padding: 0.4rem 0.8rem;
+  background: #3a1c16;
+  color: #f8efdc;
+  color-scheme: dark;
+}
+
+h1 { display: flex; align-items: center; gap: 0.4rem; font: 700 1.15rem var(--font-heading); letter-spacing: 0 }
+.tools { display: flex; margin-left: auto }
