@@ -4,6 +4,7 @@ import ./state/commands
 import ./views/entry_line { EntryLine }
 import ./views/export_dialog { ExportDialog }
 import ./views/families { Families }
+import ./views/parish_dialog { ParishDialog }
 import ./views/rechecks { Rechecks }
 import ./views/top_bar { TopBar }
 import ./views/transcript_table { TranscriptTable }
@@ -32,6 +33,7 @@ view Page() {
     </main>
     match commands.sheet {
       some(:export_text) => <ExportDialog on.close={commands.close_sheet()}/>
+      some(:parishes) => <ParishDialog on.close={commands.close_sheet()}/>
       none => {}
     }
     <tooltips.Tooltips/>

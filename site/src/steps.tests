@@ -17,3 +17,9 @@ pub fn hold_with_alt(tab: BrowserTab, key: Str) {
   tab.key_up(key)
   tab.key_up("alt")
 }
+
+pub fn start_parish(tab: BrowserTab, name: Str) {
+  tab.press("alt+p")
+  tab.type("Name of a new parish", name)
+  tab.press("enter")
+}

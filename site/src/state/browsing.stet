@@ -37,15 +37,17 @@ pub live table = data_table.table(
   on.query: @query = value,
 )
 
-pub var selected: Size? = none
+var picked: Size? = none
+
+pub live selected = store.existing(@picked)
 
 // The entry that keys act on: the selected one, or else the newest.
 pub live current = @selected else Size.of(store.entries.size - 1)
 
-pub fn select(id: Size) { @selected = id }
+pub fn select(id: Size) { @picked = id }
 
 pub fn reset() {
-  @selected = none
+  @picked = none
   @query = data_table.Query {}
 }
 

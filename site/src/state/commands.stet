@@ -20,13 +20,14 @@ pub table Command | keys: Str | label: Str {
   strike          | "alt+x"   | "Strike out the entry, or restore it"
   find            | "alt+s"   | "Find in the transcript"
   export_text     | "alt+w"   | "Export as text"
+  parishes        | "alt+p"   | "Open or start a parish"
   back            | "escape"  | "Go back to typing"
 }
 
 pub live listed =
   Command.all.map(it => shortcuts.Command { id: it, label: it.label, keys: it.keys })
 
-pub type Sheet = | export_text
+pub type Sheet = export_text | parishes
 
 // The dialog that's open. Only a command opens one, so none can interrupt her typing.
 pub var sheet: Sheet? = none
@@ -63,6 +64,8 @@ pub fn run(command: Command) {
     :strike => desk.toggle_struck()
     :find => Window.focus_match(".find input", 0)
     :export_text => @sheet = :export_text
+    :parishes if desk.text.is_blank() => @sheet = :parishes
+    :parishes => desk.say("Enter or clear this line before you change parish.")
     :back => desk.return_to_line()
   }
 }

@@ -16,10 +16,7 @@ live draft = storage.slot("line", Draft {}, area: :tab, shows_notice: false)
 
 pub live text = @draft.value.text
 
-pub live correcting: Size? = match @draft.value.correcting {
-  some(id) if id < store.entries.size => id
-  else => none
-}
+pub live correcting = store.existing(@draft.value.correcting)
 
 pub live reading = if @text.is_blank() and @correcting is none and browsing.selected is some(id) {
   preview.of_selected(store.open, store.survey.records[id])
@@ -93,4 +90,11 @@ pub fn return_to_line() {
   if @correcting is not none { @draft.set(Draft {}) }
   browsing.reset()
   focus()
+}
+
+pub fn open_parish(at: Size) {
+  return_to_line()
+  deciding.show_newest()
+  store.open_parish(at)
+  say("")
 }

@@ -8,8 +8,42 @@ import ../rules/survey { Survey }
 // The :unsent area outlasts a crash, which matters for work that took a day's travel.
 live saved = storage.slot("shelf", Shelf(sample.notebook()), area: :unsent)
 
-pub live open = @saved.value.notebooks[0]
+// A new tab starts at the parish that was opened last, and from then on keeps to its own.
+live last_opened = storage.slot("last-parish", 0)
+live opened_here = storage.slot<Int?>("parish", none, area: :tab)
+
+task keep_to_own_parish {
+  if @opened_here.value is none { @opened_here.set(@last_opened.value) }
+}
+
+live notebooks = @saved.value.notebooks
+
+pub live parishes = @notebooks.map(it => it.parish)
+
+// If the saved notebooks have been cleared, only the sample is left.
+pub live position: Size = match @opened_here.value else @last_opened.value {
+  at if 0 <= at < @notebooks.size => at
+  else => 0
+}
+
+pub live is_sample = @position == 0
+pub live open = @notebooks[@position]
 pub live entries = @open.transcript.entries
 pub live survey = Survey(@open)
 
-pub fn apply(change: Change) { @saved.change(it => it.apply(0, change)) }
+// An id that a tab is holding can outlive its entry, if the browser's storage is cleared.
+pub fn existing(id: Size?) -> Size? {
+  if (try id) < @entries.size { id } else { none }
+}
+
+pub fn apply(change: Change) {
+  at = @position
+  @saved.change(it => it.apply(at, change))
+}
+
+pub fn open_parish(at: Int) {
+  @opened_here.set(at)
+  @last_opened.set(at)
+}
+
+pub fn add_parish(name: Str) -> Size { @saved.change(it => it.start_parish(name)) }

@@ -12,3 +12,5 @@
 
 h1 { display: flex; align-items: center; gap: 0.4rem; font: 700 1.15rem var(--font-heading); letter-spacing: 0 }
 .tools { display: flex; margin-left: auto }
+.parish { display: flex; align-items: center; gap: 0.5rem; min-width: 0 }
+.name { max-width: 18rem; overflow: hidden; font: italic 1.05rem var(--font-heading); text-overflow: ellipsis; white-space: nowrap }

@@ -1,9 +1,19 @@
 import icons { Icon }
+import ../state/store
 import ./key_button { KeyButton }
 
 pub view TopBar() {
   <header class="top-bar">
     <h1><Icon name={icons.feather}/>"Parish Register Rapid Entry"</h1>
+    <div class="parish">
+      <span class="name">{store.open.parish}</span>
+      if store.is_sample { <span class="badge">"sample"</span> }
+      <KeyButton
+        command={:parishes}
+        label={if store.parishes.size == 1 { "Start your own" } else { "Parishes" }}
+        class="ghost"
+      />
+    </div>
     <div class="tools">
       <KeyButton command={:undo} label="Undo" class="ghost"/>
       <KeyButton command={:export_text} label="Export" class="ghost"/>
