@@ -21,6 +21,7 @@ pub table Command | keys: Str | label: Str {
   find            | "alt+s"   | "Find in the transcript"
   export_text     | "alt+w"   | "Export as text"
   parishes        | "alt+p"   | "Open or start a parish"
+  closing_time | "" | "Set the closing time"
   back            | "escape"  | "Go back to typing"
 }
 
@@ -66,6 +67,7 @@ pub fn run(command: Command) {
     :export_text => @sheet = :export_text
     :parishes if desk.text.is_blank() => @sheet = :parishes
     :parishes => desk.say("Enter or clear this line before you change parish.")
+    :closing_time => Window.focus("closing")
     :back => desk.return_to_line()
   }
 }

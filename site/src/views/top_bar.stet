@@ -1,5 +1,6 @@
 import icons { Icon }
 import ../state/store
+import ./countdown { Countdown }
 import ./key_button { KeyButton }
 
 pub view TopBar() {
@@ -14,6 +15,7 @@ pub view TopBar() {
         class="ghost"
       />
     </div>
+    <Countdown/>
     <div class="tools">
       <KeyButton command={:undo} label="Undo" class="ghost"/>
       <KeyButton command={:export_text} label="Export" class="ghost"/>
