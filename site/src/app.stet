@@ -1,9 +1,11 @@
 import extra/panes { Pane, Panes }
+import widgets/shortcuts
 import widgets/tooltips
 import ./state/commands
 import ./views/entry_line { EntryLine }
 import ./views/export_dialog { ExportDialog }
 import ./views/families { Families }
+import ./views/help_dialog { HelpDialog }
 import ./views/parish_dialog { ParishDialog }
 import ./views/rechecks { Rechecks }
 import ./views/top_bar { TopBar }
@@ -31,11 +33,24 @@ view Page() {
         }
       </Panes>
     </main>
-    match commands.sheet {
-      some(:export_text) => <ExportDialog on.close={commands.close_sheet()}/>
-      some(:parishes) => <ParishDialog on.close={commands.close_sheet()}/>
-      none => {}
-    }
+    <OpenSheet/>
     <tooltips.Tooltips/>
   </div>
+}
+
+view OpenSheet() {
+  sheet = commands.sheet else return
+
+  match sheet {
+    :export_text => <ExportDialog on.close={commands.close_sheet()}/>
+    :parishes => <ParishDialog on.close={commands.close_sheet()}/>
+    :help => <HelpDialog on.close={commands.close_sheet()}/>
+    :palette => {
+      <shortcuts.Palette
+        commands={commands.listed}
+        on.run={commands.run(value)}
+        on.close={commands.close_sheet()}
+      />
+    }
+  }
 }

@@ -21,14 +21,16 @@ pub table Command | keys: Str | label: Str {
   find            | "alt+s"   | "Find in the transcript"
   export_text     | "alt+w"   | "Export as text"
   parishes        | "alt+p"   | "Open or start a parish"
-  closing_time | "" | "Set the closing time"
+  closing_time    | ""        | "Set the closing time"
+  palette         | "mod+k"   | "Run a command by its name"
+  help            | "f1"      | "Show the shorthand and the keys"
   back            | "escape"  | "Go back to typing"
 }
 
 pub live listed =
   Command.all.map(it => shortcuts.Command { id: it, label: it.label, keys: it.keys })
 
-pub type Sheet = export_text | parishes
+pub type Sheet = export_text | parishes | palette | help
 
 // The dialog that's open. Only a command opens one, so none can interrupt her typing.
 pub var sheet: Sheet? = none
@@ -68,6 +70,8 @@ pub fn run(command: Command) {
     :parishes if desk.text.is_blank() => @sheet = :parishes
     :parishes => desk.say("Enter or clear this line before you change parish.")
     :closing_time => Window.focus("closing")
+    :palette => @sheet = :palette
+    :help => @sheet = :help
     :back => desk.return_to_line()
   }
 }

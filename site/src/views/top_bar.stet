@@ -19,6 +19,7 @@ pub view TopBar() {
     <div class="tools">
       <KeyButton command={:undo} label="Undo" class="ghost"/>
       <KeyButton command={:export_text} label="Export" class="ghost"/>
+      <KeyButton command={:help} label="Help" class="ghost"/>
     </div>
   </header>
 }

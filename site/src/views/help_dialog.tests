@@ -1,0 +1,35 @@
+import test_tabs { css, open_tab }
+import ../rules/records
+import ../rules/typing
+import ../steps { shown }
+
+test "each example means what the help says" {
+  notebook = typing.notebook_of("Help", examples.map(it => it.0).join("\n"))
+  expect records.read_all(notebook.transcript).map(it => it.sentence()) == [
+    "John, son of Wm and Mary Hartley, baptized 3 Apr 1762",
+    "Ann, daughter of Tho and Mary Hartley, baptized 17 Apr 1762",
+    "Ruth, daughter of Tho and Mary Hartley, baptized 17 Apr 1762",
+    "Jas, son of Wm Gr*wood, baptized May 1762",
+    "Joan?, daughter of Ellen Lumb, baptized 9 Jun 1762",
+    "Wm Holt and Mary Sugden, married 20 Jun 1762",
+    "Mary, wife of Wm Holt, aged 64, buried 2 Jul 1762",
+  ]
+  expect notebook.searches().map(it => it.summary()) == ["v1 p12–15, searched twice: any Hartley"]
+}
+
+test "F1 shows the keys, which do nothing behind it" with test_tabs {
+  tab = open_tab("/")
+  tab.press("f1")
+  expect tab.is_visible("Reject the match")
+  tab.press("alt+r")
+  tab.press("escape")
+  expect tab.is_focused("Entry") and shown(tab, ".count") == ["1 of 3"]
+}
+
+test "a command can be run by its name" with test_tabs {
+  tab = open_tab("/")
+  tab.press("ctrl+k")
+  tab.type(css("dialog input"), "reject")
+  tab.press("enter")
+  expect shown(tab, ".notice") == ["Rejected no. 53 with no. 6."] and tab.is_focused("Entry")
+}
