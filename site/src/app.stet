@@ -7,6 +7,7 @@ import ./views/export_dialog { ExportDialog }
 import ./views/families { Families }
 import ./views/help_dialog { HelpDialog }
 import ./views/parish_dialog { ParishDialog }
+import ./views/practice_slip { PracticeSlip }
 import ./views/rechecks { Rechecks }
 import ./views/top_bar { TopBar }
 import ./views/transcript_table { TranscriptTable }
@@ -25,7 +26,7 @@ view Page() {
         view pane(index) {
           <section class="column" aria-label={layout[index].label}>
             match index {
-              0 => { <TranscriptTable/><EntryLine/> }
+              0 => { <TranscriptTable/><PracticeSlip/><EntryLine/> }
               1 => <Families/>
               else => <Rechecks/>
             }

@@ -79,12 +79,11 @@ fn Evidence.born_in_time(edit self, date: Date, family: Family) -> Bool {
   true
 }
 
-// Twins are baptized on one day, so they don't count.
+// Baptisms within a month of each other are taken for twins'.
 fn is_crowded(a: Date, b: Date) -> Bool {
-  a != b
-    and a.month is not none
+  a.month is not none
     and b.month is not none
-    and a.months_until(b).abs() < shortest_pregnancy_months
+    and 0 < a.months_until(b).abs() < shortest_pregnancy_months
 }
 
 fn is_in_lifetime(date: Date, family: Family) -> Bool {
