@@ -39,10 +39,11 @@ button:not(.primary, .ghost, .plain, .icon) { border: 1px solid var(--rule); bac
   height: 2.6rem;
   padding: 0 0.8rem;
   white-space: nowrap;
+  container-type: inline-size;
 }
 
 .column > header h2 { font: 700 1.2rem var(--font-heading) }
-.column > header p { overflow: hidden; text-overflow: ellipsis; color: var(--muted-foreground); font-size: 0.8rem }
+.column > header p { overflow: hidden; white-space: nowrap; text-overflow: ellipsis; color: var(--muted-foreground); font-size: 0.8rem }
 
 .scroller { flex: 1; min-height: 0; padding: 0 0.8rem 0.8rem; overflow-y: auto; outline-offset: -2px }
 .nothing { padding: 0.8rem 0; color: var(--muted-foreground); font: italic 1rem/1.35 var(--font-heading) }

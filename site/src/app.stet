@@ -18,25 +18,47 @@ const layout = [
   Pane { label: "Recheck", size: 310, least: 280 },
 ]
 
+// Below this width, the columns are stacked.
+const wide_window = "(min-width: 1010px)"
+
 view Page() {
-  <div class="desk" on.keydown={commands.press(event)}>
+  var is_wide = Window.matches_media(wide_window)
+
+  task follow_width {
+    loop {
+      await Window.wait_for(["resize"])
+      @is_wide = Window.matches_media(wide_window)
+    }
+  }
+
+  <div class="desk" class.stacked={not @is_wide} on.keydown={commands.press(event)}>
     <TopBar/>
     <main>
-      <Panes panes={layout} class="thirds">
-        view pane(index) {
-          <section class="column" aria-label={layout[index].label}>
-            match index {
-              0 => { <TranscriptTable/><PracticeSlip/><EntryLine/> }
-              1 => <Families/>
-              else => <Rechecks/>
-            }
-          </section>
-        }
-      </Panes>
+      if @is_wide {
+        <Panes panes={layout}>
+          view pane(index) { <Column index={index}/> }
+        </Panes>
+      } else {
+        for index in 0..layout.size { <Column index={index}/> }
+      }
     </main>
     <OpenSheet/>
     <tooltips.Tooltips/>
   </div>
+}
+
+view Column(index: Int) {
+  <section class="column" aria-label={layout[index].label}>
+    match index {
+      0 => {
+        <TranscriptTable/>
+        <PracticeSlip/>
+        <EntryLine/>
+      }
+      1 => <Families/>
+      else => <Rechecks/>
+    }
+  </section>
 }
 
 view OpenSheet() {

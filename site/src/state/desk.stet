@@ -72,6 +72,11 @@ pub fn browse(step: Int) {
   if @correcting is none { browsing.move(step) }
 }
 
+pub fn point_at(id: Size) {
+  if @correcting is none { browsing.select(id) }
+  focus()
+}
+
 pub fn toggle_struck() {
   id = browsing.current else return
   is_struck = not store.entries[id].is_struck

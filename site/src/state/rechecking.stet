@@ -24,8 +24,11 @@ task hold_current {
   choose(@position)
 }
 
+// The list scrolls only for this key. In a narrow window, that takes the entry line out of sight.
 pub fn choose_next() {
-  if not @open.is_empty() { choose((@position + 1) % @open.size) }
+  if @open.is_empty() { return }
+  choose((@position + 1) % @open.size)
+  Window.reveal_row("errands", "{@position}")
 }
 
 pub fn mark_searched(times: Times) {

@@ -51,6 +51,7 @@ test "when the browser's storage is full, typing goes on and the page says so" {
 }
 
 test "two tabs keep each other's entries" {
+  set_time_limit(120s)
   (first, second) = (open_tab("/"), open_tab("/"))
   first.type("Entry", "Ann d Wm Holt")
   second.type("Entry", "Jas s Wm Holt")

@@ -8,7 +8,7 @@ pub view Families() {
 
   <header>
     <h2>"Families"</h2>
-    <p>{@grown.size.with_noun("family", "families")}</p>
+    <p class="tally">{@grown.size.with_noun("family", "families")}</p>
     <p class="legend end">
       <b class="kind-marriage">"◆"</b>" wed "<b class="kind-baptism">"●"</b>" baptized "
       <b class="kind-burial">"†"</b>" buried "<b class="kind-baptism">"○"</b>" undecided"

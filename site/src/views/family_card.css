@@ -21,3 +21,4 @@ text { font-size: 11px; text-anchor: middle }
 .unconfirmed .shape { fill: var(--paper) }
 .unconfirmed .cross { opacity: 0.45 }
 .unconfirmed text { fill: var(--muted-foreground); font-style: italic }
+.at-edge { text-anchor: end; translate: 1rem }

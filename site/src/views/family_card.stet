@@ -7,15 +7,14 @@ import ../state/store
 const lane_height = 12
 const burial_depth = 19
 
-// `current` is the entry to ring, and `children` go under the timeline.
-pub view FamilyCard(family: Family, current: Size? = none, children: view() = view() {}) {
+// `current` is the entry to ring.
+pub view FamilyCard(family: Family, current: Size? = none) {
   <article class="family" aria-label={family.title()}>
     <div class="title">
       <h3>{family.title()}</h3>
       <small>{family.children.size.with_noun("child", "children")}</small>
     </div>
     <Drawing timeline={Timeline(family, store.survey)} current={current}/>
-    children()
   </article>
 }
 
@@ -75,6 +74,6 @@ view Marker(dot: Dot, line: Int, is_current: Bool) {
       :marriage => <path class="shape" d="M0-6 6 0 0 6-6 0Z"/>
       :burial => <path class="shape cross" d="M0-6V6M-4-2H4"/>
     }
-    <text y="{label_y}">{dot.label}</text>
+    <text y="{label_y}" class.at-edge={dot.x > 93.0}>{dot.label}</text>
   </svg>
 }

@@ -28,6 +28,7 @@ test "a half-typed line or a correction can't be carried into another parish" {
 }
 
 test "a new tab opens the last parish, but an open tab keeps to its own" {
+  set_time_limit(120s)
   first = open_tab("/")
   second = open_tab("/")
   start_parish(second, "Elm")

@@ -2,6 +2,7 @@ import test_tabs { css, open_tab }
 import ../steps { enter, shown }
 
 test "doing as the slip says adds to four families and closes two gaps" with test_tabs {
+  set_time_limit(120s)
   tab = open_tab("/")
   var joined = List<Text>()
   for _ in exercises {

@@ -9,12 +9,6 @@ import ./key_button { KeyButton }
 pub view Rechecks() {
   live waiting = store.survey.rechecks.filter(it => it.status() == :not_transcribed)
 
-  task follow_current {
-    restart on rechecking.position
-
-    Window.reveal_row("errands", "{rechecking.position}")
-  }
-
   <header>
     <h2>"Recheck now"</h2>
     <p>{rechecking.open.size.with_noun("gap", "gaps")}</p>

@@ -5,7 +5,7 @@ import ./key_button { KeyButton }
 
 pub view TopBar() {
   <header class="top-bar">
-    <h1><Icon name={icons.feather}/>"Parish Register Rapid Entry"</h1>
+    <h1><Icon name={icons.feather}/><span>"Parish Register Rapid Entry"</span></h1>
     <div class="parish">
       <span class="name">{store.open.parish}</span>
       if store.is_sample { <span class="badge">"sample"</span> }
@@ -17,7 +17,7 @@ pub view TopBar() {
     </div>
     <Countdown/>
     <div class="tools">
-      <KeyButton command={:undo} label="Undo" class="ghost"/>
+      <KeyButton command={:undo} label="Undo decision" class="ghost"/>
       <KeyButton command={:export_text} label="Export" class="ghost"/>
       <KeyButton command={:help} label="Help" class="ghost"/>
     </div>

@@ -1,7 +1,7 @@
 .find { width: 11rem; margin-left: auto }
 .find :global(input) { width: 100%; min-width: 0; height: 1.8rem; min-height: 0 }
 
-.transcript { --background: var(--paper); flex: 1; min-height: 0; border: 0; border-top: 1px solid var(--rule); border-radius: 0; background: var(--paper) }
+.transcript { --row-background: var(--paper); flex: 1; margin: 0; min-height: 0; border: 0; border-top: 1px solid var(--rule); border-radius: 0; background: var(--paper) }
 .transcript :global(th) { height: auto; padding: 0.2rem 0.4rem; background: var(--paper); font-size: 0.7rem }
 .transcript :global(th:first-child), .entry-row td:first-child { padding-left: 0.8rem }
 
@@ -12,6 +12,11 @@
 .starts-page .page { color: var(--foreground); font-weight: 700 }
 .register abbr { color: var(--kind); font-weight: 600; text-decoration: none }
 .serial { text-align: right }
+
+/* The number's button covers its whole row. */
+.entry-row { position: relative }
+.serial button { display: inline; min-height: 0; color: inherit; font: inherit }
+.serial button::after { content: ""; position: absolute; inset: 0 }
 
 .typed { font: 0.78rem/18px var(--font-typed); letter-spacing: -0.03em; white-space: pre-wrap; overflow-wrap: anywhere }
 .unsure { color: var(--primary-text); font-weight: 700 }

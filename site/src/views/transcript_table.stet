@@ -48,10 +48,6 @@ view EntryRow(row: Row, starts_page: Bool) {
     class.starts-page={starts_page}
     class.struck={record.is_struck}
     aria-current={browsing.selected == record.id}
-    on.click={
-      browsing.select(record.id)
-      desk.focus()
-    }
   >
     <td class="page">{row.page}</td>
     <td class="year">{row.year}</td>
@@ -67,7 +63,17 @@ view EntryRow(row: Row, starts_page: Bool) {
         <small class="earlier">"was, on {was.place.reference()}: {was.text}"</small>
       }
     </td>
-    <td class="serial">"{row.number}"</td>
+    <td class="serial">
+      // The arrow keys do this, so Tab needn't stop at every row.
+      <button
+        class="plain"
+        tabindex="-1"
+        aria-label="Select entry {row.number}"
+        on.click={desk.point_at(record.id)}
+      >
+        "{row.number}"
+      </button>
+    </td>
   </tr>
 }
 

@@ -63,3 +63,10 @@ test "Find narrows what the arrows go through, until the next entry is typed" {
   enter(tab, "what a scrawl 12 +")
   expect tab.value("Find") == "" and shown(tab, ".flag") == ["not matched"]
 }
+
+test "a click selects an entry, and gives the cursor back" {
+  tab = open_tab("/")
+  tab.click("Select entry 52")
+  expect shown(tab, "{selected} .typed") == ["1oct Dan s Robt + Eleanor Smythe"]
+    and tab.is_focused("Entry")
+}
