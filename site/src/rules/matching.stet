@@ -3,6 +3,7 @@ import ./evidence { Evidence }
 import ./family { Family }
 import ./grouping { Grouping }
 import ./marks { Decision }
+import ./names { Name }
 import ./place { Kind }
 import ./records { Record }
 
@@ -79,9 +80,14 @@ fn propose(records: [Record], order: [Size], edit grouping: Grouping) -> List<Ma
   claim grouping.decisions == old grouping.decisions
   claim grouping.labels.size == old grouping.labels.size
 
-  var families = List<Family>(), matches = List<Match>()
+  var families = List<Family>(), matches = List<Match>(), by_surname = Map<Text, Namesakes>()
   for group in gather(records, order, grouping.labels).values() {
-    if join_best(records[group.id], families, edit grouping) is some((at, evidence)) {
+    surname = records[group.id].people?.surname else continue
+    edit namesakes = by_surname.get_or_insert(surname.written, Namesakes {})
+    namesakes.catch_up(surname, families)
+
+    ranked = rank(records[group.id], families, namesakes.positions, grouping.decisions)
+    if join_first(group.id, ranked, families, edit grouping) is some((at, evidence)) {
       matches.push(Match {
         entry: group.id,
         anchor: families[at].id,
@@ -100,26 +106,48 @@ fn propose(records: [Record], order: [Size], edit grouping: Grouping) -> List<Ma
   matches
 }
 
-// Of two families that fit equally, the one with the nearer last baptism is tried first. But an
-// entry that's alone because it was rejected comes last, or it would draw the rest away after it.
-fn join_best(record: Record, families: [Family], edit grouping: Grouping) -> (Size, Evidence)? {
+// The families with a surname like one spelling, out of the first `compared`. Comparing each
+// spelling with each family only once keeps a large parish quick.
+data Namesakes { positions: List<Size> = [], compared: Size = 0 }
+
+fn Namesakes.catch_up(edit self, surname: Name, families: [Family]) {
+  for at in @compared..families.size {
+    if names.compare(surname, families[at].surname) is not none { @positions.push(at) }
+  }
+
+  @compared = families.size
+}
+
+// Of two families that fit equally, the one with the nearer last baptism comes first. But an entry
+// that's alone because it was rejected comes last, or it would draw the rest away after it.
+fn rank(
+  record: Record,
+  families: [Family],
+  positions: [Size],
+  decisions: [Decision],
+) -> List<(Size, Evidence)> {
+  people = record.people else return []
+  fitting = positions.filter_map(at => some((at, try evidence.weigh(record, people, families[at]))))
+  fitting.sorted_by(((at, found)) => {
+    family = families[at]
+    is_outcast = family.members.size == 1
+      and decisions.any(it => it.verdict == :rejected and it.entry == family.id)
+    (-found.score, is_outcast, family.last_birth().months_until(record.date).abs())
+  })
+}
+
+// Joins the first of the ranked families that no rejection rules out.
+fn join_first(
+  entry: Size,
+  ranked: [(Size, Evidence)],
+  families: [Family],
+  edit grouping: Grouping,
+) -> (Size, Evidence)? {
   claim grouping.decisions == old grouping.decisions
   claim grouping.labels.size == old grouping.labels.size
 
-  people = try record.people
-  var candidates = List<(Size, Evidence)>()
-  for at, family in families {
-    if evidence.weigh(record, people, family) is some(found) { candidates.push((at, found)) }
-  }
-
-  candidates.sort_by(((at, found)) => {
-    is_outcast =
-      grouping.decisions.any(it => it.verdict == :rejected and families[at].members == [it.entry])
-    (-found.score, is_outcast, families[at].last_birth().months_until(record.date).abs())
-  })
-
-  for (at, found) in candidates {
-    if grouping.join(record.id, families[at].id) { return (at, found) }
+  for (at, found) in ranked {
+    if grouping.join(entry, families[at].id) { return (at, found) }
   }
 
   none

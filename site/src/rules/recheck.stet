@@ -1,7 +1,7 @@
 // Turns a gap into the pages to look through again.
 import ./gaps { Gap }
 import ./marks { Pages, Search }
-import ./place { PageNumber, Volume }
+import ./place { Kind, PageNumber, Volume }
 import ./records { Record }
 
 // `pages` are where the missing entry should be, and `open` is what's left of them to search.
@@ -31,7 +31,7 @@ spec fn lists(ranges: [Pages], volume: Int, page: Int) -> Bool {
   any it in ranges { it.volume == volume and it.first <= page <= it.last }
 }
 
-pub fn plan(gap: Gap, records: [Record], searches: [Search]) -> Recheck {
+pub fn plan(gap: Gap, all_signposts: [Signpost], searches: [Search]) -> Recheck {
   // The pages that are left out are exactly those that have been searched twice.
   claim every volume: Int {
     every page: Int {
@@ -41,18 +41,13 @@ pub fn plan(gap: Gap, records: [Record], searches: [Search]) -> Recheck {
   }
 
   // No page is overlooked that has an entry of the missing kind from the time of the gap.
-  claim every it in records {
-    is_in_gap = it.date.latest() >= gap.from.earliest() and it.date.earliest() <= gap.to.latest()
-    if is_in_gap and not it.is_struck and it.place.kind == gap.missing_kind() {
-      lists(result.pages, it.place.volume, it.place.page)
-    }
+  claim every it in all_signposts {
+    is_in_gap = it.latest >= gap.from.earliest() and it.earliest <= gap.to.latest()
+    if is_in_gap and it.kind == gap.missing_kind() { lists(result.pages, it.volume, it.page) }
   }
 
   kind = gap.missing_kind()
-  signposts = records.filter_map(it => {
-    if it.is_struck or it.place.kind != kind { none } else { some(signpost_of(it)) }
-  })
-
+  signposts = all_signposts.filter(it => it.kind == kind)
   (from, to) = (gap.from.earliest(), gap.to.latest())
   pages = pages_between(signposts, from, to)
   is_covered = signposts.any(it => it.earliest <= from) and signposts.any(it => it.latest >= to)
@@ -60,13 +55,15 @@ pub fn plan(gap: Gap, records: [Record], searches: [Search]) -> Recheck {
 }
 
 // An entry shows roughly what date its page had reached.
-data Signpost { volume: Volume, page: PageNumber, earliest: Int, latest: Int }
+pub data Signpost { kind: Kind, volume: Volume, page: PageNumber, earliest: Int, latest: Int }
 
 fn Signpost.is_within(self, from: Int, to: Int) -> Bool { @latest >= from and @earliest <= to }
 
-fn signpost_of(record: Record) -> Signpost {
+pub fn signpost_of(record: Record) -> Signpost? {
+  if record.is_struck { return none }
   (place, date) = (record.place, record.date)
   Signpost {
+    kind: place.kind,
     volume: place.volume,
     page: place.page,
     earliest: date.earliest(),

@@ -8,7 +8,7 @@ fn planned(lines: Str) -> Recheck {
   notebook = notebook_of("Test", lines)
   (from, to) = (Date { year: 1762, month: 6, day: 1 }, Date { year: 1765, month: 6, day: 1 })
   gap = Gap { sign: :name_reused("John"), family: 0, parents: "Holt", from, to, entries: [] }
-  plan(gap, records.read_all(notebook.transcript), notebook.searches())
+  plan(gap, records.read_all(notebook.transcript).filter_map(signpost_of), notebook.searches())
 }
 
 const burials = "v3 d p1 1758 A B\np2 1761 A B\np5 1763 A B\np7 1766 A B\np9 1770 A B"

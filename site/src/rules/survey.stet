@@ -23,7 +23,9 @@ pub fn Survey.new(notebook: Notebook) -> Survey {
   all = records.read_all(notebook.transcript)
   assembly = matching.assemble(all, notebook.decisions())
   searches = notebook.searches()
-  rechecks = assembly.families.flat_map(gaps.find).map(gap => recheck.plan(gap, all, searches))
+  signposts = all.filter_map(recheck.signpost_of)
+  rechecks =
+    assembly.families.flat_map(gaps.find).map(gap => recheck.plan(gap, signposts, searches))
 
   Survey {
     records: all,
