@@ -36,11 +36,13 @@ pub fn read(entry: Entry, earlier: [Record]) -> Record {
 
   parts = line.split(entry.wording.text)
   place = entry.wording.place
-  above = readable_above(entry.above, earlier)
+  dated =
+    nearest_above(entry.above, earlier, it => it.people is not none or it.date.month is not none)
+  above = nearest_above(entry.above, earlier, it => it.people is not none)
   record = Record {
     id: earlier.size,
     place,
-    date: dates.resolve(parts.date, place.year, above?.date),
+    date: dates.resolve(parts.date, place.year, dated?.date),
     above: entry.above,
     is_struck: entry.is_struck,
   }
@@ -53,10 +55,10 @@ pub fn read(entry: Entry, earlier: [Record]) -> Record {
 }
 
 // A ditto looks past a remark such as ", foot of page torn".
-fn readable_above(first: Size?, records: [Record]) -> read Record? {
+fn nearest_above(first: Size?, records: [Record], suits: fn(Record) -> Bool) -> read Record? {
   var next = first, limit = records.size
   while next is some(id) and id < limit {
-    if records[id].people is not none { return records[id] }
+    if suits(records[id]) { return records[id] }
     (next, limit) = (records[id].above, id)
   }
 

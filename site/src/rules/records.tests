@@ -64,3 +64,8 @@ test "any run of signs is read, or has a problem" (kind: Kind, picks: List<u8>) 
     expect not record.sentence().is_empty()
   }
 }
+
+test "a day takes its month from an entry whose names couldn't be read" {
+  records = read_lines(:baptism, [john, "2may, torn away", `9 Ann d "`])
+  expect records[2].sentence() == "Ann, daughter of Wm and Mary Hartley, baptized 9 May 1760"
+}
