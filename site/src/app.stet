@@ -2,6 +2,7 @@ import extra/panes { Pane, Panes }
 import widgets/shortcuts
 import widgets/tooltips
 import ./state/commands
+import ./state/store
 import ./views/entry_line { EntryLine }
 import ./views/export_dialog { ExportDialog }
 import ./views/families { Families }
@@ -33,6 +34,7 @@ view Page() {
 
   <div class="desk" class.stacked={not @is_wide} on.keydown={commands.press(event)}>
     <TopBar/>
+    <StorageWarning/>
     <main>
       if @is_wide {
         <Panes panes={layout}>
@@ -59,6 +61,18 @@ view Column(index: Int) {
       else => <Rechecks/>
     }
   </section>
+}
+
+view StorageWarning() {
+  if store.has_save_failed {
+    <p class="alert danger" role="alert">
+      "This browser hasn't saved your latest work. Export it before you close the page."
+    </p>
+  } else if store.is_unreadable {
+    <p class="alert danger" role="alert">
+      "The work that was saved here can't be read, so this is the sample. It hasn't been erased."
+    </p>
+  }
 }
 
 view OpenSheet() {

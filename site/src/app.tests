@@ -33,3 +33,11 @@ test "random use doesn't break the page" {
   set_time_limit(180s)
   open_tab("/").run_random_steps(40)
 }
+
+test "saved work that can't be read is reported, and set aside" {
+  tab = open_tab("/")
+  tab.store(:unsent, "shelf", "junk")
+  expect tab.has_text(css(".alert"), "can't be read")
+  enter(tab, "Ann d Wm Holt")
+  expect tab.stored(:unsent, "shelf.unread") == "junk"
+}

@@ -6,7 +6,10 @@ import ../rules/shelf { Shelf }
 import ../rules/survey { Survey }
 
 // The :unsent area outlasts a crash, which matters for work that took a day's travel.
-live saved = storage.slot("shelf", Shelf(sample.notebook()), area: :unsent)
+live saved = storage.slot("shelf", Shelf(sample.notebook()), area: :unsent, shows_notice: false)
+
+pub live has_save_failed = @saved.has_failed
+pub live is_unreadable = @saved.is_unreadable
 
 // A new tab starts at the parish that was opened last, and from then on keeps to its own.
 live last_opened = storage.slot("last-parish", 0)

@@ -43,9 +43,10 @@ test "when the browser's storage is full, typing goes on and the page says so" {
   tab = open_tab("/")
   tab.set_storage_full(true)
   enter(tab, "Ann d Wm Holt\nJas s Wm Holt")
-  expect tab.is_visible("55 entries") and tab.screen().contains("saved")
+  expect tab.is_visible("55 entries") and tab.has_text(css(".alert"), "hasn't saved")
   tab.set_storage_full(false)
   enter(tab, "Tho s Wm Holt")
+  expect tab.count(css(".alert")) == 0
   tab.reload()
   expect tab.is_visible("56 entries")
 }
