@@ -21,7 +21,7 @@
 
 body { background: var(--desk) }
 h1, h2, h3, p { margin: 0 }
-button:not(.primary, .ghost, .plain, .icon) { border: 1px solid var(--rule); background: var(--paper) }
+.desk button:not(.primary, .ghost, .plain, .icon) { border: 1px solid var(--rule); background: var(--paper) }
 
 .kind-baptism { --kind: var(--baptism) }
 .kind-marriage { --kind: var(--marriage) }

@@ -16,7 +16,7 @@ import ./views/transcript_table { TranscriptTable }
 const layout = [
   Pane { label: "Transcription", least: 380 },
   Pane { label: "Families", least: 340 },
-  Pane { label: "Recheck", size: 310, least: 280 },
+  Pane { label: "Recheck", size: 300, least: 280 },
 ]
 
 // Below this width, the columns are stacked.

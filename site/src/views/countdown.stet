@@ -1,6 +1,7 @@
 // How long there is until the archive closes.
 import storage
 import time
+import ../state/desk
 
 const urgent_minutes = 15
 
@@ -21,7 +22,13 @@ pub view Countdown() {
   <div class="countdown">
     <label>
       "Archive closes"
-      <input id="closing" type="time" value={@closing.value} on.change={@closing.set(value)}/>
+      <input
+        id="closing"
+        type="time"
+        value={@closing.value}
+        on.change={@closing.set(value)}
+        on.keydown.enter.prevent={desk.focus()}
+      />
     </label>
     if @closing.value is some(at) {
       left = at.ms_since_midnight() / 60_000 - @now

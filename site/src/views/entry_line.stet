@@ -7,6 +7,8 @@ import ../state/desk
 import ../state/store
 import ./key_button { KeyButton }
 
+const example = "3apr John s Wm + Mary Hartley, weaver"
+
 pub view EntryLine() {
   <form class="entry" class.correcting={desk.correcting is not none} on.submit={desk.enter()}>
     <div class="above">
@@ -17,7 +19,7 @@ pub view EntryLine() {
       id="line"
       aria-label="Entry"
       aria-describedby="reading"
-      placeholder="3apr John s Wm + Mary Hartley, weaver"
+      placeholder={if store.open.position.volume is none { "v1 p1 1753" } else { example }}
       autofocus
       autocomplete="off"
       autocapitalize="off"

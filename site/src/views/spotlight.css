@@ -17,3 +17,4 @@
 .buttons { display: flex; flex-wrap: wrap; align-items: center; gap: 0.3rem }
 .buttons:empty { display: none }
 .count { margin-left: auto }
+.badge { float: right }

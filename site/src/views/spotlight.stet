@@ -38,6 +38,10 @@ pub view Spotlight() {
 view Question(asked: Match, record: Record) {
   strength = if asked.evidence.is_likely() { "Likely" } else { "Possible" }
 
+  // Someone in the habit of Enter and then Alt+A has to see that this isn't about her last line.
+  if browsing.current is some(id) and asked.anchor != id and not asked.members.has(id) {
+    <span class="badge warning">"an earlier entry"</span>
+  }
   <p class="eyebrow">"{strength} match · {number(record.id)} · {record.place.reference()}"</p>
   <p class="subject">{record.sentence()}</p>
   <p class="reasons">

@@ -64,3 +64,10 @@ test "striking out an entry takes it out of its family" {
   expect shown(tab, `.all-families [aria-label="John & Betty Hartley"] .kind-baptism`) == ["Wm"]
   expect shown(tab, ".count") == ["1 of 2"]
 }
+
+test "a match that isn't about the last line says so" {
+  tab = open_tab("/")
+  expect not tab.is_visible("an earlier entry")
+  enter(tab, "Ann d Job Abbot")
+  expect tab.is_visible("an earlier entry")
+}

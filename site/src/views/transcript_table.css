@@ -1,7 +1,7 @@
 .find { width: 11rem; margin-left: auto }
 .find :global(input) { width: 100%; min-width: 0; height: 1.8rem; min-height: 0 }
 
-.transcript { --row-background: var(--paper); flex: 1; margin: 0; min-height: 0; border: 0; border-top: 1px solid var(--rule); border-radius: 0; background: var(--paper) }
+.transcript { --row-background: var(--paper); flex: 1; margin: 0; padding: 0; min-height: 0; border: 0; border-top: 1px solid var(--rule); border-radius: 0; background: var(--paper) }
 .transcript :global(th) { height: auto; padding: 0.2rem 0.4rem; background: var(--paper); font-size: 0.7rem }
 .transcript :global(th:first-child), .entry-row td:first-child { padding-left: 0.8rem }
 
