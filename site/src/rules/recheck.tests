@@ -47,3 +47,10 @@ test "years that aren't transcribed have no pages yet" {
 test "a gap isn't exhausted while some of its years are still to be transcribed" {
   expect planned("v3 d p2 1761 A B\np3 1763 A B\nnil p2-3 twice").status() == :not_transcribed
 }
+
+test "an entry that's struck out doesn't date its page" {
+  var notebook = notebook_of("Test", burials)
+  notebook.apply(:strike(1, true))
+  expect records.read_all(notebook.transcript).filter_map(signpost_of).map(it => it.page)
+    == [1, 5, 7, 9]
+}

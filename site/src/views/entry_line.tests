@@ -60,3 +60,11 @@ test "two tabs keep each other's entries" {
   second.press("enter")
   expect first.is_visible("55 entries") and second.is_visible("55 entries")
 }
+
+test "where a line will turn to shows before Enter, and stays after it" {
+  tab = open_tab("/")
+  tab.type("Entry", "v3")
+  expect shown(tab, ".position li") == ["vol. 3", "page 6", "year 1781", "burials"]
+  tab.press("enter")
+  expect shown(tab, ".position b") == ["3", "6", "1781"] and tab.is_visible("53 entries")
+}

@@ -71,3 +71,9 @@ test "a match that isn't about the last line says so" {
   enter(tab, "Ann d Job Abbot")
   expect tab.is_visible("an earlier entry")
 }
+
+test "a match on the father alone is only possible" {
+  tab = open_tab("/")
+  enter(tab, "1dec Ruth d Robt Smith")
+  expect shown(tab, ".spotlight .eyebrow") == ["Possible match · no. 54 · v1 p13"]
+}
