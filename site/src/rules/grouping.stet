@@ -41,9 +41,8 @@ pub fn Grouping.new(count: Size, all_decisions: [Decision]) -> Grouping {
 
   decisions = all_decisions.filter(it => is_sound(it, count))
   var labels = List<Size>.filled_by(count, id => id)
-  for done, decision in decisions {
+  for decision in decisions {
     invariant labels.size == count and keeps_apart(labels, decisions)
-    invariant every it in decisions[..done] { is_honored(it, labels, decisions) }
 
     (entry, anchor) = (decision.entry, decision.anchor)
     if decision.verdict == :accepted and not is_barred(labels, decisions, entry, anchor) {

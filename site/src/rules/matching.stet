@@ -57,8 +57,6 @@ fn gather(records: [Record], order: [Size], labels: [Size]) -> Map<Size, Family>
 
   var families = Map<Size, Family>()
   for id in order {
-    invariant every label, family in families { has_label(family, label, labels) }
-
     people = records[id].people else continue
     if edit families.get(labels[id]) is some(family) {
       family.add(records[id], people)

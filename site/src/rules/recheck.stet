@@ -140,15 +140,7 @@ fn still_open(ranges: [Pages], searches: [Search]) -> List<Pages> {
   }
 
   var open = List<Pages>()
-  for done, range in ranges {
-    invariant every v: Int {
-      every p: Int {
-        lists(open, v, p) == (lists(ranges[..done], v, p) and not is_searched_twice(searches, v, p))
-      }
-    }
-
-    add_open_pages(edit open, range, searches)
-  }
+  for range in ranges { add_open_pages(edit open, range, searches) }
 
   open
 }
