@@ -70,6 +70,10 @@ pub fn heading_of(place: Place) -> Heading {
 }
 
 pub fn Notebook.decisions(self) -> List<Decision> {
+  claim every mark in @marks {
+    if mark is :decided(decision) { result.has(decision) }
+  }
+
   @marks.filter_map(mark => if mark is :decided(decision) { some(decision) } else { none })
 }
 
