@@ -21,7 +21,11 @@
 
 body { background: var(--desk) }
 h1, h2, h3, p { margin: 0 }
-.desk button:not(.primary, .ghost, .plain, .icon) { border: 1px solid var(--rule); background: var(--paper) }
+
+.desk button:not(.primary, .ghost, .plain, .icon) {
+  border: 1px solid var(--rule);
+  background: var(--paper);
+}
 
 .kind-baptism { --kind: var(--baptism) }
 .kind-marriage { --kind: var(--marriage) }
@@ -43,11 +47,36 @@ h1, h2, h3, p { margin: 0 }
 }
 
 .column > header h2 { font: 700 1.2rem var(--font-heading) }
-.column > header p { overflow: hidden; white-space: nowrap; text-overflow: ellipsis; color: var(--muted-foreground); font-size: 0.8rem }
 
-.scroller { flex: 1; min-height: 0; padding: 0 0.8rem 0.8rem; overflow-y: auto; outline-offset: -2px }
-.nothing { padding: 0.8rem 0; color: var(--muted-foreground); font: italic 1rem/1.35 var(--font-heading) }
-.eyebrow { color: var(--muted-foreground); font-size: 0.72rem; font-weight: 700; letter-spacing: 0.03em }
+.column > header p {
+  overflow: hidden;
+  white-space: nowrap;
+  text-overflow: ellipsis;
+  color: var(--muted-foreground);
+  font-size: 0.8rem;
+}
+
+.scroller {
+  flex: 1;
+  min-height: 0;
+  padding: 0 0.8rem 0.8rem;
+  overflow-y: auto;
+  outline-offset: -2px;
+}
+
+.nothing {
+  padding: 0.8rem 0;
+  color: var(--muted-foreground);
+  font: italic 1rem/1.35 var(--font-heading);
+}
+
+.eyebrow {
+  color: var(--muted-foreground);
+  font-size: 0.72rem;
+  font-weight: 700;
+  letter-spacing: 0.03em;
+}
+
 .spaced { padding-bottom: 0.5rem }
 
 dialog { background: var(--paper) }

@@ -3,7 +3,18 @@
 .caption b { color: var(--foreground) }
 
 .strip { display: flex; gap: 1px; margin: 0.1rem 0 0.35rem }
-.strip span { flex: 1; min-width: 0; max-width: 1.5rem; height: 18px; border-radius: 2px; font-size: 10px; line-height: 18px; text-align: center }
+
+.strip span {
+  flex: 1;
+  min-width: 0;
+  max-width: 1.5rem;
+  height: 18px;
+  border-radius: 2px;
+  font-size: 10px;
+  line-height: 18px;
+  text-align: center;
+}
+
 .crowded { gap: 0 }
 .crowded span { border-radius: 0; font-size: 0 }
 
@@ -11,7 +22,18 @@
 .transcribed { background: var(--rule) }
 .to_recheck { background: light-dark(#f3c56b, #7a5516) }
 .current { background: var(--gap-ink); color: var(--paper) }
-.searched_twice { background: repeating-linear-gradient(135deg, light-dark(#b9c7b0, #44523d) 0 2px, var(--paper) 2px 4px) }
+
+.searched_twice {
+  background: repeating-linear-gradient(135deg, light-dark(#b9c7b0, #44523d) 0 2px, var(--paper) 2px 4px);
+}
 
 .shades { display: flex; flex-wrap: wrap; gap: 0 0.6rem; color: var(--muted-foreground) }
-.shades i { display: inline-block; width: 0.7rem; height: 0.7rem; margin-right: 0.2rem; border-radius: 2px; vertical-align: -1px }
+
+.shades i {
+  display: inline-block;
+  width: 0.7rem;
+  height: 0.7rem;
+  margin-right: 0.2rem;
+  border-radius: 2px;
+  vertical-align: -1px;
+}

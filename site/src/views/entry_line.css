@@ -12,7 +12,14 @@
 ul { display: flex; flex-wrap: wrap; margin: 0; padding: 0; list-style: none }
 li { margin: 0 }
 
-.above { display: flex; flex-wrap: wrap; align-items: center; justify-content: space-between; gap: 0.3rem }
+.above {
+  display: flex;
+  flex-wrap: wrap;
+  align-items: center;
+  justify-content: space-between;
+  gap: 0.3rem;
+}
+
 .position { gap: 0.25rem; font-size: 0.8rem }
 .position li { padding: 0.1rem 0.5rem; border-radius: 1rem; background: var(--desk) }
 .position .missing { background: var(--gap-wash); color: var(--gap-ink) }
@@ -28,6 +35,14 @@ input { width: 100%; height: 2.6rem; font: 1rem var(--font-typed) }
 .signs { gap: 0.2rem 0.7rem; color: var(--muted-foreground); font-size: 0.75rem }
 .signs kbd { color: var(--foreground); font-family: var(--font-typed) }
 
-.below { display: flex; flex-wrap: wrap; align-items: center; gap: 0.3rem; min-height: 1.8rem; font-size: 0.8rem }
+.below {
+  display: flex;
+  flex-wrap: wrap;
+  align-items: center;
+  gap: 0.3rem;
+  min-height: 1.8rem;
+  font-size: 0.8rem;
+}
+
 .below > b { margin-right: auto }
 .correcting input { background: var(--gap-wash) }

@@ -1,4 +1,11 @@
-.family { display: block; padding: 0.45rem 0.7rem 0.3rem; border: 1px solid var(--rule); border-radius: var(--radius); background: var(--paper) }
+.family {
+  display: block;
+  padding: 0.45rem 0.7rem 0.3rem;
+  border: 1px solid var(--rule);
+  border-radius: var(--radius);
+  background: var(--paper);
+}
+
 .title { display: flex; align-items: baseline; justify-content: space-between; gap: 0.5rem }
 h3 { font: 700 1rem var(--font-heading); overflow-wrap: anywhere }
 small { color: var(--muted-foreground); white-space: nowrap }

@@ -1,7 +1,21 @@
 .next { margin-left: auto }
 
-.errand { position: relative; display: grid; gap: 0.15rem; padding: 0.5rem 0.7rem; border: 1px solid var(--rule); border-radius: var(--radius); background: var(--paper); overflow-wrap: anywhere }
-.errand[aria-current="true"] { border-color: var(--gap-ink); background: color-mix(in srgb, var(--gap-wash) 45%, var(--paper)) }
+.errand {
+  position: relative;
+  display: grid;
+  gap: 0.15rem;
+  padding: 0.5rem 0.7rem;
+  border: 1px solid var(--rule);
+  border-radius: var(--radius);
+  background: var(--paper);
+  overflow-wrap: anywhere;
+}
+
+.errand[aria-current="true"] {
+  border-color: var(--gap-ink);
+  background: color-mix(in srgb, var(--gap-wash) 45%, var(--paper));
+}
+
 .errand h3 { color: var(--gap-ink); font: 700 1.05rem var(--font-typed) }
 .choose { color: inherit; font: inherit }
 .errand:not([aria-current="true"]) .choose::after { content: ""; position: absolute; inset: 0 }
@@ -12,4 +26,11 @@
 
 .log { margin-top: 0.6rem }
 .log ul { margin: 0.2rem 0 0; padding: 0; list-style: none }
-.log li { margin: 0; padding: 0.3rem 0; border-top: 1px solid var(--rule); font-size: 0.8rem; overflow-wrap: anywhere }
+
+.log li {
+  margin: 0;
+  padding: 0.3rem 0;
+  border-top: 1px solid var(--rule);
+  font-size: 0.8rem;
+  overflow-wrap: anywhere;
+}

@@ -10,7 +10,11 @@
   background: color-mix(in srgb, var(--rule) 45%, var(--desk));
 }
 
-.asking { border-color: var(--primary-text); background: color-mix(in srgb, var(--primary) 7%, var(--paper)) }
+.asking {
+  border-color: var(--primary-text);
+  background: color-mix(in srgb, var(--primary) 7%, var(--paper));
+}
+
 .asking .eyebrow { color: var(--primary-text) }
 .subject { font: 1.1rem/1.3 var(--font-heading); overflow-wrap: anywhere }
 .reasons, .count { color: var(--muted-foreground); font-size: 0.8rem; overflow-wrap: anywhere }

@@ -10,10 +10,24 @@
   color-scheme: dark;
 }
 
-h1 { display: flex; align-items: center; gap: 0.4rem; font: 700 1.15rem var(--font-heading); letter-spacing: 0 }
+h1 {
+  display: flex;
+  align-items: center;
+  gap: 0.4rem;
+  font: 700 1.15rem var(--font-heading);
+  letter-spacing: 0;
+}
+
 .tools { display: flex; margin-left: auto }
 .parish { display: flex; align-items: center; gap: 0.5rem; min-width: 0 }
-.name { max-width: 18rem; overflow: hidden; font: italic 1.05rem var(--font-heading); text-overflow: ellipsis; white-space: nowrap }
+
+.name {
+  max-width: 18rem;
+  overflow: hidden;
+  font: italic 1.05rem var(--font-heading);
+  text-overflow: ellipsis;
+  white-space: nowrap;
+}
 
 /* A small laptop keeps the bar to one row, so that the transcript has the height. */
 @media (1010px <= width < 1340px) {
