@@ -41,8 +41,9 @@ fn of_entry(notebook: Notebook, all: [Record], id: Size, take wording: Wording) 
   if record.problem is some(problem) {
     Preview {
       position,
-      message: "This will be kept, but not matched. {problem.advice}",
-      is_warning: true,
+      message: "So far, this would be kept but not matched. {problem.advice}",
+      // Every line lacks its names while it's being typed, so that's no cause for alarm.
+      is_warning: problem is not :no_names | :no_surname,
     }
   } else if all.first_where(other => is_repeat(record, other)) is some(other) {
     message = "{record.sentence()}. That's the same as {records.number(other.id)}."

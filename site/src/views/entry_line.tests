@@ -68,3 +68,11 @@ test "where a line will turn to shows before Enter, and stays after it" {
   tab.press("enter")
   expect shown(tab, ".position b") == ["3", "6", "1781"] and tab.is_visible("53 entries")
 }
+
+test "a line that's wrong is a caution, but not one that's only unfinished" {
+  tab = open_tab("/")
+  tab.type("Entry", "3apr Ann d Wm")
+  expect tab.count(css(".caution")) == 0
+  tab.type("Entry", "Ann d Wm Holt 3apr")
+  expect tab.count(css(".caution")) == 1
+}
