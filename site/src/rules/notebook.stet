@@ -3,7 +3,7 @@ import json { Json }
 import ./line { Heading }
 import ./marks { Decision, Mark, Search }
 import ./place { Place }
-import ./transcript { Transcript, keeps }
+import ./transcript { Transcript, Wording, keeps }
 
 pub type Change =
   | add(text: Text, place: Place)
@@ -27,19 +27,52 @@ pub Notebook is Json
 pub fn Notebook.new(parish: Str) -> Notebook { Notebook { parish } }
 
 pub fn Notebook.apply(edit self, change: Change) {
+  spec was = old @transcript.entries
+
   // Making or undoing a match or a search doesn't touch the transcript.
   claim if change is :mark(_) | :unmark(_) | :turn_to(_) { identical(@transcript, old @transcript) }
+
+  // Only adding makes an entry.
+  claim @transcript.entries.size == was.size + (if change is :add(_, _) { 1 } else { 0 })
   claim if change is :add(text, place) {
-    @transcript.entries.size == old @transcript.entries.size + 1
-      and @transcript.entries.last() is some(entry)
+    @transcript.entries.last() is some(entry)
       and entry.wording.text == text
       and entry.wording.place == place
+      and not entry.is_struck
   }
 
   // Only a correction of an entry changes the wording or the page that it shows.
-  claim every id, entry in old @transcript.entries {
-    (change is :correct(corrected, _, _) and corrected == id)
-      or @transcript.entries[id].wording == entry.wording
+  claim every id, entry in was {
+    @transcript.entries[id].wording == match change {
+      :correct(corrected, text, place) if corrected == id => Wording { text, place }
+      else => entry.wording
+    }
+  }
+
+  // Only the entry that's named is struck out or restored, and never by a correction.
+  claim every id, entry in was {
+    @transcript.entries[id].is_struck == match change {
+      :strike(struck, is_struck) if struck == id => is_struck
+      else => entry.is_struck
+    }
+  }
+
+  // A new mark goes last, an undo takes away just that mark, and nothing else touches the marks.
+  claim match change {
+    :mark(mark) => @marks == old @marks + [mark]
+    :unmark(mark) => is_undone(mark, old @marks, @marks)
+    else => @marks == old @marks
+  }
+
+  // What carries forward is the newest entry's place, until she turns to another.
+  claim match change {
+    :add(_, place) => is_at(@position, place)
+    :correct(id, _, place)
+        if id == was.size - 1 and is_at(old @position, was[id].wording.place) => {
+      is_at(@position, place)
+    }
+    :turn_to(position) => @position == position
+    else => @position == old @position
   }
 
   match change {
@@ -63,6 +96,21 @@ pub fn Notebook.apply(edit self, change: Change) {
       _ = @marks.remove(at)
     }
   }
+}
+
+// Whether `now` is `was` without the latest mark that equals this one, if there is one.
+spec fn is_undone(mark: Mark, was: [Mark], now: [Mark]) -> Bool {
+  if not was.has(mark) { return now == was }
+  any at in 0..was.size {
+    was[at] == mark and not was[at + 1..].has(mark) and now == was[..at] + was[at + 1..]
+  }
+}
+
+spec fn is_at(position: Heading, place: Place) -> Bool {
+  position.volume == place.volume
+    and position.page == place.page
+    and position.year == place.year
+    and position.kind == place.kind
 }
 
 pub fn heading_of(place: Place) -> Heading {

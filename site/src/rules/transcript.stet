@@ -38,6 +38,7 @@ pub fn Transcript.add(edit self, text: Str, place: Place) {
   claim @entries[..old @entries.size] == old @entries
   claim @entries[old @entries.size].wording.text == text
   claim @entries[old @entries.size].wording.place == place
+  claim not @entries[old @entries.size].is_struck and @entries[old @entries.size].earlier.is_empty()
 
   above = @entry_above(@entries.size, place)
   @entries.push(Entry { wording: Wording { text, place }, above })
@@ -48,6 +49,7 @@ pub fn Transcript.correct(edit self, id: Size, text: Str, place: Place) {
   require id < @entries.size
   claim @entries.size == old @entries.size
   claim @entries[id].wording.text == text and @entries[id].wording.place == place
+  claim @entries[id].is_struck == old @entries[id].is_struck
   claim every other in 0..@entries.size { other == id or @entries[other] == old @entries[other] }
 
   was = copy @entries[id].wording
@@ -62,7 +64,8 @@ pub fn Transcript.correct(edit self, id: Size, text: Str, place: Place) {
 pub fn Transcript.set_struck(edit self, id: Size, is_struck: Bool) {
   require id < @entries.size
   claim @entries.size == old @entries.size
-  claim every n in 0..@entries.size { @entries[n].wording == old @entries[n].wording }
+  claim @entries[id] == Entry { ..old @entries[id], is_struck }
+  claim every other in 0..@entries.size { other == id or @entries[other] == old @entries[other] }
 
   @entries[id].is_struck = is_struck
 }
