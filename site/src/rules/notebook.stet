@@ -20,11 +20,16 @@ pub type Notebook {
   pub readonly position: Heading = Heading {},
   pub readonly marks: List<Mark> = [],
 }
-  claim every method { keeps(old @transcript, @transcript) }
+  claim every method { @parish == old @parish and keeps(old @transcript, @transcript) }
 
 pub Notebook is Json
 
-pub fn Notebook.new(parish: Str) -> Notebook { Notebook { parish } }
+pub fn Notebook.new(parish: Str) -> Notebook {
+  claim result.parish == parish and result.position == Heading {}
+  claim result.transcript.entries.is_empty() and result.marks.is_empty()
+
+  Notebook { parish }
+}
 
 pub fn Notebook.apply(edit self, change: Change) {
   spec was = old @transcript.entries

@@ -15,8 +15,23 @@ pub fn Shelf.new(take first: Notebook) -> Shelf { Shelf { notebooks: [first] } }
 
 // Returns the new notebook's position.
 pub fn Shelf.start_parish(edit self, name: Str) -> Size {
+  claim result == old @notebooks.size and @notebooks == old @notebooks + [Notebook(name)]
+
   @notebooks.push(Notebook(name))
   @notebooks.size - 1
 }
 
-pub fn Shelf.apply(edit self, at: Size, change: Change) { @notebooks[at].apply(change) }
+pub fn Shelf.apply(edit self, at: Size, change: Change) {
+  // The change is made once, to that parish alone, so all that Notebook.apply claims holds here.
+  claim @notebooks.size == old @notebooks.size
+  claim @notebooks[at] == changed(old @notebooks[at], change)
+  claim every other, was in old @notebooks { other == at or identical(@notebooks[other], was) }
+
+  @notebooks[at].apply(change)
+}
+
+// A claim can't call a method that edits, so it calls this.
+fn changed(take notebook: Notebook, change: Change) -> Notebook {
+  notebook.apply(change)
+  notebook
+}

@@ -36,3 +36,30 @@ test "a new tab opens the last parish, but an open tab keeps to its own" {
   first.reload()
   expect first.is_visible("54 entries") and open_tab("/").is_visible("0 entries")
 }
+
+test "each tab's entries, strikes and marks are saved in its own parish, and in no other" {
+  set_time_limit(120s)
+  (elm, oak) = (open_tab("/"), open_tab("/"))
+  start_parish(elm, "Elm")
+  start_parish(oak, "Oak")
+  enter(elm, "v1 p1 1760 Ann d Wm Holt")
+  enter(oak, "v2 p5 1800 Jas s Tho Lee")
+  enter(elm, "1762 Ruth d Wm Holt")
+  enter(oak, "1802 Job s Tho Lee")
+  elm.press("alt+r")
+  enter(oak, "nil p6 any Lee")
+  elm.press("alt+z")
+  oak.press("alt+x")
+  for tab in [elm, oak] { tab.reload() }
+
+  expect shown(elm, ".typed") == ["v1 p1 1760 Ann d Wm Holt", "1762 Ruth d Wm Holt"]
+  expect shown(elm, ".count") == ["1 of 1"] and elm.count(css(".struck, .fruitless")) == 0
+  expect shown(oak, ".typed") == ["v2 p5 1800 Jas s Tho Lee", "1802 Job s Tho Lee"]
+  expect shown(oak, ".struck .typed") == ["1802 Job s Tho Lee"]
+  expect shown(oak, ".fruitless li") == ["v2 p6, searched once: any Lee"]
+
+  elm.press("alt+p")
+  elm.click("St Oswald, Cold Harrow (sample)")
+  expect elm.is_visible("53 entries") and shown(elm, ".count") == ["1 of 3"]
+  expect elm.count(css(".struck")) == 0 and elm.count(css(".fruitless li")) == 2
+}
