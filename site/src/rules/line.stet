@@ -37,7 +37,18 @@ pub fn split(text: Str) -> Line {
 fn words_of(body: Str) -> List<Text> {
   plain = body.replace("“", "\"").replace("”", "\"").replace("&", "+")
   spaced = plain.replace("+", " + ").replace("\"", " \" ")
-  unicode.words(spaced).map(word => "{word}")
+
+  var words = List<Text>()
+  for word in unicode.words(spaced) {
+    // "p 14" is one word. A capital P is left alone, since it may be an initial before an age.
+    if words.last() is some("v" | "v." | "p" | "p.") and word.bytes is ['0'..='9', ..] {
+      words[words.size - 1].add(word)
+    } else {
+      words.push(word)
+    }
+  }
+
+  words
 }
 
 // Returns how many words it used, which is two for a date such as "3 apr".

@@ -20,7 +20,9 @@ pub type Notebook {
   pub readonly position: Heading = Heading {},
   pub readonly marks: List<Mark> = [],
 }
-  claim every method { @parish == old @parish and keeps(old @transcript, @transcript) }
+  claim every method {
+    @parish == old @parish and keeps(old @transcript, @transcript)
+  }
 
 pub Notebook is Json
 

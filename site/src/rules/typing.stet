@@ -103,7 +103,7 @@ fn read_search(text: Str, open_volume: Volume?) -> Search? {
   pages = try read_pages(range, try (named_volume else open_volume))
 
   (word, after_word) = next_word(after_range)
-  match Times.from_name(word) {
+  match Times.from_name(word.lower_ascii().trim_end_chars(ascii_set(",;:"))) {
     some(times) => Search { pages, times, sought: after_word }
     none => Search { pages, times: :once, sought: after_range }
   }

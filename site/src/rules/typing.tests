@@ -50,3 +50,15 @@ test "nil notes a fruitless search, and doesn't turn the page" {
   expect notebook.position.page == 3 and notebook.transcript.entries.is_empty()
   expect interpret(notebook, each("nil", "nil p5-3", "nil Hartley", "nil p0")) fails :bad_search
 }
+
+test "a space after the v or the p doesn't file an entry under the page before" {
+  heading = each("v1 p 14", "p. 14", "v 1 p 14")
+  expect places("v1 p3 1760\n{heading} A B\nC D") == ["v1 p14 1760 b", "v1 p14 1760 b"]
+  expect places("v1 p3 1760\nA B p 14") fails :stray_reference
+  expect places("v1 p3 1760\nd John P 64") == ["v1 p3 1760 d"]
+}
+
+test "a search counts as twice with a capital, or a comma after it" {
+  notebook = notebook_of("Test", "nil v1 p4 {each("Twice", "twice,", "twice;", "twice:")} any Holt")
+  expect notebook.searches().map(it => it.summary()) == ["v1 p4, searched twice: any Holt"]
+}
