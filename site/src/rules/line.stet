@@ -24,6 +24,10 @@ pub data Line {
 const note_signs = ascii_set(",;")
 
 pub fn split(text: Str) -> Line {
+  // A volume or a page is never made up, or taken from the remark.
+  claim if result.heading.volume is some(volume) { has_number(text, "v", volume) }
+  claim if result.heading.page is some(page) { has_number(text, "p", page) }
+
   (body, note) = text.cut_in(note_signs)
   var line = Line { words: words_of(body), note: unicode.trim(note else "") }
   loop {
@@ -31,6 +35,11 @@ pub fn split(text: Str) -> Line {
     if used == 0 { return line }
     line.words.remove_range(0, used)
   }
+}
+
+// Whether a word before the remark is this letter and number, such as p14.
+spec fn has_number(text: Str, letter: Str, number: Int) -> Bool {
+  any word in words_of(text.cut_in(note_signs).0) { numbered(word, letter) == number }
 }
 
 // A phone or a word processor may curl the ditto mark.

@@ -113,7 +113,7 @@ spec fn is_undone(mark: Mark, was: [Mark], now: [Mark]) -> Bool {
   }
 }
 
-spec fn is_at(position: Heading, place: Place) -> Bool {
+pub spec fn is_at(position: Heading, place: Place) -> Bool {
   position.volume == place.volume
     and position.page == place.page
     and position.year == place.year

@@ -2,8 +2,9 @@
 import unicode
 import ./line { Heading }
 import ./marks { Pages, Search, Times }
-import ./notebook { Change, Notebook, heading_of }
+import ./notebook { Change, Notebook, heading_of, is_at }
 import ./place { PageNumber, Place, Volume, max_number }
+import ./transcript { Entry }
 
 // A line is never refused for its names, only for want of a page reference.
 pub table Refusal  | advice: Str {
@@ -18,9 +19,48 @@ pub table Refusal  | advice: Str {
 
 // `correcting` is the entry that the line is a new wording for.
 pub fn interpret(notebook: Notebook, text: Str, correcting: Size? = none) -> Change fails Refusal {
+  spec typed = line.split(text)
+  spec is_search = correcting is none and text.trim_start().cut(' ').0.lower_ascii() == "nil"
+  spec has_words = typed.date is not none or not typed.words.is_empty() or not typed.note.is_empty()
+  spec has_stray = typed.stray_reference() is not none
+
   // What's kept is the very text that was typed.
   claim if succeeds and result is :add(kept, _) { kept == text and correcting is none }
   claim if succeeds and result is :correct(id, kept, _) { kept == text and correcting == id }
+
+  // A line with words in it becomes an entry or a correction. No line strikes, decides or undoes.
+  claim if succeeds {
+    match result {
+      :add(_, _) | :correct(_, _, _) => has_words and not is_search and not has_stray
+      :turn_to(_) => correcting is none and not has_words and not is_search
+      :mark(:searched([_])) => is_search
+      else => false
+    }
+  }
+
+  // It's only refused for a misplaced reference, or for want of a volume, a page or a year.
+  claim if has_words and not is_search {
+    found = carry_forward(notebook, typed.heading)
+    is_placed = found.volume is not none and found.page is not none and found.year is not none
+    succeeds == (not has_stray and (is_placed or correcting is not none))
+  }
+
+  // An entry is filed where she said, or else at the place that carries forward.
+  claim if succeeds and result is :add(_, place) {
+    found = carry_forward(notebook, typed.heading)
+    is_at(Heading { ..found, kind: found.kind else :baptism }, place)
+  }
+
+  claim if succeeds and result is :turn_to(to) { to == carry_forward(notebook, typed.heading) }
+
+  // A correction stays where its entry was, apart from what it names.
+  claim if succeeds and result is :correct(id, _, place) {
+    filed = notebook.transcript.entries[id].wording.place
+    place.volume == (typed.heading.volume else filed.volume)
+      and place.page == (typed.heading.page else filed.page)
+      and place.year == (typed.heading.year else filed.year)
+      and place.kind == (typed.heading.kind else filed.kind)
+  }
 
   (first_word, rest) = text.trim_start().cut(' ')
   if correcting is none and first_word.lower_ascii() == "nil" {
@@ -45,6 +85,37 @@ pub fn interpret(notebook: Notebook, text: Str, correcting: Size? = none) -> Cha
 // Whatever a heading leaves out stays as it was, unless it turns to a part of the registers that
 // has been transcribed. Then it picks up from the last entry there.
 pub fn carry_forward(notebook: Notebook, typed: Heading) -> Heading {
+  spec was = notebook.position
+  spec is_turning = typed.volume is not none or typed.page is not none
+
+  // What she types always wins.
+  claim result.volume == (typed.volume else was.volume)
+  claim if typed.page is not none { result.page == typed.page }
+  claim if typed.year is not none { result.year == typed.year }
+  claim if typed.kind is not none { result.kind == typed.kind }
+
+  // Until she names a volume or a page, the rest stays as it was.
+  claim if not is_turning { result.page == was.page and has_dating(result, typed, was) }
+
+  // A volume alone goes to its last transcribed page, unless it's already open at a later one.
+  claim if typed.volume is some(named) and typed.page is none {
+    open_page = if (was.volume else named) == named { was.page } else { none }
+    last_page = last_place(notebook, named, max_number)?.page
+    (result.page else 0) == max(open_page else 0, last_page else 0)
+  }
+
+  // The year and the register come from whichever is nearer before the new page: the page that's
+  // open, or one with an entry.
+  claim if is_turning and result.volume is some(named) {
+    turned_to = typed.page else max_number
+    is_open_before = (was.volume else named) == named and (was.page else 0) <= turned_to
+    open_page = if is_open_before { was.page else 0 } else { 0 }
+    match last_place(notebook, named, turned_to) {
+      some(last) if last.page > open_page => has_dating(result, typed, heading_of(last))
+      else => has_dating(result, typed, was)
+    }
+  }
+
   now = notebook.position
   if typed.volume is none and typed.page is none { return overlay(typed, now) }
 
@@ -58,7 +129,28 @@ pub fn carry_forward(notebook: Notebook, typed: Heading) -> Heading {
   overlay(typed, if is_reading_on { now } else { heading_of(nearest) })
 }
 
+spec fn has_dating(heading: Heading, typed: Heading, source: Heading) -> Bool {
+  heading.year == (typed.year else source.year) and heading.kind == (typed.kind else source.kind)
+}
+
+// The entry's page, or 0 if it's struck out or isn't in this part of the volume.
+spec fn page_within(entry: Entry, volume: Volume, up_to: PageNumber) -> Int {
+  place = entry.wording.place
+  if not entry.is_struck and place.volume == volume and place.page <= up_to {
+    place.page
+  } else {
+    0
+  }
+}
+
+// The place of the newest entry on the last transcribed page.
 fn last_place(notebook: Notebook, volume: Volume, up_to: PageNumber) -> Place? {
+  spec entries = notebook.transcript.entries
+  claim every it in entries { page_within(it, volume, up_to) <= (result?.page else 0) }
+  claim if result is some(found) {
+    entries.last_where(it => page_within(it, volume, up_to) == found.page)?.wording.place == found
+  }
+
   var last: Place? = none
   for entry in notebook.transcript.entries {
     place = entry.wording.place

@@ -1,3 +1,5 @@
+import random
+
 fn places(lines: Str) -> List<Text> {
   notebook_of("Test", lines).transcript.entries.map(entry => {
     place = entry.wording.place
@@ -61,4 +63,38 @@ test "a space after the v or the p doesn't file an entry under the page before" 
 test "a search counts as twice with a capital, or a comma after it" {
   notebook = notebook_of("Test", "nil v1 p4 {each("Twice", "twice,", "twice;", "twice:")} any Holt")
   expect notebook.searches().map(it => it.summary()) == ["v1 p4, searched twice: any Holt"]
+}
+
+const prefixes: List<(Text, Text)> = [("v", "p"), ("V", "P"), ("v.", "p."), ("v ", "p. ")]
+const endings: List<Text> = ["Ann d Wm Holt", `"`, "* *", "??", ", see v7 p77", "Holt; p3 is torn"]
+
+test "a heading is obeyed, whatever its order and spelling" (place: Place, seed: Int) {
+  var chance = random.new(seed)
+  (v, p) = prefixes[chance.below(prefixes.size)]
+  var words: List<Text> = [
+    "{v}{place.volume}",
+    "{p}{place.page}",
+    "{place.year}",
+    place.kind.letter,
+    "3 apr",
+  ]
+  chance.shuffle(edit words)
+
+  notebook = notebook_of("Test", "v1 p3 1760 A B\nv2 p9 1770 d C D")
+  for ending in endings {
+    text = "{words.join(" ")} {ending}"
+    expect interpret(notebook, text) == :add(text, place)
+    expect interpret(notebook, text, correcting: 0) == :correct(0, text, place)
+  }
+}
+
+test "a line is kept on the open page, whatever follows its first name" (rest: Text) {
+  notebook = notebook_of("Test", "v1 p3 1760")
+  text = "Ann {rest}"
+  change = interpret(notebook, text) catch refusal {
+    expect refusal == :stray_reference and rest.bytes.any(it => it.is_digit())
+    return
+  }
+
+  expect change == :add(text, Place { volume: 1, page: 3, year: 1760, kind: :baptism })
 }
