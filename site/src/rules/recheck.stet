@@ -31,7 +31,59 @@ spec fn lists(ranges: [Pages], volume: Int, page: Int) -> Bool {
   any it in ranges { it.volume == volume and it.first <= page <= it.last }
 }
 
+// Whether `it` is from the time of the gap, or is the nearest of these entries on one side. If
+// they're all on one side, they don't reach the gap, and none is a landmark.
+spec fn is_landmark(it: Signpost, among: [Signpost], from: Int, to: Int) -> Bool {
+  opaque
+
+  is_in_gap = it.latest >= from and it.earliest <= to
+  (is_in_gap or is_last_before(it, among, from) or is_first_after(it, among, to))
+    and (any other in among { other.latest >= from })
+    and (any other in among { other.earliest <= to })
+}
+
+// Entries of one date are taken in the order of the books.
+spec fn is_last_before(it: Signpost, among: [Signpost], day: Int) -> Bool {
+  it.latest <= day and every other in among {
+    if other.latest <= day {
+      (other.latest, other.volume, other.page) <= (it.latest, it.volume, it.page)
+    }
+  }
+}
+
+spec fn is_first_after(it: Signpost, among: [Signpost], day: Int) -> Bool {
+  it.earliest >= day and every other in among {
+    if other.earliest >= day {
+      (other.earliest, other.volume, other.page) >= (it.earliest, it.volume, it.page)
+    }
+  }
+}
+
+// Whether `it` is in this volume, and is a landmark of the volume or of the whole parish.
+spec fn bounds(it: Signpost, all: [Signpost], volume: Int, from: Int, to: Int) -> Bool {
+  own = all.filter(other => other.volume == volume)
+  it.volume == volume and (is_landmark(it, own, from, to) or is_landmark(it, all, from, to))
+}
+
+// Whether the page is between two of its volume's landmarks, or has one.
+spec fn is_in_range(all: [Signpost], volume: Int, page: Int, from: Int, to: Int) -> Bool {
+  (any it in all { bounds(it, all, volume, from, to) and it.page <= page })
+    and (any it in all { bounds(it, all, volume, from, to) and it.page >= page })
+}
+
 pub fn plan(gap: Gap, all_signposts: [Signpost], searches: [Search]) -> Recheck {
+  spec of_kind = all_signposts.filter(it => it.kind == gap.missing_kind())
+  spec start = gap.from.earliest()
+  spec end = gap.to.latest()
+  claim result.gap == gap
+
+  // In each volume, the range runs from the first landmark to the last, and no further.
+  claim every volume: Int {
+    every page: Int {
+      lists(result.pages, volume, page) == is_in_range(of_kind, volume, page, start, end)
+    }
+  }
+
   // The pages that are left out are exactly those that have been searched twice.
   claim every volume: Int {
     every page: Int {
@@ -42,24 +94,64 @@ pub fn plan(gap: Gap, all_signposts: [Signpost], searches: [Search]) -> Recheck 
 
   // No page is overlooked that has an entry of the missing kind from the time of the gap.
   claim every it in all_signposts {
-    is_in_gap = it.latest >= gap.from.earliest() and it.earliest <= gap.to.latest()
+    is_in_gap = it.latest >= start and it.earliest <= end
     if is_in_gap and it.kind == gap.missing_kind() { lists(result.pages, it.volume, it.page) }
+  }
+
+  // Nor is the page of the entry on either side, whichever volumes those two are in.
+  claim every before in of_kind {
+    every after in of_kind {
+      are_sides = is_last_before(before, of_kind, start) and is_first_after(after, of_kind, end)
+      if are_sides and start <= end {
+        lists(result.pages, before.volume, before.page)
+          and lists(result.pages, after.volume, after.page)
+      }
+    }
   }
 
   kind = gap.missing_kind()
   signposts = all_signposts.filter(it => it.kind == kind)
   (from, to) = (gap.from.earliest(), gap.to.latest())
   pages = pages_between(signposts, from, to)
+  prove every it in of_kind {
+    if is_landmark(it, of_kind, from, to) { lists(pages, it.volume, it.page) }
+  } by {
+    prove bounds(it, of_kind, it.volume, from, to)
+  }
+
+  proof sides_are_landmarks(of_kind, from, to)
   is_covered = signposts.any(it => it.earliest <= from) and signposts.any(it => it.latest >= to)
   Recheck { gap, pages, open: still_open(pages, searches), is_covered }
 }
 
+proof fn sides_are_landmarks(all: [Signpost], from: Int, to: Int) {
+  claim every before in all {
+    every after in all {
+      if from <= to and is_last_before(before, all, from) and is_first_after(after, all, to) {
+        is_landmark(before, all, from, to) and is_landmark(after, all, from, to)
+      }
+    }
+  }
+}
+
 // An entry shows roughly what date its page had reached.
 pub data Signpost { kind: Kind, volume: Volume, page: PageNumber, earliest: Int, latest: Int }
+  where earliest <= latest
 
 fn Signpost.is_within(self, from: Int, to: Int) -> Bool { @latest >= from and @earliest <= to }
 
+fn Signpost.by_start(self) -> (Int, Volume, PageNumber) { (@earliest, @volume, @page) }
+fn Signpost.by_end(self) -> (Int, Volume, PageNumber) { (@latest, @volume, @page) }
+
 pub fn signpost_of(record: Record) -> Signpost? {
+  claim (result is none) == record.is_struck
+  claim if result is some(it) {
+    (it.kind, it.volume, it.page) == (record.place.kind, record.place.volume, record.place.page)
+      and (it.earliest, it.latest) == (record.date.earliest(), record.date.latest())
+  }
+
+  claim never panics
+
   if record.is_struck { return none }
   (place, date) = (record.place, record.date)
   Signpost {
@@ -71,21 +163,27 @@ pub fn signpost_of(record: Record) -> Signpost? {
   }
 }
 
+// The range runs out to the nearest entry on each side, since the missing one could be anywhere
+// up to those, even on a page that was skipped. Either of them may be in another volume.
 fn pages_between(signposts: [Signpost], from: Int, to: Int) -> List<Pages> {
-  claim every it in signposts {
-    if it.is_within(from, to) { lists(result, it.volume, it.page) }
+  claim every v: Int {
+    every p: Int {
+      lists(result, v, p) == is_in_range(signposts, v, p, from, to)
+    }
   }
 
+  overall = landmarks(signposts, from, to)
   volumes = volumes_of(signposts)
   var ranges = List<Pages>()
   for done, volume in volumes {
-    invariant every it in signposts {
-      if volumes[..done].has(it.volume) and it.is_within(from, to) {
-        lists(ranges, it.volume, it.page)
+    invariant every v: Int {
+      every p: Int {
+        lists(ranges, v, p)
+          == ((any it in volumes[..done] { it == v }) and is_in_range(signposts, v, p, from, to))
       }
     }
 
-    if range_between(signposts, volume, from, to) is some(range) { ranges.push(range) }
+    if range_in(volume, signposts, overall, from, to) is some(range) { ranges.push(range) }
   }
 
   ranges
@@ -102,23 +200,53 @@ fn volumes_of(signposts: [Signpost]) -> List<Volume> {
   volumes.sorted()
 }
 
-// The range runs out to the nearest entry on each side, since the missing one could be anywhere
-// up to those, even on a page that was skipped.
-fn range_between(all: [Signpost], volume: Volume, from: Int, to: Int) -> Pages? {
-  claim every it in all {
-    if it.volume == volume and it.is_within(from, to) {
-      result is some(range) and range.has(volume, it.page)
-    }
+fn range_in(volume: Volume, all: [Signpost], overall: [Signpost], from: Int, to: Int) -> Pages? {
+  proved require overall == all.filter(it => is_landmark(it, all, from, to))
+  claim if result is some(range) { range.volume == volume }
+  claim every page: Int {
+    (result is some(range) and range.first <= page <= range.last)
+      == is_in_range(all, volume, page, from, to)
   }
 
-  signposts = all.filter(it => it.volume == volume)
-  inside = signposts.filter(it => it.is_within(from, to))
-  before = signposts.filter(it => it.latest <= from).max_by(it => (it.latest, it.page))
-  after = signposts.filter(it => it.earliest >= to).min_by(it => (it.earliest, it.page))
-  if inside.is_empty() and (before is none or after is none) { return none }
+  own = landmarks(all.filter(it => it.volume == volume), from, to)
+  ends = own + overall.filter(it => it.volume == volume)
+  prove every it in ends { all.has(it) and bounds(it, all, volume, from, to) }
+  prove every it in all {
+    if bounds(it, all, volume, from, to) { ends.has(it) }
+  }
 
-  pages = inside.map(it => it.page) + [before, after].filter_map(it => it?.page)
+  pages = ends.map(it => it.page)
+  prove every page in pages {
+    any it in all { bounds(it, all, volume, from, to) and it.page == page }
+  }
+
+  prove every it in all {
+    if bounds(it, all, volume, from, to) { pages.has(it.page) }
+  }
+
   Pages { volume, first: try pages.min(), last: try pages.max() }
+}
+
+fn landmarks(signposts: [Signpost], from: Int, to: Int) -> List<Signpost> {
+  claim result == signposts.filter(it => is_landmark(it, signposts, from, to))
+
+  if signposts.all(it => it.latest < from) or signposts.all(it => it.earliest > to) { return [] }
+  before = signposts.filter(it => it.latest <= from).map(it => it.by_end()).max()
+  after = signposts.filter(it => it.earliest >= to).map(it => it.by_start()).min()
+  prove every it in signposts {
+    (it.by_end() == before) == is_last_before(it, signposts, from)
+  }
+
+  prove every it in signposts {
+    (it.by_start() == after) == is_first_after(it, signposts, to)
+  }
+
+  prove every it in signposts {
+    (it.is_within(from, to) or it.by_end() == before or it.by_start() == after)
+      == is_landmark(it, signposts, from, to)
+  }
+
+  signposts.filter(it => it.is_within(from, to) or it.by_end() == before or it.by_start() == after)
 }
 
 pub fn times_searched(searches: [Search], volume: Int, page: Int) -> Int {

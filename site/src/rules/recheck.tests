@@ -34,6 +34,19 @@ test "a gap can run from one volume into the next" {
   expect references(planned(lines).open) == "v3 p40–42, v4 p1–3"
 }
 
+test "the range reaches the entry on each side, even in another volume" {
+  sides = "v3 d p39 1758 A B\np40 1760 A B\nv4 p2 1769 A B\np3 1770 A B"
+  expect references(planned(sides).open) == "v3 p40, v4 p2"
+  expect references(planned("{sides}\nv4 p1 1764 A B").open) == "v3 p40, v4 p1–2"
+  expect references(planned("{sides}\nv3 p42 1764 A B").open) == "v3 p40–42, v4 p2"
+  expect references(planned("{sides}\nv2 p9 1750 A B\nv5 p1 1780 A B").open) == "v3 p40, v4 p2"
+}
+
+test "volumes that overlap each have their range" {
+  lines = "v3 d p2 1761 A B\np7 1766 A B\nv8 p1 1750 A B\np4 1780 A B"
+  expect references(planned(lines).open) == "v3 p2–7, v8 p1–4"
+}
+
 test "an entry that the clerk wrote out of order widens the range" {
   expect references(planned("{burials}\np11 1764 A B").open) == "v3 p2–11"
 }
