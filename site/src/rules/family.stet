@@ -27,7 +27,7 @@ pub data Family {
 }
 
 pub fn Family.new(record: Record, people: People) -> Family {
-  claim result.members == [record.id]
+  claim result.id == record.id and result.members == [record.id]
 
   var family = Family { id: record.id, start: record.date, surname: people.surname }
   family.add(record, people)
@@ -36,7 +36,7 @@ pub fn Family.new(record: Record, people: People) -> Family {
 
 // Baptisms have to be added before burials, so that each burial can find its child.
 pub fn Family.add(edit self, record: Record, people: People) {
-  claim @members == old @members + [record.id]
+  claim @id == old @id and @members == old @members + [record.id]
 
   @members.push(record.id)
   if people.surname.is_clear() and not @surname.is_clear() { @surname = people.surname }

@@ -1,7 +1,8 @@
 // Sorts records into families, by what has been decided and then by what's likely.
 import ./evidence { Evidence }
 import ./family { Family }
-import ./grouping { Grouping }
+import ./family_rules { follows, homes, is_matchable }
+import ./grouping { Grouping, refines }
 import ./marks { Decision }
 import ./names { Name }
 import ./place { Kind }
@@ -16,15 +17,11 @@ pub data Assembly { families: List<Family>, matches: List<Match> }
 
 pub fn assemble(records: [Record], decisions: [Decision]) -> Assembly {
   proved require every id, record in records { record.id == id }
-
-  // No family has both entries of a rejected match.
-  claim every decision in decisions {
-    if decision.verdict == :rejected and decision.entry != decision.anchor {
-      every family in result.families {
-        not (family.members.has(decision.entry) and family.members.has(decision.anchor))
-      }
-    }
-  }
+  claim family_rules.parts_rejected(result.families, decisions)
+  claim family_rules.houses_each_once(result.families, records)
+  claim family_rules.joins_accepted(result.families, records, decisions)
+  claim family_rules.joins_suggested(result.families, result.matches)
+  claim family_rules.joins_no_others(result.families, records, decisions, result.matches)
 
   order = matching_order(records)
   var grouping = Grouping(records.size, decisions)
@@ -41,6 +38,10 @@ table stage(kind: Kind) -> Int {
 }
 
 fn matching_order(records: [Record]) -> List<Size> {
+  claim every id: Size {
+    result.count_of(id) == (if id < records.size and not records[id].is_struck { 1 } else { 0 })
+  }
+
   var ids = List<Size>()
   for id, record in records {
     if not record.is_struck { ids.push(id) }
@@ -54,9 +55,28 @@ fn matching_order(records: [Record]) -> List<Size> {
 fn gather(records: [Record], order: [Size], labels: [Size]) -> Map<Size, Family> {
   proved require every id, record in records { record.id == id }
   claim every label, family in result { has_label(family, label, labels) }
+  claim every _, family in result {
+    order.has(family.id) and records.get(family.id)?.people is not none
+  }
+
+  claim every id in order {
+    if records.get(id)?.people is not none {
+      result.get(labels[id]) is some(family) and family.members.has(id)
+    }
+  }
+
+  claim every id: Size {
+    homes(result.values(), id)
+      == (if records.get(id)?.people is none { 0 } else { order.count_of(id) })
+  }
 
   var families = Map<Size, Family>()
-  for id in order {
+  for done, id in order {
+    invariant every other: Size {
+      homes(families.values(), other)
+        == (if records.get(other)?.people is none { 0 } else { order[..done].count_of(other) })
+    }
+
     people = records[id].people else continue
     if edit families.get(labels[id]) is some(family) {
       family.add(records[id], people)
@@ -74,12 +94,37 @@ spec fn has_label(family: Family, label: Size, labels: [Size]) -> Bool {
 
 // Each group of accepted entries joins the earlier family that its first entry fits best.
 fn propose(records: [Record], order: [Size], edit grouping: Grouping) -> List<Match> {
+  proved require every id in order { id < records.size and not records[id].is_struck }
   proved require every id, record in records { record.id == id }
   claim grouping.decisions == old grouping.decisions
   claim grouping.labels.size == old grouping.labels.size
+  claim refines(old grouping.labels, grouping.labels)
+  claim every other: List<Size> {
+    if refines(old grouping.labels, other) and follows(other, result) {
+      refines(grouping.labels, other)
+    }
+  }
+
+  claim follows(grouping.labels, result)
+  claim every it in result {
+    is_matchable(records, it.entry) and is_matchable(records, it.anchor)
+  }
 
   var families = List<Family>(), matches = List<Match>(), by_surname = Map<Text, Namesakes>()
   for group in gather(records, order, grouping.labels).values() {
+    invariant every it in families { is_matchable(records, it.id) }
+    invariant every it in matches {
+      is_matchable(records, it.entry) and is_matchable(records, it.anchor)
+    }
+
+    invariant follows(grouping.labels, matches) and refines(old grouping.labels, grouping.labels)
+    invariant every other: List<Size> {
+      if refines(old grouping.labels, other) and follows(other, matches) {
+        refines(grouping.labels, other)
+      }
+    }
+
+    prove is_matchable(records, group.id)
     surname = records[group.id].people?.surname else continue
     edit namesakes = by_surname.get_or_insert(surname.written, Namesakes {})
     namesakes.catch_up(surname, families)
@@ -94,6 +139,8 @@ fn propose(records: [Record], order: [Size], edit grouping: Grouping) -> List<Ma
       })
 
       for id in group.members {
+        invariant every it in families { is_matchable(records, it.id) }
+
         families[at].add(records[id], records[id].people else continue)
       }
     } else {
@@ -143,6 +190,20 @@ fn join_first(
 ) -> (Size, Evidence)? {
   claim grouping.decisions == old grouping.decisions
   claim grouping.labels.size == old grouping.labels.size
+  claim refines(old grouping.labels, grouping.labels)
+  claim every other: List<Size> {
+    is_followed = if result is some((at, _)) {
+      other.get(entry) == other.get(families[at].id)
+    } else {
+      true
+    }
+
+    if refines(old grouping.labels, other) and is_followed { refines(grouping.labels, other) }
+  }
+
+  claim if result is some((at, _)) {
+    grouping.labels.get(entry) == grouping.labels.get(families[at].id)
+  }
 
   for (at, found) in ranked {
     if grouping.join(entry, families[at].id) { return (at, found) }
