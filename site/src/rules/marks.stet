@@ -16,6 +16,9 @@ pub fn Decision.summary(self) -> Text {
 pub data Pages { volume: Volume, first: PageNumber, last: PageNumber } where first <= last
 
 pub fn Pages.has(self, volume: Int, page: Int) -> Bool {
+  // The claims about pages searched twice call this, and so would share a slip in it.
+  claim result == (volume == @volume and any it in @first..=@last { it == page })
+
   @volume == volume and @first <= page <= @last
 }
 

@@ -125,14 +125,15 @@ pub fn heading_of(place: Place) -> Heading {
 }
 
 pub fn Notebook.decisions(self) -> List<Decision> {
-  claim every mark in @marks {
-    if mark is :decided(decision) { result.has(decision) }
-  }
+  claim every it: Decision { result.has(it) == @marks.has(:decided(it)) }
 
   @marks.filter_map(mark => if mark is :decided(decision) { some(decision) } else { none })
 }
 
 pub fn Notebook.searches(self) -> List<Search> {
+  // None is dropped or repeated, since either would change which pages are searched twice.
+  claim result == @marks.flat_map(mark => if mark is :searched(searches) { searches } else { [] })
+
   var all = List<Search>()
   for mark in @marks {
     if mark is :searched(searches) { all.extend(searches) }

@@ -13,18 +13,37 @@ pub table Shade  | label: Str {
 pub data Leaf { key page: PageNumber, shade: Shade }
 pub data Book { key volume: Volume, kinds: List<Kind>, years: (Int, Int), leaves: List<Leaf> }
 
+// The picture agrees with the searches, and with the list of pages to recheck.
+spec fn has_true_shade(leaf: Leaf, volume: Volume, survey: Survey) -> Bool {
+  is_done = recheck.is_searched_twice(survey.searches, volume, leaf.page)
+  is_listed = any it in survey.rechecks { recheck.lists(it.open, volume, leaf.page) }
+  (leaf.shade == :searched_twice) == is_done
+    and (leaf.shade == :to_recheck) == (is_listed and not is_done)
+}
+
 pub fn books(survey: Survey) -> List<Book> {
+  claim every book in result {
+    every leaf in book.leaves { has_true_shade(leaf, book.volume, survey) }
+  }
+
   places = survey.records.filter(it => not it.is_struck).map(it => it.place)
   open = survey.rechecks.flat_map(it => it.open)
 
   var all = List<Book>()
   for volume in Set.of(places.map(it => it.volume)) {
+    invariant every book in all {
+      every leaf in book.leaves { has_true_shade(leaf, book.volume, survey) }
+    }
+
     own = places.filter(it => it.volume == volume)
     (pages, years) = (own.map(it => it.page).sorted(), own.map(it => it.year).sorted())
 
     var leaves = List<Leaf>()
     for page in pages[0]..=pages[pages.size - 1] {
+      invariant every leaf in leaves { has_true_shade(leaf, volume, survey) }
+
       is_open = open.any(range => range.has(volume, page))
+      prove is_open == any it in survey.rechecks { recheck.lists(it.open, volume, page) }
       leaves.push(Leaf {
         page,
         shade: shade_of(times_searched(survey.searches, volume, page), is_open, pages.has(page)),

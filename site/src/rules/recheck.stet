@@ -11,6 +11,9 @@ pub data Recheck { gap: Gap, pages: List<Pages>, open: List<Pages>, is_covered: 
 pub type Status = open | not_transcribed | exhausted
 
 pub fn Recheck.status(self) -> Status {
+  // The page and the export offer a gap's pages only if it's :open.
+  claim (result == :open) == (@open.size > 0)
+
   if not @open.is_empty() {
     :open
   } else if @pages.is_empty() or not @is_covered {
@@ -21,13 +24,13 @@ pub fn Recheck.status(self) -> Status {
 }
 
 // Whether the page is in a search that's marked twice, or in two searches.
-spec fn is_searched_twice(searches: [Search], volume: Int, page: Int) -> Bool {
+pub spec fn is_searched_twice(searches: [Search], volume: Int, page: Int) -> Bool {
   searches.count(it => it.pages.has(volume, page))
       + searches.count(it => it.pages.has(volume, page) and it.times == :twice)
     >= 2
 }
 
-spec fn lists(ranges: [Pages], volume: Int, page: Int) -> Bool {
+pub spec fn lists(ranges: [Pages], volume: Int, page: Int) -> Bool {
   any it in ranges { it.volume == volume and it.first <= page <= it.last }
 }
 
@@ -71,26 +74,34 @@ spec fn is_in_range(all: [Signpost], volume: Int, page: Int, from: Int, to: Int)
     and (any it in all { bounds(it, all, volume, from, to) and it.page >= page })
 }
 
+// In each volume, the range runs from the first landmark of the missing kind to the last.
+pub spec fn has_range(it: Recheck, signposts: [Signpost]) -> Bool {
+  of_kind = signposts.filter(signpost => signpost.kind == it.gap.missing_kind())
+  every volume: Int {
+    every page: Int {
+      lists(it.pages, volume, page)
+        == is_in_range(of_kind, volume, page, it.gap.from.earliest(), it.gap.to.latest())
+    }
+  }
+}
+
+// The pages that are left out are exactly those that have been searched twice.
+pub spec fn leaves_out_searched(it: Recheck, searches: [Search]) -> Bool {
+  every volume: Int {
+    every page: Int {
+      lists(it.open, volume, page)
+        == (lists(it.pages, volume, page) and not is_searched_twice(searches, volume, page))
+    }
+  }
+}
+
 pub fn plan(gap: Gap, all_signposts: [Signpost], searches: [Search]) -> Recheck {
   spec of_kind = all_signposts.filter(it => it.kind == gap.missing_kind())
   spec start = gap.from.earliest()
   spec end = gap.to.latest()
   claim result.gap == gap
-
-  // In each volume, the range runs from the first landmark to the last, and no further.
-  claim every volume: Int {
-    every page: Int {
-      lists(result.pages, volume, page) == is_in_range(of_kind, volume, page, start, end)
-    }
-  }
-
-  // The pages that are left out are exactly those that have been searched twice.
-  claim every volume: Int {
-    every page: Int {
-      lists(result.open, volume, page)
-        == (lists(result.pages, volume, page) and not is_searched_twice(searches, volume, page))
-    }
-  }
+  claim has_range(result, all_signposts)
+  claim leaves_out_searched(result, searches)
 
   // No page is overlooked that has an entry of the missing kind from the time of the gap.
   claim every it in all_signposts {

@@ -22,7 +22,9 @@ pub fn number(id: Size) -> Text { "no. {id + 1}" }
 pub fn read_all(transcript: Transcript) -> List<Record> {
   claim result.size == transcript.entries.size
   claim every id, record in result {
-    record.id == id and record.place == transcript.entries[id].wording.place
+    record.id == id
+      and record.place == transcript.entries[id].wording.place
+      and record.is_struck == transcript.entries[id].is_struck
   }
 
   var records = List<Record>()
@@ -33,6 +35,10 @@ pub fn read_all(transcript: Transcript) -> List<Record> {
 // Reads the entry that was typed after those in `earlier`.
 pub fn read(entry: Entry, earlier: [Record]) -> Record {
   claim result.id == earlier.size and result.place == entry.wording.place
+  claim result.is_struck == entry.is_struck
+
+  // If it's left out of the families for its names, there's a reason to show her.
+  claim (result.people is none) == (result.problem is not none)
 
   parts = line.split(entry.wording.text)
   place = entry.wording.place

@@ -1,7 +1,8 @@
 // All that's worked out from a notebook. None of it is saved, so it can't drift from the
 // transcript.
 import ./family { Family }
-import ./gaps
+import ./family_rules
+import ./gaps { Gap }
 import ./marks { Search, references }
 import ./matching { Match }
 import ./notebook { Notebook }
@@ -20,12 +21,51 @@ pub data Survey {
 }
 
 pub fn Survey.new(notebook: Notebook) -> Survey {
+  // This is what's drawn and exported, so its claims start from what's saved.
+  spec decisions = notebook.decisions()
+  claim result.records == records.read_all(notebook.transcript)
+  claim result.searches == notebook.searches()
+
+  claim family_rules.parts_rejected(result.families, decisions)
+  claim family_rules.houses_each_once(result.families, result.records)
+  claim family_rules.joins_accepted(result.families, result.records, decisions)
+  claim family_rules.joins_suggested(result.families, result.matches)
+  claim family_rules.joins_no_others(result.families, result.records, decisions, result.matches)
+
+  // Each gap that's found in a family is listed, and no other.
+  claim every family in result.families {
+    every gap in gaps.find(family) {
+      any it in result.rechecks { it.gap == gap }
+    }
+  }
+
+  claim every it in result.rechecks {
+    any family in result.families { gaps.find(family).has(it.gap) }
+  }
+
+  // Its pages are worked out from the transcript, and from all of her searches.
+
+  claim every it in result.rechecks {
+    recheck.has_range(it, result.records.filter_map(recheck.signpost_of))
+  }
+
+  claim every it in result.rechecks { recheck.leaves_out_searched(it, notebook.searches()) }
+
   all = records.read_all(notebook.transcript)
   assembly = matching.assemble(all, notebook.decisions())
   searches = notebook.searches()
   signposts = all.filter_map(recheck.signpost_of)
-  rechecks =
-    assembly.families.flat_map(gaps.find).map(gap => recheck.plan(gap, signposts, searches))
+  found = assembly.families.flat_map(gaps.find)
+  prove every gap in found {
+    any it in assembly.families { gaps.find(it).has(gap) }
+  }
+
+  prove every it in assembly.families {
+    every gap in gaps.find(it) { found.has(gap) }
+  }
+
+  rechecks = found.map(gap => recheck.plan(gap, signposts, searches))
+  prove every at, it in rechecks { it.gap == found[at] }
 
   Survey {
     records: all,
