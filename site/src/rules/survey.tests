@@ -1,50 +1,31 @@
-import ./marks { Decision, Verdict }
-import ./place { Kind }
+import ./sessions { Draft, Step, play }
 import ./timeline { Timeline }
-import ./typing
 
-type Step =
-  | enter(kind: Kind, year: u8, child: u8, couple: u8)
-  | decide(which: u8, verdict: Verdict)
-  | undo(which: u8)
-  | strike(which: u8)
-
-const children: List<Text> = ["John", "Jno", "Ann", "*"]
-const couples: List<Text> = ["Wm + Mary Holt", "Wm Holt", "Wm + Ann H_lt", "* + Mary *", `"`]
-
-fn take_step(edit notebook: Notebook, step: Step) {
-  match step {
-    :enter(kind, year, child, couple) => {
-      who = if kind == :marriage { "" } else { "{children[child % children.size]} ch " }
-      text = "v1 p{1 + year % 7} {1760 + Int(year % 20)} {kind.letter} {who}{couples[couple % couples.size]}"
-      notebook.apply(typing.interpret(notebook, text))
-    }
-    :decide(which, verdict) => {
-      matches = Survey(notebook).matches
-      it = matches.get(which % max(1, matches.size)) else return
-      notebook.apply(:mark(:decided(Decision { entry: it.entry, anchor: it.anchor, verdict })))
-    }
-    :undo(which) => {
-      mark = copy (notebook.marks.get(which % max(1, notebook.marks.size)) else return)
-      notebook.apply(:unmark(mark))
-    }
-    :strike(which) => if which < notebook.transcript.entries.size {
-      notebook.apply(:strike(which, true))
-    }
-  }
+test "after any session, the notebook and its records say what she did" (
+  opening: List<Draft>,
+  steps: List<Step>,
+) {
+  session = play(opening, steps)
+  expect session.notebook.marks == session.marks
+  expect session.notebook.transcript.entries.map(it => it.wording.text)
+    == session.entries.map(it => it.now.text)
+  expect Survey(session.notebook).records.map(it => (it.place, it.date, it.is_struck))
+    == session.entries.map(it => (it.now.place, it.now.date, it.is_struck))
 }
 
-test "after any session, the families agree with every decision" (steps: List<Step>) {
-  var notebook = Notebook("Test")
-  for step in steps { take_step(edit notebook, step) }
-  found = Survey(notebook)
+test "after any session, the families agree with every decision" (
+  opening: List<Draft>,
+  steps: List<Step>,
+) {
+  session = play(opening, steps)
+  found = Survey(session.notebook)
 
   for record in found.records {
     homes = found.families.sum(it => it.members.count(id => id == record.id))
     expect homes == (if record.is_struck or record.people is none { 0 } else { 1 })
   }
 
-  for it in notebook.decisions() {
+  for it in session.decisions() {
     expect not found.matches.any(asked => asked.entry == it.entry and asked.anchor == it.anchor)
     if found.family_of(it.entry) is some(first) and found.family_of(it.anchor) is some(second) {
       expect (first.id == second.id) == (it.verdict == :accepted)

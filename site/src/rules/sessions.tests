@@ -1,0 +1,153 @@
+// Random sessions at the archive. Beside the notebook, each keeps a plain account of what she did.
+import ./dates { Date }
+import ./marks { Decision, Mark, Pages, Search, Times, Verdict }
+import ./notebook { Notebook }
+import ./place { Kind, Place }
+import ./survey { Survey }
+import ./typing { interpret }
+
+// Few choices of each, so that entries often share a family, a name or a page.
+type Pick = Int where 0 <= it < 60
+
+pub data Draft {
+  kind: Pick,
+  volume: Pick,
+  page: Pick,
+  year: Pick,
+  month: Pick,
+  child: Pick,
+  couple: Pick,
+}
+
+pub type Step =
+  | enter(Draft)
+  | read_on(Draft)
+  | correct(which: Pick, draft: Draft)
+  | strike_or_restore(which: Pick)
+  | decide(which: Pick, verdict: Verdict)
+  | note_search(volume: Pick, first: Pick, more: Pick, times: Times)
+  | search_gap(which: Pick, times: Times)
+  | undo(which: Pick)
+
+pub data Typed { text: Text, place: Place, date: Date, child: Text }
+pub data Copied { now: Typed, earlier: List<Typed> = [], is_struck: Bool = false }
+pub data Session { notebook: Notebook, entries: List<Copied> = [], marks: List<Mark> = [] }
+
+pub const last_volume = 2
+pub const last_page = 9
+
+const kinds: List<Kind> = [:baptism, :burial, :baptism, :marriage, :baptism]
+const children: List<Text> = ["John", "Jno", "Ann", "*"]
+const couples: List<Text> = ["Wm + Mary Holt", "Wm Holt", "Wm + Ann H_lt", "* + Mary *", `"`]
+
+// The entries in `opening` come first, to give the steps something to act on.
+pub fn play(opening: [Draft], steps: [Step]) -> Session {
+  var session = Session { notebook: Notebook("Test") }
+  for draft in opening { session.take_step(:enter(draft)) }
+  for step in steps { session.take_step(step) }
+  session
+}
+
+fn Session.take_step(edit self, step: Step) {
+  match step {
+    :enter(draft) => @add(with_heading(draft))
+    :read_on(draft) => {
+      typed = with_heading(draft)
+      @type_line(heading(typed.place))
+      @add(Typed { ..typed, text: body(draft) })
+    }
+    :correct(which, draft) => {
+      id = choose(which, @entries.size) else return
+      typed = with_heading(draft)
+      @type_line(typed.text, correcting: id)
+      was = replace(edit @entries[id].now, typed)
+      if was.text != typed.text { @entries[id].earlier.push(was) }
+    }
+    :strike_or_restore(which) => {
+      id = choose(which, @entries.size) else return
+      @entries[id].is_struck = not @entries[id].is_struck
+      @notebook.apply(:strike(id, @entries[id].is_struck))
+    }
+    :decide(which, verdict) => {
+      matches = Survey(@notebook).matches
+      it = matches[choose(which, matches.size) else return]
+      @mark(:decided(Decision { entry: it.entry, anchor: it.anchor, verdict }))
+    }
+    :note_search(volume, start, more, times) => {
+      first = 1 + start % last_page
+      pages = Pages { volume: 1 + volume % last_volume, first, last: first + more % 4 }
+      @type_line("nil v{pages.volume} p{pages.first}-{pages.last} {times.name} any Holt")
+      @marks.push(:searched([Search { pages, times, sought: "any Holt" }]))
+    }
+    :search_gap(which, times) => {
+      open = Survey(@notebook).rechecks.filter(it => not it.open.is_empty())
+      it = open[choose(which, open.size) else return]
+      @mark(:searched(it.open.map(pages => Search { pages, times, sought: it.gap.sought() })))
+    }
+    :undo(which) => {
+      mark = copy @marks[choose(which, @marks.size) else return]
+      @notebook.apply(:unmark(mark))
+      _ = @marks.remove(@marks.find_last_where(it => it == mark) else panic("it was just there"))
+    }
+  }
+}
+
+fn choose(which: Pick, count: Size) -> Size? {
+  if count == 0 { none } else { which % count }
+}
+
+fn Session.type_line(edit self, text: Str, correcting: Size? = none) {
+  @notebook.apply(interpret(@notebook, text, correcting))
+}
+
+fn Session.add(edit self, typed: Typed) {
+  @type_line(typed.text)
+  @entries.push(Copied { now: typed })
+}
+
+fn Session.mark(edit self, mark: Mark) {
+  @notebook.apply(:mark(mark))
+  @marks.push(mark)
+}
+
+fn with_heading(draft: Draft) -> Typed {
+  date = date_of(draft)
+  place = Place {
+    volume: 1 + draft.volume % last_volume,
+    page: 1 + draft.page % last_page,
+    year: date.year,
+    kind: kinds[draft.kind % kinds.size],
+  }
+
+  Typed { text: "{heading(place)} {body(draft)}", place, date, child: child_of(draft) }
+}
+
+// A third of the entries have only a year.
+fn date_of(draft: Draft) -> Date {
+  year = 1760 + draft.year % 20
+  if draft.month % 3 == 0 {
+    Date { year }
+  } else {
+    Date { year, month: 1 + draft.month % 12, day: 9 }
+  }
+}
+
+fn child_of(draft: Draft) -> Text { children[draft.child % children.size] }
+
+fn heading(place: Place) -> Text {
+  "v{place.volume} p{place.page} {place.year} {place.kind.letter}"
+}
+
+fn body(draft: Draft) -> Text {
+  day = if date_of(draft).month is some(month) { "9.{month} " } else { "" }
+  who = if kinds[draft.kind % kinds.size] == :marriage { "" } else { "{child_of(draft)} ch " }
+  "{day}{who}{couples[draft.couple % couples.size]}"
+}
+
+pub fn Session.searches(self) -> List<Search> {
+  @marks.flat_map(mark => if mark is :searched(searches) { searches } else { [] })
+}
+
+pub fn Session.decisions(self) -> List<Decision> {
+  @marks.filter_map(mark => if mark is :decided(decision) { some(decision) } else { none })
+}
