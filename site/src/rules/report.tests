@@ -1,5 +1,6 @@
 import ./marks { Decision }
 import ./place { Place }
+import ./sessions { Draft, Step, play }
 import ./typing { interpret, notebook_of }
 
 test "the export has every wording, decision, gap and fruitless search" {
@@ -62,4 +63,42 @@ test "any text is exported as it was typed, beside its page" (typed: List<(Text,
       "v{place.volume} p{place.page}, {place.year} {place.kind.name}] {text}\n"
     )
   }
+}
+
+fn lines_under(title: Str, report: Str) -> List<Text> {
+  rest = report.cut_text("\n{title}\n").1 else panic("the section is missing")
+  rest.cut_text("\n\n").0.lines()[1..].map(it => "{it}").filter(it => it != "None.")
+}
+
+test "after any session, the export has all that she typed, rejected and searched" (
+  opening: List<Draft>,
+  steps: List<Step>,
+) {
+  session = play(opening, steps)
+  report = write(session.notebook)
+
+  var typed = List<Text>()
+  ids = List<Size>.filled_by(session.entries.size, id => id)
+  places = session.entries.map(it => it.now.place)
+  for id in ids.sorted_by(id => (places[id].volume, places[id].page)) {
+    (entry, at) = (session.entries[id], places[id])
+    typed.push("[no. {id + 1}, v{at.volume} p{at.page}, {at.year} {at.kind.name}] {entry.now.text}")
+    if entry.is_struck { typed.push("    struck out") }
+    for was in entry.earlier {
+      typed.push("    was, on v{was.place.volume} p{was.place.page}: {was.text}")
+    }
+  }
+
+  expect lines_under("TRANSCRIPT", report).filter(it => not it.starts_with("    read as:")) == typed
+
+  rejected = session.decisions().filter(it => it.verdict == :rejected)
+  expect lines_under("REJECTED MATCHES", report)
+    == rejected.map(it => "no. {it.entry + 1} with no. {it.anchor + 1}")
+
+  expect lines_under("FRUITLESS SEARCHES", report)
+    == session.searches().map(it => "{it.pages.reference()}, searched {it.times.name}: {it.sought}")
+
+  open = Survey(session.notebook).rechecks.filter(it => not it.open.is_empty())
+  expect lines_under("GAPS", report).filter_map(it => some("{try it.cut_text(" Recheck ").1}"))
+    == open.map(it => "{references(it.open)}.")
 }

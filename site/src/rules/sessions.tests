@@ -33,8 +33,8 @@ pub data Typed { text: Text, place: Place, date: Date, child: Text }
 pub data Copied { now: Typed, earlier: List<Typed> = [], is_struck: Bool = false }
 pub data Session { notebook: Notebook, entries: List<Copied> = [], marks: List<Mark> = [] }
 
-pub const last_volume = 2
-pub const last_page = 9
+const last_volume = 2
+const last_page = 9
 
 const kinds: List<Kind> = [:baptism, :burial, :baptism, :marriage, :baptism]
 const children: List<Text> = ["John", "Jno", "Ann", "*"]

@@ -1,4 +1,6 @@
-import ./sessions { Draft, Step, play }
+import ./marks { Pages }
+import ./place { Kind }
+import ./sessions { Draft, Session, Step, Typed, play }
 import ./timeline { Timeline }
 
 test "after any session, the notebook and its records say what she did" (
@@ -37,5 +39,99 @@ test "after any session, the families agree with every decision" (
   for it in found.families {
     drawing = Timeline(it, found)
     expect drawing.dots.size == it.members.size and drawing.bands.all(band => band.from <= band.to)
+  }
+}
+
+// A family's entries of one kind, as she typed them, in order of date.
+fn events(session: Session, family: Family, kind: Kind) -> List<(Size, Typed)> {
+  all = family.members.sorted().map(id => (id, session.entries[id].now))
+  all.filter(it => it.1.place.kind == kind).sorted_by(it => month_of(it.1))
+}
+
+// An entry with only a year is put between June's and July's.
+fn month_of(typed: Typed) -> F64 {
+  F64(typed.date.year * 12) + (typed.date.month.map(it => F64(it)) else 6.5)
+}
+
+test "after any session, siblings over five years apart have a gap, and none under three" (
+  opening: List<Draft>,
+  steps: List<Step>,
+) {
+  session = play(opening, steps)
+  found = Survey(session.notebook)
+  for family in found.families {
+    var pauses = found.rechecks
+      .filter(it => it.gap.family == family.id and it.gap.sign is :long_pause(_, _, _, _))
+      .map(it => it.gap.entries)
+
+    born = events(session, family, :baptism)
+    for at in 1..born.size {
+      pair: List<Size> = [born[at - 1].0, born[at].0]
+      months = month_of(born[at].1) - month_of(born[at - 1].1)
+      if months > 61.0 { expect pauses.count(it => it == pair) == 1 }
+      if months <= 36.0 { expect not pauses.has(pair) }
+      pauses.retain(it => it != pair)
+    }
+
+    expect pauses.is_empty()
+  }
+}
+
+test "after any session, a name that's given twice has a gap unless a burial comes between" (
+  opening: List<Draft>,
+  steps: List<Step>,
+) {
+  session = play(opening, steps)
+  found = Survey(session.notebook)
+  repeats = found.rechecks.filter(it => it.gap.sign is :name_reused(_)).map(it => it.gap.entries)
+  for family in found.families {
+    johns = events(session, family, :baptism).filter(it => it.1.child is "John" | "Jno")
+    burials = events(session, family, :burial).map(it => it.1).filter(it => it.child != "Ann")
+    for at in 1..johns.size {
+      (elder, younger) = (johns[at - 1].1.date.year, johns[at].1.date.year)
+      is_gap = repeats.has([johns[at - 1].0, johns[at].0])
+      if not burials.any(it => elder <= it.date.year <= younger) { expect is_gap }
+      if burials.any(it => elder < it.date.year < younger) { expect not is_gap }
+    }
+  }
+}
+
+fn pages_in(ranges: [Pages]) -> List<(Int, Int)> {
+  ranges.flat_map(it => List.filled_by(it.last - it.first + 1, n => (Int(it.volume), it.first + n)))
+}
+
+test "after any session, each gap lists its pages once, less those that she searched twice" (
+  opening: List<Draft>,
+  steps: List<Step>,
+) {
+  session = play(opening, steps)
+  var looks = Map<(Int, Int), Int>()
+  for search in session.searches() {
+    for page in pages_in([search.pages]) {
+      looks.get_or_insert(page, 0) += if search.times == :twice { 2 } else { 1 }
+    }
+  }
+
+  for it in Survey(session.notebook).rechecks {
+    pages = pages_in(it.pages)
+    expect every at in 1..pages.size { pages[at - 1] < pages[at] }
+    expect pages_in(it.open) == pages.filter(page => (looks.get(page) else 0) < 2)
+
+    // The claim about the entry on each side takes this for granted.
+    expect not it.gap.to.is_surely_before(it.gap.from)
+
+    kind = if it.gap.sign is :name_reused(_) { Kind.burial } else { :baptism }
+    standing = session.entries.filter(entry => not entry.is_struck).map(entry => entry.now.place)
+    places = standing.filter(place => place.kind == kind)
+    (from, to) = (it.gap.from.year, it.gap.to.year)
+    for place in places {
+      if from < place.year < to { expect pages.has((place.volume, place.page)) }
+    }
+
+    if places.any(place => place.year < from) and places.any(place => place.year > to) {
+      expect it.status() == (if it.open.is_empty() { :exhausted } else { :open })
+    } else if places.all(place => place.year > from) or places.all(place => place.year < to) {
+      expect it.status() != :exhausted
+    }
   }
 }
