@@ -1,5 +1,6 @@
-import test_tabs { css, open_tab }
-import ./steps { enter, shown }
+import test_tabs { css, open_tab, wait }
+import ./state/commands { Command }
+import ./steps { enter, is_still_mid_line, shown, stop_mid_line }
 
 with test_tabs
 
@@ -27,6 +28,73 @@ test "no key for matches or gaps moves the cursor or changes the transcript" {
   }
 
   expect tab.value("Entry") == "Ann d W" and shown(tab, ".entry-row") == typed and typed.size == 54
+}
+
+// A command that's added later has to be listed here, or else leave the caret alone.
+const leaving: List<Command> = [:find, :export_text, :closing_time, :palette, :help]
+
+test "no command moves the caret from the middle of a line, unless it's to go elsewhere" {
+  set_time_limit(120s)
+  tab = open_tab("/")
+  tab.resize(each(800, 1280), 760)
+  stop_mid_line(tab)
+  for command in Command.all.filter(it => not leaving.has(it)) {
+    tab.press(command.keys)
+    expect (command, is_still_mid_line(tab)) == (command, true)
+  }
+
+  tab.press("end")
+  expect not is_still_mid_line(tab)
+}
+
+test "Escape comes back from Find or a dialog to the same place in the line" {
+  set_time_limit(120s)
+  tab = open_tab("/")
+  stop_mid_line(tab)
+  for key in ["alt+s", "alt+w", "ctrl+k", "f1"] {
+    tab.press(key)
+    expect not tab.is_focused("Entry")
+    tab.press("escape")
+    expect (key, is_still_mid_line(tab)) == (key, true)
+  }
+}
+
+test "no click on a match, a gap or an entry moves the caret" {
+  set_time_limit(120s)
+  tab = open_tab("/")
+  stop_mid_line(tab)
+  buttons =
+    "Next,Accept,Reject,Next gap,v3 p2,Once,Twice,Undo decision,Select entry 52,Undo this match"
+  for label in buttons.split(',') {
+    tab.click(label)
+    expect (label, is_still_mid_line(tab)) == (label, true)
+  }
+}
+
+test "a match and a gap that arrive from another tab don't move the caret, nor does the clock" {
+  set_time_limit(120s)
+  (tab, other) = (open_tab("/"), open_tab("/"))
+  tab.type("Archive closes", "23:59")
+  stop_mid_line(tab)
+  enter(other, "p3 1758 1sep Ann d Josh + Ann Lumb")
+  expect shown(tab, ".count") == ["1 of 4"] and tab.is_visible("4 gaps")
+  expect is_still_mid_line(tab)
+
+  time_left = shown(tab, "[role=timer]")
+  wait(2m)
+  expect shown(tab, "[role=timer]") != time_left and is_still_mid_line(tab)
+}
+
+test "a correction keeps its caret and its selection while matches and gaps run out" {
+  set_time_limit(120s)
+  tab = open_tab("/")
+  tab.press("alt+c")
+  stop_mid_line(tab)
+  for _ in 0..2 { tab.press("shift+left") }
+  for key in "a m r t t t".words() { tab.press("alt+{key}") }
+  expect tab.is_visible("0 gaps") and tab.count(css(".asking")) == 0
+  tab.press("*")
+  expect tab.value("Entry") == "Ann d * Holt" and tab.is_visible("Correcting no. 53")
 }
 
 test "random use doesn't break the page" {

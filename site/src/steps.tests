@@ -23,3 +23,18 @@ pub fn start_parish(tab: BrowserTab, name: Str) {
   tab.type("Name of a new parish", name)
   tab.press("enter")
 }
+
+// Leaves a line half typed, with the caret after "Wm".
+pub fn stop_mid_line(tab: BrowserTab) {
+  tab.type("Entry", "Ann d Wm Holt")
+  for _ in " Holt".chars { tab.press("left") }
+}
+
+// Whether that line and its caret are as they were. Only typing shows where a caret is, so this
+// types a letter and takes it back.
+pub fn is_still_mid_line(tab: BrowserTab) -> Bool {
+  tab.press("x")
+  probed = tab.value("Entry")
+  tab.press("backspace")
+  probed == "Ann d Wmx Holt"
+}
