@@ -33,3 +33,12 @@ test "a command can be run by its name" with test_tabs {
   tab.press("enter")
   expect shown(tab, ".notice") == ["Rejected no. 53 with no. 6."] and tab.is_focused("Entry")
 }
+
+test "the closing time, which has no key, is reached by its name" with test_tabs {
+  expect commands.Command.all.filter(it => it.keys.is_empty()) == [:closing_time]
+  tab = open_tab("/")
+  tab.press("ctrl+k")
+  tab.type(css("dialog input"), "closing")
+  tab.press("enter")
+  expect tab.is_focused("Archive closes")
+}

@@ -77,3 +77,19 @@ test "a match on the father alone is only possible" {
   enter(tab, "1dec Ruth d Robt Smith")
   expect shown(tab, ".spotlight .eyebrow") == ["Possible match · no. 54 · v1 p13"]
 }
+
+test "each undo takes back one mark, however much was typed or corrected in between" {
+  set_time_limit(120s)
+  tab = open_tab("/")
+  for key in ["alt+a", "alt+t", "alt+r"] { tab.press(key) }
+  enter(tab, "Ann d Job Abbot")
+  tab.press("alt+c")
+  enter(tab, "Ann d Job Abbott")
+
+  // The sample starts with three matches to decide, and two searches.
+  for (matches, searches) in [(1, 3), (2, 3), (2, 2), (3, 2), (3, 1)] {
+    expect shown(tab, ".count") == ["1 of {matches}"]
+    expect tab.count(css(".fruitless li")) == searches and tab.is_visible("54 entries")
+    tab.press("alt+z")
+  }
+}

@@ -70,3 +70,15 @@ test "a click selects an entry, and gives the cursor back" {
   expect shown(tab, "{selected} .typed") == ["1oct Dan s Robt + Eleanor Smythe"]
     and tab.is_focused("Entry")
 }
+
+test "only the selected entry is struck out, and correcting it doesn't restore it or move it" {
+  tab = open_tab("/")
+  tab.type("Find", "Lydia")
+  for key in ["up", "alt+x", "alt+c"] { tab.press(key) }
+  enter(tab, "8jul Lidia d Josh + Ann Lumb")
+  tab.type("Find", "Lumb")
+  expect shown(tab, ".struck .typed") == ["8jul Lidia d Josh + Ann Lumb"]
+  expect shown(tab, ".struck .page") == ["v1 p1"]
+    and shown(tab, ".position b") == ["1", "13", "1782"]
+  expect shown(tab, ".count") == ["1 of 3"]
+}
