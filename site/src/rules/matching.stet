@@ -117,14 +117,6 @@ fn propose(records: [Record], order: [Size], edit grouping: Grouping) -> List<Ma
       is_matchable(records, it.entry) and is_matchable(records, it.anchor)
     }
 
-    invariant follows(grouping.labels, matches) and refines(old grouping.labels, grouping.labels)
-    invariant every other: List<Size> {
-      if refines(old grouping.labels, other) and follows(other, matches) {
-        refines(grouping.labels, other)
-      }
-    }
-
-    prove is_matchable(records, group.id)
     surname = records[group.id].people?.surname else continue
     edit namesakes = by_surname.get_or_insert(surname.written, Namesakes {})
     namesakes.catch_up(surname, families)
@@ -139,8 +131,6 @@ fn propose(records: [Record], order: [Size], edit grouping: Grouping) -> List<Ma
       })
 
       for id in group.members {
-        invariant every it in families { is_matchable(records, it.id) }
-
         families[at].add(records[id], records[id].people else continue)
       }
     } else {

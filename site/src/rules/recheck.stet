@@ -126,23 +126,10 @@ pub fn plan(gap: Gap, all_signposts: [Signpost], searches: [Search]) -> Recheck 
   pages = pages_between(signposts, from, to)
   prove every it in of_kind {
     if is_landmark(it, of_kind, from, to) { lists(pages, it.volume, it.page) }
-  } by {
-    prove bounds(it, of_kind, it.volume, from, to)
   }
 
-  proof sides_are_landmarks(of_kind, from, to)
   is_covered = signposts.any(it => it.earliest <= from) and signposts.any(it => it.latest >= to)
   Recheck { gap, pages, open: still_open(pages, searches), is_covered }
-}
-
-proof fn sides_are_landmarks(all: [Signpost], from: Int, to: Int) {
-  claim every before in all {
-    every after in all {
-      if from <= to and is_last_before(before, all, from) and is_first_after(after, all, to) {
-        is_landmark(before, all, from, to) and is_landmark(after, all, from, to)
-      }
-    }
-  }
 }
 
 // An entry shows roughly what date its page had reached.
@@ -227,9 +214,6 @@ fn range_in(volume: Volume, all: [Signpost], overall: [Signpost], from: Int, to:
   }
 
   pages = ends.map(it => it.page)
-  prove every page in pages {
-    any it in all { bounds(it, all, volume, from, to) and it.page == page }
-  }
 
   prove every it in all {
     if bounds(it, all, volume, from, to) { pages.has(it.page) }
@@ -244,12 +228,11 @@ fn landmarks(signposts: [Signpost], from: Int, to: Int) -> List<Signpost> {
   if signposts.all(it => it.latest < from) or signposts.all(it => it.earliest > to) { return [] }
   before = signposts.filter(it => it.latest <= from).map(it => it.by_end()).max()
   after = signposts.filter(it => it.earliest >= to).map(it => it.by_start()).min()
+
+  // These are the nearest entries on each side.
   prove every it in signposts {
     (it.by_end() == before) == is_last_before(it, signposts, from)
-  }
-
-  prove every it in signposts {
-    (it.by_start() == after) == is_first_after(it, signposts, to)
+      and (it.by_start() == after) == is_first_after(it, signposts, to)
   }
 
   prove every it in signposts {

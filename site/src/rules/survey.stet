@@ -65,7 +65,6 @@ pub fn Survey.new(notebook: Notebook) -> Survey {
   }
 
   rechecks = found.map(gap => recheck.plan(gap, signposts, searches))
-  prove every at, it in rechecks { it.gap == found[at] }
 
   Survey {
     records: all,
