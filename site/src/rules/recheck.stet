@@ -138,8 +138,13 @@ pub data Signpost { kind: Kind, volume: Volume, page: PageNumber, earliest: Int,
 
 fn Signpost.is_within(self, from: Int, to: Int) -> Bool { @latest >= from and @earliest <= to }
 
-fn Signpost.by_start(self) -> (Int, Volume, PageNumber) { (@earliest, @volume, @page) }
-fn Signpost.by_end(self) -> (Int, Volume, PageNumber) { (@latest, @volume, @page) }
+fn Signpost.starts_like(self, other: read Signpost?) -> Bool {
+  other is some(it) and it.earliest == @earliest and it.volume == @volume and it.page == @page
+}
+
+fn Signpost.ends_like(self, other: read Signpost?) -> Bool {
+  other is some(it) and it.latest == @latest and it.volume == @volume and it.page == @page
+}
 
 pub fn signpost_of(record: Record) -> Signpost? {
   claim (result is none) == record.is_struck
@@ -226,21 +231,18 @@ fn landmarks(signposts: [Signpost], from: Int, to: Int) -> List<Signpost> {
   claim result == signposts.filter(it => is_landmark(it, signposts, from, to))
 
   if signposts.all(it => it.latest < from) or signposts.all(it => it.earliest > to) { return [] }
-  before = signposts.filter(it => it.latest <= from).map(it => it.by_end()).max()
-  after = signposts.filter(it => it.earliest >= to).map(it => it.by_start()).min()
+  before = signposts.filter(it => it.latest <= from).max_by(it => (it.latest, it.volume, it.page))
+  after = signposts.filter(it => it.earliest >= to).min_by(it => (it.earliest, it.volume, it.page))
 
   // These are the nearest entries on each side.
+  prove every it in signposts { it.ends_like(before) == is_last_before(it, signposts, from) }
+  prove every it in signposts { it.starts_like(after) == is_first_after(it, signposts, to) }
   prove every it in signposts {
-    (it.by_end() == before) == is_last_before(it, signposts, from)
-      and (it.by_start() == after) == is_first_after(it, signposts, to)
-  }
-
-  prove every it in signposts {
-    (it.is_within(from, to) or it.by_end() == before or it.by_start() == after)
+    (it.is_within(from, to) or it.ends_like(before) or it.starts_like(after))
       == is_landmark(it, signposts, from, to)
   }
 
-  signposts.filter(it => it.is_within(from, to) or it.by_end() == before or it.by_start() == after)
+  signposts.filter(it => it.is_within(from, to) or it.ends_like(before) or it.starts_like(after))
 }
 
 pub fn times_searched(searches: [Search], volume: Int, page: Int) -> Int {
