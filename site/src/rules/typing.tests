@@ -98,3 +98,13 @@ test "a line is kept on the open page, whatever follows its first name" (rest: T
 
   expect change == :add(text, Place { volume: 1, page: 3, year: 1760, kind: :baptism })
 }
+
+test "a page that's spelled out, or comes after a comma, isn't passed over" {
+  heading = each("v1, p14", "p14, 1762", "page 14", "vol. 2 page 14", "P 14", "(p14) A B")
+  expect places("v1 p3 1760\n{heading}\nC D") fails :stray_reference
+}
+
+test "a name or a remark that only looks like a page is kept" {
+  text = each("John Page 64", "Page 64y", "2may, see p4", "p3, p4 is missing", ", p4 is torn")
+  expect places("v1 p3 1760\n{text}") == ["v1 p3 1760 b"]
+}
