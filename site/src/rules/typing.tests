@@ -108,3 +108,34 @@ test "a name or a remark that only looks like a page is kept" {
   text = each("John Page 64", "Page 64y", "2may, see p4", "p3, p4 is missing", ", p4 is torn")
   expect places("v1 p3 1760\n{text}") == ["v1 p3 1760 b"]
 }
+
+const volume_words: List<Text> = ["v", "V", "vol", "Vol", "volume"]
+const page_words: List<Text> = ["p", "P", "pg", "pp", "page", "Page", "f", "fol", "folio"]
+const joints: List<Text> = ["", "", "", " ", ".", ". ", ":", ": ", "-", " #"]
+const partings: List<Text> = [" ", " ", ", ", ",", "; ", "\t"]
+
+fn one_of(edit chance: random.Rng, choices: [Text]) -> Text { choices[chance.below(choices.size)] }
+
+test "however she writes a heading, the next entry goes there or the heading is refused" (
+  place: Place,
+  seed: Int,
+) {
+  var chance = random.new(seed)
+  for _ in 0..50 {
+    var parts: List<Text> = [
+      "{one_of(edit chance, volume_words)}{one_of(edit chance, joints)}{place.volume}",
+      "{one_of(edit chance, page_words)}{one_of(edit chance, joints)}{place.page}",
+      "{place.year}",
+      place.kind.letter,
+    ]
+    chance.shuffle(edit parts)
+
+    heading = parts.join(one_of(edit chance, partings))
+    filed = places("v1 p3 1760\n{heading}\nA B") catch refusal {
+      expect (heading, refusal) == (heading, :stray_reference)
+      continue
+    }
+
+    expect (heading, filed) == (heading, ["{place.reference()} {place.year} {place.kind.letter}"])
+  }
+}
