@@ -14,6 +14,16 @@ pub data Heading {
   kind: Kind? = none,
 }
 
+// This heading, with whatever it leaves out taken from the other.
+pub fn Heading.over(self, other: Heading) -> Heading {
+  Heading {
+    volume: @volume else other.volume,
+    page: @page else other.page,
+    year: @year else other.year,
+    kind: @kind else other.kind,
+  }
+}
+
 pub data Line {
   heading: Heading = Heading {},
   date: TypedDate? = none,
@@ -106,10 +116,40 @@ pub fn Line.is_only_heading(self) -> Bool {
   @date is none and @words.is_empty() and @note.is_empty()
 }
 
-// A word such as p0 or p12a, or a p15 among the names. If it were passed over, the entry would be
-// filed under the wrong page.
-pub fn Line.stray_reference(self) -> Text? {
-  @words.first_where(
-    word => word.lower_ascii().replace(".", "").bytes is ['v' | 'p', '0'..='9', ..]
-  )
+// Whether part of a heading wasn't read as one, such as p0, "page 14", a p15 among the names, or
+// the page in "v1, p14". If it were passed over, entries would be filed in the wrong place.
+pub fn Line.has_stray_reference(self) -> Bool {
+  @words.any(word => is_reference(word)) or @opens_with_reference() or @is_cut_by_comma()
+}
+
+const reference_labels: List<Text> = [
+  "v", "vol", "volume", "p", "pg", "pp", "page", "f", "fo", "fol", "folio",
+]
+
+// A label and then a figure, whatever the punctuation.
+fn is_reference(word: Str) -> Bool {
+  plain = unpunctuated(word)
+  reference_labels.any(label => plain.strip_prefix(label) is some(['0'..='9', ..]))
+}
+
+fn unpunctuated(word: Str) -> List<u8> {
+  word.lower_ascii().bytes.filter(it => it is 'a'..='z' | '0'..='9')
+}
+
+// Only the first word can be a label by itself, since "John Page 64" is a name and an age.
+fn Line.opens_with_reference(self) -> Bool {
+  match @words {
+    [label, number, ..] if unpunctuated(number).all(it => it.is_digit()) =>
+      is_reference("{label}{number}")
+    [word, ..] => is_reference(word)
+    [] => false
+  }
+}
+
+// Whether the remark follows straight on from the heading, and begins with a part that it lacks.
+fn Line.is_cut_by_comma(self) -> Bool {
+  if not @words.is_empty() or (@heading == Heading {} and @date is none) { return false }
+
+  rest = split(@note.replace(",", " ").replace(";", " "))
+  rest.opens_with_reference() or @heading.over(rest.heading) != @heading
 }

@@ -39,9 +39,9 @@ test "a day by itself is in the month above, unless the year has changed" {
 
 test "a page that can't be read is noticed" {
   word = each("p0", "p12a", "v10000")
-  expect split("{word} John Smith").stray_reference() == word
-  expect split("John Smith p15").stray_reference() == "p15"
-  expect split("p15 Peter Vine, see p3").stray_reference() is none
+  expect split("{word} John Smith").has_stray_reference()
+  expect split("John Smith p15").has_stray_reference()
+  expect not split("p15 Peter Vine, see p3").has_stray_reference()
 }
 
 test "any text can be split" (text: Text) { _ = split(text) }

@@ -12,7 +12,7 @@ pub table Refusal  | advice: Str {
   no_volume        | "Which volume is this? Begin with its number, the page and the year: v1 p1 1753."
   no_page          | "Which page is this? Begin with its number: p1."
   no_year          | "Which year is this? Begin with it: 1753."
-  stray_reference  | "A volume or a page goes before the names, once, as a number from 1 to 9999."
+  stray_reference  | "Put v1 p14 1762 b first, each once and with no commas. Pages go from 1 to 9999."
   bad_search       | "Note a fruitless search as: nil p12-15 what you looked for."
   empty_correction | "A correction needs some words. To be rid of an entry, strike it out."
 }
@@ -22,7 +22,7 @@ pub fn interpret(notebook: Notebook, text: Str, correcting: Size? = none) -> Cha
   spec typed = line.split(text)
   spec is_search = correcting is none and text.trim_start().cut(' ').0.lower_ascii() == "nil"
   spec has_words = typed.date is not none or not typed.words.is_empty() or not typed.note.is_empty()
-  spec has_stray = typed.stray_reference() is not none
+  spec has_stray = typed.has_stray_reference()
 
   // What's kept is the very text that was typed.
   claim if succeeds and result is :add(kept, _) { kept == text and correcting is none }
@@ -69,11 +69,11 @@ pub fn interpret(notebook: Notebook, text: Str, correcting: Size? = none) -> Cha
   }
 
   parts = line.split(text)
-  if parts.stray_reference() is not none { fail Refusal.stray_reference }
+  if parts.has_stray_reference() { fail Refusal.stray_reference }
   if correcting is some(id) {
     if parts.is_only_heading() { fail Refusal.empty_correction }
     was = heading_of(notebook.transcript.entries[id].wording.place)
-    return :correct(id, text, complete(overlay(parts.heading, was)))
+    return :correct(id, text, complete(parts.heading.over(was)))
   }
 
   position = carry_forward(notebook, parts.heading)
@@ -117,16 +117,16 @@ pub fn carry_forward(notebook: Notebook, typed: Heading) -> Heading {
   }
 
   now = notebook.position
-  if typed.volume is none and typed.page is none { return overlay(typed, now) }
+  if typed.volume is none and typed.page is none { return typed.over(now) }
 
-  volume = typed.volume else now.volume else return overlay(typed, now)
+  volume = typed.volume else now.volume else return typed.over(now)
   page = typed.page else max_number
   page_now = if (now.volume else volume) == volume { now.page } else { none }
   nearest =
-    last_place(notebook, volume, page) else return overlay(typed, Heading { ..now, page: page_now })
+    last_place(notebook, volume, page) else return typed.over(Heading { ..now, page: page_now })
 
   is_reading_on = page_now is some(open) and nearest.page <= open <= page
-  overlay(typed, if is_reading_on { now } else { heading_of(nearest) })
+  typed.over(if is_reading_on { now } else { heading_of(nearest) })
 }
 
 spec fn has_dating(heading: Heading, typed: Heading, source: Heading) -> Bool {
@@ -162,15 +162,6 @@ fn last_place(notebook: Notebook, volume: Volume, up_to: PageNumber) -> Place? {
   }
 
   last
-}
-
-fn overlay(typed: Heading, was: Heading) -> Heading {
-  Heading {
-    volume: typed.volume else was.volume,
-    page: typed.page else was.page,
-    year: typed.year else was.year,
-    kind: typed.kind else was.kind,
-  }
 }
 
 fn complete(heading: Heading) -> Place {
