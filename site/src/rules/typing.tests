@@ -139,3 +139,16 @@ test "however she writes a heading, the next entry goes there or the heading is 
     expect (heading, filed) == (heading, ["{place.reference()} {place.year} {place.kind.letter}"])
   }
 }
+
+test "a search isn't noted for other pages than she typed, or taken for an entry" {
+  notebook = notebook_of("Test", "v1 p3 1760")
+  text =
+    each("nil p4 twice v2", "nil p12 - 15 twice", "nil p4 p5", "nil p4 Holt twice", "p4 nil twice")
+  expect interpret(notebook, text) fails :bad_search
+}
+
+test "what she sought may have years, and anything at all after a comma" {
+  sought = each("1760-65 any Holt", "to be sure", "Ann, baptized twice says v2 p7")
+  expect notebook_of("Test", "nil v1 p4 {sought}").searches().map(it => it.summary())
+    == ["v1 p4, searched once: {sought}"]
+}
