@@ -152,3 +152,30 @@ test "what she sought may have years, and anything at all after a comma" {
   expect notebook_of("Test", "nil v1 p4 {sought}").searches().map(it => it.summary())
     == ["v1 p4, searched once: {sought}"]
 }
+
+test "however she writes a search, it's noted for just those pages or refused" (
+  pages: Pages,
+  times: Times,
+  seed: Int,
+) {
+  var chance = random.new(seed)
+  notebook = notebook_of("Test", "v1 p3 1760")
+  for _ in 0..50 {
+    dash = one_of(edit chance, ["-", "-", "–", "-p", " - ", " -", "- ", " to ", " to p"])
+    var parts: List<Text> = [
+      "v{pages.volume}",
+      "p{pages.first}{dash}{pages.last}",
+      "{one_of(edit chance, ["", "", "searched "])}{times.name}{one_of(edit chance, ["", "."])}",
+      "any Holt",
+    ]
+    if chance.below(3) > 0 { chance.shuffle(edit parts) }
+
+    // She may give the volume or the page first, as she does for an entry.
+    parts.insert(if parts[0].bytes is ['v' | 'p', ..] { chance.below(2) } else { 0 }, "nil")
+
+    text = parts.join(" ")
+    change = interpret(notebook, text) catch _ { continue }
+    noted = if change is :mark(:searched([it])) { some((it.pages, it.times)) } else { none }
+    expect (text, noted) == (text, some((pages, times)))
+  }
+}
