@@ -14,6 +14,8 @@ pub data Heading {
   kind: Kind? = none,
 }
 
+pub fn Heading.has_reference(self) -> Bool { @volume is not none or @page is not none }
+
 // This heading, with whatever it leaves out taken from the other.
 pub fn Heading.over(self, other: Heading) -> Heading {
   Heading {

@@ -1,6 +1,6 @@
 // Works out what pressing Enter on a line would do.
 import unicode
-import ./line { Heading }
+import ./line { Heading, Line }
 import ./marks { Pages, Search, Times }
 import ./notebook { Change, Notebook, heading_of, is_at }
 import ./place { PageNumber, Place, Volume, max_number }
@@ -13,7 +13,7 @@ pub table Refusal  | advice: Str {
   no_page          | "Which page is this? Begin with its number: p1."
   no_year          | "Which year is this? Begin with it: 1753."
   stray_reference  | "Put v1 p14 1762 b first, each once and with no commas. Pages go from 1 to 9999."
-  bad_search       | "Note a fruitless search as: nil p12-15 what you looked for."
+  bad_search       | "A fruitless search goes: nil v1 p12-15 twice any Holt. v1 and twice are optional."
   empty_correction | "A correction needs some words. To be rid of an entry, strike it out."
 }
 
@@ -22,7 +22,7 @@ pub fn interpret(notebook: Notebook, text: Str, correcting: Size? = none) -> Cha
   spec typed = line.split(text)
   spec is_search = correcting is none and text.trim_start().cut(' ').0.lower_ascii() == "nil"
   spec has_words = typed.date is not none or not typed.words.is_empty() or not typed.note.is_empty()
-  spec has_stray = typed.has_stray_reference()
+  spec has_stray = typed.has_stray_reference() or (correcting is none and has_stray_nil(typed))
 
   // What's kept is the very text that was typed.
   claim if succeeds and result is :add(kept, _) { kept == text and correcting is none }
@@ -38,7 +38,7 @@ pub fn interpret(notebook: Notebook, text: Str, correcting: Size? = none) -> Cha
     }
   }
 
-  // It's only refused for a misplaced reference, or for want of a volume, a page or a year.
+  // It's only refused for a misplaced reference or nil, or for want of a volume, a page or a year.
   claim if has_words and not is_search {
     found = carry_forward(notebook, typed.heading)
     is_placed = found.volume is not none and found.page is not none and found.year is not none
@@ -69,6 +69,7 @@ pub fn interpret(notebook: Notebook, text: Str, correcting: Size? = none) -> Cha
   }
 
   parts = line.split(text)
+  if correcting is none and has_stray_nil(parts) { fail Refusal.bad_search }
   if parts.has_stray_reference() { fail Refusal.stray_reference }
   if correcting is some(id) {
     if parts.is_only_heading() { fail Refusal.empty_correction }
@@ -117,7 +118,7 @@ pub fn carry_forward(notebook: Notebook, typed: Heading) -> Heading {
   }
 
   now = notebook.position
-  if typed.volume is none and typed.page is none { return typed.over(now) }
+  if not typed.has_reference() { return typed.over(now) }
 
   volume = typed.volume else now.volume else return typed.over(now)
   page = typed.page else max_number
@@ -186,10 +187,32 @@ fn read_search(text: Str, open_volume: Volume?) -> Search? {
   pages = try read_pages(range, try (named_volume else open_volume))
 
   (word, after_word) = next_word(after_range)
-  match Times.from_name(word.lower_ascii().trim_end_chars(ascii_set(",;:"))) {
+  search = match read_times(word) {
     some(times) => Search { pages, times, sought: after_word }
     none => Search { pages, times: :once, sought: after_range }
   }
+
+  if has_unread_part(search.sought) { none } else { search }
+}
+
+fn read_times(word: Str) -> Times? {
+  Times.from_name(word.lower_ascii().trim_end_chars(ascii_set(",;:.")))
+}
+
+// Whether what she sought has the end of a range, another page or volume, or a "twice".
+fn has_unread_part(sought: Str) -> Bool {
+  parts = line.split(sought)
+  squeezed = sought.replace("–", "-").replace(" ", "")
+  squeezed.bytes is ['-', '0'..='9', ..] | ['t', 'o', '0'..='9', ..]
+    or parts.heading.has_reference()
+    or parts.has_stray_reference()
+    or parts.words.any(word => read_times(word) == :twice)
+}
+
+// Whether it's a search such as "p4 nil", which would otherwise be taken for an entry.
+fn has_stray_nil(parts: Line) -> Bool {
+  at = parts.words.find_where(word => word.lower_ascii() == "nil") else return false
+  parts.date is none and (at == 0 or parts.heading.has_reference())
 }
 
 fn next_word(text: Str) -> (Str, Str) {
