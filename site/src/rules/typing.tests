@@ -1,4 +1,5 @@
 import random
+import ./records
 
 fn places(lines: Str) -> List<Text> {
   notebook_of("Test", lines).transcript.entries.map(entry => {
@@ -178,4 +179,33 @@ test "however she writes a search, it's noted for just those pages or refused" (
     noted = if change is :mark(:searched([it])) { some((it.pages, it.times)) } else { none }
     expect (text, noted) == (text, some((pages, times)))
   }
+}
+
+fn readings(notebook: Notebook) -> List<Text> {
+  records.read_all(notebook.transcript).map(it => it.sentence())
+}
+
+test "a ditto keeps its parents when a wrong page is corrected from the bottom up" {
+  var notebook = notebook_of("Test", "v1 p13 1760 Job s Tho Lee\np41 Ann d Wm Holt\nJas s \"")
+  notebook.apply(interpret(notebook, `p14 Jas s "`, correcting: 2))
+  notebook.apply(interpret(notebook, "p14 Ann d Wm Holt", correcting: 1))
+  expect readings(notebook)[2] == "Jas, son of Wm Holt, baptized 1760"
+}
+
+test "correcting a year doesn't change what a ditto copies" {
+  var notebook = notebook_of("Test", "v1 p13 1760 Job s Tho Lee\nAnn d Wm Holt\nJas s \"")
+  notebook.apply(:strike(1, true))
+  notebook.apply(interpret(notebook, `1761 Jas s "`, correcting: 2))
+  expect readings(notebook)[2] == "Jas, son of Wm Holt, baptized 1761"
+}
+
+test "a ditto that's moved copies from its new page, and one that stays isn't disturbed" {
+  lines = "v1 p5 1760 Job s Tho Lee\np9 Ann d Wm Holt\nJas s \"\np5 Dan s \""
+  var notebook = notebook_of("Test", lines)
+  notebook.apply(interpret(notebook, `p5 Jas s "`, correcting: 2))
+  expect readings(notebook)[2] == "Jas, son of Tho Lee, baptized 1760"
+  notebook.apply(interpret(notebook, `p9 Jas s "`, correcting: 2))
+  notebook.apply(interpret(notebook, "p5 Ann d Wm Holt", correcting: 1))
+  expect readings(notebook)[2..]
+    == ["Jas, son of Wm Holt, baptized 1760", "Dan, son of Tho Lee, baptized 1760"]
 }
