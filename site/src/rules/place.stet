@@ -17,3 +17,8 @@ pub table Kind | letter: Str | label: Str | plural: Str | verb: Str {
 pub data Place { volume: Volume, page: PageNumber, year: Year, kind: Kind }
 
 pub fn Place.reference(self) -> Text { "v{@volume} p{@page}" }
+
+// Whether both are on one page of one register, whatever their years.
+pub fn Place.is_with(self, other: Place) -> Bool {
+  @volume == other.volume and @page == other.page and @kind == other.kind
+}

@@ -52,6 +52,11 @@ pub fn Transcript.correct(edit self, id: Size, text: Str, place: Place) {
   claim @entries[id].is_struck == old @entries[id].is_struck
   claim every other in 0..@entries.size { other == id or @entries[other] == old @entries[other] }
 
+  // Its dittos mean what they did, unless it goes to another page or register.
+  claim if place.is_with(old @entries[id].wording.place) {
+    @entries[id].above == old @entries[id].above
+  }
+
   was = copy @entries[id].wording
   if was.text == text and was.place == place { return }
 

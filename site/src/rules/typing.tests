@@ -209,3 +209,24 @@ test "a ditto that's moved copies from its new page, and one that stays isn't di
   expect readings(notebook)[2..]
     == ["Jas, son of Wm Holt, baptized 1760", "Dan, son of Tho Lee, baptized 1760"]
 }
+
+const run_lines: List<Text> = ["3apr Ann d Wm Holt", `9 Jas s "`, `Dan s Hy "`, ", a blot"]
+
+test "lines that are moved to the right place, in any order, read as if they were typed there" (
+  seed: Int,
+) {
+  var chance = random.new(seed)
+  (before, right) = ("v1 p13 1760 b 1jan Job s Tho Lee", "v1 p14 1760 b")
+  wrong = one_of(edit chance, ["p41", "p4", "p13", "v2 p14", "p14 d", "p14 1706"])
+  var run = List<Text>()
+  for _ in 0..=chance.below(6) { run.push(one_of(edit chance, run_lines)) }
+
+  var notebook = notebook_of("Test", "{before}\n{wrong}\n{run.join("\n")}")
+  var order = List<Size>.filled_by(run.size, at => at)
+  chance.shuffle(edit order)
+  for at in order {
+    notebook.apply(interpret(notebook, "{right} {run[at]}", correcting: at + 1))
+  }
+
+  expect readings(notebook) == readings(notebook_of("Test", "{before}\n{right}\n{run.join("\n")}"))
+}
