@@ -5,7 +5,8 @@ import ./place { Place }
 pub data Wording { text: Text, place: Place }
 
 // An entry's id is its position in the transcript. `above` is the entry that its ditto marks copy.
-// That's fixed when it's typed, so that slipping in a missed entry can't change what they mean.
+// That's only set as entries are typed or moved, so that slipping in a missed entry can't change
+// what they mean.
 pub data Entry {
   wording: Wording,
   earlier: List<Wording> = [],
@@ -50,7 +51,11 @@ pub fn Transcript.correct(edit self, id: Size, text: Str, place: Place) {
   claim @entries.size == old @entries.size
   claim @entries[id].wording.text == text and @entries[id].wording.place == place
   claim @entries[id].is_struck == old @entries[id].is_struck
-  claim every other in 0..@entries.size { other == id or @entries[other] == old @entries[other] }
+
+  // Another entry stays as it was, though one that has been corrected may come to copy this one.
+  claim every other in 0..@entries.size {
+    other == id or is_same_or_under(id, old @entries[other], @entries[other])
+  }
 
   // Its dittos mean what they did, unless it goes to another page or register.
   claim if place.is_with(old @entries[id].wording.place) {
@@ -60,9 +65,33 @@ pub fn Transcript.correct(edit self, id: Size, text: Str, place: Place) {
   was = copy @entries[id].wording
   if was.text == text and was.place == place { return }
 
+  gone_ahead: List<Size> = if place.is_with(was.place) { [] } else { @moved_from_under(id) }
   @entries[id].above = @entry_above(id, place)
   @entries[id].earlier.push(was)
   @entries[id].wording = Wording { text, place }
+
+  // Lines that were typed under a wrong heading can be moved in any order.
+  for other in gone_ahead {
+    if @nearest_above(other, @entries[other].wording.place) == id { @entries[other].above = id }
+  }
+}
+
+spec fn is_same_or_under(id: Size, was: Entry, now: Entry) -> Bool {
+  now == was or (was.earlier.size > 0 and now == Entry { ..was, above: id })
+}
+
+// The entries that would be right under this one, if they hadn't been moved.
+fn Transcript.moved_from_under(self, id: Size) -> List<Size> {
+  claim every it in result { id < it < @entries.size and @entries[it].earlier.size > 0 }
+
+  var moved = List<Size>()
+  for other in id + 1..@entries.size {
+    typed_at = @entries[other].earlier.first()?.place else continue
+    has_moved = not typed_at.is_with(@entries[other].wording.place)
+    if has_moved and @nearest_above(other, typed_at) == id { moved.push(other) }
+  }
+
+  moved
 }
 
 // An entry that's struck out stays in the transcript, but takes no part in any family.
@@ -85,11 +114,17 @@ pub fn Transcript.book_order(self) -> List<Size> {
   ids
 }
 
-// What entry `own_id` would have above it at this place. Of those typed before it, that's the
-// nearest of the same kind on this page or an earlier one.
+// What entry `own_id` would have above it at this place.
 pub fn Transcript.entry_above(self, own_id: Size, place: Place) -> Size? {
-  if @entries.get(own_id) is some(entry) and entry.wording.place == place { return entry.above }
+  if @entries.get(own_id) is some(entry) and place.is_with(entry.wording.place) {
+    entry.above
+  } else {
+    @nearest_above(own_id, place)
+  }
+}
 
+// Of those typed before `own_id`, the nearest of the same kind on this page or an earlier one.
+fn Transcript.nearest_above(self, own_id: Size, place: Place) -> Size? {
   var nearest: Size? = none, nearest_page = 0
   for id, entry in @entries[..own_id] {
     other = entry.wording.place
