@@ -69,3 +69,28 @@ test "a day takes its month from an entry whose names couldn't be read" {
   records = read_lines(:baptism, [john, "2may, torn away", `9 Ann d "`])
   expect records[2].sentence() == "Ann, daughter of Wm and Mary Hartley, baptized 9 May 1760"
 }
+
+test "a ditto is never taken for a name" {
+  expect last_reading(:baptism, [john, `Ann d " " "`]) == "Ann, daughter of Wm and Mary Hartley"
+  expect last_reading(:baptism, [john, `" Ann d Wm Holt`]) == "stray_sign"
+}
+
+test "a ditto doesn't turn a lone mother into a father" {
+  people = read_lines(:baptism, ["Ann d + Keziah Holt", `Jas s " "`])[1].people
+  expect people?.woman?.written == "Keziah" and people?.man is none
+}
+
+test "a ? after a space doubts the surname, and doesn't replace it" {
+  expect read_lines(:baptism, ["Ann d Wm Holt ?", "Ann d Wm ?"])
+      .map(it => it.people?.surname.written else "")
+    == ["Holt ?", "?"]
+}
+
+test "a burial is read though its age is illegible or doubtful" {
+  expect last_reading(:burial, ["Wm Holt 6_y"]) == "Wm Holt"
+  expect last_reading(:burial, ["Wm Holt 64?y"]) == "Wm Holt, aged 64"
+}
+
+test "a burial on 3 May isn't taken for a daughter called May" {
+  expect last_reading(:burial, ["3 May d Mary w Wm Holt"]) == "Mary, wife of Wm Holt"
+}
