@@ -1,3 +1,4 @@
+import random
 import ./place { Kind }
 
 fn read_lines(kind: Kind, lines: [Text]) -> List<Record> {
@@ -93,4 +94,53 @@ test "a burial is read though its age is illegible or doubtful" {
 
 test "a burial on 3 May isn't taken for a daughter called May" {
   expect last_reading(:burial, ["3 May d Mary w Wm Holt"]) == "Mary, wife of Wm Holt"
+}
+
+const full_lines: List<(Kind, Text)> = [
+  (:baptism, "John s Wm + Mary Holt"),
+  (:baptism, "John s Wm Holt + Mary Lee"),
+  (:baptism, "John Holt s Wm + Mary"),
+  (:baptism, "Ann d Wm Holt"),
+  (:baptism, "Ann d Betty Holt"),
+  (:baptism, "Ann d + Keziah Holt"),
+  (:marriage, "Wm Holt + Mary Lee"),
+  (:burial, "Mary w Wm Holt 64y"),
+  (:burial, "Wm Holt 64y"),
+]
+
+fn roles(record: Record) -> List<Text> {
+  it = record.people else return []
+  [it.subject, it.man, it.woman, it.surname, it.maiden_name].map(
+    name => (name?.written else "-").replace("?", "").replace(" ", "")
+  )
+}
+
+test "any names can be dittoed or doubted, and each still has its role" (seed: Int) {
+  var chance = random.new(seed)
+  for (kind, plain) in full_lines {
+    var marked = List<Text>()
+    for word in plain.words() {
+      forms: List<Text> = match word[0] {
+        // After a forename, a ? by itself may stand for the surname.
+        _ if word is "Holt" | "Lee" => [word, `"`, "{word}?", "{word} ?", "{word} (?)"]
+        'A'..='Z' => [word, `"`, "{word}?"]
+        '0'..='9' => [word, "64y?", "64y ?", "64?y", "6_y", "_4"]
+        else => [word]
+      }
+
+      marked.push(forms[chance.below(forms.size)])
+    }
+
+    text = marked.join(" ")
+    both = read_lines(kind, [plain, text])
+    expect (text, roles(both[1])) == (text, roles(both[0]))
+  }
+}
+
+test "no run of signs leaves one of them in a name" (kind: Kind, picks: List<u8>) {
+  text = picks.map(pick => signs[pick % signs.size]).join(" ")
+  it = read_lines(kind, [john, text])[1].people else return
+  for name in [it.subject, it.man, it.woman, it.surname, it.maiden_name] {
+    for word in (name?.written else "").words() { expect word is not "\"" | "+" | "s" | "d" | "w" }
+  }
 }
