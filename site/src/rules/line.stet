@@ -5,6 +5,7 @@
 // Every word of the heading may be left out, and they can come in any order.
 import unicode
 import ./dates { TypedDate }
+import ./people
 import ./place { Kind, PageNumber, Volume, Year }
 
 pub data Heading {
@@ -95,10 +96,11 @@ fn Line.read_heading_word(edit self) -> Int {
   1
 }
 
-// In "3 May d Wm Hartley", May is the daughter and not the month.
+// In "3 May d Wm Hartley", May is the daughter. In "3 May d Mary w Wm Holt", it's the month.
 fn spaced_date(words: [Text]) -> TypedDate? {
   [day, month, ..] = words else return none
-  if dates.read_month(month) is none or (month == "May" and words.get(2) == "d") { return none }
+  is_daughter = words is [_, "May", "d", ..] and people.find_tie(words[3..]) is none
+  if dates.read_month(month) is none or is_daughter { return none }
   dates.read("{day}{month}")
 }
 

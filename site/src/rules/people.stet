@@ -37,15 +37,16 @@ pub table Problem | advice: Str {
   no_names        | "There are no names in it."
   no_surname      | "It needs a forename and a surname. Use * for one that you can't read."
   nothing_above   | "The entry above has nothing for the ditto to copy."
-  stray_sign      | "A number or a + is out of place. Dates go first, and remarks after a comma."
+  stray_sign      | "A number or a sign is out of place. Dates go first, and remarks after a comma."
   not_a_couple    | "A marriage goes: Wm Hartley + Mary Sugden."
   not_a_marriage  | "Put s or d before the parents, or begin with m for a marriage."
 }
 
 // `above` has the people that ditto marks copy.
-pub fn read(all_words: [Text], kind: Kind, above: read People?) -> People fails Problem {
-  age = if all_words.last() is some(last) { read_age(last) } else { none }
-  words = if age is none { all_words } else { all_words[..all_words.size - 1] }
+pub fn read(typed_words: [Text], kind: Kind, above: read People?) -> People fails Problem {
+  var words = attach_doubts(typed_words)
+  age = read_age(words.last() else "")
+  if is_age(words.last() else "") { _ = words.pop() }
   if words.is_empty() { fail Problem.no_names }
   if words.any(word => word.bytes.any(sign => sign.is_digit())) { fail Problem.stray_sign }
 
@@ -60,7 +61,25 @@ pub fn read(all_words: [Text], kind: Kind, above: read People?) -> People fails 
   People { ..found, age }
 }
 
-fn find_tie(words: [Text]) -> (Size, Tie)? {
+// A ? by itself doubts the word before it, unless it may stand for a name that's missing.
+fn attach_doubts(words: [Text]) -> List<Text> {
+  var attached = List<Text>()
+  for word in words {
+    is_named = attached is [.., given, last] and not is_link(given) and not is_link(last)
+    if is_named and word is "?" | "(?)" | "[?]" {
+      attached[attached.size - 1].add(" {word}")
+    } else {
+      attached.push(word)
+    }
+  }
+
+  attached
+}
+
+// Whether it's one of the signs that go between people.
+fn is_link(word: Str) -> Bool { word == "+" or Tie.all.any(tie => tie.sign == word) }
+
+pub fn find_tie(words: [Text]) -> (Size, Tie)? {
   for at, word in words {
     if Tie.all.first_where(tie => tie.sign == word) is some(tie) { return (at, tie) }
   }
@@ -70,7 +89,7 @@ fn find_tie(words: [Text]) -> (Size, Tie)? {
 
 // In whole years, so that 64, 64y, 18m, 3w, 2d and inf can all be compared.
 fn read_age(word: Str) -> Int? {
-  plain = word.trim_suffix("?")
+  plain = word.cut(' ').0.replace("?", "")
   if plain is "inf" | "infant" { return 0 }
   for (unit, in_a_year) in [("", 1), ("y", 1), ("m", 12), ("w", 52), ("d", 365)] {
     digits = plain.strip_suffix(unit) else continue
@@ -78,6 +97,13 @@ fn read_age(word: Str) -> Int? {
   }
 
   none
+}
+
+// This includes one such as 6_y. With no figure left, it's taken for a name, as *y is.
+fn is_age(word: Str) -> Bool {
+  has_figure = word.bytes.any(sign => sign.is_digit())
+  read_age(word) is not none
+    or (has_figure and read_age(word.replace("_", "0").replace("*", "0")) is not none)
 }
 
 fn read_alone(words: [Text], above: read People?) -> People {
@@ -98,7 +124,8 @@ fn read_relative(tie: Tie, own_words: [Text], kin_words: [Text], above: read Peo
     kin.push(own.remove(own.size - 1))
   }
 
-  couple = if kin == [ditto] { copy_couple(tie, above) } else { read_couple(tie, kin, above) }
+  is_same_couple = kin == [ditto] or kin == [ditto, ditto, ditto]
+  couple = if is_same_couple { copy_couple(tie, above) } else { read_couple(tie, kin, above) }
   if own.is_empty() { own.push("*") }
   if tie.is_child() {
     People { ..couple, subject: forename(own, above?.subject) }
@@ -137,7 +164,8 @@ fn read_one_parent(tie: Tie, words: [Text], above: read People?) -> People {
   (given, last) = split_surname(words)
   family_name = surname(last else fail Problem.no_surname, above?.surname)
   parent = forename(given, if above?.man is none { above?.woman } else { above?.man })
-  if tie.is_child() and (parent?.is_female() else false) {
+  is_mother_above = given == [ditto] and above?.man is none
+  if tie.is_child() and (is_mother_above or parent?.is_female() == true) {
     People { tie, surname: family_name, woman: parent }
   } else {
     People { tie, surname: family_name, man: parent }
@@ -150,15 +178,19 @@ fn split_surname(words: [Text]) -> ([Text], Text?) {
 
 fn forename(words: [Text], above: read Name?) -> Name? {
   if words.is_empty() { return none }
-  if words.has("+") { fail Problem.stray_sign }
-  if words == [ditto] { return some(above else fail Problem.nothing_above) }
-  names.forename(words.join(" "))
+  if words.all(word => word == ditto) { return some(above else fail Problem.nothing_above) }
+  written = words.join(" ")
+  if has_sign(written) { fail Problem.stray_sign }
+  names.forename(written)
 }
 
 fn surname(word: Str, above: read Name?) -> Name {
-  if word == "+" { fail Problem.stray_sign }
-  if word == ditto { above else fail Problem.nothing_above } else { names.surname(word) }
+  if word == ditto { return above else fail Problem.nothing_above }
+  if has_sign(word) { fail Problem.stray_sign }
+  names.surname(word)
 }
+
+fn has_sign(name: Str) -> Bool { name.words().any(word => word == ditto or is_link(word)) }
 
 // The names in plain words, with the dittos filled in and every spelling as it was typed.
 pub fn People.sentence(self) -> Text {

@@ -111,7 +111,7 @@ const full_lines: List<(Kind, Text)> = [
 fn roles(record: Record) -> List<Text> {
   it = record.people else return []
   [it.subject, it.man, it.woman, it.surname, it.maiden_name].map(
-    name => (name?.written else "-").replace("?", "").replace(" ", "")
+    name => (name?.written else "-").replace("(?)", "").replace("?", "").replace(" ", "")
   )
 }
 
