@@ -82,3 +82,25 @@ test "a rejected child doesn't take its younger siblings with it" {
   lines = "1760 John s Wm Holt\n1762 Ann d Wm Holt\n1764 Jas s Wm Holt"
   expect groups(lines, [decide(:rejected, 1, 0)]) == [[0, 2], [1]]
 }
+
+test "a missed baptism that's found later isn't taken for the family's last" {
+  lines = "1760 Ann d Wm Holt\n1770 Tho s Wm Holt\n1762 Ruth d Wm Holt"
+  accepted = [decide(:accepted, 1, 0)]
+  expect groups("{lines}\n1775 Job s Wm Holt", accepted) == [[0, 2, 1, 3]]
+  expect groups("{lines}\n1765 d Mary w Wm Holt", accepted) == [[0, 2, 1], [3]]
+}
+
+test "a child isn't buried twice because the burial was accepted before the baptism" {
+  lines = "1760 Ann d Wm Holt\n1762 Tho s Wm Holt\n1763 d Tho s Wm Holt\n1790 Tho Holt"
+  expect groups(lines, [decide(:accepted, 2, 0)]) == [[0, 1, 2], [3]]
+}
+
+test "a surname that was illegible at first is matched once it can be read" {
+  lines = """
+    1760 Ann d Wm + Mary H_rtley
+    1761 Job s Tho + Sue Hartly
+    1762 Jas s Wm + Mary Hartley
+    1764 Ruth d Wm + Mary Hartly
+    """
+  expect groups(lines) == [[0, 2, 3], [1]]
+}
