@@ -1,3 +1,4 @@
+import random
 import ./marks { Verdict }
 import ./records
 import ./typing { notebook_of }
@@ -103,4 +104,36 @@ test "a surname that was illegible at first is matched once it can be read" {
     1764 Ruth d Wm + Mary Hartly
     """
   expect groups(lines) == [[0, 2, 3], [1]]
+}
+
+const child_names: List<Text> = ["Ann", "Tho", "Ruth", "Jas", "Grace", "Dan", "Lydia", "Geo"]
+
+test "a plain family comes out the same, whichever of its matches are accepted" (seed: Int) {
+  var chance = random.new(seed), lines = "1758 m Wm Holt + Mary Lee", year = 1758
+  for name in child_names {
+    year += 1 + chance.below(4)
+    lines.add("\n{year} b {name} ch Wm Holt")
+    if chance.below(2) == 0 {
+      lines.add("\n{year + 1} d {name} ch Wm Holt\n{year + 20} d {name} Holt")
+    }
+  }
+
+  // This has to be another Wm's wife.
+  lines.add("\n{1759 + chance.below(6)} d Mary w Wm Holt")
+
+  some_matches = assembled(lines).matches.filter(_ => chance.below(2) == 0)
+  expect groups(lines, some_matches.map(it => decide(:accepted, it.entry, it.anchor)))
+    == groups(lines)
+}
+
+const spellings: List<Text> = ["Hartley", "Hartly", "H_rtley", "Heartlie", "Hartby?", "*ley"]
+
+test "another couple's entries make no difference to a family" (seed: Int) {
+  var chance = random.new(seed), own = "", others = ""
+  for at, name in child_names {
+    own.add("{1760 + 2 * at} {name} ch Wm + Mary {spellings[chance.below(spellings.size)]}\n")
+    others.add("{1761 + 2 * at} {name} ch Job + Sue {spellings[chance.below(spellings.size)]}\n")
+  }
+
+  expect groups(own + others).filter(it => it[0] < child_names.size) == groups(own)
 }
