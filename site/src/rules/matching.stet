@@ -5,6 +5,7 @@ import ./family_rules { follows, homes, is_matchable }
 import ./grouping { Grouping, refines }
 import ./marks { Decision }
 import ./names { Name }
+import ./people { People }
 import ./place { Kind }
 import ./records { Record }
 
@@ -37,6 +38,10 @@ table stage(kind: Kind) -> Int {
   :burial   => 2
 }
 
+fn turn(record: Record) -> (Int, Int, Size) {
+  (stage(record.place.kind), record.date.middle(), record.id)
+}
+
 fn matching_order(records: [Record]) -> List<Size> {
   claim every id: Size {
     result.count_of(id) == (if id < records.size and not records[id].is_struck { 1 } else { 0 })
@@ -47,7 +52,7 @@ fn matching_order(records: [Record]) -> List<Size> {
     if not record.is_struck { ids.push(id) }
   }
 
-  ids.sort_by(id => (stage(records[id].place.kind), records[id].date.middle()))
+  ids.sort_by(id => turn(records[id]))
   ids
 }
 
@@ -117,7 +122,7 @@ fn propose(records: [Record], order: [Size], edit grouping: Grouping) -> List<Ma
       is_matchable(records, it.entry) and is_matchable(records, it.anchor)
     }
 
-    surname = records[group.id].people?.surname else continue
+    surname = people_of(records[group.id]).surname
     edit namesakes = by_surname.get_or_insert(surname.written, Namesakes {})
     namesakes.catch_up(surname, families)
 
@@ -130,9 +135,7 @@ fn propose(records: [Record], order: [Size], edit grouping: Grouping) -> List<Ma
         evidence,
       })
 
-      for id in group.members {
-        families[at].add(records[id], records[id].people else continue)
-      }
+      absorb(edit families[at], group, records)
     } else {
       families.push(group)
     }
@@ -141,13 +144,33 @@ fn propose(records: [Record], order: [Size], edit grouping: Grouping) -> List<Ma
   matches
 }
 
-// The families with a surname like one spelling, out of the first `compared`. Comparing each
-// spelling with each family only once keeps a large parish quick.
+// A family takes its entries in turn. So if it has accepted some that come after the group's first,
+// it starts again.
+fn absorb(edit family: Family, group: Family, records: [Record]) {
+  proved require every id, record in records { record.id == id }
+  claim family.id == old family.id
+
+  var waiting = copy group.members
+  if turn(records[group.id]) < turn(records[family.members[family.members.size - 1]]) {
+    waiting = (waiting + family.members[1..]).sorted_by(id => turn(records[id]))
+    family = Family(records[family.id], people_of(records[family.id]))
+  }
+
+  for id in waiting { family.add(records[id], people_of(records[id])) }
+}
+
+fn people_of(member: Record) -> read People {
+  member.people else panic("an entry is only in a family if its names were read")
+}
+
+// The families whose surname is or may become like one spelling, out of the first `compared`.
+// Comparing each spelling with each family only once keeps a large parish quick.
 data Namesakes { positions: List<Size> = [], compared: Size = 0 }
 
 fn Namesakes.catch_up(edit self, surname: Name, families: [Family]) {
   for at in @compared..families.size {
-    if names.compare(surname, families[at].surname) is not none { @positions.push(at) }
+    known = families[at].surname
+    if not known.is_clear() or names.compare(surname, known) is not none { @positions.push(at) }
   }
 
   @compared = families.size
@@ -161,7 +184,7 @@ fn rank(
   positions: [Size],
   decisions: [Decision],
 ) -> List<(Size, Evidence)> {
-  people = record.people else return []
+  people = people_of(record)
   fitting = positions.filter_map(at => some((at, try evidence.weigh(record, people, families[at]))))
   fitting.sorted_by(((at, found)) => {
     family = families[at]
