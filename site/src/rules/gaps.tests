@@ -53,3 +53,22 @@ test "a buried child's baptism is sought where the age puts it" {
   expect gaps_of(["1760 Ann", "d 1771 Tho 9y"]).map(it => it.sought())
     == ["Baptism of Tho, child of Wm Holt, 1761–1762"]
 }
+
+fn repeated_names(lines: Str) -> List<Text> {
+  all = records.read_all(notebook_of("Test", "v1 p1\n{lines}").transcript)
+  found = matching.assemble(all, []).families.flat_map(find)
+  found.filter_map(it => if it.sign is :name_reused(name) { some(name) } else { none })
+}
+
+test "a son's name isn't freed by a daughter's burial, or a grown man's" {
+  burial = each("* d Wm Holt", "Joan? d Wm Holt", "* s Wm Holt 19y")
+  expect repeated_names("1760 John s Wm Holt\n1762 John s Wm Holt\n1761 d {burial}") == ["John"]
+}
+
+test "a son and a daughter don't share a name" {
+  expect repeated_names("1760 Louis s Wm Holt\n1762 Louisa d Wm Holt").is_empty()
+}
+
+test "one illegible burial doesn't free two names" {
+  expect reasons(["1758 Ann", "1760 John", "1762 John", "1764 Ann", "d 1761 *"]).size == 1
+}
