@@ -1,3 +1,4 @@
+import random
 import ./matching
 import ./records
 import ./typing { notebook_of }
@@ -71,4 +72,21 @@ test "a son and a daughter don't share a name" {
 
 test "one illegible burial doesn't free two names" {
   expect reasons(["1758 Ann", "1760 John", "1762 John", "1764 Ann", "d 1761 *"]).size == 1
+}
+
+test "sons and daughters each have as many repeated names as she has missed burials" (seed: Int) {
+  var chance = random.new(seed), lines = "", missed = List<Text>()
+  for (name, tie) in [("John", "s"), ("Louis", "s"), ("Joan?", "d"), ("Louisa", "d")] {
+    born = 1760 + chance.below(4)
+    died = born + 1 + chance.below(3)
+    lines.add("{born} b {name} {tie} Wm Holt\n{died + 1 + chance.below(3)} {name} {tie} Wm Holt\n")
+    match chance.below(3) {
+      0 => missed.push(tie)
+      1 => lines.add("{died} d * {tie} Wm Holt\n")
+      else => lines.add("{died} d {name} {tie} Wm Holt\n")
+    }
+  }
+
+  ties: List<Text> = repeated_names(lines).map(it => if it is "John" | "Louis" { "s" } else { "d" })
+  expect ties.sorted() == missed.sorted()
 }
