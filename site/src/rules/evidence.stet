@@ -96,16 +96,16 @@ fn is_in_lifetime(date: Date, family: Family) -> Bool {
 fn Evidence.buries_kin(edit self, date: Date, people: People, family: Family) -> Bool {
   if not is_in_lifetime(date, family) { return false }
   name = people.subject else return could_be_mother(date, family)
-  _ = @buries_child(name, date, people.age, family)
+  _ = @buries_child(name, date, people, family)
   true
 }
 
-fn Evidence.buries_child(edit self, name: Name, date: Date, age: Int?, family: Family) -> Bool {
-  child = family.children[family.child_to_bury(name, date, age) else return false]
+fn Evidence.buries_child(edit self, name: Name, date: Date, people: People, family: Family) -> Bool {
+  child = family.children[family.child_to_bury(name, date, people) else return false]
   (some(baptism), some(likeness)) =
     (child.baptism, names.compare(name, child.name)) else return false
   @note(likeness.weight, "their {child.name.written} was baptized in {baptism.date.year}")
-  if age is not none { @note(age_bonus, "the age fits") }
+  if people.age is not none { @note(age_bonus, "the age fits") }
   true
 }
 
@@ -113,7 +113,7 @@ fn Evidence.buries_child(edit self, name: Name, date: Date, age: Int?, family: F
 fn Evidence.names_a_member(edit self, date: Date, people: People, family: Family) -> Bool {
   name = people.subject else return false
   if not is_in_lifetime(date, family) { return false }
-  if @buries_child(name, date, people.age, family) { return true }
+  if @buries_child(name, date, people, family) { return true }
   if people.age is some(age) and date.year - age + adult_age > family.start.year { return false }
 
   (family.mother is some(mother) and could_be_mother(date, family) and @agree(name, mother))

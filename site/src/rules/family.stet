@@ -1,7 +1,7 @@
 // A couple and their children, as pieced together from a group of records.
 import ./dates { Date }
 import ./names { Name, are_alike }
-import ./people { People }
+import ./people { People, Tie }
 import ./records { Record }
 
 // Ages in burial registers are often a year or two out.
@@ -10,7 +10,7 @@ const age_tolerance = 2
 pub data Event { id: Size, date: Date }
 
 // A child has a baptism, a burial or both. `age` is from a burial that found no baptism.
-pub data Child { name: Name, baptism: Event? = none, burial: Event? = none, age: Int? = none }
+pub data Child { name: Name, tie: Tie, baptism: Event? = none, burial: Event? = none, age: Int? = none }
 
 // A family's id is that of its first entry, and `start` is that entry's date.
 pub data Family {
@@ -46,7 +46,7 @@ pub fn Family.add(edit self, record: Record, people: People) {
   event = Event { id: record.id, date: record.date }
   match (record.place.kind, people.subject) {
     (:marriage, _) => @has_marriage = true
-    (:baptism, some(name)) => @children.push(Child { name, baptism: event })
+    (:baptism, some(name)) => @children.push(Child { name, tie: people.tie, baptism: event })
     (:baptism, none) => {}
     (:burial, some(name)) => @bury(name, event, people)
     (:burial, none) => @is_mother_buried = true
@@ -59,10 +59,10 @@ fn prefer_clear(edit known: Name?, offered: Name?) {
 }
 
 fn Family.bury(edit self, name: Name, burial: Event, people: People) {
-  if @child_to_bury(name, burial.date, people.age) is some(at) {
+  if @child_to_bury(name, burial.date, people) is some(at) {
     @children[at].burial = burial
   } else if people.tie.is_child() {
-    @children.push(Child { name, burial, age: people.age })
+    @children.push(Child { name, tie: people.tie, burial, age: people.age })
   } else if @mother is some(mother) and are_alike(mother, name) {
     @is_mother_buried = true
   } else {
@@ -72,18 +72,23 @@ fn Family.bury(edit self, name: Name, burial: Event, people: People) {
 
 // The child that a burial is most likely for: the youngest of that name who was baptized by then.
 // Failing that, it's one whose baptism can't be told to be later.
-pub fn Family.child_to_bury(self, name: Name, date: Date, age: Int?) -> Size? {
+pub fn Family.child_to_bury(self, name: Name, date: Date, people: People) -> Size? {
   var found: Size? = none
   for at, child in @children {
     born = child.baptism?.date else continue
     if child.burial is not none or date.is_surely_before(born) { continue }
-    if age is some(years) and (date.year - years - born.year).abs() > age_tolerance { continue }
+    if not child.tie.could_be(people.tie) or not fits_age(born, date, people.age) { continue }
     if are_alike(child.name, name) and (found is none or born.latest() <= date.earliest()) {
       found = at
     }
   }
 
   found
+}
+
+pub fn fits_age(baptism: Date, burial: Date, age: Int?) -> Bool {
+  years = age else return true
+  (burial.year - years - baptism.year).abs() <= age_tolerance
 }
 
 pub fn Family.baptisms(self) -> List<Event> { @children.filter_map(child => child.baptism) }

@@ -1,6 +1,6 @@
 // Watches the rhythm of a family's births for signs that an entry has been missed.
 import ./dates { Date }
-import ./family { Child, Event, Family }
+import ./family { Child, Event, Family, fits_age }
 import ./names
 import ./place { Kind }
 
@@ -56,14 +56,17 @@ fn long_pauses(family: Family) -> List<Gap> {
 
 // Parents seldom gave a name again while the first child to have it was alive.
 fn reused_names(family: Family) -> List<Gap> {
-  var gaps = List<Gap>()
+  var gaps = List<Gap>(), strays = family.children.filter(it => it.baptism is none)
   for at, child in family.children {
     younger = child.baptism else continue
-    namesake =
-      family.children[..at].last_where(it => names.are_alike(it.name, child.name)) else continue
+    namesake = family.children[..at].last_where(it => are_namesakes(it, child)) else continue
     elder = namesake.baptism else continue
-    is_buried = namesake.burial is some(burial) and not younger.date.is_surely_before(burial.date)
-    if is_buried or family.children.any(it => may_be_burial_of(it, namesake, younger.date)) {
+    if namesake.burial is some(burial) and not younger.date.is_surely_before(burial.date) {
+      continue
+    }
+
+    if strays.find_where(it => may_be_burial_of(it, namesake, younger.date)) is some(used) {
+      _ = strays.remove(used)
       continue
     }
 
@@ -73,13 +76,22 @@ fn reused_names(family: Family) -> List<Gap> {
   gaps
 }
 
-// A burial that found no baptism, as its name can't be read or its age is wrong, may be this one.
+fn are_namesakes(a: Child, b: Child) -> Bool {
+  a.tie.could_be(b.tie) and names.are_alike(a.name, b.name)
+}
+
+// A burial that found no baptism may be this one, if just its age is wrong or just its name can't
+// be read.
 fn may_be_burial_of(stray: Child, child: Child, by: Date) -> Bool {
   (none, some(burial), some(baptism)) =
     (stray.baptism, stray.burial, child.baptism) else return false
   is_between =
     not burial.date.is_surely_before(baptism.date) and not by.is_surely_before(burial.date)
-  is_between and names.compare(stray.name, child.name) is not none
+  is_between and stray.tie.could_be(child.tie) and match names.compare(stray.name, child.name) {
+    none => false
+    some(:unreadable) => fits_age(baptism.date, burial.date, stray.age)
+    some(_) => true
+  }
 }
 
 fn missing_baptisms(family: Family) -> List<Gap> {

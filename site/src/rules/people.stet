@@ -21,6 +21,10 @@ pub table Tie | sign: Str? {
 
 pub fn Tie.is_child(self) -> Bool { self is :son | :daughter | :child }
 
+pub fn Tie.could_be(self, other: Tie) -> Bool {
+  (self, other) is not (:son, :daughter) | (:daughter, :son)
+}
+
 // `subject` is a child, or someone who's named alone. `man` and `woman` are the couple: the
 // parents, the groom and the bride, or the husband and the wife who's buried.
 pub data People {

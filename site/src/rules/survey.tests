@@ -87,11 +87,15 @@ test "after any session, a name that's given twice has a gap unless a burial com
   for family in found.families {
     johns = events(session, family, :baptism).filter(it => it.1.child is "John" | "Jno")
     burials = events(session, family, :burial).map(it => it.1).filter(it => it.child != "Ann")
+
+    // An illegible burial is only one child's, so it may have gone to an Ann.
+    anns = events(session, family, :baptism).count(it => it.1.child == "Ann")
+    for_johns = burials.filter(it => it.child != "*" or anns < 2)
     for at in 1..johns.size {
       (elder, younger) = (johns[at - 1].1.date.year, johns[at].1.date.year)
       is_gap = repeats.has([johns[at - 1].0, johns[at].0])
       if not burials.any(it => elder <= it.date.year <= younger) { expect is_gap }
-      if burials.any(it => elder < it.date.year < younger) { expect not is_gap }
+      if for_johns.any(it => elder < it.date.year < younger) { expect not is_gap }
     }
   }
 }
