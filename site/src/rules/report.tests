@@ -102,3 +102,18 @@ test "after any session, the export has all that she typed, rejected and searche
   expect lines_under("GAPS", report).filter_map(it => some("{try it.cut_text(" Recheck ").1}"))
     == open.map(it => "{references(it.open)}.")
 }
+
+test "a gap that runs into another volume says that its pages may not be all" {
+  lines = "v1 p40 1760 Ann d Wm Holt\nv2 p20 1769 Jas s Wm Holt"
+  found = Survey(notebook_of("Test", lines))
+  expect found.explain(found.rechecks[0]).contains("the end of one volume")
+
+  searches = each("", "nil v1 p40 twice\nnil v2 p20 twice")
+  expect write(notebook_of("Test", "{lines}\n{searches}")).contains("the end of one volume")
+}
+
+test "the export gives the same doubts about a gap as the page does" {
+  lines = "v1 p1 1760 John s Wm Holt\n1763 John s Wm Holt\nv3 p1 1760 d Job Lee"
+  report = write(notebook_of("Test", lines))
+  expect report.contains("undecided") and report.contains("isn't transcribed yet")
+}
