@@ -1,3 +1,4 @@
+import random
 import ./marks { Decision }
 import ./place { Place }
 import ./sessions { Draft, Step, play }
@@ -116,4 +117,28 @@ test "the export gives the same doubts about a gap as the page does" {
   lines = "v1 p1 1760 John s Wm Holt\n1763 John s Wm Holt\nv3 p1 1760 d Job Lee"
   report = write(notebook_of("Test", lines))
   expect report.contains("undecided") and report.contains("isn't transcribed yet")
+}
+
+test "each page from a gap's years is in its range, or she's told where else to look" (seed: Int) {
+  // The burials have a page for each year, and fill their first volume at some point.
+  var chance = random.new(seed)
+  in_first = 1 + chance.below(12)
+  register = List.filled_by(12, at => {
+    if at < in_first { (1760 + at, 2, at + 1) } else { (1760 + at, 3, at + 1 - in_first) }
+  })
+
+  var lines = "v1 p1 1763 1jun John s Wm Holt\n1768 1jun John s Wm Holt"
+  for (year, volume, page) in register {
+    if chance.below(3) == 0 { lines.add("\nv{volume} p{page} {year} d 1mar Job Lee") }
+  }
+
+  notebook = notebook_of("Test", lines)
+  found = Survey(notebook)
+  it = found.rechecks.first_where(other => other.gap.missing_kind() == :burial) else panic("no gap")
+  for (year, volume, page) in register {
+    if 1763 <= year <= 1768 and not it.open.any(range => range.has(volume, page)) {
+      expect found.explain(it).contains("It may ")
+      expect write(notebook).contains(if it.open.is_empty() { "aren't all" } else { "It may " })
+    }
+  }
 }
