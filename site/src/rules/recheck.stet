@@ -5,8 +5,9 @@ import ./place { Kind, PageNumber, Volume }
 import ./records { Record }
 
 // `pages` are where the missing entry should be, and `open` is what's left of them to search.
-// `is_covered` is false if the transcript doesn't reach both ends of the gap's years.
-pub data Recheck { gap: Gap, pages: List<Pages>, open: List<Pages>, is_covered: Bool }
+// `is_covered` is false if the transcript doesn't reach both ends of the gap's years, and
+// `is_split` is true if it has pages in several volumes, none of which reaches both.
+pub data Recheck { gap: Gap, pages: List<Pages>, open: List<Pages>, is_covered: Bool, is_split: Bool }
 
 pub type Status = open | not_transcribed | exhausted
 
@@ -128,8 +129,14 @@ pub fn plan(gap: Gap, all_signposts: [Signpost], searches: [Search]) -> Recheck 
     if is_landmark(it, of_kind, from, to) { lists(pages, it.volume, it.page) }
   }
 
-  is_covered = signposts.any(it => it.earliest <= from) and signposts.any(it => it.latest >= to)
-  Recheck { gap, pages, open: still_open(pages, searches), is_covered }
+  is_covered = spans(signposts, from, to)
+  is_split = pages.size > 1
+    and not pages.any(range => spans(signposts.filter(it => it.volume == range.volume), from, to))
+  Recheck { gap, pages, open: still_open(pages, searches), is_covered, is_split }
+}
+
+fn spans(signposts: [Signpost], from: Int, to: Int) -> Bool {
+  signposts.any(it => it.earliest <= from) and signposts.any(it => it.latest >= to)
 }
 
 // An entry shows roughly what date its page had reached.

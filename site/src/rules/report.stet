@@ -21,7 +21,7 @@ pub fn write(notebook: Notebook) -> Text {
     section("TRANSCRIPT", transcript_lines(notebook.transcript, survey.records)),
     section("FAMILIES", families.map(it => family_text(it, survey))),
     section("REJECTED MATCHES", rejected.map(it => "{number(it.entry)} with {number(it.anchor)}")),
-    section("GAPS", survey.rechecks.map(gap_text)),
+    section("GAPS", survey.rechecks.map(it => gap_text(it, survey))),
     section("FRUITLESS SEARCHES", survey.searches.map(it => it.summary())),
   ].join("\n")
 }
@@ -67,12 +67,12 @@ fn family_text(family: Family, survey: Survey) -> Text {
   text
 }
 
-fn gap_text(it: Recheck) -> Text {
+fn gap_text(it: Recheck, survey: Survey) -> Text {
   outcome = match it.status() {
     :open => "Recheck {references(it.open)}."
     :not_transcribed => "Those years aren't all transcribed yet."
     :exhausted => "All of {references(it.pages)} has been searched twice."
   }
 
-  "{it.gap.sought()}\n    {it.gap.reason()} {outcome}"
+  "{it.gap.sought()}\n    {survey.grounds(it)} {outcome}"
 }

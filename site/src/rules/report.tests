@@ -44,7 +44,7 @@ test "the export has every wording, decision, gap and fruitless search" {
     GAPS
     ----
     Burial of John, child of Wm Holt, 1760–1762
-        The name John is given twice, with no burial between. Those years aren't all transcribed yet.
+        The name John is given twice, with no burial between. This rests on a match that's undecided. Those years aren't all transcribed yet.
 
     FRUITLESS SEARCHES
     ------------------
@@ -137,7 +137,7 @@ test "each page from a gap's years is in its range, or she's told where else to 
   it = found.rechecks.first_where(other => other.gap.missing_kind() == :burial) else panic("no gap")
   for (year, volume, page) in register {
     if 1763 <= year <= 1768 and not it.open.any(range => range.has(volume, page)) {
-      expect found.explain(it).contains("It may ")
+      expect it.status() == :not_transcribed or found.explain(it).contains("It may ")
       expect write(notebook).contains(if it.open.is_empty() { "aren't all" } else { "It may " })
     }
   }

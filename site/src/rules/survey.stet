@@ -80,17 +80,27 @@ pub fn Survey.family_of(self, id: Size) -> read Family? {
   @families.first_where(family => family.members.has(id))
 }
 
-// Why these pages are worth a look, and anything that would change how hard she looks.
-pub fn Survey.explain(self, it: Recheck) -> Text {
+// Why an entry seems to be missing, and any doubt about that or about its pages.
+pub fn Survey.grounds(self, it: Recheck) -> Text {
   var sentences: List<Text> = [it.gap.reason()]
   if it.gap.entries.any(id => @unconfirmed.has(id)) {
     sentences.push("This rests on a match that's undecided.")
   }
 
-  if not it.is_covered {
+  if not it.is_covered and it.status() == :open {
     sentences.push("It may be on a page that isn't transcribed yet.")
   }
 
+  if it.is_split {
+    sentences.push("It may also be at the end of one volume, or the start of the next.")
+  }
+
+  sentences.join(" ")
+}
+
+// The grounds, and what she has searched already.
+pub fn Survey.explain(self, it: Recheck) -> Text {
+  var sentences: List<Text> = [@grounds(it)]
   if it.open != it.pages {
     sentences.push("The rest of {references(it.pages)} has been searched twice.")
   }
