@@ -82,3 +82,23 @@ test "only the selected entry is struck out, and correcting it doesn't restore i
     and shown(tab, ".position b") == ["1", "13", "1782"]
   expect shown(tab, ".count") == ["1 of 3"]
 }
+
+test "looking up a spelling doesn't lose the correction that she's in the middle of" {
+  tab = open_tab("/")
+  tab.press("alt+c")
+  tab.type("Entry", "Mary d Jno + Eliz Hart")
+  tab.press("alt+s")
+  tab.type("Find", "Hartley")
+  tab.press("escape")
+  expect tab.value("Entry") == "Mary d Jno + Eliz Hart" and tab.is_visible("Correcting no. 53")
+  tab.click("Cancel")
+  expect tab.value("Entry") == "" and tab.count(css(selected)) == 0
+}
+
+test "after a reload, the entry that's being corrected is the one that's struck out" {
+  tab = open_tab("/")
+  for key in ["up", "up", "up", "enter"] { tab.press(key) }
+  tab.reload()
+  tab.press("alt+x")
+  expect shown(tab, ".struck .serial") == ["51"]
+}
