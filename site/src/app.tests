@@ -59,6 +59,23 @@ test "Escape comes back from Find or a dialog to the same place in the line" {
   }
 }
 
+test "no command that leaves the line, and Escape after it, disturbs a correction" {
+  set_time_limit(120s)
+  tab = open_tab("/")
+  for key in ["up", "up", "up", "enter"] { tab.press(key) }
+  if each(false, true) { tab.reload() }
+  stop_mid_line(tab)
+  for command in leaving {
+    if command.keys.is_empty() { tab.focus("Archive closes") } else { tab.press(command.keys) }
+    tab.press("escape")
+    expect (command, is_still_mid_line(tab)) == (command, true)
+
+    // The line, the table and the match are all about the same entry.
+    expect tab.is_visible("Correcting no. 51") and tab.is_visible("Likely match · no. 51 · v1 p13")
+    expect shown(tab, ".entry-row[aria-current=true] .serial") == ["51"]
+  }
+}
+
 test "no click on a match, a gap or an entry moves the caret" {
   set_time_limit(120s)
   tab = open_tab("/")
