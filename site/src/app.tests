@@ -66,7 +66,8 @@ test "no command that leaves the line, and Escape after it, disturbs a correctio
   if each(false, true) { tab.reload() }
   stop_mid_line(tab)
   for command in leaving {
-    if command.keys.is_empty() { tab.focus("Archive closes") } else { tab.press(command.keys) }
+    keys = command.keys.replace("mod", "ctrl")
+    if keys.is_empty() { tab.focus("Archive closes") } else { tab.press(keys) }
     tab.press("escape")
     expect (command, is_still_mid_line(tab)) == (command, true)
 

@@ -100,7 +100,13 @@ fn Evidence.buries_kin(edit self, date: Date, people: People, family: Family) ->
   true
 }
 
-fn Evidence.buries_child(edit self, name: Name, date: Date, people: People, family: Family) -> Bool {
+fn Evidence.buries_child(
+  edit self,
+  name: Name,
+  date: Date,
+  people: People,
+  family: Family,
+) -> Bool {
   child = family.children[family.child_to_bury(name, date, people) else return false]
   (some(baptism), some(likeness)) =
     (child.baptism, names.compare(name, child.name)) else return false

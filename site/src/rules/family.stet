@@ -10,7 +10,13 @@ const age_tolerance = 2
 pub data Event { id: Size, date: Date }
 
 // A child has a baptism, a burial or both. `age` is from a burial that found no baptism.
-pub data Child { name: Name, tie: Tie, baptism: Event? = none, burial: Event? = none, age: Int? = none }
+pub data Child {
+  name: Name,
+  tie: Tie,
+  baptism: Event? = none,
+  burial: Event? = none,
+  age: Int? = none,
+}
 
 // A family's id is that of its first entry, and `start` is that entry's date.
 pub data Family {

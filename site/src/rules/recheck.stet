@@ -7,7 +7,13 @@ import ./records { Record }
 // `pages` are where the missing entry should be, and `open` is what's left of them to search.
 // `is_covered` is false if the transcript doesn't reach both ends of the gap's years, and
 // `is_split` is true if it has pages in several volumes, none of which reaches both.
-pub data Recheck { gap: Gap, pages: List<Pages>, open: List<Pages>, is_covered: Bool, is_split: Bool }
+pub data Recheck {
+  gap: Gap,
+  pages: List<Pages>,
+  open: List<Pages>,
+  is_covered: Bool,
+  is_split: Bool,
+}
 
 pub type Status = open | not_transcribed | exhausted
 

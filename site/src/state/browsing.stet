@@ -2,6 +2,7 @@
 // cursor.
 import fields
 import extra/data_table
+import ./desk
 import ./store
 
 pub data Row { number: Int, page: Text, year: Text, register: Text, typed: Text }
@@ -39,7 +40,8 @@ pub live table = data_table.table(
 
 var picked: Size? = none
 
-pub live selected = store.existing(@picked)
+// While an entry is being corrected, it stays selected.
+pub live selected = desk.correcting else store.existing(@picked)
 
 // The entry that keys act on: the selected one, or else the newest.
 pub live current = @selected else Size.of(store.entries.size - 1)

@@ -1,5 +1,6 @@
 // Everything that a key can do. The buttons run the same commands, so none of them needs a mouse.
 import widgets/shortcuts
+import ./browsing
 import ./deciding
 import ./desk
 import ./rechecking
@@ -25,6 +26,8 @@ pub table Command | keys: Str | label: Str {
   palette         | "mod+k"   | "Run a command by its name"
   help            | "f1"      | "Show the shorthand and the keys"
   back            | "escape"  | "Go back to typing"
+  // The earlier command gets the key, so Escape only runs this from the entry line's own handler.
+  give_up         | "escape"  | "Give up the correction"
 }
 
 pub live listed =
@@ -61,8 +64,8 @@ pub fn run(command: Command) {
     :next_gap => rechecking.choose_next()
     :searched_once => rechecking.mark_searched(:once)
     :searched_twice => rechecking.mark_searched(:twice)
-    :entry_above => desk.browse(-1)
-    :entry_below => desk.browse(1)
+    :entry_above => browsing.move(-1)
+    :entry_below => browsing.move(1)
     :correct => desk.begin_correction()
     :strike => desk.toggle_struck()
     :find => Window.focus_match(".find input", 0)
@@ -73,5 +76,6 @@ pub fn run(command: Command) {
     :palette => @sheet = :palette
     :help => @sheet = :help
     :back => desk.return_to_line()
+    :give_up => desk.give_up_correction()
   }
 }

@@ -61,19 +61,13 @@ pub fn begin_correction() {
     return say("Enter or clear this line before you correct another.")
   }
 
-  browsing.select(id)
   @draft.set(Draft { text: store.entries[id].wording.text, correcting: id })
   say("")
   focus()
 }
 
-// While an entry is being corrected, it stays selected.
-pub fn browse(step: Int) {
-  if @correcting is none { browsing.move(step) }
-}
-
 pub fn point_at(id: Size) {
-  if @correcting is none { browsing.select(id) }
+  browsing.select(id)
   focus()
 }
 
@@ -90,15 +84,19 @@ pub fn toggle_struck() {
   )
 }
 
-// Gives up a correction, but never a new line that's half typed.
 pub fn return_to_line() {
-  if @correcting is not none { @draft.set(Draft {}) }
   browsing.reset()
   focus()
 }
 
-pub fn open_parish(at: Size) {
+// A new line that's half typed is never given up.
+pub fn give_up_correction() {
+  if @correcting is not none { @draft.set(Draft {}) }
   return_to_line()
+}
+
+pub fn open_parish(at: Size) {
+  give_up_correction()
   deciding.show_newest()
   store.open_parish(at)
   say("")

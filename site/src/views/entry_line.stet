@@ -30,12 +30,13 @@ pub view EntryLine() {
       on.input={desk.set_text(value)}
       on.keydown.up.prevent={commands.run(:entry_above)}
       on.keydown.down.prevent={commands.run(:entry_below)}
+      on.keydown.escape={if not event.repeat { commands.run(:give_up) }}
     />
     <p id="reading" class.caution={desk.reading.is_warning}>{desk.reading.message}</p>
     <div class="below">
       if desk.correcting is some(id) {
         <b>"Correcting {records.number(id)}"</b>
-        <KeyButton command={:back} label="Cancel"/>
+        <KeyButton command={:give_up} label="Cancel"/>
       } else if browsing.selected is some(id) {
         <b>"Selected {records.number(id)}"</b>
         <KeyButton command={:correct} label="Correct"/>
