@@ -51,6 +51,17 @@ test "when the browser's storage is full, typing goes on and the page says so" {
   expect tab.is_visible("56 entries")
 }
 
+test "the browser asks before she leaves, but only while some work isn't saved" {
+  tab = open_tab("/")
+  enter(tab, "Ann d Wm Holt")
+  tab.reload()
+  expect tab.browser_messages().is_empty()
+  tab.set_storage_full(true)
+  enter(tab, "Jas s Wm Holt")
+  tab.reload()
+  expect tab.browser_messages() == ["Leave site?"]
+}
+
 test "two tabs keep each other's entries" {
   set_time_limit(120s)
   (first, second) = (open_tab("/"), open_tab("/"))
