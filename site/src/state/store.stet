@@ -1,4 +1,5 @@
 // The notebooks that are saved in the browser, and which one this tab has open.
+import router
 import storage
 import ../rules/notebook { Change }
 import ../rules/sample
@@ -10,6 +11,12 @@ live saved = storage.slot("shelf", Shelf(sample.notebook()), area: :unsent, show
 
 pub live has_save_failed = @saved.has_failed
 pub live is_unreadable = @saved.is_unreadable
+
+task guard_unsaved_work {
+  run while @has_save_failed
+
+  await router.ask_before_leaving("Your latest work isn't saved. Leave without it?")
+}
 
 // A new tab starts at the parish that was opened last, and from then on keeps to its own.
 live last_opened = storage.slot("last-parish", 0)
