@@ -102,3 +102,13 @@ test "after a reload, the entry that's being corrected is the one that's struck 
   tab.press("alt+x")
   expect shown(tab, ".struck .serial") == ["51"]
 }
+
+test "a page reference is shown in full, however many figures it has" {
+  set_time_limit(120s)
+  tab = open_tab("/")
+  for reference in ["v1 p888", "v12 p123", "v8 p8888", "v888 p888", "v888 p8888", "v8888 p8888"] {
+    enter(tab, "{reference} Ann d Wm Holt")
+    expect shown(tab, ".entry-row .page").has(reference)
+    expect (reference, tab.overflows_horizontally(css(".entry-row .page"))) == (reference, false)
+  }
+}
