@@ -19,8 +19,11 @@ live rows = store.open.transcript.book_order().map(id => {
   }
 })
 
+// In pixels: a cell's padding, and a bold figure's width for each letter of the longest reference.
+live page_width = 20 + 7 * max(7, @rows.map(row => row.page.size).max() else 0)
+
 live columns = [
-  data_table.column("page", "Page", sortable: false, width: 68),
+  data_table.column("page", "Page", sortable: false, width: @page_width),
   data_table.column("year", "Year", sortable: false, width: 48),
   data_table.column("register", "Kind", sortable: false, width: 48),
   data_table.column("typed", "As typed", sortable: false),
