@@ -1,5 +1,5 @@
 // A picture of each volume, from its first transcribed page to its last.
-import ./place { Kind, PageNumber, Volume }
+import ./place { Kind, PageNumber, Place, Volume }
 import ./recheck { times_searched }
 import ./survey { Survey }
 
@@ -21,26 +21,46 @@ spec fn has_true_shade(leaf: Leaf, volume: Volume, survey: Survey) -> Bool {
     and (leaf.shade == :to_recheck) == (is_listed and not is_done)
 }
 
+spec fn shows(book: Book, place: Place) -> Bool {
+  book.volume == place.volume and any leaf in book.leaves { leaf.page == place.page }
+}
+
 pub fn books(survey: Survey) -> List<Book> {
   claim every book in result {
     every leaf in book.leaves { has_true_shade(leaf, book.volume, survey) }
   }
 
+  // Each entry's page is in the picture.
+  claim every it in survey.records {
+    it.is_struck or any book in result { shows(book, it.place) }
+  }
+
   places = survey.records.filter(it => not it.is_struck).map(it => it.place)
   open = survey.rechecks.flat_map(it => it.open)
 
+  volumes = Set.of(places.map(it => it.volume))
   var all = List<Book>()
-  for volume in Set.of(places.map(it => it.volume)) {
+  for volume in volumes {
     invariant every book in all {
       every leaf in book.leaves { has_true_shade(leaf, book.volume, survey) }
+    }
+
+    invariant every it in places {
+      _rest.has(it.volume) or any book in all { shows(book, it) }
     }
 
     own = places.filter(it => it.volume == volume)
     (pages, years) = (own.map(it => it.page).sorted(), own.map(it => it.year).sorted())
 
+    prove every it in own { pages.has(it.page) }
+    prove every it in own { pages[0] <= it.page <= pages[pages.size - 1] }
+
     var leaves = List<Leaf>()
     for page in pages[0]..=pages[pages.size - 1] {
       invariant every leaf in leaves { has_true_shade(leaf, volume, survey) }
+      invariant every it in own {
+        it.page >= page or any leaf in leaves { leaf.page == it.page }
+      }
 
       is_open = open.any(range => range.has(volume, page))
       prove is_open == any it in survey.rechecks { recheck.lists(it.open, volume, page) }

@@ -21,6 +21,9 @@ pub fn Recheck.status(self) -> Status {
   // The page and the export offer a gap's pages only if it's :open.
   claim (result == :open) == (@open.size > 0)
 
+  // She's only told that all has been searched if it has pages, and its years are transcribed.
+  claim if result == :exhausted { @pages.size > 0 and @is_covered }
+
   if not @open.is_empty() {
     :open
   } else if @pages.is_empty() or not @is_covered {
@@ -109,6 +112,10 @@ pub fn plan(gap: Gap, all_signposts: [Signpost], searches: [Search]) -> Recheck 
   claim result.gap == gap
   claim has_range(result, all_signposts)
   claim leaves_out_searched(result, searches)
+
+  // Its years only count as transcribed if entries of the missing kind reach both ends of them.
+  claim result.is_covered
+    == ((any it in of_kind { it.earliest <= start }) and (any it in of_kind { it.latest >= end }))
 
   // No page is overlooked that has an entry of the missing kind from the time of the gap.
   claim every it in all_signposts {

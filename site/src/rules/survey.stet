@@ -32,6 +32,11 @@ pub fn Survey.new(notebook: Notebook) -> Survey {
   claim family_rules.joins_suggested(result.families, result.matches)
   claim family_rules.joins_no_others(result.families, result.records, decisions, result.matches)
 
+  // Just the entries of the suggested matches are shown and exported as undecided.
+  claim every id: Size {
+    result.unconfirmed.has(id) == any it in result.matches { it.members.has(id) }
+  }
+
   // Each gap that's found in a family is listed, and no other.
   claim every family in result.families {
     every gap in gaps.find(family) {
