@@ -144,3 +144,7 @@ test "no run of signs leaves one of them in a name" (kind: Kind, picks: List<u8>
     for word in (name?.written else "").words() { expect word is not "\"" | "+" | "s" | "d" | "w" }
   }
 }
+
+test "a ditto doesn't look past names that couldn't be read" {
+  expect last_reading(:baptism, [john, "32apr Ann d Tho Lee", `Jas s "`]) == "nothing_above"
+}
