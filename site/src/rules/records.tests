@@ -148,3 +148,9 @@ test "no run of signs leaves one of them in a name" (kind: Kind, picks: List<u8>
 test "a ditto doesn't look past names that couldn't be read" {
   expect last_reading(:baptism, [john, "32apr Ann d Tho Lee", `Jas s "`]) == "nothing_above"
 }
+
+test "whatever names are above a ditto, it has their surname or none" (picks: List<u8>) {
+  text = "Ann {picks.map(pick => signs[pick % signs.size]).join(" ")}"
+  records = read_lines(:baptism, [john, text, `Jas s Wm "`])
+  expect records[2].people?.surname == records[1].people?.surname
+}
