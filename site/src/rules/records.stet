@@ -44,7 +44,7 @@ pub fn read(entry: Entry, earlier: [Record]) -> Record {
   place = entry.wording.place
   dated =
     nearest_above(entry.above, earlier, it => it.people is not none or it.date.month is not none)
-  above = nearest_above(entry.above, earlier, it => it.people is not none)
+  above = nearest_above(entry.above, earlier, it => it.problem != :no_names)
   record = Record {
     id: earlier.size,
     place,
