@@ -22,6 +22,11 @@ test "turning back picks up that page's year, and a volume alone goes to its las
     == ["v1 p4 1760 b", "v1 p9 1770 b"]
 }
 
+test "a burial on a page before its volume's first transcribed one is filed as a burial" {
+  lines = "v1 p3 1766 b A B\nv2 p10 1770 d C D\nv1 p3\nv2 p4 1764 5may Ruth d Geo Lumb"
+  expect places(lines).last() == "v2 p4 1764 d"
+}
+
 test "an entry is refused until it has a volume, a page and a year" {
   expect places("A B") fails :no_volume
   expect places("v1 A B") fails :no_page
