@@ -1,4 +1,5 @@
 import random
+import ./place { Kind }
 import ./records
 
 fn places(lines: Str) -> List<Text> {
@@ -25,6 +26,18 @@ test "turning back picks up that page's year, and a volume alone goes to its las
 test "a burial on a page before its volume's first transcribed one is filed as a burial" {
   lines = "v1 p3 1766 b A B\nv2 p10 1770 d C D\nv1 p3\nv2 p4 1764 5may Ruth d Geo Lumb"
   expect places(lines).last() == "v2 p4 1764 d"
+}
+
+test "wherever she turns, an entry is filed in its volume's register" (
+  first_pages: [PageNumber; 3],
+  turns: List<(Kind, PageNumber)>,
+) {
+  // Each register has a volume to itself, and she only names it once.
+  begun = Kind.all.map(kind => "v{Int(kind) + 1} p{first_pages[Int(kind)]} 1760 {kind.letter} A B")
+  turned = turns.map(((kind, page)) => "v{Int(kind) + 1} p{page} C D")
+  for entry in notebook_of("Test", (begun + turned).join("\n")).transcript.entries {
+    expect entry.wording.place.kind == Kind.all[entry.wording.place.volume - 1]
+  }
 }
 
 test "an entry is refused until it has a volume, a page and a year" {
