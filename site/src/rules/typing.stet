@@ -106,13 +106,15 @@ pub fn carry_forward(notebook: Notebook, typed: Heading) -> Heading {
   }
 
   // The year and the register come from whichever is nearer before the new page: the page that's
-  // open, or one with an entry.
+  // open, or one with an entry. If another volume has neither, its first entry gives the register.
   claim if is_turning and result.volume is some(named) {
     turned_to = typed.page else max_number
     is_open_before = (was.volume else named) == named and (was.page else 0) <= turned_to
     open_page = if is_open_before { was.page else 0 } else { 0 }
     match last_place(notebook, named, turned_to) {
       some(last) if last.page > open_page => has_dating(result, typed, heading_of(last))
+      none if (was.volume else named) != named and first_place(notebook, named) is some(first) =>
+        has_dating(result, typed, Heading { ..was, kind: first.kind })
       else => has_dating(result, typed, was)
     }
   }
@@ -122,11 +124,14 @@ pub fn carry_forward(notebook: Notebook, typed: Heading) -> Heading {
 
   volume = typed.volume else now.volume else return typed.over(now)
   page = typed.page else max_number
-  page_now = if (now.volume else volume) == volume { now.page } else { none }
-  nearest =
-    last_place(notebook, volume, page) else return typed.over(Heading { ..now, page: page_now })
+  is_open = (now.volume else volume) == volume
+  nearest = last_place(notebook, volume, page) else {
+    if is_open { return typed.over(now) }
+    kind = first_place(notebook, volume)?.kind else now.kind
+    return typed.over(Heading { ..now, page: none, kind })
+  }
 
-  is_reading_on = page_now is some(open) and nearest.page <= open <= page
+  is_reading_on = is_open and now.page is some(open) and nearest.page <= open <= page
   typed.over(if is_reading_on { now } else { heading_of(nearest) })
 }
 
@@ -163,6 +168,29 @@ fn last_place(notebook: Notebook, volume: Volume, up_to: PageNumber) -> Place? {
   }
 
   last
+}
+
+// The place of the oldest entry on the first transcribed page.
+fn first_place(notebook: Notebook, volume: Volume) -> Place? {
+  spec entries = notebook.transcript.entries
+  claim every it in entries {
+    page = page_within(it, volume, max_number)
+    page == 0 or (result is some(found) and found.page <= page)
+  }
+
+  claim if result is some(found) {
+    entries.first_where(it => page_within(it, volume, max_number) == found.page)?.wording.place
+      == found
+  }
+
+  var first: Place? = none
+  for entry in notebook.transcript.entries {
+    place = entry.wording.place
+    if entry.is_struck or place.volume != volume { continue }
+    if place.page < (first?.page else max_number + 1) { first = place }
+  }
+
+  first
 }
 
 fn complete(heading: Heading) -> Place {

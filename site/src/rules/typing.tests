@@ -28,6 +28,23 @@ test "a burial on a page before its volume's first transcribed one is filed as a
   expect places(lines).last() == "v2 p4 1764 d"
 }
 
+test "a volume's first entry gives only its register, and only if she comes from another" {
+  lines = "v2 p12 1775 m A B\np10 1770 d C D\nm E F\nv1 p3 1766 b G H"
+  (turn, filed) = each(
+    ("v2 p4", "v2 p4 1766 d"),
+    ("v2 p4 m", "v2 p4 1766 m"),
+    ("v2 p12\nv2 p4", "v2 p4 1775 m"),
+    ("v3 p4", "v3 p4 1766 b"),
+  )
+  expect places("{lines}\n{turn}\nI J").last() == filed
+}
+
+test "an entry that's struck out doesn't give its volume's register" {
+  var notebook = notebook_of("Test", "v2 p8 1770 m A B\np10 d C D\nv1 p3 b E F")
+  notebook.apply(:strike(0, true))
+  expect carry_forward(notebook, Heading { volume: 2, page: 4 }).kind == :burial
+}
+
 test "wherever she turns, an entry is filed in its volume's register" (
   first_pages: [PageNumber; 3],
   turns: List<(Kind, PageNumber)>,
