@@ -96,6 +96,20 @@ test "a burial on 3 May isn't taken for a daughter called May" {
   expect last_reading(:burial, ["3 May d Mary w Wm Holt"]) == "Mary, wife of Wm Holt"
 }
 
+test "a month with a full stop, or with no day, isn't taken for a forename" {
+  lines: List<Text> = [
+    john,
+    "3 Aug. Saml s Robt Clegg",
+    "sep Martha d Hy Ogden",
+    "3 May d Tho Fielden",
+  ]
+  expect read_lines(:baptism, lines)[1..].map(it => it.sentence()) == [
+    "Saml, son of Robt Clegg, baptized 3 Aug 1760",
+    "Martha, daughter of Hy Ogden, baptized Sep 1760",
+    "May, daughter of Tho Fielden, baptized 3 Sep 1760",
+  ]
+}
+
 const full_lines: List<(Kind, Text)> = [
   (:baptism, "John s Wm + Mary Holt"),
   (:baptism, "John s Wm Holt + Mary Lee"),
