@@ -110,6 +110,30 @@ test "a month with a full stop, or with no day, isn't taken for a forename" {
   ]
 }
 
+const month_names =
+  "January February March April May June July August September October November December"
+
+test "however a month is written, it dates the entry and stays out of the names" {
+  for at, name in month_names.words().list() {
+    for size in 3..=name.size {
+      lower = name[..size].lower_ascii()
+      var forms: List<(Text, dates.Day?)> = [(lower, none)]
+      for month in [name[..size], lower, lower.upper_ascii()] {
+        forms.extend([("3 {month}", 3), ("3{month}", 3), ("3. {month}", 3), ("1_ {month}", none)])
+      }
+
+      for (form, day) in forms {
+        for ending in ["", ".", "?", ".?", "?."] {
+          text = "{form}{ending} Saml s Robt Clegg"
+          record = read_lines(:baptism, [john, text])[1]
+          expect (text, record.date, record.people?.subject?.written)
+            == (text, Date { year: 1760, month: at + 1, day }, "Saml")
+        }
+      }
+    }
+  }
+}
+
 const full_lines: List<(Kind, Text)> = [
   (:baptism, "John s Wm + Mary Holt"),
   (:baptism, "John s Wm Holt + Mary Lee"),
