@@ -37,21 +37,27 @@ pub fn Date.label(self) -> Text {
   if @day is some(day) { "{day} {month} {@year}" } else { "{month} {@year}" }
 }
 
-// Any three or more letters from the start of a month's name.
+// Any three or more letters from the start of a month's name, and perhaps a full stop.
 pub fn read_month(word: Str) -> Month? {
-  letters = word.replace("?", "").lower_ascii()
+  letters = word.replace("?", "").trim_suffix(".").lower_ascii()
   if letters.size < 3 { return none }
   Month.of((try months.find_where(name => name.lower_ascii().starts_with(letters))) + 1)
 }
 
 // A date as it's typed. One with no month of its own is in the month of the entry above.
-pub data TypedDate { day: Day?, month: Month?, has_own_month: Bool }
+pub data TypedDate { day: Day?, month: Month?, has_own_month: Bool, is_month_alone: Bool = false }
 
 const day_signs = ascii_set("0123456789_*")
 
-// Reads 3apr, 3.4, 3/4, 3, 1_apr, 3?apr or 3._, and returns none for anything else.
+// Reads 3apr, 3.4, 3/4, 3, 1_apr, 3?apr, 3._ or apr, and returns none for anything else.
 pub fn read(word: Str) -> TypedDate? {
   plain = word.replace("?", "")
+
+  // With a capital and no day, a month is taken for a name, such as May.
+  if plain == plain.lower_ascii() and read_month(plain) is some(alone) {
+    return TypedDate { day: none, month: alone, has_own_month: true, is_month_alone: true }
+  }
+
   day_size = plain.bytes.skip(0, day_signs)
   (day_text, rest) = (plain[..day_size], plain[day_size..])
   day = if day_text.parse_digits(10) is some(n) { Day.of(n) } else { none }
@@ -62,7 +68,7 @@ pub fn read(word: Str) -> TypedDate? {
     return TypedDate { day, month: none, has_own_month: false }
   }
 
-  month_text = rest.trim_prefix(".").trim_prefix("/")
+  month_text = rest.trim_prefix(".").trim_prefix("/").trim_suffix(".")
   month = if month_text.parse_digits(10) is some(n) { Month.of(n) } else { read_month(month_text) }
   if month is none and not is_illegible_number(month_text) { return none }
   TypedDate { day, month, has_own_month: true }

@@ -25,6 +25,7 @@ test "an Old Style year counts as the later one" {
 
 test "dates put the day first, and may be doubtful or illegible" {
   expect date_of(each("3apr", "3 April", "3.4", "03/04", "3?apr", "3apr?")) == "3 Apr 1760"
+  expect date_of(each("3.4.", "3.apr.")) == "3 Apr 1760" and split("Apr Holt").date is none
   expect date_of("1_apr") == "Apr 1760" and date_of("*apr") == "Apr 1760"
   expect date_of("3._") == "1760" and date_of("John") == "1760"
   expect split("32apr").date is none and split("3.13").date is none

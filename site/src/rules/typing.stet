@@ -240,7 +240,8 @@ fn has_unread_part(sought: Str) -> Bool {
 // Whether it's a search such as "p4 nil", which would otherwise be taken for an entry.
 fn has_stray_nil(parts: Line) -> Bool {
   at = parts.words.find_where(word => word.lower_ascii() == "nil") else return false
-  parts.date is none and (at == 0 or parts.heading.has_reference())
+  has_day = parts.date is some(date) and not date.is_month_alone
+  not has_day and (at == 0 or parts.heading.has_reference())
 }
 
 fn next_word(text: Str) -> (Str, Str) {

@@ -183,6 +183,10 @@ test "a search isn't noted for other pages than she typed, or taken for an entry
   expect interpret(notebook, text) fails :bad_search
 }
 
+test "a month before a misplaced nil doesn't make it an entry" {
+  expect places("v1 p3 1760\np4 sep nil") fails :bad_search
+}
+
 test "what she sought may have years, and anything at all after a comma" {
   sought = each("1760-65 any Holt", "to be sure", "Ann, baptized twice says v2 p7")
   expect notebook_of("Test", "nil v1 p4 {sought}").searches().map(it => it.summary())
