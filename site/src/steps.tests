@@ -1,5 +1,8 @@
 // Steps that the page tests share.
+import json
 import test_tabs { BrowserTab, css }
+import ./rules/shelf { Shelf }
+import ./rules/typing { notebook_of }
 
 pub fn enter(tab: BrowserTab, lines: Str) {
   for text in lines.lines() {
@@ -22,6 +25,11 @@ pub fn start_parish(tab: BrowserTab, name: Str) {
   tab.press("alt+p")
   tab.type("Name of a new parish", name)
   tab.press("enter")
+}
+
+// Puts a parish with just these lines in the sample's place, which is quicker than typing them.
+pub fn load(tab: BrowserTab, lines: Str) {
+  tab.store(:unsent, "shelf", json.encode(Shelf(notebook_of("Test", lines))))
 }
 
 // Leaves a line half typed, with the caret after "Wm".

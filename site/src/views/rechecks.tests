@@ -1,5 +1,5 @@
-import test_tabs { css, open_tab }
-import ../steps { enter, shown }
+import test_tabs { BrowserTab, css, open_tab }
+import ../steps { enter, load, shown }
 
 with test_tabs
 
@@ -66,4 +66,28 @@ test "a burial that's due in years not yet transcribed is something to watch for
   enter(tab, "v3 p8 1785 1jan Job Abbot")
   expect tab.count(css(".waiting")) == 0 and shown(tab, ".errand h3").last() == "v3 p6–8"
   expect shown(tab, ".why").last()?.contains("transcribed") == false
+}
+
+// Each John after the first is a gap.
+fn lines_with_gaps(count: Size) -> Text {
+  "v2 p1 1760 d Job Lee\nv1 p1 b\n{"John s Wm Holt\n".repeat(count + 1)}"
+}
+
+fn expect_whole_heading(tab: BrowserTab, count: Size) {
+  header = `[aria-label="Recheck"] > header`
+  expect shown(tab, "{header} p") == [count.with_noun("gap", "gaps")]
+  for part in [header, "{header} h2", "{header} p", "{header} button"] {
+    expect (count, part, tab.overflows_horizontally(css(part))) == (count, part, false)
+  }
+
+  one_line = tab.bounding_box(css("h2", text: "Families")).height
+  expect tab.bounding_box(css("{header} h2")).height == one_line
+}
+
+test "the heading and the count of 27 gaps are whole on a laptop" {
+  set_time_limit(120s)
+  tab = open_tab("/")
+  tab.resize(1366, 768)
+  load(tab, lines_with_gaps(27))
+  expect_whole_heading(tab, 27)
 }
