@@ -68,9 +68,18 @@ test "a burial that's due in years not yet transcribed is something to watch for
   expect shown(tab, ".why").last()?.contains("transcribed") == false
 }
 
-// Each John after the first is a gap.
+// Each John after a family's first is a gap. A new family begins every thirty years.
 fn lines_with_gaps(count: Size) -> Text {
-  "v2 p1 1760 d Job Lee\nv1 p1 b\n{"John s Wm Holt\n".repeat(count + 1)}"
+  var lines = ""
+  for at in 0..count {
+    if at % 30 == 0 {
+      lines.add("v2 p1 {1760 + at} d Job Lee\nv1 p1 {1760 + at} b John s Wm Holt\n")
+    }
+
+    lines.add("John s Wm Holt\n")
+  }
+
+  lines
 }
 
 fn expect_whole_heading(tab: BrowserTab, count: Size) {
@@ -90,4 +99,20 @@ test "the heading and the count of 27 gaps are whole on a laptop" {
   tab.resize(1366, 768)
   load(tab, lines_with_gaps(27))
   expect_whole_heading(tab, 27)
+}
+
+test "they're whole with any number of figures, in any window, and in the narrowest pane" {
+  set_time_limit(240s)
+  tab = open_tab("/")
+  for count in [8, 88, 999] {
+    load(tab, lines_with_gaps(count))
+    for width in [320, 1010, 1366] {
+      tab.resize(width, 768)
+      expect_whole_heading(tab, count)
+    }
+  }
+
+  tab.press_in(css(`[role=separator][aria-label*="Families"]`), "end")
+  expect tab.bounding_box(css(`section[aria-label="Recheck"]`)).width == 280.0
+  expect_whole_heading(tab, 999)
 }
