@@ -1,4 +1,6 @@
-.next { margin-left: auto }
+/* If there's no room for all three, the button goes under the heading and its count. */
+header.counted { flex-wrap: wrap; gap: 0 0.5rem; height: auto; min-height: 2.6rem }
+.next { margin-inline: auto -0.3rem; padding-inline: 0.3rem }
 
 .errand {
   position: relative;

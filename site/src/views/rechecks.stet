@@ -9,7 +9,7 @@ import ./key_button { KeyButton }
 pub view Rechecks() {
   live waiting = store.survey.rechecks.filter(it => it.status() == :not_transcribed)
 
-  <header>
+  <header class="counted">
     <h2>"Recheck now"</h2>
     <p>{rechecking.open.size.with_noun("gap", "gaps")}</p>
     if rechecking.open.size > 1 {
