@@ -32,6 +32,26 @@ pub fn load(tab: BrowserTab, lines: Str) {
   tab.store(:unsent, "shelf", json.encode(Shelf(notebook_of("Test", lines))))
 }
 
+// Three matches to decide, and three gaps of v1 p1–3: Wm Hartley's, Tho Holt's and Jos Hartley's.
+pub const three_gaps = """
+  v1 p1 1760 b 3apr John s Wm + Mary Hartley
+  5may Ann d Tho + Eliz Holt
+  7may Isaac s Jos + Alice Hartley
+  p2 1763 1jun Ruth d Geo + Grace Lumb
+  p3 1766 3jun Jas s Wm + Mary Hartley
+  5jul Sarah d Tho + Eliz Holt
+  7jul Ellen d Jos + Alice Hartley
+  """
+
+pub fn press_with_alt(tab: BrowserTab, keys: Str) {
+  for key in keys.words() { tab.press("alt+{key}") }
+}
+
+pub fn exported(tab: BrowserTab) -> Text {
+  for key in ["alt+w", "enter", "escape"] { tab.press(key) }
+  tab.downloads().last()?.text() else panic("nothing was downloaded")
+}
+
 // Leaves a line half typed, with the caret after "Wm".
 pub fn stop_mid_line(tab: BrowserTab) {
   tab.type("Entry", "Ann d Wm Holt")

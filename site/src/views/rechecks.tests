@@ -1,5 +1,5 @@
 import test_tabs { BrowserTab, css, open_tab }
-import ../steps { enter, load, shown }
+import ../steps { enter, exported, load, press_with_alt, shown, three_gaps }
 
 with test_tabs
 
@@ -66,6 +66,50 @@ test "a burial that's due in years not yet transcribed is something to watch for
   enter(tab, "v3 p8 1785 1jan Job Abbot")
   expect tab.count(css(".waiting")) == 0 and shown(tab, ".errand h3").last() == "v3 p6–8"
   expect shown(tab, ".why").last()?.contains("transcribed") == false
+}
+
+fn searched_once(tab: BrowserTab) -> List<Bool> {
+  shown(tab, ".errand .why").map(it => it.contains("Searched once already"))
+}
+
+test "a gap's search counts for its own family, and not for others of that surname" {
+  set_time_limit(120s)
+  tab = open_tab("/")
+  load(tab, three_gaps)
+  tab.press("alt+o")
+  expect searched_once(tab) == [true, false, false]
+  press_with_alt(tab, "g o g o")
+  expect shown(tab, ".errand h3") == ["v1 p1–3", "v1 p1–3", "v1 p1–3"]
+
+  press_with_alt(tab, "a a a g o")
+  expect shown(tab, ".errand h3") == ["v1 p1–3", "v1 p1–3"] and searched_once(tab) == [true, true]
+  expect shown(tab, ".all-families .family:has(.exhausted) h3") == ["Wm & Mary Hartley"]
+  expect shown(tab, ".strip .to_recheck") == ["1", "2", "3"]
+}
+
+test "a nil line counts for the surnames in it, or with no words for everyone" {
+  set_time_limit(120s)
+  tab = open_tab("/")
+  load(tab, three_gaps)
+  enter(tab, "nil p2 twice any Heartlie")
+  expect shown(tab, ".errand h3") == ["v1 p1, v1 p3", "v1 p1–3", "v1 p1, v1 p3"]
+  enter(tab, "nil p1 twice")
+  expect shown(tab, ".errand h3") == ["v1 p3", "v1 p2–3", "v1 p3"]
+  enter(tab, "nil p3 twice ink faded")
+  expect shown(tab, ".errand h3") == ["v1 p3", "v1 p2–3", "v1 p3"]
+  expect shown(tab, ".strip .searched_twice") == ["1"]
+  expect shown(tab, ".fruitless li").last() == "v1 p3, searched twice: ink faded"
+  expect exported(tab).ends_with("v1 p3, searched twice: ink faded\n")
+}
+
+test "a nil line and a gap's search add up, for the family that both count for" {
+  set_time_limit(120s)
+  tab = open_tab("/")
+  load(tab, three_gaps)
+  enter(tab, "nil p1-3 Holt")
+  press_with_alt(tab, "g o")
+  expect shown(tab, ".all-families .family:has(.exhausted) h3") == ["Tho & Eliz Holt"]
+  expect shown(tab, ".errand h3") == ["v1 p1–3", "v1 p1–3"] and searched_once(tab) == [false, false]
 }
 
 // Each John after a family's first is a gap. A new family begins every thirty years.
