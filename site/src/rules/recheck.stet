@@ -1,6 +1,6 @@
 // Turns a gap into the pages to look through again.
 import ./gaps { Gap }
-import ./marks { Pages, Search }
+import ./marks { Mark, Pages, Search, Times }
 import ./place { Kind, PageNumber, Volume }
 import ./records { Record }
 
@@ -31,6 +31,11 @@ pub fn Recheck.status(self) -> Status {
   } else {
     :exhausted
   }
+}
+
+// Says that she has looked through the open pages, and found nothing.
+pub fn Recheck.searched(self, times: Times) -> Mark {
+  :searched(@open.map(pages => Search { pages, times, sought: @gap.sought() }))
 }
 
 // Whether the page is in a search that's marked twice, or in two searches.

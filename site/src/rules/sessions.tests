@@ -82,7 +82,7 @@ fn Session.take_step(edit self, step: Step) {
     :search_gap(which, times) => {
       open = Survey(@notebook).rechecks.filter(it => not it.open.is_empty())
       it = open[choose(which, open.size) else return]
-      @mark(:searched(it.open.map(pages => Search { pages, times, sought: it.gap.sought() })))
+      @mark(it.searched(times))
     }
     :undo(which) => {
       mark = copy @marks[choose(which, @marks.size) else return]

@@ -1,7 +1,9 @@
-import ./marks { Pages }
+import random
+import ./marks { Decision, Pages, Times }
 import ./place { Kind }
 import ./sessions { Draft, Session, Step, Typed, play }
 import ./timeline { Timeline }
+import ./typing { interpret, notebook_of }
 
 test "after any session, the notebook and its records say what she did" (
   opening: List<Draft>,
@@ -136,6 +138,67 @@ test "after any session, each gap lists its pages once, less those that she sear
       expect it.status() == (if it.open.is_empty() { :exhausted } else { :open })
     } else if places.all(place => place.year > from) or places.all(place => place.year < to) {
       expect it.status() != :exhausted
+    }
+  }
+}
+
+const couples: List<Text> = ["Wm & Mary Hartley", "Jos & Alice Hartley", "Tho & Eliz Holt"]
+
+// What a nil line may say, and which of the couples she means by it.
+const quarries: List<(Text, List<Int>)> = [
+  ("", [0, 1, 2]),
+  ("Anyone.", [0, 1, 2]),
+  ("any Heartlie", [0, 1]),
+  ("Wm H_rtley, 1760-66", [0, 1]),
+  ("anyone called holt", [2]),
+  ("Lumb/Holt,Hartly", [0, 1, 2]),
+  ("ink faded", []),
+  ("Wm + Mary", []),
+  ("1763 ? *", []),
+]
+
+test "as families come and grow, each gap loses just the pages searched twice for it" (seed: Int) {
+  var chance = random.new(seed), notebook = notebook_of("Test", "v1 p1 1760")
+  var looks = Map<(Int, Int), Int>(), grown = [0; 3]
+  for _ in 0..20 {
+    (at, times) = (chance.below(couples.size), Times.all[chance.below(4) / 3])
+    before = Survey(notebook)
+    match chance.below(6) {
+      0 => {
+        ((words, meant), page) = (quarries[chance.below(quarries.size)], 1 + chance.below(3))
+        notebook.apply(interpret(notebook, "nil p{page} {times.name} {words}"))
+        for whose in meant { looks.get_or_insert((whose, page), 0) += times.count }
+      }
+      1 => if before.rechecks.first_where(it => it.gap.sought().contains(couples[at])) is some(it) {
+        notebook.apply(:mark(it.searched(times)))
+        for page in 1..=3 { looks.get_or_insert((at, page), 0) += times.count }
+      }
+      2 => if before.matches.get(at) is some(it) {
+        notebook.apply(:mark(:decided(Decision {
+          entry: it.entry,
+          anchor: it.anchor,
+          verdict: :accepted,
+        })))
+      }
+      else => {
+        // The last two each take the place of the family's first entry.
+        entries = [
+          "p1 1760 b Ann d", "p3 1766 b Jas s", "p4 1768 b Job s", "p1 1758 b Sue d", "p9 1757 m",
+        ]
+        notebook.apply(interpret(notebook, "{entries.get(grown[at]) else continue} {couples[at]}"))
+        grown[at] += 1
+      }
+    }
+
+    found = Survey(notebook)
+    expect found.rechecks.size == grown.count(it => it >= 2)
+    for it in found.rechecks {
+      whose =
+        couples.find_where(couple => it.gap.sought().contains(couple)) else panic("a stranger")
+      left = pages_in(it.pages).filter(((_, page)) => (looks.get((whose, page)) else 0) < 2)
+      expect pages_in(it.open) == left
+      expect found.explain(it).contains("Searched once already")
+        == left.all(((_, page)) => looks.has((whose, page)))
     }
   }
 }

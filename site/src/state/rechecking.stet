@@ -1,6 +1,6 @@
 // The gap that's being looked into, and marking its pages as searched.
 import ../rules/gaps { Gap }
-import ../rules/marks { Mark, Search, Times }
+import ../rules/marks { Times }
 import ../rules/place { Kind }
 import ./desk
 import ./store
@@ -33,8 +33,7 @@ pub fn choose_next() {
 
 pub fn mark_searched(times: Times) {
   recheck = @current else return desk.say("There are no pages to recheck.")
-  mark =
-    Mark.searched(recheck.open.map(pages => Search { pages, times, sought: recheck.gap.sought() }))
+  mark = recheck.searched(times)
   store.apply(:mark(mark))
   desk.say("{mark.summary()}.")
 }
