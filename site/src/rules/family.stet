@@ -1,4 +1,5 @@
 // A couple and their children, as pieced together from a group of records.
+import ./couple { Couple }
 import ./dates { Date }
 import ./names { Name, are_alike }
 import ./people { People, Tie }
@@ -102,7 +103,8 @@ pub fn Family.baptisms(self) -> List<Event> { @children.filter_map(child => chil
 // The date of the last baptism, or else of the first entry.
 pub fn Family.last_birth(self) -> Date { @baptisms().last()?.date else @start }
 
-pub fn Family.title(self) -> Text {
-  parents = [@father?.written, @mother?.written].filter_map(name => name).join(" & ")
-  if parents.is_empty() { @surname.written } else { "{parents} {@surname.written}" }
+pub fn Family.couple(self) -> Couple {
+  Couple { surname: @surname.written, father: @father?.written, mother: @mother?.written }
 }
+
+pub fn Family.title(self) -> Text { @couple().title() }

@@ -1,4 +1,5 @@
 // Watches the rhythm of a family's births for signs that an entry has been missed.
+import ./couple { Couple }
 import ./dates { Date }
 import ./family { Child, Event, Family, fits_age }
 import ./names
@@ -20,7 +21,14 @@ pub type Sign =
   | never_baptized(Text)
 
 // What's missing should be dated between `from` and `to`. `entries` are those that suggest it.
-pub data Gap { sign: Sign, family: Size, parents: Text, from: Date, to: Date, entries: List<Size> }
+pub data Gap {
+  sign: Sign,
+  family: Size,
+  parents: Couple,
+  from: Date,
+  to: Date,
+  entries: List<Size>,
+}
 
 pub fn find(family: Family) -> List<Gap> {
   if family.members.size < 2 { return [] }
@@ -107,7 +115,7 @@ fn missing_baptisms(family: Family) -> List<Gap> {
     }
 
     sign = Sign.never_baptized(child.name.written)
-    some(Gap { sign, family: family.id, parents: family.title(), from, to, entries: [burial.id] })
+    some(Gap { sign, family: family.id, parents: family.couple(), from, to, entries: [burial.id] })
   })
 }
 
@@ -117,7 +125,7 @@ fn between(family: Family, elder: Event, younger: Event, take sign: Sign) -> Gap
   Gap {
     sign,
     family: family.id,
-    parents: family.title(),
+    parents: family.couple(),
     from: elder.date,
     to: younger.date,
     entries: [elder.id, younger.id],
@@ -135,7 +143,7 @@ pub fn Gap.sought(self) -> Text {
   }
 
   years = if @from.year == @to.year { "{@to.year}" } else { "{@from.year}–{@to.year}" }
-  "{@missing_kind().label} of {who} of {@parents}, {years}"
+  "{@missing_kind().label} of {who} of {@parents.title()}, {years}"
 }
 
 pub fn Gap.reason(self) -> Text {

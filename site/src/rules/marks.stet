@@ -1,4 +1,5 @@
 // What the historian has decided and searched. Marks are kept beside the transcript, never in it.
+import ./couple { Couple }
 import ./place { PageNumber, Volume }
 import ./records { number }
 
@@ -33,8 +34,11 @@ pub table Times | count: Int {
   twice         | 2
 }
 
-// A search that found nothing.
-pub data Search { pages: Pages, times: Times, sought: Text }
+// A gap's family as it was when she searched: its names, its first entry and the gap's own entries.
+pub data SoughtFamily { couple: Couple, entries: List<Size> }
+
+// A search that found nothing. One with no `family`, such as a nil line, is read by its words.
+pub data Search { pages: Pages, times: Times, sought: Text, family: SoughtFamily? = none }
 
 pub fn Search.summary(self) -> Text {
   "{@pages.reference()}, searched {@times.name}{if @sought.is_empty() { "" } else { ": " }}{@sought}"

@@ -13,12 +13,12 @@ pub table Shade  | label: Str {
 pub data Leaf { key page: PageNumber, shade: Shade }
 pub data Book { key volume: Volume, kinds: List<Kind>, years: (Int, Int), leaves: List<Leaf> }
 
-// The picture agrees with the searches, and with the list of pages to recheck.
+// A page is to recheck while any gap lists it, however often it was searched for other families.
 spec fn has_true_shade(leaf: Leaf, volume: Volume, survey: Survey) -> Bool {
   is_done = recheck.is_searched_twice(survey.searches, volume, leaf.page)
   is_listed = any it in survey.rechecks { recheck.lists(it.open, volume, leaf.page) }
-  (leaf.shade == :searched_twice) == is_done
-    and (leaf.shade == :to_recheck) == (is_listed and not is_done)
+  (leaf.shade == :to_recheck) == is_listed
+    and (leaf.shade == :searched_twice) == (is_done and not is_listed)
 }
 
 spec fn shows(book: Book, place: Place) -> Bool {
@@ -78,7 +78,7 @@ pub fn books(survey: Survey) -> List<Book> {
 }
 
 table shade_of(searches: Int, is_open: Bool, has_entries: Bool) -> Shade {
-  0..=1 | true  | _     => :to_recheck
+  _     | true  | _     => :to_recheck
   0..=1 | false | true  => :transcribed
   0..=1 | false | false => :skipped
   _     | _     | _     => :searched_twice

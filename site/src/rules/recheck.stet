@@ -1,6 +1,6 @@
 // Turns a gap into the pages to look through again.
 import ./gaps { Gap }
-import ./marks { Mark, Pages, Search, Times }
+import ./marks { Mark, Pages, Search, SoughtFamily, Times }
 import ./place { Kind, PageNumber, Volume }
 import ./records { Record }
 
@@ -13,6 +13,7 @@ pub data Recheck {
   open: List<Pages>,
   is_covered: Bool,
   is_split: Bool,
+  is_searched_once: Bool,
 }
 
 pub type Status = open | not_transcribed | exhausted
@@ -33,9 +34,10 @@ pub fn Recheck.status(self) -> Status {
   }
 }
 
-// Says that she has looked through the open pages, and found nothing.
+// Says that she has looked through the open pages for this family, and found nothing.
 pub fn Recheck.searched(self, times: Times) -> Mark {
-  :searched(@open.map(pages => Search { pages, times, sought: @gap.sought() }))
+  family = SoughtFamily { couple: @gap.parents, entries: @gap.entries + [@gap.family] }
+  :searched(@open.map(pages => Search { pages, times, sought: @gap.sought(), family }))
 }
 
 // Whether the page is in a search that's marked twice, or in two searches.
@@ -110,6 +112,7 @@ pub spec fn leaves_out_searched(it: Recheck, searches: [Search]) -> Bool {
   }
 }
 
+// `searches` are those that count for the gap's family.
 pub fn plan(gap: Gap, all_signposts: [Signpost], searches: [Search]) -> Recheck {
   spec of_kind = all_signposts.filter(it => it.kind == gap.missing_kind())
   spec start = gap.from.earliest()
@@ -150,7 +153,9 @@ pub fn plan(gap: Gap, all_signposts: [Signpost], searches: [Search]) -> Recheck 
   is_covered = spans(signposts, from, to)
   is_split = pages.size > 1
     and not pages.any(range => spans(signposts.filter(it => it.volume == range.volume), from, to))
-  Recheck { gap, pages, open: still_open(pages, searches), is_covered, is_split }
+  open = still_open(pages, searches)
+  is_searched_once = open.all(range => is_all_searched(range, searches))
+  Recheck { gap, pages, open, is_covered, is_split, is_searched_once }
 }
 
 fn spans(signposts: [Signpost], from: Int, to: Int) -> Bool {
@@ -276,7 +281,7 @@ pub fn times_searched(searches: [Search], volume: Int, page: Int) -> Int {
   searches.sum(it => if it.pages.has(volume, page) { it.times.count } else { 0 })
 }
 
-pub fn is_all_searched(range: Pages, searches: [Search]) -> Bool {
+fn is_all_searched(range: Pages, searches: [Search]) -> Bool {
   every page in range.first..=range.last { times_searched(searches, range.volume, page) > 0 }
 }
 

@@ -1,3 +1,4 @@
+import ./couple { Couple }
 import ./dates { Date }
 import ./marks { references }
 import ./records
@@ -7,7 +8,15 @@ import ./typing { notebook_of }
 fn planned(lines: Str) -> Recheck {
   notebook = notebook_of("Test", lines)
   (from, to) = (Date { year: 1762, month: 6, day: 1 }, Date { year: 1765, month: 6, day: 1 })
-  gap = Gap { sign: :name_reused("John"), family: 0, parents: "Holt", from, to, entries: [] }
+  gap = Gap {
+    sign: :name_reused("John"),
+    family: 0,
+    parents: Couple { surname: "Holt" },
+    from,
+    to,
+    entries: [],
+  }
+
   plan(gap, records.read_all(notebook.transcript).filter_map(signpost_of), notebook.searches())
 }
 

@@ -6,8 +6,9 @@ import ./gaps { Gap }
 import ./marks { Search, references }
 import ./matching { Match }
 import ./notebook { Notebook }
-import ./recheck { Recheck }
+import ./recheck { Recheck, Signpost }
 import ./records { Record }
+import ./scope { Scope, counts_for }
 
 // Families are in order of surname, and rechecks in the order of the books. `unconfirmed` has the
 // entries that are only in their family by a suggestion.
@@ -48,37 +49,97 @@ pub fn Survey.new(notebook: Notebook) -> Survey {
     any family in result.families { gaps.find(family).has(it.gap) }
   }
 
-  // Its pages are worked out from the transcript, and from all of her searches.
-
+  // Its pages are worked out from the transcript, and from the searches that count for its family.
   claim every it in result.rechecks {
     recheck.has_range(it, result.records.filter_map(recheck.signpost_of))
   }
 
-  claim every it in result.rechecks { recheck.leaves_out_searched(it, notebook.searches()) }
+  claim every it in result.rechecks {
+    any family in result.families { is_gap_of(it, family, result.families, notebook.searches()) }
+  }
 
   all = records.read_all(notebook.transcript)
   assembly = matching.assemble(all, notebook.decisions())
   searches = notebook.searches()
   signposts = all.filter_map(recheck.signpost_of)
-  found = assembly.families.flat_map(gaps.find)
-  prove every gap in found {
-    any it in assembly.families { gaps.find(it).has(gap) }
+  rechecks = plan_all(assembly.families, signposts, searches)
+  spec unsorted = assembly.families
+  families = assembly.families.sorted_by(it => (it.surname.written.lower_ascii(), it.start.year))
+  prove every it in rechecks {
+    any family in families { is_gap_of(it, family, families, searches) }
+  } by {
+    in_any_order(it, unsorted, families, searches)
   }
-
-  prove every it in assembly.families {
-    every gap in gaps.find(it) { found.has(gap) }
-  }
-
-  rechecks = found.map(gap => recheck.plan(gap, signposts, searches))
 
   Survey {
     records: all,
-    families: assembly.families.sorted_by(it => (it.surname.written.lower_ascii(), it.start.year)),
+    families,
     matches: assembly.matches,
     unconfirmed: Set.of(assembly.matches.flat_map(it => it.members)),
     rechecks: rechecks.sorted_by(it => it.pages.map(range => (range.volume, range.first))),
     searches,
   }
+}
+
+// Whether it's one of this family's gaps, less just the pages that were searched twice for them.
+spec fn is_gap_of(it: Recheck, family: Family, families: [Family], searches: [Search]) -> Bool {
+  gaps.find(family).has(it.gap)
+    and recheck.leaves_out_searched(
+      it,
+      searches.filter(search => counts_for(search, family, families)),
+    )
+}
+
+// Sorting the families doesn't change whom a search counts for.
+proof fn in_any_order(it: Recheck, unsorted: [Family], sorted: [Family], searches: [Search]) {
+  require is_permutation(unsorted, sorted)
+  require any family in unsorted { is_gap_of(it, family, unsorted, searches) }
+  claim any family in sorted { is_gap_of(it, family, sorted, searches) }
+
+  own = unsorted.first_where(family => is_gap_of(it, family, unsorted, searches)) else return
+  prove every search in searches {
+    counts_for(search, own, sorted) == counts_for(search, own, unsorted)
+  }
+
+  prove searches.filter(search => counts_for(search, own, sorted))
+    == searches.filter(search => counts_for(search, own, unsorted))
+  prove sorted.has(own) and is_gap_of(it, own, sorted, searches)
+}
+
+fn plan_all(families: [Family], signposts: [Signpost], searches: [Search]) -> List<Recheck> {
+  claim every family in families {
+    every gap in gaps.find(family) {
+      any it in result { it.gap == gap }
+    }
+  }
+
+  claim every it in result { recheck.has_range(it, signposts) }
+  claim every it in result {
+    any family in families { is_gap_of(it, family, families, searches) }
+  }
+
+  scopes = searches.map(it => scope.of(it, families))
+  var rechecks = List<Recheck>()
+  for family in families {
+    invariant every it in rechecks {
+      any other in families { is_gap_of(it, other, families, searches) }
+    }
+
+    found = gaps.find(family)
+    if found.is_empty() { continue }
+
+    var own = List<Search>()
+    for at, search in searches {
+      if scopes[at].has(family) { own.push(search) }
+    }
+
+    prove own == searches.filter(search => counts_for(search, family, families))
+    planned = found.map(gap => recheck.plan(gap, signposts, own))
+    prove every it in planned { is_gap_of(it, family, families, searches) }
+    rechecks.extend(planned)
+  }
+
+  rechecks
 }
 
 pub fn Survey.family_of(self, id: Size) -> read Family? {
@@ -110,9 +171,7 @@ pub fn Survey.explain(self, it: Recheck) -> Text {
     sentences.push("The rest of {references(it.pages)} has been searched twice.")
   }
 
-  if it.open.all(range => recheck.is_all_searched(range, @searches)) {
-    sentences.push("Searched once already.")
-  }
+  if it.is_searched_once { sentences.push("Searched once already.") }
 
   sentences.join(" ")
 }

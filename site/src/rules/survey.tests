@@ -106,19 +106,32 @@ fn pages_in(ranges: [Pages]) -> List<(Int, Int)> {
   ranges.flat_map(it => List.filled_by(it.last - it.first + 1, n => (Int(it.volume), it.first + n)))
 }
 
-test "after any session, each gap lists its pages once, less those that she searched twice" (
+// A session's nil lines are all for a Holt, and its couples only differ in Mary and Ann.
+fn was_for(gap: Gap, search: Search, found: Survey) -> Bool {
+  sought = search.family else return gap.parents.surname != "*"
+  homes = sought.entries.filter_map(id => {
+    home = try found.family_of(id)
+    mothers = (home.mother?.written else "", sought.couple.mother else "")
+    if mothers is ("Mary", "Ann") | ("Ann", "Mary") { none } else { some(home.id) }
+  })
+
+  not homes.is_empty() and homes.all(id => id == gap.family)
+}
+
+test "after any session, each gap lists its pages once, less those searched twice for it" (
   opening: List<Draft>,
   steps: List<Step>,
 ) {
   session = play(opening, steps)
-  var looks = Map<(Int, Int), Int>()
-  for search in session.searches() {
-    for page in pages_in([search.pages]) {
-      looks.get_or_insert(page, 0) += if search.times == :twice { 2 } else { 1 }
+  found = Survey(session.notebook)
+  for it in found.rechecks {
+    var looks = Map<(Int, Int), Int>()
+    for search in session.searches().filter(search => was_for(it.gap, search, found)) {
+      for page in pages_in([search.pages]) {
+        looks.get_or_insert(page, 0) += if search.times == :twice { 2 } else { 1 }
+      }
     }
-  }
 
-  for it in Survey(session.notebook).rechecks {
     pages = pages_in(it.pages)
     expect every at in 1..pages.size { pages[at - 1] < pages[at] }
     expect pages_in(it.open) == pages.filter(page => (looks.get(page) else 0) < 2)
@@ -171,7 +184,7 @@ test "as families come and grow, each gap loses just the pages searched twice fo
       }
       1 => if before.rechecks.first_where(it => it.gap.sought().contains(couples[at])) is some(it) {
         notebook.apply(:mark(it.searched(times)))
-        for page in 1..=3 { looks.get_or_insert((at, page), 0) += times.count }
+        for (_, page) in pages_in(it.open) { looks.get_or_insert((at, page), 0) += times.count }
       }
       2 => if before.matches.get(at) is some(it) {
         notebook.apply(:mark(:decided(Decision {

@@ -7,12 +7,17 @@ const current = ".errand[aria-current=true] h3"
 
 test "the sample's gaps are listed with their pages, less those searched twice" {
   tab = open_tab("/")
-  expect shown(tab, ".errand h3") == ["v1 p4–5", "v1 p10", "v3 p2"]
+  expect shown(tab, ".errand h3") == ["v1 p4–6", "v1 p9–10", "v3 p2"]
   expect shown(tab, ".sought") == [
     "Baptism of a child of Wm & Mary Hartley, 1760–1765",
     "Baptism of Saml, child of Abm & Hannah Greenwood, 1772–1773",
     "Burial of Jonas, child of Tho & Eliz Pickles, 1760–1762",
   ]
+
+  // Pages 6 to 9 were only searched for the Whitakers.
+  expect shown(tab, ".strip .searched_twice") == ["7", "8"]
+  enter(tab, "nil p6-9 twice Hartley or Greenwood")
+  expect shown(tab, ".errand h3") == ["v1 p4–5", "v1 p10", "v3 p2"]
   expect shown(tab, ".why")[0]
     == "4y 7m between Wm and Tho, where 2y 1m is usual. The rest of v1 p4–6 has been searched twice."
   expect shown(tab, `[aria-label="Volume 1"] .to_recheck`) == ["4", "5", "10"]
@@ -24,19 +29,19 @@ test "the sample's gaps are listed with their pages, less those searched twice" 
 test "typing the missed entry closes its gap, and rejecting its match opens it again" {
   tab = open_tab("/")
   enter(tab, "v3 p2 1761 8mar Jonas s Tho Pickles")
-  expect shown(tab, ".errand h3") == ["v1 p4–5", "v1 p10"]
+  expect shown(tab, ".errand h3") == ["v1 p4–6", "v1 p9–10"]
   tab.press("alt+r")
-  expect shown(tab, ".errand h3") == ["v1 p4–5", "v1 p10", "v3 p2"]
+  expect shown(tab, ".errand h3") == ["v1 p4–6", "v1 p9–10", "v3 p2"]
 }
 
 test "pages stay after one search, go after two, and come back on undo" {
   tab = open_tab("/")
   tab.press("alt+g")
   tab.press("alt+o")
-  expect shown(tab, current) == ["v1 p10"] and tab.is_visible("3 gaps")
+  expect shown(tab, current) == ["v1 p9–10"] and tab.is_visible("3 gaps")
   expect shown(tab, ".why")[1].ends_with("Searched once already.")
   tab.click("Once")
-  expect shown(tab, ".errand h3") == ["v1 p4–5", "v3 p2"] and tab.count(css(".fruitless li")) == 4
+  expect shown(tab, ".errand h3") == ["v1 p4–6", "v3 p2"] and tab.count(css(".fruitless li")) == 4
   tab.press("alt+z")
   expect tab.is_visible("3 gaps") and tab.is_focused("Entry")
 }
@@ -52,7 +57,7 @@ test "one key marks pages as searched twice, until none are left" {
 test "a new gap takes neither the cursor nor the place of the current one" {
   tab = open_tab("/")
   enter(tab, "p3 1758 1sep Ann d Josh + Ann Lumb")
-  expect shown(tab, ".errand h3")[0] == "v1 p1–3" and shown(tab, current) == ["v1 p4–5"]
+  expect shown(tab, ".errand h3")[0] == "v1 p1–3" and shown(tab, current) == ["v1 p4–6"]
   expect shown(tab, ".why")[0].ends_with("This rests on a match that's undecided.")
   expect tab.is_focused("Entry")
 }

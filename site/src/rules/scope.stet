@@ -1,0 +1,54 @@
+// Whom a fruitless search counts for. It's worked out afresh as the families change.
+import unicode
+import ./family { Family }
+import ./marks { Search, SoughtFamily }
+import ./names { Name, are_alike }
+
+pub type Scope = everyone | surnames(List<Name>) | family(Family) | nobody
+
+pub spec fn counts_for(search: Search, family: Family, families: [Family]) -> Bool {
+  match search.family {
+    some(sought) => may_be(family, sought) and families.count(it => may_be(it, sought)) == 1
+    none => is_for_anyone(search.sought)
+      or any word in words_of(search.sought) { are_alike(word, family.surname) }
+  }
+}
+
+pub fn of(search: Search, families: [Family]) -> Scope {
+  claim every it in families { result.has(it) == counts_for(search, it, families) }
+
+  if search.family is some(sought) {
+    if families.filter(it => may_be(it, sought)) is [only] { :family(only) } else { :nobody }
+  } else if is_for_anyone(search.sought) {
+    :everyone
+  } else {
+    :surnames(words_of(search.sought))
+  }
+}
+
+pub fn Scope.has(self, family: Family) -> Bool {
+  match self {
+    :everyone => true
+    :surnames(words) => words.any(word => are_alike(word, family.surname))
+    :family(only) => only == family
+    :nobody => false
+  }
+}
+
+// An entry that's corrected to other names doesn't take the search along to its new family.
+fn may_be(family: Family, sought: SoughtFamily) -> Bool {
+  sought.entries.any(id => family.members.has(id)) and family.couple().could_be(sought.couple)
+}
+
+fn is_for_anyone(sought: Str) -> Bool {
+  sought.lower_ascii().trim_chars(ascii_set(" ,;:.")) is "" | "anyone"
+}
+
+fn words_of(sought: Str) -> List<Name> {
+  var words = List<Name>()
+  for part in sought.split_in(ascii_set(",;:/+&")) {
+    for word in unicode.words(part) { words.push(names.surname(word)) }
+  }
+
+  words
+}
