@@ -2,13 +2,16 @@
 import ./line { Heading }
 import ./notebook { Change, Notebook, heading_of }
 import ./records { Record }
+import ./scope
+import ./survey { Survey }
 import ./transcript { Entry, Wording }
 import ./typing
 
 // `position` is where the line would be filed.
 pub data Preview { position: Heading, message: Text, is_warning: Bool = false }
 
-pub fn of(notebook: Notebook, all: [Record], text: Str, correcting: Size?) -> Preview {
+pub fn of(notebook: Notebook, survey: Survey, text: Str, correcting: Size?) -> Preview {
+  all = survey.records
   position = if correcting is some(id) { heading_of(all[id].place) } else { notebook.position }
   change = typing.interpret(notebook, text, correcting) catch refusal {
     is_unplaced = refusal == :blank and position.volume is none
@@ -20,9 +23,9 @@ pub fn of(notebook: Notebook, all: [Record], text: Str, correcting: Size?) -> Pr
     :add(_, place) => of_entry(notebook, all, all.size, Wording { text, place })
     :correct(id, _, place) => of_entry(notebook, all, id, Wording { text, place })
     :turn_to(next) => Preview { position: next, message: "Enter turns to here." }
-    :mark(:searched([search])) => Preview {
-      position,
-      message: "Nothing found on {search.summary()}",
+    :mark(:searched([search])) => {
+      whom = scope.of(search, survey.families).sentence(survey.families)
+      Preview { position, message: "Nothing found on {search.summary().trim_suffix(".")}. {whom}" }
     }
     else => panic("no line makes this change")
   }

@@ -35,6 +35,25 @@ pub fn Scope.has(self, family: Family) -> Bool {
   }
 }
 
+// With more families than this, there's only room for their surnames.
+const most_named = 3
+
+pub fn Scope.sentence(self, families: [Family]) -> Text {
+  counted = families.filter(it => @has(it))
+  whom = match self {
+    :everyone => "every family"
+    :nobody => "nobody"
+    _ if counted.is_empty() => "nobody yet"
+    _ if counted.size <= most_named => counted.map(it => it.title()).join(" and ")
+    else => {
+      surnames = Map.of(counted, it => (it.surname.written, true)).keys()
+      "{counted.size} families named {surnames.join(" or ")}"
+    }
+  }
+
+  "It counts for {whom}."
+}
+
 // An entry that's corrected to other names doesn't take the search along to its new family.
 fn may_be(family: Family, sought: SoughtFamily) -> Bool {
   sought.entries.any(id => family.members.has(id)) and family.couple().could_be(sought.couple)

@@ -21,7 +21,7 @@ pub live correcting = store.existing(@draft.value.correcting)
 pub live reading = if @text.is_blank() and @correcting is none and browsing.selected is some(id) {
   preview.of_selected(store.open, store.survey.records[id])
 } else {
-  preview.of(store.open, store.survey.records, @text, @correcting)
+  preview.of(store.open, store.survey, @text, @correcting)
 }
 
 // What the last key did.

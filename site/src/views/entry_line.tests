@@ -1,5 +1,5 @@
 import test_tabs { css, open_tab }
-import ../steps { enter, shown }
+import ../steps { enter, load, shown, three_gaps }
 
 with test_tabs
 
@@ -86,4 +86,26 @@ test "a line that's wrong is a caution, but not one that's only unfinished" {
   expect tab.count(css(".caution")) == 0
   tab.type("Entry", "Ann d Wm Holt 3apr")
   expect tab.count(css(".caution")) == 1
+}
+
+test "a nil line is read back with whom it counts for" {
+  set_time_limit(120s)
+  tab = open_tab("/")
+  load(tab, three_gaps)
+  readings: List<(Text, Text)> = [
+    ("any Heartlie", "Wm & Mary Hartley and Jos & Alice Hartley"),
+    ("Lumb", "Geo & Grace Lumb"),
+    ("Lumb, Holt, Hartly", "4 families named Hartley or Holt or Lumb"),
+    ("anyone", "every family"),
+    ("ink faded", "nobody yet"),
+  ]
+  for (words, whom) in readings {
+    tab.type("Entry", "nil p3 twice {words}")
+    expect shown(tab, "#reading")
+      == ["Nothing found on v1 p3, searched twice: {words}. It counts for {whom}."]
+  }
+
+  tab.type("Entry", "nil p3")
+  expect shown(tab, "#reading")
+    == ["Nothing found on v1 p3, searched once. It counts for every family."]
 }
