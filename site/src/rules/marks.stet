@@ -38,7 +38,13 @@ pub table Times | count: Int {
 pub data SoughtFamily { couple: Couple, entries: List<Size> }
 
 // A search that found nothing. One with no `family`, such as a nil line, is read by its words.
-pub data Search { pages: Pages, times: Times, sought: Text, family: SoughtFamily? = none }
+pub data Search {
+  pages: Pages,
+  times: Times,
+  sought: Text,
+  family: SoughtFamily? = none,
+  is_struck: Bool = false,
+}
 
 pub fn Search.summary(self) -> Text {
   "{@pages.reference()}, searched {@times.name}{if @sought.is_empty() { "" } else { ": " }}{@sought}"

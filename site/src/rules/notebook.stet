@@ -12,6 +12,10 @@ pub type Change =
   | turn_to(Heading)
   | mark(Mark)
   | unmark(Mark)
+  | strike_search(id: SearchId, is_struck: Bool)
+
+// Which mark a search is in, and which of that mark's searches it is.
+pub data SearchId { mark: Size, part: Size }
 
 // `position` is what carries forward to the next entry.
 pub type Notebook {
@@ -36,8 +40,10 @@ pub fn Notebook.new(parish: Str) -> Notebook {
 pub fn Notebook.apply(edit self, change: Change) {
   spec was = old @transcript.entries
 
-  // Making or undoing a match or a search doesn't touch the transcript.
-  claim if change is :mark(_) | :unmark(_) | :turn_to(_) { identical(@transcript, old @transcript) }
+  // Making or undoing a match or a search, or striking out a search, doesn't touch the transcript.
+  claim if change is :mark(_) | :unmark(_) | :strike_search(_, _) | :turn_to(_) {
+    identical(@transcript, old @transcript)
+  }
 
   // Only adding makes an entry.
   claim @transcript.entries.size == was.size + (if change is :add(_, _) { 1 } else { 0 })
@@ -64,10 +70,11 @@ pub fn Notebook.apply(edit self, change: Change) {
     }
   }
 
-  // A new mark goes last, an undo takes away just that mark, and nothing else touches the marks.
+  // A new mark goes last, an undo takes away just that mark, and striking out changes one search.
   claim match change {
     :mark(mark) => @marks == old @marks + [mark]
     :unmark(mark) => is_undone(mark, old @marks, @marks)
+    :strike_search(id, is_struck) => is_struck_alone(id, is_struck, old @marks, @marks)
     else => @marks == old @marks
   }
 
@@ -102,6 +109,10 @@ pub fn Notebook.apply(edit self, change: Change) {
     :unmark(mark) => if @marks.find_last_where(it => it == mark) is some(at) {
       _ = @marks.remove(at)
     }
+    :strike_search(id, is_struck) => match edit @marks[id.mark] {
+      :searched(searches) => searches[id.part].is_struck = is_struck
+      :decided(_) => panic("that mark isn't a search")
+    }
   }
 }
 
@@ -111,6 +122,19 @@ spec fn is_undone(mark: Mark, was: [Mark], now: [Mark]) -> Bool {
   any at in 0..was.size {
     was[at] == mark and not was[at + 1..].has(mark) and now == was[..at] + was[at + 1..]
   }
+}
+
+// Whether this search is struck out or restored, and it and every other mark are otherwise the
+// same.
+spec fn is_struck_alone(id: SearchId, is_struck: Bool, was: [Mark], now: [Mark]) -> Bool {
+  (some(:searched(before)), some(:searched(after))) =
+    (was.get(id.mark), now.get(id.mark)) else return false
+  now.size == was.size
+    and after.size == before.size
+    and (every at, mark in was { at == id.mark or now[at] == mark })
+    and every at, it in before {
+      after[at] == (if at == id.part { Search { ..it, is_struck } } else { it })
+    }
 }
 
 pub spec fn is_at(position: Heading, place: Place) -> Bool {
@@ -140,4 +164,15 @@ pub fn Notebook.searches(self) -> List<Search> {
   }
 
   all
+}
+
+// These are in the same order as the searches.
+pub fn Notebook.search_ids(self) -> List<SearchId> {
+  var ids = List<SearchId>()
+  for mark, it in @marks {
+    :searched(searches) = it else continue
+    for part in 0..searches.size { ids.push(SearchId { mark, part }) }
+  }
+
+  ids
 }

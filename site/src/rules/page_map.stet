@@ -15,7 +15,8 @@ pub data Book { key volume: Volume, kinds: List<Kind>, years: (Int, Int), leaves
 
 // A page is to recheck while any gap lists it, however often it was searched for other families.
 spec fn has_true_shade(leaf: Leaf, volume: Volume, survey: Survey) -> Bool {
-  is_done = recheck.is_searched_twice(survey.searches, volume, leaf.page)
+  is_done =
+    recheck.is_searched_twice(survey.searches.filter(it => not it.is_struck), volume, leaf.page)
   is_listed = any it in survey.rechecks { recheck.lists(it.open, volume, leaf.page) }
   (leaf.shade == :to_recheck) == is_listed
     and (leaf.shade == :searched_twice) == (is_done and not is_listed)
@@ -36,6 +37,7 @@ pub fn books(survey: Survey) -> List<Book> {
   }
 
   places = survey.records.filter(it => not it.is_struck).map(it => it.place)
+  searches = survey.searches.filter(it => not it.is_struck)
   open = survey.rechecks.flat_map(it => it.open)
 
   volumes = Set.of(places.map(it => it.volume))
@@ -66,7 +68,7 @@ pub fn books(survey: Survey) -> List<Book> {
       prove is_open == any it in survey.rechecks { recheck.lists(it.open, volume, page) }
       leaves.push(Leaf {
         page,
-        shade: shade_of(times_searched(survey.searches, volume, page), is_open, pages.has(page)),
+        shade: shade_of(times_searched(searches, volume, page), is_open, pages.has(page)),
       })
     }
 

@@ -1,6 +1,6 @@
 // The text that's exported: the transcript first, and then what has been made of it.
 import ./family { Family }
-import ./marks { references }
+import ./marks { Search, references }
 import ./notebook { Notebook }
 import ./recheck { Recheck }
 import ./records { Record, number }
@@ -22,7 +22,7 @@ pub fn write(notebook: Notebook) -> Text {
     section("FAMILIES", families.map(it => family_text(it, survey))),
     section("REJECTED MATCHES", rejected.map(it => "{number(it.entry)} with {number(it.anchor)}")),
     section("GAPS", survey.rechecks.map(it => gap_text(it, survey))),
-    section("FRUITLESS SEARCHES", survey.searches.map(it => it.summary())),
+    section("FRUITLESS SEARCHES", survey.searches.map(search_text)),
   ].join("\n")
 }
 
@@ -75,4 +75,8 @@ fn gap_text(it: Recheck, survey: Survey) -> Text {
   }
 
   "{it.gap.sought()}\n    {survey.grounds(it)} {outcome}"
+}
+
+fn search_text(search: Search) -> Text {
+  if search.is_struck { "{search.summary()}\n    struck out" } else { search.summary() }
 }

@@ -96,8 +96,13 @@ test "after any session, the export has all that she typed, rejected and searche
   expect lines_under("REJECTED MATCHES", report)
     == rejected.map(it => "no. {it.entry + 1} with no. {it.anchor + 1}")
 
-  expect lines_under("FRUITLESS SEARCHES", report)
-    == session.searches().map(it => "{it.pages.reference()}, searched {it.times.name}: {it.sought}")
+  var noted = List<Text>()
+  for it in session.searches() {
+    noted.push("{it.pages.reference()}, searched {it.times.name}: {it.sought}")
+    if it.is_struck { noted.push("    struck out") }
+  }
+
+  expect lines_under("FRUITLESS SEARCHES", report) == noted
 
   open = Survey(session.notebook).rechecks.filter(it => not it.open.is_empty())
   expect lines_under("GAPS", report).filter_map(it => some("{try it.cut_text(" Recheck ").1}"))

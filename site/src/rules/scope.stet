@@ -7,7 +7,7 @@ import ./names { Name, are_alike }
 pub type Scope = everyone | surnames(List<Name>) | family(Family) | nobody
 
 pub spec fn counts_for(search: Search, family: Family, families: [Family]) -> Bool {
-  match search.family {
+  not search.is_struck and match search.family {
     some(sought) => may_be(family, sought) and families.count(it => may_be(it, sought)) == 1
     none => is_for_anyone(search.sought)
       or any word in words_of(search.sought) { are_alike(word, family.surname) }
@@ -17,7 +17,9 @@ pub spec fn counts_for(search: Search, family: Family, families: [Family]) -> Bo
 pub fn of(search: Search, families: [Family]) -> Scope {
   claim every it in families { result.has(it) == counts_for(search, it, families) }
 
-  if search.family is some(sought) {
+  if search.is_struck {
+    :nobody
+  } else if search.family is some(sought) {
     if families.filter(it => may_be(it, sought)) is [only] { :family(only) } else { :nobody }
   } else if is_for_anyone(search.sought) {
     :everyone

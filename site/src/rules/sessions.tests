@@ -27,6 +27,7 @@ pub type Step =
   | decide(which: Pick, verdict: Verdict)
   | note_search(volume: Pick, first: Pick, more: Pick, times: Times)
   | search_gap(which: Pick, times: Times)
+  | strike_or_restore_search(which: Pick)
   | undo(which: Pick)
 
 pub data Typed { text: Text, place: Place, date: Date, child: Text }
@@ -83,6 +84,20 @@ fn Session.take_step(edit self, step: Step) {
       open = Survey(@notebook).rechecks.filter(it => not it.open.is_empty())
       it = open[choose(which, open.size) else return]
       @mark(it.searched(times))
+    }
+    :strike_or_restore_search(which) => {
+      at = choose(which, @searches().size) else return
+      var passed = 0
+      for edit mark in @marks {
+        if edit mark is :searched(searches) {
+          for edit it in searches {
+            if passed == at { it.is_struck = not it.is_struck }
+            passed += 1
+          }
+        }
+      }
+
+      @notebook.apply(:strike_search(@notebook.search_ids()[at], @searches()[at].is_struck))
     }
     :undo(which) => {
       mark = copy @marks[choose(which, @marks.size) else return]

@@ -108,6 +108,7 @@ fn pages_in(ranges: [Pages]) -> List<(Int, Int)> {
 
 // A session's nil lines are all for a Holt, and its couples only differ in Mary and Ann.
 fn was_for(gap: Gap, search: Search, found: Survey) -> Bool {
+  if search.is_struck { return false }
   sought = search.family else return gap.parents.surname != "*"
   homes = sought.entries.filter_map(id => {
     home = try found.family_of(id)
