@@ -79,6 +79,17 @@ h1, h2, h3, p { margin: 0 }
 
 .spaced { padding-bottom: 0.5rem }
 
+.log { margin-top: 0.6rem }
+.log ul { margin: 0.2rem 0 0; padding: 0; list-style: none }
+
+.log li {
+  margin: 0;
+  padding: 0.3rem 0;
+  border-top: 1px solid var(--rule);
+  font-size: 0.8rem;
+  overflow-wrap: anywhere;
+}
+
 dialog { background: var(--paper) }
 dialog h2 { font: 700 1.4rem var(--font-heading) }
 dialog.roomy { width: min(62rem, 100vw - 1.5rem); max-width: none }

@@ -46,8 +46,10 @@ pub data Search {
   is_struck: Bool = false,
 }
 
+pub fn Search.brief(self) -> Text { "{@pages.reference()}, searched {@times.name}" }
+
 pub fn Search.summary(self) -> Text {
-  "{@pages.reference()}, searched {@times.name}{if @sought.is_empty() { "" } else { ": " }}{@sought}"
+  if @sought.is_empty() { @brief() } else { "{@brief()}: {@sought}" }
 }
 
 // One keystroke can mark several ranges as searched, and is undone as one.

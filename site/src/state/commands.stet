@@ -4,6 +4,7 @@ import ./browsing
 import ./deciding
 import ./desk
 import ./rechecking
+import ./searching
 
 pub table Command | keys: Str | label: Str {
   accept          | "alt+a"   | "Accept the match"
@@ -15,6 +16,9 @@ pub table Command | keys: Str | label: Str {
   next_gap        | "alt+g"   | "Go to the next gap"
   searched_once   | "alt+o"   | "Mark the gap's pages as searched once"
   searched_twice  | "alt+t"   | "Mark the gap's pages as searched twice"
+  search_above    | "alt+h"   | "Pick the search above"
+  search_below    | "alt+l"   | "Pick the search below"
+  strike_search   | "alt+y"   | "Strike out the search, or restore it"
   entry_above     | "up"      | "Select the entry above"
   entry_below     | "down"    | "Select the entry below"
   correct         | "alt+c"   | "Correct the entry"
@@ -64,6 +68,9 @@ pub fn run(command: Command) {
     :next_gap => rechecking.choose_next()
     :searched_once => rechecking.mark_searched(:once)
     :searched_twice => rechecking.mark_searched(:twice)
+    :search_above => searching.move(-1)
+    :search_below => searching.move(1)
+    :strike_search => searching.toggle_struck()
     :entry_above => browsing.move(-1)
     :entry_below => browsing.move(1)
     :correct => desk.begin_correction()

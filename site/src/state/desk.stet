@@ -6,6 +6,7 @@ import ../rules/records { number }
 import ../rules/typing
 import ./browsing
 import ./deciding
+import ./searching
 import ./store
 
 data Draft { text: Text = "", correcting: Size? = none }
@@ -86,6 +87,7 @@ pub fn toggle_struck() {
 
 pub fn return_to_line() {
   browsing.reset()
+  searching.reset()
   focus()
 }
 

@@ -25,14 +25,3 @@ header.counted { flex-wrap: wrap; gap: 0 0.5rem; height: auto; min-height: 2.6re
 .why { color: var(--muted-foreground); font-size: 0.8rem }
 .buttons { display: flex; flex-wrap: wrap; gap: 0.2rem 0.3rem; margin: 0.3rem 0 0.15rem }
 .buttons p { width: 100% }
-
-.log { margin-top: 0.6rem }
-.log ul { margin: 0.2rem 0 0; padding: 0; list-style: none }
-
-.log li {
-  margin: 0;
-  padding: 0.3rem 0;
-  border-top: 1px solid var(--rule);
-  font-size: 0.8rem;
-  overflow-wrap: anywhere;
-}

@@ -5,6 +5,7 @@ import ../state/rechecking
 import ../state/store
 import ./books { Books }
 import ./key_button { KeyButton }
+import ./searches { Searches }
 
 pub view Rechecks() {
   live waiting = store.survey.rechecks.filter(it => it.status() == :not_transcribed)
@@ -24,16 +25,17 @@ pub view Rechecks() {
         "No pages to recheck. A long gap between siblings, or a name given twice, will show here."
       </p>
     }
-    <Log
-      title="Watch for"
-      class="waiting"
-      lines={@waiting.map(it => "{it.gap.sought()}. Those years aren't all transcribed yet.")}
-    />
-    <Log
-      title="Fruitless searches"
-      class="fruitless"
-      lines={store.survey.searches.map(it => it.summary())}
-    />
+    if not @waiting.is_empty() {
+      <div class="log waiting">
+        <h3 class="eyebrow">"Watch for"</h3>
+        <ul>
+          for at, it in @waiting key at {
+            <li>"{it.gap.sought()}. Those years aren't all transcribed yet."</li>
+          }
+        </ul>
+      </div>
+    }
+    <Searches/>
   </div>
 }
 
@@ -61,16 +63,5 @@ view Errand(recheck: Recheck, at: Size) {
         </div>
       }
     </article>
-  </div>
-}
-
-view Log(title: Str, lines: [Text], ...div) {
-  if lines.is_empty() { return }
-
-  <div class="log" ...>
-    <h3 class="eyebrow">{title}</h3>
-    <ul>
-      for at, text in lines key at { <li>{text}</li> }
-    </ul>
   </div>
 }
