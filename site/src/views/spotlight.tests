@@ -1,5 +1,5 @@
-import test_tabs { css, open_tab }
-import ../steps { enter, hold_with_alt, shown }
+import test_tabs { BrowserTab, css, open_tab }
+import ../steps { enter, hold_with_alt, load, press_with_alt, shown, three_gaps }
 
 with test_tabs
 
@@ -91,5 +91,50 @@ test "each undo takes back one mark, however much was typed or corrected in betw
     expect shown(tab, ".count") == ["1 of {matches}"]
     expect tab.count(css(".fruitless li")) == searches and tab.is_visible("54 entries")
     tab.press("alt+z")
+  }
+}
+
+fn with_betty_accepted() -> BrowserTab {
+  tab = open_tab("/")
+  load(tab, "{three_gaps}\np2 1763 2jun Betty d Wm + Mary Hartley")
+  press_with_alt(tab, "a a a a")
+  tab
+}
+
+fn correct(tab: BrowserTab, entry: Int, text: Str) {
+  tab.click("Select entry {entry}")
+  tab.press("enter")
+  enter(tab, text)
+}
+
+test "an accepted Hartley who's corrected to a Holt is matched afresh" {
+  set_time_limit(120s)
+  tab = with_betty_accepted()
+  expect not tab.has_text(css("#errands"), "Wm & Mary")
+  correct(tab, 8, "p2 1763 2jun Betty d Willm + Mary Heartlie, weaver")
+  expect tab.count(css(".asking")) == 0 and shown(tab, ".notice") == ["Saved no. 8 on v1 p2."]
+
+  correct(tab, 8, "p2 1763 2jun Betty d Tho + Eliz Holt")
+  expect shown(tab, ".count") == ["1 of 1"] and shown(tab, ".spotlight h3") == ["Tho & Eliz Holt"]
+  expect shown(tab, ".spotlight .unconfirmed") == ["Betty"]
+  expect shown(tab, ".errand h3") == ["v1 p1–3", "v1 p1–3"]
+  expect shown(tab, ".sought") == [
+    "Baptism of a child of Wm & Mary Hartley, 1760–1766",
+    "Baptism of a child of Jos & Alice Hartley, 1760–1766",
+  ]
+  expect shown(tab, ".earlier") == [
+    "was, on v1 p2: p2 1763 2jun Betty d Wm + Mary Hartley",
+    "was, on v1 p2: p2 1763 2jun Betty d Willm + Mary Heartlie, weaver",
+  ]
+}
+
+test "a family stays together and accepted when its first entry is corrected away" {
+  set_time_limit(120s)
+  tab = with_betty_accepted()
+  correct(tab, 1, "v1 p1 1760 b 3apr John s Robt + Ann Clegg")
+  for _ in 0..2 {
+    expect shown(tab, `.all-families [aria-label="Wm & Mary Hartley"] .dot`) == ["Betty", "Jas"]
+    expect tab.count(css(".asking")) == 0
+    tab.reload()
   }
 }
