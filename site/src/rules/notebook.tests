@@ -1,0 +1,70 @@
+import random
+import ./grouping { Grouping }
+import ./survey { Survey }
+import ./typing { interpret, notebook_of }
+
+// Two ways to write each couple. The others differ from the first in just one name.
+const couples: List<List<Text>> = [
+  ["Wm + Mary Hartley", "Willm + Molly Heartlie, weaver"],
+  ["Jos + Mary Hartley", "Joseph + Maria H_rtley"],
+  ["Wm + Alice Hartley", "Will + Alicia Hartly"],
+  ["Wm + Mary Holt", "William + Polly Hoult"],
+]
+
+// A couple, or none for a ditto.
+fn draw_parents(edit chance: random.Rng, id: Size) -> Size? {
+  if id > 0 and chance.below(3) == 0 { none } else { chance.below(couples.size) }
+}
+
+fn wording(edit chance: random.Rng, parents: Size?) -> Text {
+  written = if parents is some(at) { couples[at][chance.below(2)] } else { `"` }
+  "{1760 + chance.below(10)} {["Ann", "Job"][chance.below(2)]} ch {written}"
+}
+
+fn meant(typed: [Size?]) -> List<Size> {
+  var all = List<Size>()
+  for parents in typed { all.push(parents else all[all.size - 1]) }
+  all
+}
+
+test "after any corrections, each entry is with its parents, and only the renamed are asked again" (
+  seed: Int,
+) {
+  var chance = random.new(seed), notebook = notebook_of("Test", "v1 p1"), typed = List<Size?>()
+  for id in 0..9 {
+    typed.push(draw_parents(edit chance, id))
+    notebook.apply(interpret(notebook, wording(edit chance, typed[id])))
+  }
+
+  for _ in 0..4 {
+    for it in Survey(notebook).matches.filter(_ => chance.below(4) > 0) {
+      notebook.apply(:mark(:decided(Decision {
+        entry: it.entry,
+        anchor: it.anchor,
+        verdict: :accepted,
+      })))
+    }
+
+    (was, accepted_before) = (meant(typed), Grouping(typed.size, notebook.decisions()).labels)
+    id = chance.below(typed.size)
+    typed[id] = draw_parents(edit chance, id)
+
+    // She may mistype the correction first, so that its names can't be read.
+    text = wording(edit chance, typed[id])
+    if chance.below(3) == 0 {
+      notebook.apply(interpret(notebook, "32apr {text}", correcting: id))
+    }
+
+    notebook.apply(interpret(notebook, text, correcting: id))
+
+    (now, accepted) = (meant(typed), Grouping(typed.size, notebook.decisions()).labels)
+    found = Survey(notebook)
+    for a in 0..typed.size {
+      for b in 0..a {
+        expect (found.family_of(a)?.id == found.family_of(b)?.id) == (now[a] == now[b])
+        expect (accepted[a] == accepted[b])
+          == (accepted_before[a] == accepted_before[b] and was[a] == now[a] and was[b] == now[b])
+      }
+    }
+  }
+}
