@@ -25,3 +25,12 @@ fn could_be_one(a: read Text?, b: read Text?) -> Bool {
   (some(first), some(second)) = (a, b) else return true
   names.compare(names.forename(first), names.forename(second)) is not none
 }
+
+// Takes the other's names for those that are left out or can't be read.
+pub fn Couple.fill_from(edit self, other: Couple) {
+  if is_unknown(@surname) { @surname = other.surname }
+  if is_unknown(@father else "") and other.father is not none { @father = other.father }
+  if is_unknown(@mother else "") and other.mother is not none { @mother = other.mother }
+}
+
+fn is_unknown(name: Str) -> Bool { names.surname(name).is_unreadable() }

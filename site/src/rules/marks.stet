@@ -9,6 +9,8 @@ pub type Verdict = accepted | rejected
 // family, so it still means the same after families are regrouped.
 pub data Decision { entry: Size, anchor: Size, verdict: Verdict }
 
+pub fn Decision.is_about(self, id: Size) -> Bool { @entry == id or @anchor == id }
+
 pub fn Decision.summary(self) -> Text {
   verb = if @verdict == :accepted { "Accepted" } else { "Rejected" }
   "{verb} {number(@entry)} with {number(@anchor)}"

@@ -38,7 +38,7 @@ table stage(kind: Kind) -> Int {
   :burial   => 2
 }
 
-fn turn(record: Record) -> (Int, Int, Size) {
+pub fn turn(record: Record) -> (Int, Int, Size) {
   (stage(record.place.kind), record.date.middle(), record.id)
 }
 

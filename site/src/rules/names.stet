@@ -52,7 +52,7 @@ pub fn Name.is_female(self) -> Bool { @known?.is_female else false }
 
 pub fn Name.is_clear(self) -> Bool { not @is_doubtful and not @is_illegible }
 
-fn Name.is_unreadable(self) -> Bool { @letters.all(letter => letter is '_' | '*') }
+pub fn Name.is_unreadable(self) -> Bool { @letters.all(letter => letter is '_' | '*') }
 
 fn Name.usual_letters(self) -> List<Char> {
   if @known is some(known) { known.usual.char_list() } else { @letters }

@@ -1,5 +1,6 @@
 // All that's saved about one parish, and every change that can be made to it.
 import json { Json }
+import ./lapses { Lapse }
 import ./line { Heading }
 import ./marks { Decision, Mark, Search }
 import ./place { Place }
@@ -71,10 +72,15 @@ pub fn Notebook.apply(edit self, change: Change) {
   }
 
   // A new mark goes last, an undo takes away just that mark, and striking out changes one search.
+  // A correction only ends the acceptances of the entries that it renames.
   claim match change {
     :mark(mark) => @marks == old @marks + [mark]
     :unmark(mark) => is_undone(mark, old @marks, @marks)
     :strike_search(id, is_struck) => is_struck_alone(id, is_struck, old @marks, @marks)
+    :correct(_, _, _) => {
+      lapsed = lapses.find(old @transcript, @transcript, old @decisions())
+      lapses.are_released(lapsed, old @marks, @marks)
+    }
     else => @marks == old @marks
   }
 
@@ -101,7 +107,9 @@ pub fn Notebook.apply(edit self, change: Change) {
         @position = heading_of(place)
       }
 
+      (before, decisions) = (copy @transcript, @decisions())
       @transcript.correct(id, text, place)
+      @marks = lapses.release(lapses.find(before, @transcript, decisions), @marks)
     }
     :strike(id, is_struck) => @transcript.set_struck(id, is_struck)
     :turn_to(position) => @position = position

@@ -4,6 +4,7 @@
 //     Wm Hartley + Mary Sugden     a marriage
 //     Mary w Wm Hartley            a wife, or with wid a widow
 //     Wm Hartley 64y               anyone else, perhaps with an age
+import ./couple { Couple }
 import ./names { Name }
 import ./place { Kind }
 
@@ -35,6 +36,10 @@ pub data People {
   woman: Name? = none,
   maiden_name: Name? = none,
   age: Int? = none,
+}
+
+pub fn People.couple(self) -> Couple {
+  Couple { surname: @surname.written, father: @man?.written, mother: @woman?.written }
 }
 
 pub table Problem | advice: Str {

@@ -3,6 +3,7 @@ import ./dates { Date }
 import ./marks { Decision, Mark, Pages, Search, Times, Verdict }
 import ./notebook { Notebook }
 import ./place { Kind, Place }
+import ./records { Record }
 import ./survey { Survey }
 import ./typing { interpret }
 
@@ -60,7 +61,9 @@ fn Session.take_step(edit self, step: Step) {
     :correct(which, draft) => {
       id = choose(which, @entries.size) else return
       typed = with_heading(draft)
+      before = records.read_all(@notebook.transcript)
       @type_line(typed.text, correcting: id)
+      @follow_lapses(before)
       was = replace(edit @entries[id].now, typed)
       if was.text != typed.text { @entries[id].earlier.push(was) }
     }
@@ -105,6 +108,19 @@ fn Session.take_step(edit self, step: Step) {
       _ = @marks.remove(@marks.find_last_where(it => it == mark) else panic("it was just there"))
     }
   }
+}
+
+// notebook.tests says which acceptances lapse. Here, no mark may go unless its entry was reworded.
+fn Session.follow_lapses(edit self, before: [Record]) {
+  now = records.read_all(@notebook.transcript)
+  for mark in @marks.filter(it => not @notebook.marks.has(it)) {
+    expect mark is :decided(lost)
+      and lost.verdict == :accepted
+      and [lost.entry, lost.anchor].any(id => before[id].people != now[id].people)
+  }
+
+  expect @notebook.searches() == @searches()
+  @marks = @notebook.marks
 }
 
 fn choose(which: Pick, count: Size) -> Size? {
