@@ -3,11 +3,20 @@ import ./couple { Couple }
 import ./grouping { Grouping }
 import ./marks { Decision, Mark }
 import ./matching
-import ./records { Record }
+import ./records { Record, number }
 import ./transcript { Entry, Transcript }
 
 // `heir` is an entry that stays in the family, and takes this one's place in its decisions.
 pub data Lapse { entry: Size, heir: Size? }
+
+pub fn notice(lapses: [Lapse]) -> Text? {
+  entries = lapses.map(it => number(it.entry)).join(", ")
+  match lapses.size {
+    0 => none
+    1 => "The acceptance of {entries} has lapsed, and it's matched afresh."
+    else => "The acceptances of {entries} have lapsed, and they're matched afresh."
+  }
+}
 
 fn is_lapsed(lapses: [Lapse], id: Size) -> Bool { lapses.any(it => it.entry == id) }
 

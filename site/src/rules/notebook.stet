@@ -124,6 +124,14 @@ pub fn Notebook.apply(edit self, change: Change) {
   }
 }
 
+// The acceptances that this change would end.
+pub fn Notebook.lapses_from(self, change: Change) -> List<Lapse> {
+  :correct(id, text, place) = change else return []
+  var corrected = copy @transcript
+  corrected.correct(id, text, place)
+  lapses.find(@transcript, corrected, @decisions())
+}
+
 // Whether `now` is `was` without the latest mark that equals this one, if there is one.
 spec fn is_undone(mark: Mark, was: [Mark], now: [Mark]) -> Bool {
   if not was.has(mark) { return now == was }

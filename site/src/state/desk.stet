@@ -1,6 +1,7 @@
 // The line that's being typed, which is a new entry or a correction.
 import json { Json }
 import storage
+import ../rules/lapses
 import ../rules/preview
 import ../rules/records { number }
 import ../rules/typing
@@ -44,6 +45,7 @@ pub fn enter() {
     return
   }
 
+  lapsed = lapses.notice(store.open.lapses_from(change))
   store.apply(change)
   @draft.set(Draft {})
   browsing.reset()
@@ -54,6 +56,8 @@ pub fn enter() {
     :mark(mark) => say("{mark.summary()}.")
     else => say("")
   }
+
+  if lapsed is some(sentence) { say("{@notice} {sentence}") }
 }
 
 pub fn begin_correction() {

@@ -109,3 +109,12 @@ test "a nil line is read back with whom it counts for" {
   expect shown(tab, "#reading")
     == ["Nothing found on v1 p3, searched once. It counts for every family."]
 }
+
+test "turning to an early page of the burials buries a child, and makes no gap" {
+  set_time_limit(120s)
+  tab = open_tab("/")
+  load(tab, three_gaps)
+  enter(tab, "v2 p10 1770 d 3apr Grace w Geo Lumb\nv1 p3\nv2 p4 1764 5may Ruth d Geo Lumb")
+  expect shown(tab, ".subject") == ["Ruth, daughter of Geo Lumb, buried 5 May 1764"]
+  expect tab.is_visible("3 gaps") and not tab.has_text(css("#errands"), "Lumb")
+}

@@ -14,6 +14,10 @@ const examples: List<(Text, Text)> = [
   (`17 Ruth d "`, "One ditto stands for both parents."),
   ("1_may Jas s Wm Gr*wood", "One illegible letter or figure, and several."),
   ("9.6 Joan? d Ellen Lumb", "A doubtful reading, which is matched more loosely. 9.6 is 9 June."),
+  (
+    "3 Aug. Saml s Robt Clegg",
+    "A month may have a full stop. With no day, type it in lower case: aug.",
+  ),
   ("m 20jun Wm Holt + Mary Sugden", "A marriage."),
   (
     "d 2jul Mary w Wm Holt 64y",
@@ -21,6 +25,15 @@ const examples: List<(Text, Text)> = [
   ),
   ("v1", "A volume alone goes to its last transcribed page, as after a recheck."),
   ("nil p12-15 twice any Hartley", "A fruitless search. Leave out “twice” if you looked once."),
+]
+
+const rules: List<Text> = [
+  "A page leaves a gap when the searches that count for its family come to two. The strip shows it as to recheck while any gap lists it.",
+  "A gap's Once and Twice count for its family alone, or for nobody if regrouping leaves it unclear whose they were.",
+  "A nil line counts for each family, now or later, whose surname matches one of its words. With no words, or only “anyone”, it counts for all.",
+  "A search that's struck out counts for nobody, but stays in the list and the export.",
+  "If you correct a surname or a parent to a different name, that entry and its dittos are matched afresh. The rest of the family stay accepted, and rejections stand.",
+  "Turning to another volume, before its first transcribed page, takes that page's register unless you type one.",
 ]
 
 pub view HelpDialog(on.close) {
@@ -34,6 +47,10 @@ pub view HelpDialog(on.close) {
             <dd>{meaning}</dd>
           }
         </dl>
+        <h2>"Rules"</h2>
+        <ul class="rules">
+          for rule in rules { <li>{rule}</li> }
+        </ul>
       </div>
       <div class="keys">
         <h2>"Keys"</h2>

@@ -11,6 +11,7 @@ test "each example means what the help says" {
     "Ruth, daughter of Tho and Mary Hartley, baptized 17 Apr 1762",
     "Jas, son of Wm Gr*wood, baptized May 1762",
     "Joan?, daughter of Ellen Lumb, baptized 9 Jun 1762",
+    "Saml, son of Robt Clegg, baptized 3 Aug 1762",
     "Wm Holt and Mary Sugden, married 20 Jun 1762",
     "Mary, wife of Wm Holt, aged 64, buried 2 Jul 1762",
   ]
@@ -21,6 +22,7 @@ test "F1 shows the keys, which do nothing behind it" with test_tabs {
   tab = open_tab("/")
   tab.press("f1")
   expect tab.is_visible("Reject the match")
+  expect tab.is_visible("Pick the search above") and tab.has_text(css(".rules"), "its family alone")
   tab.press("alt+r")
   tab.press("escape")
   expect tab.is_focused("Entry") and shown(tab, ".count") == ["1 of 3"]

@@ -117,6 +117,8 @@ test "an accepted Hartley who's corrected to a Holt is matched afresh" {
   correct(tab, 8, "p2 1763 2jun Betty d Tho + Eliz Holt")
   expect shown(tab, ".count") == ["1 of 1"] and shown(tab, ".spotlight h3") == ["Tho & Eliz Holt"]
   expect shown(tab, ".spotlight .unconfirmed") == ["Betty"]
+  expect shown(tab, ".notice")
+    == ["Saved no. 8 on v1 p2. The acceptance of no. 8 has lapsed, and it's matched afresh."]
   expect shown(tab, ".errand h3") == ["v1 p1–3", "v1 p1–3"]
   expect shown(tab, ".sought") == [
     "Baptism of a child of Wm & Mary Hartley, 1760–1766",
@@ -137,4 +139,17 @@ test "a family stays together and accepted when its first entry is corrected awa
     expect tab.count(css(".asking")) == 0
     tab.reload()
   }
+}
+
+test "a ditto's acceptance lapses too, even one that another tab made during the correction" {
+  set_time_limit(120s)
+  (tab, other) = (with_betty_accepted(), open_tab("/"))
+  tab.press("alt+c")
+  enter(other, `2 Job s "`)
+  other.press("alt+a")
+  enter(tab, "2jun Betty d Tho + Eliz Holt")
+  expect shown(tab, ".notice") == [
+    "Saved no. 8 on v1 p2. The acceptances of no. 8, no. 9 have lapsed, and they're matched afresh.",
+  ]
+  expect shown(other, ".spotlight .unconfirmed") == ["Betty", "Job"]
 }
