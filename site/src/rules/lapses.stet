@@ -26,20 +26,25 @@ spec fn have_staying_heirs(lapses: [Lapse]) -> Bool {
   }
 }
 
-// Every entry is compared, since correcting one also renames those that ditto it.
-pub fn find(was: Transcript, now: Transcript, decisions: [Decision]) -> List<Lapse> {
+// Every entry is compared, since correcting one also renames those that ditto it. `before` has the
+// records of `was`.
+pub fn find(
+  was: Transcript,
+  before: [Record],
+  now: Transcript,
+  decisions: [Decision],
+) -> List<Lapse> {
   claim have_staying_heirs(result)
 
   accepted = decisions.filter(it => it.verdict == :accepted)
-  all = records.read_all(now)
-  leaving = renamed(was, all, accepted)
+  all = records.reread(was, before, now)
+  leaving = renamed(was, before, all, accepted)
   leaving.map(entry => Lapse { entry, heir: heir_of(entry, leaving, accepted, all) })
 }
 
 // The accepted entries whose names no longer match what they were.
-fn renamed(was: Transcript, now: [Record], accepted: [Decision]) -> List<Size> {
+fn renamed(was: Transcript, before: [Record], now: [Record], accepted: [Decision]) -> List<Size> {
   var changed = List<Size>()
-  before = records.read_all(was)
   for id, record in before {
     if record.people?.couple() == now[id].people?.couple() { continue }
     if accepted.any(it => it.is_about(id)) { changed.push(id) }
@@ -65,18 +70,17 @@ fn renamed(was: Transcript, now: [Record], accepted: [Decision]) -> List<Size> {
 // Each entry's couple. Where a mistyped correction has hidden it, it's from an earlier wording.
 fn last_known(transcript: Transcript, all: [Record]) -> List<Couple?> {
   var mended = List<Record>()
-  for entry in transcript.entries {
-    var record = records.read(entry, mended)
-    for wording in reverse entry.earlier {
-      if record.people is none {
-        record = records.read(Entry { wording, above: entry.above }, mended)
-      }
+  for id, entry in transcript.entries {
+    var record = copy all[id]
+    for wording in reverse entry.earlier + [entry.wording] {
+      if record.people is not none { break }
+      record = records.read(Entry { wording, above: entry.above }, mended)
     }
 
     mended.push(record)
   }
 
-  all.map(it => it.people?.couple() else mended[it.id].people?.couple())
+  mended.map(it => it.people?.couple())
 }
 
 // The first of the entries that stay, and that only it or others who leave were holding together.

@@ -4,6 +4,7 @@ import ./lapses { Lapse }
 import ./line { Heading }
 import ./marks { Decision, Mark, Search }
 import ./place { Place }
+import ./records { Record }
 import ./transcript { Transcript, Wording, keeps }
 
 pub type Change =
@@ -78,7 +79,12 @@ pub fn Notebook.apply(edit self, change: Change) {
     :unmark(mark) => is_undone(mark, old @marks, @marks)
     :strike_search(id, is_struck) => is_struck_alone(id, is_struck, old @marks, @marks)
     :correct(_, _, _) => {
-      lapsed = lapses.find(old @transcript, @transcript, old @decisions())
+      lapsed = lapses.find(
+        old @transcript,
+        records.read_all(old @transcript),
+        @transcript,
+        old @decisions(),
+      )
       lapses.are_released(lapsed, old @marks, @marks)
     }
     else => @marks == old @marks
@@ -109,7 +115,8 @@ pub fn Notebook.apply(edit self, change: Change) {
 
       (before, decisions) = (copy @transcript, @decisions())
       @transcript.correct(id, text, place)
-      @marks = lapses.release(lapses.find(before, @transcript, decisions), @marks)
+      lapsed = lapses.find(before, records.read_all(before), @transcript, decisions)
+      @marks = lapses.release(lapsed, @marks)
     }
     :strike(id, is_struck) => @transcript.set_struck(id, is_struck)
     :turn_to(position) => @position = position
@@ -124,12 +131,12 @@ pub fn Notebook.apply(edit self, change: Change) {
   }
 }
 
-// The acceptances that this change would end.
-pub fn Notebook.lapses_from(self, change: Change) -> List<Lapse> {
+// The acceptances that this change would end. `all` has the records as they stand.
+pub fn Notebook.lapses_from(self, change: Change, all: [Record]) -> List<Lapse> {
   :correct(id, text, place) = change else return []
   var corrected = copy @transcript
   corrected.correct(id, text, place)
-  lapses.find(@transcript, corrected, @decisions())
+  lapses.find(@transcript, all, corrected, @decisions())
 }
 
 // Whether `now` is `was` without the latest mark that equals this one, if there is one.

@@ -32,6 +32,22 @@ pub fn read_all(transcript: Transcript) -> List<Record> {
   records
 }
 
+// The same as read_all(now), after a correction. `before` has the records of `was`, and only those
+// that could have changed are read again.
+pub fn reread(was: Transcript, before: [Record], now: Transcript) -> List<Record> {
+  var records = List<Record>(), disturbed = Set<Size>()
+  for id, entry in now.entries {
+    if entry != was.entries[id] or (entry.above is some(above) and disturbed.has(above)) {
+      records.push(read(entry, records))
+      if records[id] != before[id] or records[id].people is none { disturbed.add(id) }
+    } else {
+      records.push(before[id])
+    }
+  }
+
+  records
+}
+
 // Reads the entry that was typed after those in `earlier`.
 pub fn read(entry: Entry, earlier: [Record]) -> Record {
   claim result.id == earlier.size and result.place == entry.wording.place

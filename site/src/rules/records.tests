@@ -192,3 +192,32 @@ test "whatever names are above a ditto, it has their surname or none" (picks: Li
   records = read_lines(:baptism, [john, text, `Jas s Wm "`])
   expect records[2].people?.surname == records[1].people?.surname
 }
+
+const wordings: List<Text> = [
+  john,
+  "9may Sue d Tho Lee",
+  `7 Ann d "`,
+  `Job s Hy "`,
+  ", a blot",
+  "2jun, torn",
+  "Ann",
+]
+
+fn draw_entry(edit chance: random.Rng) -> (Text, Place) {
+  place = Place { volume: 1, page: 1 + chance.below(3), year: 1760, kind: :baptism }
+  (wordings[chance.below(wordings.size)], place)
+}
+
+test "reading again after a correction gives what reading it all would" (seed: Int) {
+  var chance = random.new(seed), transcript = Transcript()
+  for _ in 0..8 {
+    (text, place) = draw_entry(edit chance)
+    transcript.add(text, place)
+  }
+
+  for _ in 0..8 {
+    (was, (text, place)) = (copy transcript, draw_entry(edit chance))
+    transcript.correct(chance.below(8), text, place)
+    expect reread(was, read_all(was), transcript) == read_all(transcript)
+  }
+}

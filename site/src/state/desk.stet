@@ -45,7 +45,7 @@ pub fn enter() {
     return
   }
 
-  lapsed = lapses.notice(store.open.lapses_from(change))
+  lapsed = lapses.notice(store.open.lapses_from(change, store.survey.records))
   store.apply(change)
   @draft.set(Draft {})
   browsing.reset()
