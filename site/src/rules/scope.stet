@@ -37,6 +37,41 @@ pub fn Scope.has(self, family: Family) -> Bool {
   }
 }
 
+// The scope of each search. Searches share most of their words, so comparing each word with a
+// family only once keeps a large parish quick.
+pub type Scopes { pub readonly all: List<Scope>, words: Set<Name> }
+  claim every it in @all {
+    every word in it.words() { @words.has(word) }
+  }
+
+pub fn Scopes.new(searches: [Search], families: [Family]) -> Scopes {
+  claim result.all == searches.map(it => of(it, families))
+
+  all = searches.map(it => of(it, families))
+  Scopes { words: Set.of(all.flat_map(it => it.words())), all }
+}
+
+fn Scope.words(self) -> List<Name> {
+  if self is :surnames(words) { words } else { [] }
+}
+
+// Whether each search counts for this family.
+pub fn Scopes.have(self, family: Family) -> List<Bool> {
+  claim result.size == @all.size
+  claim every at, it in @all { result[at] == it.has(family) }
+
+  var spellings = List<Name>()
+  for word in @words {
+    if are_alike(word, family.surname) { spellings.push(word) }
+  }
+
+  @all.map(it => if it is :surnames(words) {
+    spellings.any(word => words.has(word))
+  } else {
+    it.has(family)
+  })
+}
+
 // With more families than this, there's only room for their surnames.
 const most_named = 3
 

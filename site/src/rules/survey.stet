@@ -118,7 +118,7 @@ fn plan_all(families: [Family], signposts: [Signpost], searches: [Search]) -> Li
     any family in families { is_gap_of(it, family, families, searches) }
   }
 
-  scopes = searches.map(it => scope.of(it, families))
+  scopes = scope.Scopes(searches, families)
   var rechecks = List<Recheck>()
   for family in families {
     invariant every it in rechecks {
@@ -128,9 +128,10 @@ fn plan_all(families: [Family], signposts: [Signpost], searches: [Search]) -> Li
     found = gaps.find(family)
     if found.is_empty() { continue }
 
+    counts = scopes.have(family)
     var own = List<Search>()
     for at, search in searches {
-      if scopes[at].has(family) { own.push(search) }
+      if counts[at] { own.push(search) }
     }
 
     prove own == searches.filter(search => counts_for(search, family, families))
