@@ -6,6 +6,15 @@ import ./names { Name, are_alike }
 
 pub type Scope = everyone | surnames(List<Name>) | family(Family) | nobody
 
+pub fn Scope.has(self, family: Family) -> Bool {
+  match self {
+    :everyone => true
+    :surnames(surnames) => surnames.has(family.surname)
+    :family(only) => only == family
+    :nobody => false
+  }
+}
+
 pub spec fn counts_for(search: Search, family: Family, families: [Family]) -> Bool {
   not search.is_struck and match search.family {
     some(sought) => may_be(family, sought) and families.count(it => may_be(it, sought)) == 1
@@ -14,62 +23,84 @@ pub spec fn counts_for(search: Search, family: Family, families: [Family]) -> Bo
   }
 }
 
+spec fn is_scope_of(scope: Scope, search: Search, families: [Family]) -> Bool {
+  every it in families { scope.has(it) == counts_for(search, it, families) }
+}
+
 pub fn of(search: Search, families: [Family]) -> Scope {
-  claim every it in families { result.has(it) == counts_for(search, it, families) }
+  claim is_scope_of(result, search, families)
 
-  if search.is_struck {
-    :nobody
-  } else if search.family is some(sought) {
-    if families.filter(it => may_be(it, sought)) is [only] { :family(only) } else { :nobody }
-  } else if is_for_anyone(search.sought) {
-    :everyone
-  } else {
-    :surnames(words_of(search.sought))
-  }
-}
-
-pub fn Scope.has(self, family: Family) -> Bool {
-  match self {
-    :everyone => true
-    :surnames(words) => words.any(word => are_alike(word, family.surname))
-    :family(only) => only == family
-    :nobody => false
-  }
-}
-
-// The scope of each search. Searches share most of their words, so comparing each word with a
-// family only once keeps a large parish quick.
-pub type Scopes { pub readonly all: List<Scope>, words: Set<Name> }
-  claim every it in @all {
-    every word in it.words() { @words.has(word) }
+  // Whatever the names, one gap's search never ends two families' gaps, nor a struck one any.
+  claim if search.family is not none { families.count(it => result.has(it)) <= 1 }
+  claim if search.is_struck {
+    every it in families { not result.has(it) }
   }
 
-pub fn Scopes.new(searches: [Search], families: [Family]) -> Scopes {
-  claim result.all == searches.map(it => of(it, families))
-
-  all = searches.map(it => of(it, families))
-  Scopes { words: Set.of(all.flat_map(it => it.words())), all }
+  of_each([search], families)[0]
 }
 
-fn Scope.words(self) -> List<Name> {
-  if self is :surnames(words) { words } else { [] }
-}
+pub fn of_each(searches: [Search], families: [Family]) -> List<Scope> {
+  claim result.size == searches.size
+  claim every at, search in searches { is_scope_of(result[at], search, families) }
 
-// Whether each search counts for this family.
-pub fn Scopes.have(self, family: Family) -> List<Bool> {
-  claim result.size == @all.size
-  claim every at, it in @all { result[at] == it.has(family) }
+  var scopes = List<Scope>(), known = Map<Name, List<Name>>()
+  for search in searches {
+    invariant is_true_of(known, families)
 
-  var spellings = List<Name>()
-  for word in @words {
-    if are_alike(word, family.surname) { spellings.push(word) }
+    scopes.push(work_out(search, families, edit known))
   }
 
-  @all.map(it => if it is :surnames(words) {
-    spellings.any(word => words.has(word))
-  } else {
-    it.has(family)
-  })
+  scopes
+}
+
+// `known` has the surnames that match each word so far. Searches share most of their words, so
+// comparing each with the families only once keeps a large parish quick.
+fn work_out(search: Search, families: [Family], edit known: Map<Name, List<Name>>) -> Scope {
+  proved require is_true_of(known, families)
+  claim is_true_of(known, families) and is_scope_of(result, search, families)
+
+  if search.is_struck { return :nobody }
+  if search.family is some(sought) {
+    [only] = families.filter(it => may_be(it, sought)) else return :nobody
+    return :family(only)
+  }
+
+  if is_for_anyone(search.sought) { return :everyone }
+  :surnames(surnames_like(words_of(search.sought), families, edit known))
+}
+
+fn surnames_like(
+  words: [Name],
+  families: [Family],
+  edit known: Map<Name, List<Name>>,
+) -> List<Name> {
+  proved require is_true_of(known, families)
+  claim is_true_of(known, families)
+  claim every it in families {
+    result.has(it.surname) == any word in words { are_alike(word, it.surname) }
+  }
+
+  var surnames = List<Name>()
+  for done, word in words {
+    invariant is_true_of(known, families)
+    invariant every it in families {
+      surnames.has(it.surname) == any other in words[..done] { are_alike(other, it.surname) }
+    }
+
+    if not known.has(word) {
+      known[word] = families.filter(it => are_alike(word, it.surname)).map(it => it.surname)
+    }
+
+    surnames.extend(known[word])
+  }
+
+  surnames
+}
+
+spec fn is_true_of(known: Map<Name, List<Name>>, families: [Family]) -> Bool {
+  every word, surnames in known {
+    every it in families { surnames.has(it.surname) == are_alike(word, it.surname) }
+  }
 }
 
 // With more families than this, there's only room for their surnames.

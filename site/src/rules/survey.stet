@@ -101,8 +101,11 @@ proof fn in_any_order(it: Recheck, unsorted: [Family], sorted: [Family], searche
     counts_for(search, own, sorted) == counts_for(search, own, unsorted)
   }
 
-  prove searches.filter(search => counts_for(search, own, sorted))
-    == searches.filter(search => counts_for(search, own, unsorted))
+  filter_same(
+    searches,
+    search => counts_for(search, own, sorted),
+    search => counts_for(search, own, unsorted),
+  )
   prove sorted.has(own) and is_gap_of(it, own, sorted, searches)
 }
 
@@ -118,7 +121,7 @@ fn plan_all(families: [Family], signposts: [Signpost], searches: [Search]) -> Li
     any family in families { is_gap_of(it, family, families, searches) }
   }
 
-  scopes = scope.Scopes(searches, families)
+  scopes = scope.of_each(searches, families)
   var rechecks = List<Recheck>()
   for family in families {
     invariant every it in rechecks {
@@ -128,10 +131,11 @@ fn plan_all(families: [Family], signposts: [Signpost], searches: [Search]) -> Li
     found = gaps.find(family)
     if found.is_empty() { continue }
 
-    counts = scopes.have(family)
     var own = List<Search>()
     for at, search in searches {
-      if counts[at] { own.push(search) }
+      invariant own == searches[..at].filter(it => counts_for(it, family, families))
+
+      if scopes[at].has(family) { own.push(search) }
     }
 
     prove own == searches.filter(search => counts_for(search, family, families))
