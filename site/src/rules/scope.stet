@@ -44,11 +44,7 @@ pub fn of_each(searches: [Search], families: [Family]) -> List<Scope> {
   claim every at, search in searches { is_scope_of(result[at], search, families) }
 
   var scopes = List<Scope>(), known = Map<Name, List<Name>>()
-  for search in searches {
-    invariant is_true_of(known, families)
-
-    scopes.push(work_out(search, families, edit known))
-  }
+  for search in searches { scopes.push(work_out(search, families, edit known)) }
 
   scopes
 }

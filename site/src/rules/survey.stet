@@ -97,16 +97,12 @@ proof fn in_any_order(it: Recheck, unsorted: [Family], sorted: [Family], searche
   claim any family in sorted { is_gap_of(it, family, sorted, searches) }
 
   own = unsorted.first_where(family => is_gap_of(it, family, unsorted, searches)) else return
-  prove every search in searches {
-    counts_for(search, own, sorted) == counts_for(search, own, unsorted)
-  }
 
   filter_same(
     searches,
     search => counts_for(search, own, sorted),
     search => counts_for(search, own, unsorted),
   )
-  prove sorted.has(own) and is_gap_of(it, own, sorted, searches)
 }
 
 fn plan_all(families: [Family], signposts: [Signpost], searches: [Search]) -> List<Recheck> {
