@@ -136,14 +136,21 @@ pub fn Gap.missing_kind(self) -> Kind {
   if @sign is :name_reused(_) { :burial } else { :baptism }
 }
 
-pub fn Gap.sought(self) -> Text {
-  who = match @sign {
-    :long_pause(_, _, _, _) => "a child"
-    :name_reused(name) | :never_baptized(name) => "{name}, child"
+// The name of the child who's sought, if it's known.
+pub fn Gap.child(self) -> Text? {
+  match @sign {
+    :long_pause(_, _, _, _) => none
+    :name_reused(name) | :never_baptized(name) => name
   }
+}
 
-  years = if @from.year == @to.year { "{@to.year}" } else { "{@from.year}–{@to.year}" }
-  "{@missing_kind().label} of {who} of {@parents.title()}, {years}"
+pub fn Gap.years(self) -> Text {
+  if @from.year == @to.year { "{@to.year}" } else { "{@from.year}–{@to.year}" }
+}
+
+pub fn Gap.sought(self) -> Text {
+  who = if @child() is some(name) { "{name}, child" } else { "a child" }
+  "{@missing_kind().label} of {who} of {@parents.title()}, {@years()}"
 }
 
 pub fn Gap.reason(self) -> Text {

@@ -48,6 +48,9 @@ fn letters_of(written: Str) -> Text {
   if letters.is_empty() { "*" } else { letters }
 }
 
+// What it's put in alphabetical order by.
+pub fn sort_key(written: Str) -> Text { letters_of(written) }
+
 pub fn Name.is_female(self) -> Bool { @known?.is_female else false }
 
 pub fn Name.is_clear(self) -> Bool { not @is_doubtful and not @is_illegible }

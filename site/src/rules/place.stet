@@ -22,3 +22,9 @@ pub fn Place.reference(self) -> Text { "v{@volume} p{@page}" }
 pub fn Place.is_with(self, other: Place) -> Bool {
   @volume == other.volume and @page == other.page and @kind == other.kind
 }
+
+// One page of one volume. They sort in the order of the books.
+pub data PageId { volume: Volume, page: PageNumber }
+pub PageId is Ordered
+
+pub fn PageId.reference(self) -> Text { "v{@volume} p{@page}" }

@@ -1,16 +1,18 @@
 // Turns a gap into the pages to look through again.
 import ./gaps { Gap }
 import ./marks { Mark, Pages, Search, SoughtFamily, Times }
-import ./place { Kind, PageNumber, Volume }
+import ./place { Kind, PageId, PageNumber, Volume }
 import ./records { Record }
 
 // `pages` are where the missing entry should be, and `open` is what's left of them to search.
+// `searched_pages` has the pages of each search that counts for its family.
 // `is_covered` is false if the transcript doesn't reach both ends of the gap's years, and
 // `is_split` is true if it has pages in several volumes, none of which reaches both.
 pub data Recheck {
   gap: Gap,
   pages: List<Pages>,
   open: List<Pages>,
+  searched_pages: List<Pages>,
   is_covered: Bool,
   is_split: Bool,
   is_searched_once: Bool,
@@ -32,6 +34,19 @@ pub fn Recheck.status(self) -> Status {
   } else {
     :exhausted
   }
+}
+
+pub fn Recheck.wants(self, at: PageId) -> Bool {
+  claim result == lists(@open, at.volume, at.page)
+
+  @open.any(it => it.has(at.volume, at.page))
+}
+
+// For a page that it still wants, this means just once.
+pub fn Recheck.was_searched(self, at: PageId) -> Bool {
+  claim result == lists(@searched_pages, at.volume, at.page)
+
+  @searched_pages.any(it => it.has(at.volume, at.page))
 }
 
 // Says that she has looked through the open pages for this family, and found nothing.
@@ -120,6 +135,7 @@ pub fn plan(gap: Gap, all_signposts: [Signpost], searches: [Search]) -> Recheck 
   claim result.gap == gap
   claim has_range(result, all_signposts)
   claim leaves_out_searched(result, searches)
+  claim result.searched_pages == searches.map(it => it.pages)
 
   // Its years only count as transcribed if entries of the missing kind reach both ends of them.
   claim result.is_covered
@@ -155,7 +171,8 @@ pub fn plan(gap: Gap, all_signposts: [Signpost], searches: [Search]) -> Recheck 
     and not pages.any(range => spans(signposts.filter(it => it.volume == range.volume), from, to))
   open = still_open(pages, searches)
   is_searched_once = open.all(range => is_all_searched(range, searches))
-  Recheck { gap, pages, open, is_covered, is_split, is_searched_once }
+  searched_pages = searches.map(it => it.pages)
+  Recheck { gap, pages, open, searched_pages, is_covered, is_split, is_searched_once }
 }
 
 fn spans(signposts: [Signpost], from: Int, to: Int) -> Bool {
