@@ -1,6 +1,6 @@
 // Steps that the page tests share.
 import json
-import test_tabs { BrowserTab, css }
+import test_tabs { BrowserTab, css, open_tab }
 import ./rules/shelf { Shelf }
 import ./rules/typing { notebook_of }
 
@@ -81,3 +81,20 @@ pub fn is_still_mid_line(tab: BrowserTab) -> Bool {
   tab.press("backspace")
   probed == "Ann d Wmx Holt"
 }
+
+// A laptop's tab that has these lines, and is rechecking by page.
+pub fn by_page(lines: Str) -> BrowserTab {
+  tab = open_tab("/")
+  tab.resize(1366, 768)
+  load(tab, lines)
+  tab.press("alt+v")
+  tab
+}
+
+// Each page in the list, with its number of gaps.
+pub fn pages(tab: BrowserTab) -> Text { shown(tab, ".stop").join(", ") }
+
+pub fn chosen_page(tab: BrowserTab) -> Text { shown(tab, ".chosen-page h3").join("") }
+
+// Where the entry line is.
+pub fn place(tab: BrowserTab) -> Text { shown(tab, ".position li").join(", ") }

@@ -1,4 +1,5 @@
 // Where in the registers an entry was found.
+import json { Json }
 
 pub const max_number = 9999
 
@@ -26,5 +27,6 @@ pub fn Place.is_with(self, other: Place) -> Bool {
 // One page of one volume. They sort in the order of the books.
 pub data PageId { volume: Volume, page: PageNumber }
 pub PageId is Ordered
+pub PageId is Json
 
 pub fn PageId.reference(self) -> Text { "v{@volume} p{@page}" }

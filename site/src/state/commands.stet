@@ -3,6 +3,7 @@ import widgets/shortcuts
 import ./browsing
 import ./deciding
 import ./desk
+import ./paging
 import ./rechecking
 import ./searching
 
@@ -13,7 +14,10 @@ pub table Command | keys: Str | label: Str {
   previous_match  | "alt+k"   | "Show the match before"
   undo            | "alt+z"   | "Undo the last match or search"
   undo_match      | "alt+m"   | "Undo the entry's match"
-  next_gap        | "alt+g"   | "Go to the next gap"
+  switch_list     | "alt+v"   | "Recheck by page, or by gap"
+  next_gap        | "alt+g"   | "Go to the next gap, or the next page"
+  previous_page   | "alt+b"   | "Choose the page before"
+  busiest_page    | "alt+q"   | "Choose the page with most gaps"
   searched_once   | "alt+o"   | "Mark the gap's pages as searched once"
   searched_twice  | "alt+t"   | "Mark the gap's pages as searched twice"
   search_above    | "alt+h"   | "Pick the search above"
@@ -65,7 +69,11 @@ pub fn run(command: Command) {
     :previous_match => deciding.page(-1)
     :undo => deciding.undo_last()
     :undo_match => deciding.undo_for_entry()
+    :switch_list => paging.switch_list()
+    :next_gap if paging.is_by_page => paging.move(1)
     :next_gap => rechecking.choose_next()
+    :previous_page => paging.move(-1)
+    :busiest_page => paging.choose_busiest()
     :searched_once => rechecking.mark_searched(:once)
     :searched_twice => rechecking.mark_searched(:twice)
     :search_above => searching.move(-1)

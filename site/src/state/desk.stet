@@ -7,6 +7,7 @@ import ../rules/records { number }
 import ../rules/typing
 import ./browsing
 import ./deciding
+import ./paging
 import ./searching
 import ./store
 
@@ -104,6 +105,7 @@ pub fn give_up_correction() {
 pub fn open_parish(at: Size) {
   give_up_correction()
   deciding.show_newest()
+  paging.reset()
   store.open_parish(at)
   say("")
 }

@@ -26,13 +26,15 @@ task hold_current {
 
 // The list scrolls only for this key. In a narrow window, that takes the entry line out of sight.
 pub fn choose_next() {
-  if @open.is_empty() { return }
+  if @open.is_empty() { return say_none_left() }
   choose((@position + 1) % @open.size)
   Window.reveal_row("errands", "{@position}")
 }
 
+pub fn say_none_left() { desk.say("There are no pages to recheck.") }
+
 pub fn mark_searched(times: Times) {
-  recheck = @current else return desk.say("There are no pages to recheck.")
+  recheck = @current else return say_none_left()
   mark = recheck.searched(times)
   store.apply(:mark(mark))
   desk.say("{mark.summary()}.")

@@ -23,6 +23,9 @@
 .to_recheck { background: light-dark(#f3c56b, #7a5516) }
 .current { background: var(--gap-ink); color: var(--paper) }
 
+/* One page has to stand out, even among hundreds. */
+.strip .current.alone { min-width: 4px }
+
 .searched_twice {
   background: repeating-linear-gradient(135deg, light-dark(#b9c7b0, #44523d) 0 2px, var(--paper) 2px 4px);
 }

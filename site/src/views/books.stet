@@ -1,5 +1,7 @@
 // Each volume as a strip of its pages.
 import ../rules/page_map { Book, Shade }
+import ../rules/place { PageId }
+import ../state/paging
 import ../state/rechecking
 import ../state/store
 
@@ -21,6 +23,10 @@ pub view Books() {
 }
 
 view Strip(book: Book) {
+  fn is_current(at: PageId) -> Bool {
+    if paging.is_by_page { paging.current == at } else { rechecking.current?.wants(at) else false }
+  }
+
   (first, last) = book.years
 
   <p class="caption">
@@ -38,9 +44,8 @@ view Strip(book: Book) {
     for leaf in book.leaves {
       <span
         class="{leaf.shade.name}"
-        class.current={
-          rechecking.current?.open.any(it => it.has(book.volume, leaf.page)) else false
-        }
+        class.current={is_current(PageId { volume: book.volume, page: leaf.page })}
+        class.alone={paging.is_by_page}
         data-tip="v{book.volume} p{leaf.page}: {leaf.shade.label}"
       >
         "{leaf.page}"

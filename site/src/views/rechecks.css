@@ -2,6 +2,12 @@
 header.counted { flex-wrap: wrap; gap: 0 0.5rem; height: auto; min-height: 2.6rem }
 .next { margin-inline: auto -0.3rem; padding-inline: 0.3rem }
 
+.choices { display: flex; flex: none; justify-content: space-between; margin-top: -0.4rem; padding: 0 0.5rem }
+.choices :global(button) { padding-inline: 0.3rem }
+
+/* There's room for ten gaps on a laptop, and the strips and the list of pages give way to it. */
+.scroller.by-page { flex: 1 0 min(24.5rem, 52dvh) }
+
 .errand {
   position: relative;
   display: grid;

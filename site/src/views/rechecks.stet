@@ -1,10 +1,12 @@
 // The last column: which pages to turn back to, while the book is still here.
 import ../rules/marks { references }
 import ../rules/recheck { Recheck }
+import ../state/paging
 import ../state/rechecking
 import ../state/store
 import ./books { Books }
 import ./key_button { KeyButton }
+import ./page_list { ChosenPage, PageList }
 import ./searches { Searches }
 
 pub view Rechecks() {
@@ -12,14 +14,37 @@ pub view Rechecks() {
 
   <header class="counted">
     <h2>"Recheck now"</h2>
-    <p>{rechecking.open.size.with_noun("gap", "gaps")}</p>
-    if rechecking.open.size > 1 {
-      <KeyButton command={:next_gap} label="Next gap" class="ghost next"/>
+    if paging.is_by_page {
+      <p>{paging.stops.size.with_noun("page", "pages")}</p>
+    } else {
+      <p>{rechecking.open.size.with_noun("gap", "gaps")}</p>
+      if rechecking.open.size > 1 {
+        <KeyButton command={:next_gap} label="Next gap" class="ghost next"/>
+      }
     }
   </header>
-  <div id="errands" class="scroller" tabindex="0" role="group" aria-label="Pages to recheck">
-    <Books/>
-    for at, it in rechecking.open key at row_height 100 { <Errand recheck={it} at={at}/> }
+  <div class="choices">
+    <KeyButton
+      command={:switch_list}
+      label={if paging.is_by_page { "By gap" } else { "By page" }}
+      class="ghost"
+    />
+  </div>
+  if paging.is_by_page { <PageList/> }
+  <div
+    id="errands"
+    class="scroller"
+    class.by-page={paging.is_by_page}
+    tabindex="0"
+    role="group"
+    aria-label="Pages to recheck"
+  >
+    if paging.is_by_page {
+      <ChosenPage/>
+    } else {
+      <Books/>
+      for at, it in rechecking.open key at row_height 100 { <Errand recheck={it} at={at}/> }
+    }
     if rechecking.open.is_empty() {
       <p class="nothing">
         "No pages to recheck. A long gap between siblings, or a name given twice, will show here."

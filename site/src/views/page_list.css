@@ -1,0 +1,50 @@
+.overview { flex: 0 1 auto; min-height: 2.6rem; padding: 0 0.8rem; overflow-y: auto }
+.overview :global(.books) { margin-bottom: 0.3rem }
+ul { margin: 0; padding: 0; list-style: none }
+li { margin: 0 }
+
+.stops { display: flex; flex-wrap: wrap; gap: 2px; min-height: 1.2rem; max-height: 25dvh }
+
+.stop {
+  display: block;
+  padding: 0 0.2rem;
+  border-radius: 3px;
+  background: var(--paper);
+  box-shadow: inset 0 0 0 1px var(--rule);
+  font-size: 0.72rem;
+  line-height: 1.2rem;
+  white-space: nowrap;
+}
+
+.stop b { padding: 0 0.15rem; border-radius: 0.5rem; background: var(--gap-wash); color: var(--gap-ink) }
+.stop[aria-current="true"] { background: var(--gap-ink); box-shadow: none; color: var(--paper) }
+
+.moves { display: flex; flex: none; flex-wrap: wrap; justify-content: space-between; padding: 0 0.6rem }
+.moves :global(button) { gap: 0.2rem; padding-inline: 0.15rem; font-size: 0.72rem }
+
+.chosen-page {
+  padding: 0.25rem 0.6rem;
+  border: 1px solid var(--gap-ink);
+  border-radius: var(--radius);
+  background: color-mix(in srgb, var(--gap-wash) 45%, var(--paper));
+  overflow-wrap: anywhere;
+}
+
+.title { display: flex; flex-wrap: wrap; align-items: center; gap: 0 0.4rem }
+.title h3 { color: var(--gap-ink); font: 700 1.05rem var(--font-typed) }
+.title small { margin-right: auto; color: var(--muted-foreground) }
+
+.wanted {
+  display: grid;
+  grid-template-columns: minmax(0, 1fr) auto;
+  gap: 0 0.3rem;
+  padding: 1px 0;
+  border-top: 1px solid var(--rule);
+  font-size: 0.75rem;
+  line-height: 0.9rem;
+}
+
+.who { grid-column: 1 / -1; font: 0.85rem/1.05rem var(--font-heading) }
+.who b { font-size: 1.05rem }
+.looks { color: var(--muted-foreground); font-size: 0.68rem }
+.looks.once { color: var(--gap-ink); font-weight: 700 }
