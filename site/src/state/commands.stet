@@ -18,6 +18,8 @@ pub table Command | keys: Str | label: Str {
   next_gap        | "alt+g"   | "Go to the next gap, or the next page"
   previous_page   | "alt+b"   | "Choose the page before"
   busiest_page    | "alt+q"   | "Choose the page with most gaps"
+  scroll_down     | "alt+down" | "Scroll the rechecks down"
+  scroll_up       | "alt+up"  | "Scroll the rechecks up"
   searched_once   | "alt+o"   | "Mark the gap's pages as searched once"
   searched_twice  | "alt+t"   | "Mark the gap's pages as searched twice"
   search_above    | "alt+h"   | "Pick the search above"
@@ -54,8 +56,9 @@ pub fn close_sheet() {
 var listener = shortcuts.Listener(alt_in_fields: true)
 
 pub fn press(key: KeyEvent) {
-  // The arrows belong to the entry line and Find, which listen for them. Elsewhere they scroll.
-  if key.key is "ArrowUp" | "ArrowDown" { return }
+  // The arrows belong to the entry line and Find, which listen for them. Elsewhere they scroll,
+  // and only need to be heard with Alt.
+  if key.key is "ArrowUp" | "ArrowDown" and not key.alt { return }
 
   // A key that's held down mustn't go on to act on something that hasn't been read.
   if @listener.press(key, @listed) is some(command) and not key.repeat { run(command) }
@@ -74,6 +77,8 @@ pub fn run(command: Command) {
     :next_gap => rechecking.choose_next()
     :previous_page => paging.move(-1)
     :busiest_page => paging.choose_busiest()
+    :scroll_down => rechecking.scroll(1)
+    :scroll_up => rechecking.scroll(-1)
     :searched_once => rechecking.mark_searched(:once)
     :searched_twice => rechecking.mark_searched(:twice)
     :search_above => searching.move(-1)

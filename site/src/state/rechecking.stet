@@ -1,4 +1,5 @@
 // The gap that's being looked into, and marking its pages as searched.
+import browser
 import ../rules/gaps { Gap }
 import ../rules/marks { Times }
 import ../rules/place { Kind }
@@ -29,6 +30,16 @@ pub fn choose_next() {
   if @open.is_empty() { return say_none_left() }
   choose((@position + 1) % @open.size)
   Window.reveal_row("errands", "{@position}")
+}
+
+// It goes by most of the box's height, so that no gap is passed over unread.
+pub fn scroll(direction: Int) {
+  box = document.get_element_by_id("errands") else panic("the column is always drawn")
+  before = box.scroll_top
+  box.scroll_by(top: direction * box.client_height * 3 / 4)
+  Window.scroll_into_view("errands")
+  side = if direction > 0 { "below" } else { "above" }
+  desk.say(if box.scroll_top == before { "There's no more {side}." } else { "" })
 }
 
 pub fn say_none_left() { desk.say("There are no pages to recheck.") }

@@ -28,8 +28,8 @@ pub view EntryLine() {
       enterkeyhint="enter"
       value={desk.text}
       on.input={desk.set_text(value)}
-      on.keydown.up.prevent={commands.run(:entry_above)}
-      on.keydown.down.prevent={commands.run(:entry_below)}
+      on.keydown.up.prevent={commands.run(if event.alt { :scroll_up } else { :entry_above })}
+      on.keydown.down.prevent={commands.run(if event.alt { :scroll_down } else { :entry_below })}
       on.keydown.escape={if not event.repeat { commands.run(:give_up) }}
     />
     <p id="reading" class.caution={desk.reading.is_warning}>{desk.reading.message}</p>

@@ -1,4 +1,4 @@
-.overview { flex: 0 1 auto; min-height: 2.6rem; padding: 0 0.8rem; overflow-y: auto }
+.overview { flex: 0 1 auto; min-height: 2.6rem; padding: 0 0.8rem; overflow-y: auto; scrollbar-width: thin }
 .overview :global(.books) { margin-bottom: 0.3rem }
 ul { margin: 0; padding: 0; list-style: none }
 li { margin: 0 }
@@ -22,16 +22,18 @@ li { margin: 0 }
 .moves { display: flex; flex: none; flex-wrap: wrap; justify-content: space-between; padding: 0 0.6rem }
 .moves :global(button) { gap: 0.2rem; padding-inline: 0.15rem; font-size: 0.72rem }
 
+/* It takes the column's whole width, so that a gap seldom needs a third line. */
 .chosen-page {
-  padding: 0.25rem 0.6rem;
-  border: 1px solid var(--gap-ink);
-  border-radius: var(--radius);
+  margin-inline: -0.8rem;
+  padding: 0.25rem 0.4rem 0.25rem 0.6rem;
+  border-block: 1px solid var(--gap-ink);
   background: color-mix(in srgb, var(--gap-wash) 45%, var(--paper));
   overflow-wrap: anywhere;
 }
 
 .title { display: flex; flex-wrap: wrap; align-items: center; gap: 0 0.4rem }
 .title h3 { color: var(--gap-ink); font: 700 1.05rem var(--font-typed) }
+.title :global(button) { gap: 0.2rem; height: 1.3rem; min-height: 0; padding: 0 0.15rem; font-size: 0.72rem }
 .title small { margin-right: auto; color: var(--muted-foreground) }
 
 .wanted {
@@ -46,5 +48,5 @@ li { margin: 0 }
 
 .who { grid-column: 1 / -1; font: 0.85rem/1.05rem var(--font-heading) }
 .who b { font-size: 1.05rem }
-.looks { color: var(--muted-foreground); font-size: 0.68rem }
+.looks { color: var(--muted-foreground); font-size: 0.66rem }
 .looks.once { color: var(--gap-ink); font-weight: 700 }

@@ -8,6 +8,9 @@ import ../state/paging
 import ./books { Books }
 import ./key_button { KeyButton }
 
+// No more gaps than this are sure to be in sight on a laptop.
+const most_in_sight = 10
+
 pub view PageList() {
   task follow_chosen {
     restart on paging.current
@@ -60,6 +63,9 @@ pub view ChosenPage() {
     <div class="title">
       <h3>{at.reference()}</h3>
       <small>{paging.gaps.size.with_noun("gap", "gaps")}</small>
+      if paging.gaps.size > most_in_sight {
+        <KeyButton command={:scroll_down} label="More" class="ghost"/>
+      }
     </div>
     <ul>
       for n, it in paging.gaps key n { <Wanted recheck={it} at={at}/> }

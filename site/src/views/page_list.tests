@@ -1,6 +1,7 @@
 import test_tabs { BrowserTab, css, open_tab }
 import ../steps {
-  by_page, chosen_page, enter, five_gaps, load, pages, place, press_with_alt, shown, start_parish,
+  is_still_mid_line, stop_mid_line, by_page, chosen_page, enter, five_gaps, load, pages, place,
+  press_with_alt, shown, start_parish,
 }
 
 with test_tabs
@@ -71,4 +72,66 @@ test "another parish starts at its own first page, and with none the keys say so
   tab.press("alt+p")
   tab.click("Test (sample)")
   expect chosen_page(tab) == "v1 p1"
+}
+
+const surnames: List<Text> = [
+  "Akroyd", "Barraclough", "Crossley", "Dewhirst", "Earnshaw", "Fielden", "Greenwood",
+  "Higginbottom", "Illingworth", "Jagger", "Kershaw", "Longbottom", "Murgatroyd", "Normanton",
+]
+
+// Each family has a gap on every page of the first volume, up to `last_page`.
+fn crowd(families: Size, volumes: Int, last_page: Int) -> Text {
+  var lines = ""
+  for name in surnames[..families] {
+    lines.add("v1 p1 1760 b Ann d Abraham + Susannah {name}\n")
+    lines.add("v2 p1 1764 d Christopher s Abraham + Susannah {name}\n")
+  }
+
+  lines.add("v1 p{last_page} 1766 b Job s Tho Lee\n")
+  for volume in 3..=volumes { lines.add("v{volume} p1 1760 d Job Lee\n") }
+  lines
+}
+
+// Whether all of the element is within the box that scrolls it, and on the screen.
+fn is_in_sight(tab: BrowserTab, selector: Str, box: Str) -> Bool {
+  (inner, outer) = (tab.bounding_box(css(selector)), tab.bounding_box(css(box)))
+  outer.y - 1.0 <= inner.y and inner.y + inner.height <= min(outer.y + outer.height + 1.0, 768.0)
+}
+
+test "ten gaps fit on a laptop, with the chosen page in sight however many there are" {
+  set_time_limit(120s)
+  (volumes, last_page) = each((3, 18), (8, 200))
+  tab = by_page(crowd(10, volumes, last_page))
+  for key in ["b", "g"] {
+    press_with_alt(tab, key)
+    expect tab.count(css(".wanted")) == 10 and is_in_sight(tab, ".chosen-page ul", "#errands")
+    expect is_in_sight(tab, ".stop[aria-current=true]", ".stops")
+    expect is_in_sight(tab, ".strip .current", ".overview:has(.books)")
+  }
+
+  tab.resize(320, 768)
+  expect not tab.overflows_horizontally(css("html"))
+}
+
+test "keys scroll to more gaps and back, and leave the line and its selection alone" {
+  set_time_limit(120s)
+  tab = by_page(crowd(14, 3, 18))
+  stop_mid_line(tab)
+  (first, last) = (".wanted:first-child", ".wanted:last-child")
+  expect tab.is_visible("More") and not is_in_sight(tab, last, "#errands")
+  tab.press("alt+down")
+  expect is_in_sight(tab, last, "#errands") and not is_in_sight(tab, first, "#errands")
+  tab.press("alt+down")
+  expect shown(tab, ".notice") == ["There's no more below."]
+  tab.press("alt+up")
+  expect is_in_sight(tab, first, "#errands")
+
+  // Another page starts at its top.
+  press_with_alt(tab, "down g")
+  expect is_in_sight(tab, first, "#errands")
+  expect is_still_mid_line(tab) and tab.count(css(".signs")) == 1
+
+  tab.focus(each("Find", "Help"))
+  tab.press("alt+down")
+  expect is_in_sight(tab, last, "#errands")
 }

@@ -6,7 +6,7 @@ header.counted { flex-wrap: wrap; gap: 0 0.5rem; height: auto; min-height: 2.6re
 .choices :global(button) { padding-inline: 0.3rem }
 
 /* There's room for ten gaps on a laptop, and the strips and the list of pages give way to it. */
-.scroller.by-page { flex: 1 0 min(24.5rem, 52dvh) }
+.scroller.by-page { flex: 1 0 min(25rem, 53dvh); scrollbar-width: thin }
 
 .errand {
   position: relative;

@@ -17,8 +17,8 @@ pub view TranscriptTable() {
     <p>{store.entries.size.with_noun("entry", "entries")}</p>
     <div
       class="find"
-      on.keydown.up.prevent={commands.run(:entry_above)}
-      on.keydown.down.prevent={commands.run(:entry_below)}
+      on.keydown.up.prevent={commands.run(if event.alt { :scroll_up } else { :entry_above })}
+      on.keydown.down.prevent={commands.run(if event.alt { :scroll_down } else { :entry_below })}
     >
       <data_table.Search table={browsing.table} label="Find"/>
     </div>
