@@ -1,4 +1,5 @@
 // Turns the gaps inside out, so that she can open each page once and look for everyone on it.
+import ./marks { Pages, Search, Times }
 import ./names
 import ./place { PageId }
 import ./recheck { Recheck, lists }
@@ -52,4 +53,20 @@ pub fn busiest(all: [Stop]) -> Size? {
 
   most = try all.map(it => it.gaps).max()
   all.find_where(it => it.gaps == most)
+}
+
+// Says that she has looked through this page for all these gaps, and found nothing. It's a single
+// search, so it's one look however many of them are, or come to be, in the same family.
+pub fn searched(at: PageId, gaps: [Recheck], times: Times) -> Search {
+  require gaps.size > 0
+
+  sought = gaps.map(it => it.gap.sought_family())
+  titles = Map.of(gaps, it => (it.gap.family, it.gap.parents.title())).values()
+  Search {
+    pages: Pages { volume: at.volume, first: at.page, last: at.page },
+    times,
+    sought: titles.join(", "),
+    family: sought[0],
+    others: sought[1..],
+  }
 }

@@ -1,7 +1,10 @@
 import ../steps { five_gaps }
+import ./marks { Decision }
+import ./notebook { Notebook }
+import ./scope
 import ./sessions { Draft, Step, play }
 import ./survey { Survey }
-import ./typing { notebook_of }
+import ./typing { interpret, notebook_of }
 
 fn gaps_of(lines: Str) -> List<Recheck> { Survey(notebook_of("Test", lines)).rechecks }
 
@@ -58,4 +61,62 @@ test "after any session, the pages have each gap wherever it's listed, and nowhe
   expect listed.sum(it => it.gaps) == visits.size and listed.all(it => it.gaps > 0)
   expect listed.all(it => gaps_on(it.at, all).size == it.gaps)
   expect visits.all(((at, it)) => gaps_on(at, all).has(it))
+}
+
+fn mark_page(edit notebook: Notebook, at: PageId, times: Times) {
+  notebook.apply(:mark(:searched([searched(at, gaps_on(at, Survey(notebook).rechecks), times)])))
+}
+
+// Whose gaps the page has, with a 1 for each that has been searched once.
+fn looks(notebook: Notebook, at: PageId) -> List<Text> {
+  gaps_on(at, Survey(notebook).rechecks)
+    .map(it => "{it.gap.parents.title()} {if it.was_searched(at) { 1 } else { 0 }}")
+}
+
+test "a page's search is one look for two families that become one" {
+  lines =
+    "v1 p1 1760 Ann d Wm Holt\np3 1766 Jas s Wm Holt\n1767 Sue d Wm Holt\np5 1773 Job s Wm Holt"
+  var notebook = notebook_of("Test", lines)
+  parted = Decision { entry: 2, anchor: 0, verdict: :rejected }
+  notebook.apply(:mark(:decided(Decision { entry: 1, anchor: 0, verdict: :accepted })))
+  notebook.apply(:mark(:decided(Decision { entry: 3, anchor: 2, verdict: :accepted })))
+  notebook.apply(:mark(:decided(parted)))
+  mark_page(edit notebook, v1(3), :once)
+  expect notebook.searches().map(it => it.sought) == ["Wm Holt, Wm Holt"]
+
+  notebook.apply(:unmark(:decided(parted)))
+  expect Survey(notebook).families.size == 1
+  expect looks(notebook, v1(3)) == ["Wm Holt 1", "Wm Holt 1"]
+}
+
+test "a page's search stays with the others when one family is corrected away" {
+  var notebook = notebook_of("Test", five_gaps)
+  mark_page(edit notebook, v1(2), :once)
+  for (id, text) in [(0, "John s Hy Uttley"), (4, "Jas s Hy Uttley")] {
+    notebook.apply(interpret(notebook, text, correcting: id))
+  }
+
+  expect looks(notebook, v1(2)) == ["Jos & Alice Heartlie 1", "Tho & Eliz Holt 1", "Hy Uttley 0"]
+}
+
+test "a page's search doesn't cover a family that was there with no gap" {
+  var notebook = notebook_of("Test", five_gaps)
+  mark_page(edit notebook, v1(2), :twice)
+  notebook.apply(interpret(notebook, "v1 p4 1770 Job s Geo + Grace Lumb"))
+  notebook.apply(:strike(8, true))
+  expect looks(notebook, v1(2)) == ["Geo & Grace Lumb 0"]
+}
+
+test "after any session, a page's search counts for just the families that it was made for" (
+  opening: List<Draft>,
+  steps: List<Step>,
+) {
+  found = Survey(play(opening, steps).notebook)
+  for stop in stops(found.rechecks) {
+    there = gaps_on(stop.at, found.rechecks)
+    counted = scope.of(searched(stop.at, there, :once), found.families)
+    for family in found.families {
+      expect counted.has(family) == there.any(it => it.gap.family == family.id)
+    }
+  }
 }

@@ -2,6 +2,7 @@
 import ./couple { Couple }
 import ./dates { Date }
 import ./family { Child, Event, Family, fits_age }
+import ./marks { SoughtFamily }
 import ./names
 import ./place { Kind }
 
@@ -151,6 +152,11 @@ pub fn Gap.years(self) -> Text {
 pub fn Gap.sought(self) -> Text {
   who = if @child() is some(name) { "{name}, child" } else { "a child" }
   "{@missing_kind().label} of {who} of {@parents.title()}, {@years()}"
+}
+
+// What a search for it remembers, so that its family is recognized after regrouping.
+pub fn Gap.sought_family(self) -> SoughtFamily {
+  SoughtFamily { couple: @parents, entries: @entries + [@family] }
 }
 
 pub fn Gap.reason(self) -> Text {

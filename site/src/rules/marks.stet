@@ -40,11 +40,13 @@ pub table Times | count: Int {
 pub data SoughtFamily { couple: Couple, entries: List<Size> }
 
 // A search that found nothing. One with no `family`, such as a nil line, is read by its words.
+// A page's search is for several gaps at once, and has those after the first in `others`.
 pub data Search {
   pages: Pages,
   times: Times,
   sought: Text,
   family: SoughtFamily? = none,
+  others: List<SoughtFamily> = [],
   is_struck: Bool = false,
 }
 

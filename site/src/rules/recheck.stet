@@ -1,6 +1,6 @@
 // Turns a gap into the pages to look through again.
 import ./gaps { Gap }
-import ./marks { Mark, Pages, Search, SoughtFamily, Times }
+import ./marks { Mark, Pages, Search, Times }
 import ./place { Kind, PageId, PageNumber, Volume }
 import ./records { Record }
 
@@ -51,7 +51,7 @@ pub fn Recheck.was_searched(self, at: PageId) -> Bool {
 
 // Says that she has looked through the open pages for this family, and found nothing.
 pub fn Recheck.searched(self, times: Times) -> Mark {
-  family = SoughtFamily { couple: @gap.parents, entries: @gap.entries + [@gap.family] }
+  family = @gap.sought_family()
   :searched(@open.map(pages => Search { pages, times, sought: @gap.sought(), family }))
 }
 

@@ -4,23 +4,29 @@ import ./family { Family }
 import ./marks { Search, SoughtFamily }
 import ./names { Name, are_alike }
 
-pub type Scope = everyone | surnames(List<Name>) | family(Family) | nobody
+pub type Scope = everyone | surnames(List<Name>) | families(List<Family>) | nobody
 
 pub fn Scope.has(self, family: Family) -> Bool {
   match self {
     :everyone => true
     :surnames(surnames) => surnames.has(family.surname)
-    :family(only) => only == family
+    :families(those) => those.has(family)
     :nobody => false
   }
 }
 
 pub spec fn counts_for(search: Search, family: Family, families: [Family]) -> Bool {
   not search.is_struck and match search.family {
-    some(sought) => may_be(family, sought) and families.count(it => may_be(it, sought)) == 1
+    some(first) => is_meant(family, first, families)
+      or any other in search.others { is_meant(family, other, families) }
     none => is_for_anyone(search.sought)
       or any word in words_of(search.sought) { are_alike(word, family.surname) }
   }
+}
+
+// Whether it's the one family that could be the one that she sought.
+pub spec fn is_meant(family: Family, sought: SoughtFamily, families: [Family]) -> Bool {
+  may_be(family, sought) and families.count(it => may_be(it, sought)) == 1
 }
 
 spec fn is_scope_of(scope: Scope, search: Search, families: [Family]) -> Bool {
@@ -31,7 +37,10 @@ pub fn of(search: Search, families: [Family]) -> Scope {
   claim is_scope_of(result, search, families)
 
   // Whatever the names, one gap's search never ends two families' gaps, nor a struck one any.
-  claim if search.family is not none { families.count(it => result.has(it)) <= 1 }
+  claim if search.family is not none {
+    families.count(it => result.has(it)) <= 1 + search.others.size
+  }
+
   claim if search.is_struck {
     every it in families { not result.has(it) }
   }
@@ -56,13 +65,20 @@ fn work_out(search: Search, families: [Family], edit known: Map<Name, List<Name>
   claim is_true_of(known, families) and is_scope_of(result, search, families)
 
   if search.is_struck { return :nobody }
-  if search.family is some(sought) {
-    [only] = families.filter(it => may_be(it, sought)) else return :nobody
-    return :family(only)
+  if search.family is some(first) {
+    meant = ([first] + search.others).filter_map(sought => recognize(sought, families))
+    return if meant.is_empty() { :nobody } else { :families(meant) }
   }
 
   if is_for_anyone(search.sought) { return :everyone }
   :surnames(surnames_like(words_of(search.sought), families, edit known))
+}
+
+fn recognize(sought: SoughtFamily, families: [Family]) -> Family? {
+  claim every it in families { (result == it) == is_meant(it, sought, families) }
+
+  [only] = families.filter(it => may_be(it, sought)) else return none
+  only
 }
 
 fn surnames_like(

@@ -1,4 +1,5 @@
 // Random sessions at the archive. Beside the notebook, each keeps a plain account of what she did.
+import ./by_page
 import ./dates { Date }
 import ./marks { Decision, Mark, Pages, Search, Times, Verdict }
 import ./notebook { Notebook }
@@ -28,6 +29,7 @@ pub type Step =
   | decide(which: Pick, verdict: Verdict)
   | note_search(volume: Pick, first: Pick, more: Pick, times: Times)
   | search_gap(which: Pick, times: Times)
+  | search_page(which: Pick, times: Times)
   | strike_or_restore_search(which: Pick)
   | undo(which: Pick)
 
@@ -87,6 +89,12 @@ fn Session.take_step(edit self, step: Step) {
       open = Survey(@notebook).rechecks.filter(it => not it.open.is_empty())
       it = open[choose(which, open.size) else return]
       @mark(it.searched(times))
+    }
+    :search_page(which, times) => {
+      all = Survey(@notebook).rechecks
+      stops = by_page.stops(all)
+      at = stops[choose(which, stops.size) else return].at
+      @mark(:searched([by_page.searched(at, by_page.gaps_on(at, all), times)]))
     }
     :strike_or_restore_search(which) => {
       at = choose(which, @searches().size) else return

@@ -1,6 +1,7 @@
 import random
-import ./marks { Decision, Pages, Times }
-import ./place { Kind }
+import ./by_page
+import ./marks { Decision, Pages, SoughtFamily, Times }
+import ./place { Kind, PageId }
 import ./sessions { Draft, Session, Step, Typed, play }
 import ./timeline { Timeline }
 import ./typing { interpret, notebook_of }
@@ -109,7 +110,11 @@ fn pages_in(ranges: [Pages]) -> List<(Int, Int)> {
 // A session's nil lines are all for a Holt, and its couples only differ in Mary and Ann.
 fn was_for(gap: Gap, search: Search, found: Survey) -> Bool {
   if search.is_struck { return false }
-  sought = search.family else return gap.parents.surname != "*"
+  first = search.family else return gap.parents.surname != "*"
+  ([first] + search.others).any(sought => is_home_of(gap, sought, found))
+}
+
+fn is_home_of(gap: Gap, sought: SoughtFamily, found: Survey) -> Bool {
   homes = sought.entries.filter_map(id => {
     home = try found.family_of(id)
     mothers = (home.mother?.written else "", sought.couple.mother else "")
@@ -174,10 +179,10 @@ const quarries: List<(Text, List<Int>)> = [
 test "as families come and grow, each gap loses just the pages searched twice for it" (seed: Int) {
   var chance = random.new(seed), notebook = notebook_of("Test", "v1 p1 1760")
   var looks = Map<(Int, Int), Int>(), grown = [0; 3]
-  for _ in 0..20 {
+  for _ in 0..24 {
     (at, times) = (chance.below(couples.size), Times.all[chance.below(4) / 3])
     before = Survey(notebook)
-    match chance.below(6) {
+    match chance.below(7) {
       0 => {
         ((words, meant), page) = (quarries[chance.below(quarries.size)], 1 + chance.below(3))
         notebook.apply(interpret(notebook, "nil p{page} {times.name} {words}"))
@@ -193,6 +198,17 @@ test "as families come and grow, each gap loses just the pages searched twice fo
           anchor: it.anchor,
           verdict: :accepted,
         })))
+      }
+      3 => {
+        page = PageId { volume: 1, page: 1 + chance.below(3) }
+        there = by_page.gaps_on(page, before.rechecks)
+        if there.is_empty() { continue }
+        notebook.apply(:mark(:searched([by_page.searched(page, there, times)])))
+        for whose, couple in couples {
+          if grown[whose] >= 2 and there.any(it => it.gap.sought().contains(couple)) {
+            looks.get_or_insert((whose, page.page), 0) += times.count
+          }
+        }
       }
       else => {
         // The last two each take the place of the family's first entry.
@@ -213,6 +229,9 @@ test "as families come and grow, each gap loses just the pages searched twice fo
       expect pages_in(it.open) == left
       expect found.explain(it).contains("Searched once already")
         == left.all(((_, page)) => looks.has((whose, page)))
+      for (volume, page) in left {
+        expect it.was_searched(PageId { volume, page }) == looks.has((whose, page))
+      }
     }
   }
 }

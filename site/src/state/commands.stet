@@ -20,8 +20,8 @@ pub table Command | keys: Str | label: Str {
   busiest_page    | "alt+q"   | "Choose the page with most gaps"
   scroll_down     | "alt+down" | "Scroll the rechecks down"
   scroll_up       | "alt+up"  | "Scroll the rechecks up"
-  searched_once   | "alt+o"   | "Mark the gap's pages as searched once"
-  searched_twice  | "alt+t"   | "Mark the gap's pages as searched twice"
+  searched_once   | "alt+o"   | "Mark the gap or the page as searched once"
+  searched_twice  | "alt+t"   | "Mark the gap or the page as searched twice"
   search_above    | "alt+h"   | "Pick the search above"
   search_below    | "alt+l"   | "Pick the search below"
   strike_search   | "alt+y"   | "Strike out the search, or restore it"
@@ -79,6 +79,8 @@ pub fn run(command: Command) {
     :busiest_page => paging.choose_busiest()
     :scroll_down => rechecking.scroll(1)
     :scroll_up => rechecking.scroll(-1)
+    :searched_once if paging.is_by_page => paging.mark_searched(:once)
+    :searched_twice if paging.is_by_page => paging.mark_searched(:twice)
     :searched_once => rechecking.mark_searched(:once)
     :searched_twice => rechecking.mark_searched(:twice)
     :search_above => searching.move(-1)

@@ -1,9 +1,11 @@
 // Rechecking by page, and the page that's chosen. Choosing one never changes where entries go.
 import storage
 import ../rules/by_page
+import ../rules/marks { Mark, Times }
 import ../rules/place { PageId }
 import ./desk
 import ./rechecking
+import ./store
 
 live choice = storage.slot("by-page", false, shows_notice: false)
 
@@ -53,6 +55,13 @@ pub fn move(step: Int) {
 pub fn choose_busiest() {
   if not @is_by_page { return say_by_gap() }
   choose(by_page.busiest(@stops) else return rechecking.say_none_left())
+}
+
+pub fn mark_searched(times: Times) {
+  at = @current else return rechecking.say_none_left()
+  mark = Mark.searched([by_page.searched(at, @gaps, times)])
+  store.apply(:mark(mark))
+  desk.say("{mark.summary()}.")
 }
 
 fn say_by_gap() { desk.say("There's no page to choose while you recheck by gap.") }

@@ -50,3 +50,6 @@ li { margin: 0 }
 .who b { font-size: 1.05rem }
 .looks { color: var(--muted-foreground); font-size: 0.66rem }
 .looks.once { color: var(--gap-ink); font-weight: 700 }
+
+.marks { display: flex; flex-wrap: wrap; align-items: center; gap: 0.2rem 0.3rem; margin: 0.2rem 0 }
+.marks p { margin-right: auto }

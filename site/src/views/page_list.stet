@@ -15,6 +15,7 @@ pub view PageList() {
   task follow_chosen {
     restart on paging.current
 
+    Window.scroll("errands", 0, 0)
     await next_draw()
     center_in_box(".overview .current")
     center_in_box(".overview [aria-current=true]")
@@ -70,6 +71,11 @@ pub view ChosenPage() {
     <ul>
       for n, it in paging.gaps key n { <Wanted recheck={it} at={at}/> }
     </ul>
+    <div class="marks">
+      <p class="eyebrow">"Found none?"</p>
+      <KeyButton command={:searched_once} label="Once"/>
+      <KeyButton command={:searched_twice} label="Twice"/>
+    </div>
   </article>
 }
 

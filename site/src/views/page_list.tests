@@ -1,7 +1,7 @@
 import test_tabs { BrowserTab, css, open_tab }
 import ../steps {
-  is_still_mid_line, stop_mid_line, by_page, chosen_page, enter, five_gaps, load, pages, place,
-  press_with_alt, shown, start_parish,
+  is_still_mid_line, stop_mid_line, by_page, chosen_page, enter, exported, five_gaps, load, pages,
+  place, press_with_alt, shown, start_parish,
 }
 
 with test_tabs
@@ -134,4 +134,61 @@ test "keys scroll to more gaps and back, and leave the line and its selection al
   tab.focus(each("Find", "Help"))
   tab.press("alt+down")
   expect is_in_sight(tab, last, "#errands")
+}
+
+const thrice_named = "searched once: Wm & Mary Hartley, Jos & Alice Heartlie, Tho & Eliz Holt"
+
+test "marking a page is one look for each family on it, and is undone as one" {
+  set_time_limit(120s)
+  tab = by_page(five_gaps)
+  press_with_alt(tab, "q o")
+  expect shown(tab, ".looks") == List.filled(4, "searched once")
+  expect shown(tab, ".fruitless li") == ["v1 p3, {thrice_named}"]
+  tab.press("alt+o")
+  expect pages(tab) == "v1 p1 2, v1 p2 3, v1 p4 2, v1 p5 1, v2 p1 1, v2 p2 1"
+  expect chosen_page(tab) == "v1 p4" and place(tab) == "vol. 2, page 2, year 1773, burials"
+
+  tab.press("alt+v")
+  expect shown(tab, ".errand h3") == ["v1 p1–2", "v1 p1–2", "v1 p2, v1 p4", "v1 p4–5", "v2 p1–2"]
+  press_with_alt(tab, "v z b")
+  expect chosen_page(tab) == "v1 p3" and shown(tab, ".looks") == List.filled(4, "searched once")
+}
+
+test "a page's search adds to a nil line, and is struck out and restored as one" {
+  set_time_limit(120s)
+  tab = by_page("{five_gaps}\nnil v1 p2 Holt")
+  press_with_alt(tab, "g o")
+  expect shown(tab, ".who") == ["Hartley Wm & Mary", "Heartlie Jos & Alice"]
+  expect shown(tab, ".looks") == ["searched once", "searched once"]
+  tab.press("alt+y")
+  expect shown(tab, ".looks") == ["not yet searched", "not yet searched", "searched once"]
+
+  tab.reload()
+  expect exported(tab)
+    .ends_with("-\nv1 p2, searched once: Holt\nv1 p2, {thrice_named}\n    struck out\n")
+  tab.press("alt+y")
+  expect shown(tab, ".looks") == ["searched once", "searched once"]
+  expect shown(tab, ".whom")
+    == ["It counts for Wm & Mary Hartley and Jos & Alice Heartlie and Tho & Eliz Holt."]
+}
+
+test "a marked page comes back for a family that's sought there later" {
+  set_time_limit(120s)
+  tab = by_page(five_gaps)
+  press_with_alt(tab, "g t")
+  expect not pages(tab).contains("v1 p2")
+  enter(tab, "v1 p1 1760 9jun Job s Robt + Ann Ogden\np3 1766 9aug Saml s Robt + Ann Ogden")
+  expect pages(tab).contains("v1 p2 1") and chosen_page(tab) == "v1 p3"
+  tab.press("alt+b")
+  expect shown(tab, ".who") == ["Ogden Robt & Ann"] and shown(tab, ".looks") == ["not yet searched"]
+}
+
+test "a page that's marked in two tabs has been searched twice" {
+  set_time_limit(120s)
+  tab = by_page(five_gaps)
+  other = open_tab("/")
+  press_with_alt(other, "q")
+  press_with_alt(tab, "q o")
+  press_with_alt(other, "o")
+  expect chosen_page(tab) == "v1 p4" and chosen_page(other) == "v1 p4"
 }
