@@ -15,16 +15,19 @@ pub type Change =
   | mark(Mark)
   | unmark(Mark)
   | strike_search(id: SearchId, is_struck: Bool)
+  | narrow(surnames: List<Text>)
 
 // Which mark a search is in, and which of that mark's searches it is.
 pub data SearchId { mark: Size, part: Size }
 
-// `position` is what carries forward to the next entry.
+// `position` is what carries forward to the next entry. If there are `surnames`, only their gaps
+// are shown.
 pub type Notebook {
   pub readonly parish: Text,
   pub readonly transcript: Transcript = Transcript(),
   pub readonly position: Heading = Heading {},
   pub readonly marks: List<Mark> = [],
+  pub readonly surnames: List<Text> = [],
 }
   claim every method {
     @parish == old @parish and keeps(old @transcript, @transcript)
@@ -35,6 +38,7 @@ pub Notebook is Json
 pub fn Notebook.new(parish: Str) -> Notebook {
   claim result.parish == parish and result.position == Heading {}
   claim result.transcript.entries.is_empty() and result.marks.is_empty()
+  claim result.surnames.is_empty()
 
   Notebook { parish }
 }
@@ -43,7 +47,7 @@ pub fn Notebook.apply(edit self, change: Change) {
   spec was = old @transcript.entries
 
   // Making or undoing a match or a search, or striking out a search, doesn't touch the transcript.
-  claim if change is :mark(_) | :unmark(_) | :strike_search(_, _) | :turn_to(_) {
+  claim if change is :mark(_) | :unmark(_) | :strike_search(_, _) | :turn_to(_) | :narrow(_) {
     identical(@transcript, old @transcript)
   }
 
@@ -101,6 +105,8 @@ pub fn Notebook.apply(edit self, change: Change) {
     else => @position == old @position
   }
 
+  claim @surnames == (if change is :narrow(surnames) { surnames } else { old @surnames })
+
   match change {
     :add(text, place) => {
       @transcript.add(text, place)
@@ -128,6 +134,7 @@ pub fn Notebook.apply(edit self, change: Change) {
       :searched(searches) => searches[id.part].is_struck = is_struck
       :decided(_) => panic("that mark isn't a search")
     }
+    :narrow(surnames) => @surnames = surnames
   }
 }
 

@@ -1,6 +1,6 @@
 // A picture of each volume, from its first transcribed page to its last.
 import ./place { Kind, PageNumber, Place, Volume }
-import ./recheck { times_searched }
+import ./recheck { Recheck, times_searched }
 import ./survey { Survey }
 
 pub table Shade  | label: Str {
@@ -13,22 +13,24 @@ pub table Shade  | label: Str {
 pub data Leaf { key page: PageNumber, shade: Shade }
 pub data Book { key volume: Volume, kinds: List<Kind>, years: (Int, Int), leaves: List<Leaf> }
 
-// A page is to recheck while any gap lists it, however often it was searched for other families.
-spec fn has_true_shade(leaf: Leaf, volume: Volume, survey: Survey) -> Bool {
+// A page is to recheck while a gap that's shown lists it, however often it was searched for other
+// families. Hiding that gap doesn't make it searched twice.
+spec fn has_true_shade(leaf: Leaf, volume: Volume, survey: Survey, shown: [Recheck]) -> Bool {
   is_done =
     recheck.is_searched_twice(survey.searches.filter(it => not it.is_struck), volume, leaf.page)
   is_listed = any it in survey.rechecks { recheck.lists(it.open, volume, leaf.page) }
-  (leaf.shade == :to_recheck) == is_listed
-    and (leaf.shade == :searched_twice) == (is_done and not is_listed)
+  is_shown = any it in shown { recheck.lists(it.open, volume, leaf.page) }
+  (leaf.shade == :to_recheck) == is_shown
+    and (leaf.shade == :searched_twice) == (is_done and not is_listed and not is_shown)
 }
 
 spec fn shows(book: Book, place: Place) -> Bool {
   book.volume == place.volume and any leaf in book.leaves { leaf.page == place.page }
 }
 
-pub fn books(survey: Survey) -> List<Book> {
+pub fn books(survey: Survey, shown: [Recheck]) -> List<Book> {
   claim every book in result {
-    every leaf in book.leaves { has_true_shade(leaf, book.volume, survey) }
+    every leaf in book.leaves { has_true_shade(leaf, book.volume, survey, shown) }
   }
 
   // Each entry's page is in the picture.
@@ -38,13 +40,13 @@ pub fn books(survey: Survey) -> List<Book> {
 
   places = survey.records.filter(it => not it.is_struck).map(it => it.place)
   searches = survey.searches.filter(it => not it.is_struck)
-  open = survey.rechecks.flat_map(it => it.open)
+  (open, wanted) = (survey.rechecks.flat_map(it => it.open), shown.flat_map(it => it.open))
 
   volumes = Set.of(places.map(it => it.volume))
   var all = List<Book>()
   for volume in volumes {
     invariant every book in all {
-      every leaf in book.leaves { has_true_shade(leaf, book.volume, survey) }
+      every leaf in book.leaves { has_true_shade(leaf, book.volume, survey, shown) }
     }
 
     invariant every it in places {
@@ -59,17 +61,17 @@ pub fn books(survey: Survey) -> List<Book> {
 
     var leaves = List<Leaf>()
     for page in pages[0]..=pages[pages.size - 1] {
-      invariant every leaf in leaves { has_true_shade(leaf, volume, survey) }
+      invariant every leaf in leaves { has_true_shade(leaf, volume, survey, shown) }
       invariant every it in own {
         it.page >= page or any leaf in leaves { leaf.page == it.page }
       }
 
       is_open = open.any(range => range.has(volume, page))
       prove is_open == any it in survey.rechecks { recheck.lists(it.open, volume, page) }
-      leaves.push(Leaf {
-        page,
-        shade: shade_of(times_searched(searches, volume, page), is_open, pages.has(page)),
-      })
+      is_wanted = wanted.any(range => range.has(volume, page))
+      prove is_wanted == any it in shown { recheck.lists(it.open, volume, page) }
+      is_done = not is_open and times_searched(searches, volume, page) >= 2
+      leaves.push(Leaf { page, shade: shade_of(is_wanted, is_done, pages.has(page)) })
     }
 
     kinds = Kind.all.filter(kind => own.any(it => it.kind == kind))
@@ -79,9 +81,9 @@ pub fn books(survey: Survey) -> List<Book> {
   all.sorted_by(book => book.volume)
 }
 
-table shade_of(searches: Int, is_open: Bool, has_entries: Bool) -> Shade {
-  _     | true  | _     => :to_recheck
-  0..=1 | false | true  => :transcribed
-  0..=1 | false | false => :skipped
-  _     | _     | _     => :searched_twice
+table shade_of(is_wanted: Bool, is_done: Bool, has_entries: Bool) -> Shade {
+  true  | _     | _     => :to_recheck
+  false | true  | _     => :searched_twice
+  false | false | true  => :transcribed
+  false | false | false => :skipped
 }

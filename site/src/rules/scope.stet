@@ -151,3 +151,6 @@ fn words_of(sought: Str) -> List<Name> {
 
   words
 }
+
+// The surnames that she has given as her own, each once. They're split as a nil line's words are.
+pub fn surnames_in(text: Str) -> List<Text> { Set.of(words_of(text).map(it => it.written)).keys() }

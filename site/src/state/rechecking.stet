@@ -3,10 +3,12 @@ import browser
 import ../rules/gaps { Gap }
 import ../rules/marks { Times }
 import ../rules/place { Kind }
+import ../rules/shortlist { Shortlist }
 import ./desk
 import ./store
 
-pub live open = store.survey.rechecks.filter(it => it.status() == :open)
+pub live shown = Shortlist(store.survey, store.open.surnames)
+pub live open = @shown.open
 
 // A gap is remembered by what it's about, since typing can move it up or down the list.
 var chosen: (Kind, List<Size>)? = none

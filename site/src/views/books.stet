@@ -9,7 +9,7 @@ import ../state/store
 const most_numbered = 18
 
 pub view Books() {
-  live books = page_map.books(store.survey)
+  live books = page_map.books(store.survey, rechecking.open)
 
   if @books.is_empty() { return }
   <div class="books">

@@ -10,7 +10,7 @@ import ./page_list { ChosenPage, PageList }
 import ./searches { Searches }
 
 pub view Rechecks() {
-  live waiting = store.survey.rechecks.filter(it => it.status() == :not_transcribed)
+  live waiting = rechecking.shown.waiting
 
   <header class="counted">
     <h2>"Recheck now"</h2>
