@@ -10,6 +10,7 @@ import ./views/help_dialog { HelpDialog }
 import ./views/parish_dialog { ParishDialog }
 import ./views/practice_slip { PracticeSlip }
 import ./views/rechecks { Rechecks }
+import ./views/surnames_dialog { SurnamesDialog }
 import ./views/top_bar { TopBar }
 import ./views/transcript_table { TranscriptTable }
 
@@ -81,6 +82,7 @@ view OpenSheet() {
   match sheet {
     :export_text => <ExportDialog on.close={commands.close_sheet()}/>
     :parishes => <ParishDialog on.close={commands.close_sheet()}/>
+    :surnames => <SurnamesDialog on.close={commands.close_sheet()}/>
     :help => <HelpDialog on.close={commands.close_sheet()}/>
     :palette => {
       <shortcuts.Palette

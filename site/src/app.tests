@@ -31,7 +31,7 @@ test "no key for matches or gaps moves the cursor or changes the transcript" {
 }
 
 // A command that's added later has to be listed here, or else leave the caret alone.
-const leaving: List<Command> = [:find, :export_text, :closing_time, :palette, :help]
+const leaving: List<Command> = [:find, :surnames, :export_text, :closing_time, :palette, :help]
 
 test "no command moves the caret from the middle of a line, unless it's to go elsewhere" {
   set_time_limit(120s)
@@ -51,7 +51,7 @@ test "Escape comes back from Find or a dialog to the same place in the line" {
   set_time_limit(120s)
   tab = open_tab("/")
   stop_mid_line(tab)
-  for key in ["alt+s", "alt+w", "ctrl+k", "f1"] {
+  for key in ["alt+s", "alt+f", "alt+w", "ctrl+k", "f1"] {
     tab.press(key)
     expect not tab.is_focused("Entry")
     tab.press("escape")

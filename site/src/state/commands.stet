@@ -22,6 +22,7 @@ pub table Command | keys: Str | label: Str {
   scroll_up       | "alt+up"  | "Scroll the rechecks up"
   searched_once   | "alt+o"   | "Mark the gap or the page as searched once"
   searched_twice  | "alt+t"   | "Mark the gap or the page as searched twice"
+  surnames        | "alt+f"   | "Give my surnames, to see only their gaps"
   search_above    | "alt+h"   | "Pick the search above"
   search_below    | "alt+l"   | "Pick the search below"
   strike_search   | "alt+y"   | "Strike out the search, or restore it"
@@ -43,7 +44,7 @@ pub table Command | keys: Str | label: Str {
 pub live listed =
   Command.all.map(it => shortcuts.Command { id: it, label: it.label, keys: it.keys })
 
-pub type Sheet = export_text | parishes | palette | help
+pub type Sheet = export_text | parishes | surnames | palette | help
 
 // The dialog that's open. Only a command opens one, so none can interrupt her typing.
 pub var sheet: Sheet? = none
@@ -83,6 +84,7 @@ pub fn run(command: Command) {
     :searched_twice if paging.is_by_page => paging.mark_searched(:twice)
     :searched_once => rechecking.mark_searched(:once)
     :searched_twice => rechecking.mark_searched(:twice)
+    :surnames => @sheet = :surnames
     :search_above => searching.move(-1)
     :search_below => searching.move(1)
     :strike_search => searching.toggle_struck()

@@ -3,6 +3,7 @@ import browser
 import ../rules/gaps { Gap }
 import ../rules/marks { Times }
 import ../rules/place { Kind }
+import ../rules/scope
 import ../rules/shortlist { Shortlist }
 import ./desk
 import ./store
@@ -42,6 +43,12 @@ pub fn scroll(direction: Int) {
   Window.scroll_into_view("errands")
   side = if direction > 0 { "below" } else { "above" }
   desk.say(if box.scroll_top == before { "There's no more {side}." } else { "" })
+}
+
+pub fn narrow(text: Str) {
+  surnames = scope.surnames_in(text)
+  store.apply(:narrow(surnames))
+  desk.say(if surnames.is_empty() { "Showing every gap." } else { "Showing only your surnames." })
 }
 
 pub fn say_none_left() { desk.say("There are no pages to recheck.") }

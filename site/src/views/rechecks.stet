@@ -11,6 +11,7 @@ import ./searches { Searches }
 
 pub view Rechecks() {
   live waiting = rechecking.shown.waiting
+  live is_narrowed = not store.open.surnames.is_empty()
 
   <header class="counted">
     <h2>"Recheck now"</h2>
@@ -29,7 +30,13 @@ pub view Rechecks() {
       label={if paging.is_by_page { "By gap" } else { "By page" }}
       class="ghost"
     />
+    <KeyButton command={:surnames} label="My surnames" class="ghost"/>
   </div>
+  if @is_narrowed {
+    <p class="narrowed">
+      "Only "<b>{store.open.surnames.join(", ")}</b>": {rechecking.shown.sentence()}"
+    </p>
+  }
   if paging.is_by_page { <PageList/> }
   <div
     id="errands"
@@ -45,7 +52,9 @@ pub view Rechecks() {
       <Books/>
       for at, it in rechecking.open key at row_height 100 { <Errand recheck={it} at={at}/> }
     }
-    if rechecking.open.is_empty() {
+    if rechecking.open.is_empty() and @is_narrowed {
+      <p class="nothing">"No pages to recheck for these surnames."</p>
+    } else if rechecking.open.is_empty() {
       <p class="nothing">
         "No pages to recheck. A long gap between siblings, or a name given twice, will show here."
       </p>
