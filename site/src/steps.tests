@@ -83,7 +83,7 @@ pub fn is_still_mid_line(tab: BrowserTab) -> Bool {
 }
 
 // A laptop's tab that has these lines, and is rechecking by page.
-pub fn by_page(lines: Str) -> BrowserTab {
+pub fn open_by_page(lines: Str) -> BrowserTab {
   tab = open_tab("/")
   tab.resize(1366, 768)
   load(tab, lines)

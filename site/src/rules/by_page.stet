@@ -1,8 +1,11 @@
 // Turns the gaps inside out, so that she can open each page once and look for everyone on it.
+import ./line { Heading }
 import ./marks { Pages, Search, Times }
 import ./names
+import ./notebook { Notebook }
 import ./place { PageId }
 import ./recheck { Recheck, lists }
+import ./typing { carry_forward }
 
 // A page to recheck, and how many gaps list it.
 pub data Stop { key at: PageId, gaps: Size }
@@ -69,4 +72,13 @@ pub fn searched(at: PageId, gaps: [Recheck], times: Times) -> Search {
     family: sought[0],
     others: sought[1..],
   }
+}
+
+// Where entering this page's reference would take the line, in the register that its gaps all want.
+pub fn heading_at(at: PageId, shown: [Recheck], notebook: Notebook) -> Heading {
+  claim result.volume == at.volume and result.page == at.page
+
+  wanted = shown.filter(it => it.wants(at)).map(it => it.gap.missing_kind())
+  kind = if wanted.size > 0 and wanted.all(it => it == wanted[0]) { some(wanted[0]) } else { none }
+  carry_forward(notebook, Heading { volume: at.volume, page: at.page, kind })
 }

@@ -120,3 +120,39 @@ test "after any session, a page's search counts for just the families that it wa
     }
   }
 }
+
+test "a page whose gaps want two registers is turned to as if it were typed" {
+  lines =
+    "v1 p1 1760 Ann d Wm Holt\nd Job Lee\np2 1766 b Ann d Wm Holt\nd Sue Lee\nm Hy Lee + Ann Fox"
+  notebook = notebook_of("Test", "{lines}\nv2 p1 1800 b")
+  all = Survey(notebook).rechecks
+  expect heading_at(v1(2), all, notebook).summary() == "v1 p2, 1766, marriages"
+  for it in all {
+    expect heading_at(v1(2), [it], notebook).kind == it.gap.missing_kind()
+  }
+}
+
+test "only typing that takes the line to another page forgets where she left off" {
+  var away = notebook_of("Test", "{five_gaps}\nv3")
+  was = away.position
+  away.apply(:visit(heading_at(v1(2), [], away)))
+  away.apply(interpret(away, "Job s Hy Lee"))
+  for (text, correcting, is_kept) in [
+    ("1764 d", -1, true),
+    ("v1 p2 1764 Sue d Hy Lee", -1, true),
+    ("nil v2 p1", -1, true),
+    ("p9 John s Wm Hartley", 0, true),
+    ("p3", -1, false),
+    ("v2 p2", -1, false),
+    ("p3 Sue d Hy Lee", -1, false),
+    ("p3 Job s Hy Lee", 10, false),
+  ] {
+    var notebook = copy away
+    notebook.apply(interpret(notebook, text, Size.of(correcting)))
+    expect (text, notebook.left_off == was) == (text, is_kept)
+  }
+
+  expect away.left_off?.summary() == "v3, 1773, burials"
+  away.apply(:go_back)
+  expect away.position == was and away.left_off is none
+}

@@ -17,6 +17,13 @@ pub data Heading {
 
 pub fn Heading.has_reference(self) -> Bool { @volume is not none or @page is not none }
 
+// Such as "v2 p2, 1773, burials", less any part that isn't known yet.
+pub fn Heading.summary(self) -> Text {
+  reference = [@volume.map(it => "v{it}"), @page.map(it => "p{it}")].filter_map(it => it).join(" ")
+  year = if @year is some(known) { ", {known}" } else { "" }
+  "{reference}{year}, {(@kind else :baptism).plural}"
+}
+
 // This heading, with whatever it leaves out taken from the other.
 pub fn Heading.over(self, other: Heading) -> Heading {
   Heading {

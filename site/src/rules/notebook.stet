@@ -12,6 +12,8 @@ pub type Change =
   | correct(id: Size, text: Text, place: Place)
   | strike(id: Size, is_struck: Bool)
   | turn_to(Heading)
+  | visit(Heading)
+  | go_back
   | mark(Mark)
   | unmark(Mark)
   | strike_search(id: SearchId, is_struck: Bool)
@@ -20,14 +22,15 @@ pub type Change =
 // Which mark a search is in, and which of that mark's searches it is.
 pub data SearchId { mark: Size, part: Size }
 
-// `position` is what carries forward to the next entry. If there are `surnames`, only their gaps
-// are shown.
+// `position` is what carries forward to the next entry. While she visits pages to recheck,
+// `left_off` is where it was before. If there are `surnames`, only their gaps are shown.
 pub type Notebook {
   pub readonly parish: Text,
   pub readonly transcript: Transcript = Transcript(),
   pub readonly position: Heading = Heading {},
   pub readonly marks: List<Mark> = [],
   pub readonly surnames: List<Text> = [],
+  pub readonly left_off: Heading? = none,
 }
   claim every method {
     @parish == old @parish and keeps(old @transcript, @transcript)
@@ -38,7 +41,7 @@ pub Notebook is Json
 pub fn Notebook.new(parish: Str) -> Notebook {
   claim result.parish == parish and result.position == Heading {}
   claim result.transcript.entries.is_empty() and result.marks.is_empty()
-  claim result.surnames.is_empty()
+  claim result.surnames.is_empty() and result.left_off is none
 
   Notebook { parish }
 }
@@ -47,7 +50,8 @@ pub fn Notebook.apply(edit self, change: Change) {
   spec was = old @transcript.entries
 
   // Making or undoing a match or a search, or striking out a search, doesn't touch the transcript.
-  claim if change is :mark(_) | :unmark(_) | :strike_search(_, _) | :turn_to(_) | :narrow(_) {
+  // Nor does turning to a page, or giving surnames.
+  claim if change is not :add(_, _) | :correct(_, _, _) | :strike(_, _) {
     identical(@transcript, old @transcript)
   }
 
@@ -101,8 +105,19 @@ pub fn Notebook.apply(edit self, change: Change) {
         if id == was.size - 1 and is_at(old @position, was[id].wording.place) => {
       is_at(@position, place)
     }
-    :turn_to(position) => @position == position
+    :turn_to(position) | :visit(position) => @position == position
+    :go_back => @position == (old @left_off else old @position)
     else => @position == old @position
+  }
+
+  // Where she left off is kept through any number of visits, until she returns or types her way to
+  // another page.
+  claim match change {
+    :visit(_) => @left_off == (old @left_off else old @position)
+    :go_back => @left_off is none
+    _ if @position.volume == old @position.volume and @position.page == old @position.page =>
+      @left_off == old @left_off
+    else => @left_off is none
   }
 
   claim @surnames == (if change is :narrow(surnames) { surnames } else { old @surnames })
@@ -110,13 +125,13 @@ pub fn Notebook.apply(edit self, change: Change) {
   match change {
     :add(text, place) => {
       @transcript.add(text, place)
-      @position = heading_of(place)
+      @move_to(heading_of(place))
     }
     :correct(id, text, place) => {
       // A page or a year that was wrong on the newest entry shouldn't carry on to the next.
       is_newest = id == @transcript.entries.size - 1
       if is_newest and @position == heading_of(@transcript.entries[id].wording.place) {
-        @position = heading_of(place)
+        @move_to(heading_of(place))
       }
 
       (before, decisions) = (copy @transcript, @decisions())
@@ -125,7 +140,12 @@ pub fn Notebook.apply(edit self, change: Change) {
       @marks = lapses.release(lapsed, @marks)
     }
     :strike(id, is_struck) => @transcript.set_struck(id, is_struck)
-    :turn_to(position) => @position = position
+    :turn_to(position) => @move_to(position)
+    :visit(position) => {
+      if @left_off is none { @left_off = @position }
+      @position = position
+    }
+    :go_back => if @left_off.take() is some(position) { @position = position }
     :mark(mark) => @marks.push(mark)
     :unmark(mark) => if @marks.find_last_where(it => it == mark) is some(at) {
       _ = @marks.remove(at)
@@ -136,6 +156,11 @@ pub fn Notebook.apply(edit self, change: Change) {
     }
     :narrow(surnames) => @surnames = surnames
   }
+}
+
+fn Notebook.move_to(edit self, position: Heading) {
+  if position.volume != @position.volume or position.page != @position.page { @left_off = none }
+  @position = position
 }
 
 // The acceptances that this change would end. `all` has the records as they stand.

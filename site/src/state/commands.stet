@@ -6,6 +6,7 @@ import ./desk
 import ./paging
 import ./rechecking
 import ./searching
+import ./turning
 
 pub table Command | keys: Str | label: Str {
   accept          | "alt+a"   | "Accept the match"
@@ -22,6 +23,8 @@ pub table Command | keys: Str | label: Str {
   scroll_up       | "alt+up"  | "Scroll the rechecks up"
   searched_once   | "alt+o"   | "Mark the gap or the page as searched once"
   searched_twice  | "alt+t"   | "Mark the gap or the page as searched twice"
+  turn_there      | "alt+enter" | "Turn the entry line to the chosen page"
+  go_back         | "alt+d"   | "Return to where I left off"
   surnames        | "alt+f"   | "Give my surnames, to see only their gaps"
   search_above    | "alt+h"   | "Pick the search above"
   search_below    | "alt+l"   | "Pick the search below"
@@ -84,6 +87,8 @@ pub fn run(command: Command) {
     :searched_twice if paging.is_by_page => paging.mark_searched(:twice)
     :searched_once => rechecking.mark_searched(:once)
     :searched_twice => rechecking.mark_searched(:twice)
+    :turn_there => turning.turn_there()
+    :go_back => turning.go_back()
     :surnames => @sheet = :surnames
     :search_above => searching.move(-1)
     :search_below => searching.move(1)

@@ -12,13 +12,15 @@
 ul { display: flex; flex-wrap: wrap; margin: 0; padding: 0; list-style: none }
 li { margin: 0 }
 
-.above {
+.above, .away {
   display: flex;
   flex-wrap: wrap;
   align-items: center;
   justify-content: space-between;
   gap: 0.3rem;
 }
+
+.away { padding: 0.2rem 0.5rem; border-radius: var(--radius); background: var(--gap-wash); font-size: 0.85rem }
 
 .position { gap: 0.25rem; font-size: 0.8rem }
 .position li { padding: 0.1rem 0.5rem; border-radius: 1rem; background: var(--desk) }

@@ -11,6 +11,12 @@ const example = "3apr John s Wm + Mary Hartley, weaver"
 
 pub view EntryLine() {
   <form class="entry" class.correcting={desk.correcting is not none} on.submit={desk.enter()}>
+    if store.open.left_off is some(left_off) {
+      <div class="away">
+        <p>"You left off at "<b>{left_off.summary()}</b>"."</p>
+        <KeyButton command={:go_back} label="Return"/>
+      </div>
+    }
     <div class="above">
       <Position position={desk.reading.position}/>
       <p class="notice" role="status">{desk.notice}</p>

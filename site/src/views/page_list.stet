@@ -67,6 +67,7 @@ pub view ChosenPage() {
       if paging.gaps.size > most_in_sight {
         <KeyButton command={:scroll_down} label="More" class="ghost"/>
       }
+      <KeyButton command={:turn_there} label="Turn" class="ghost"/>
     </div>
     <ul>
       for n, it in paging.gaps key n { <Wanted recheck={it} at={at}/> }

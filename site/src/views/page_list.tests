@@ -1,14 +1,14 @@
 import test_tabs { BrowserTab, css, open_tab }
 import ../steps {
-  is_still_mid_line, stop_mid_line, by_page, chosen_page, enter, exported, five_gaps, load, pages,
-  place, press_with_alt, shown, start_parish,
+  is_still_mid_line, stop_mid_line, open_by_page, chosen_page, enter, exported, five_gaps, load,
+  pages, place, press_with_alt, shown, start_parish,
 }
 
 with test_tabs
 
 test "the pages are counted, and the one with most gaps gives them by surname" {
   set_time_limit(120s)
-  tab = by_page(five_gaps)
+  tab = open_by_page(five_gaps)
   expect tab.is_visible("7 pages") and chosen_page(tab) == "v1 p1"
   expect pages(tab) == "v1 p1 2, v1 p2 3, v1 p3 4, v1 p4 2, v1 p5 1, v2 p1 1, v2 p2 1"
 
@@ -26,7 +26,7 @@ test "the pages are counted, and the one with most gaps gives them by surname" {
 
 test "the keys go round the pages, and the choices outlast a reload" {
   set_time_limit(120s)
-  tab = by_page(five_gaps)
+  tab = open_by_page(five_gaps)
   for (key, page) in [("b", "v2 p2"), ("g", "v1 p1"), ("g", "v1 p2"), ("b b b", "v2 p1")] {
     press_with_alt(tab, key)
     expect chosen_page(tab) == page
@@ -44,7 +44,7 @@ test "the keys go round the pages, and the choices outlast a reload" {
 
 test "the chosen page stays as others come and go, and gives way to the next or the first" {
   set_time_limit(120s)
-  tab = by_page("{five_gaps}\nnil v1 p1 twice")
+  tab = open_by_page("{five_gaps}\nnil v1 p1 twice")
   tab.press("alt+z")
   expect pages(tab).starts_with("v1 p1 2") and chosen_page(tab) == "v1 p2"
   enter(tab, "nil v1 p2 Holt")
@@ -60,7 +60,7 @@ test "the chosen page stays as others come and go, and gives way to the next or 
 
 test "another parish starts at its own first page, and with none the keys say so" {
   set_time_limit(120s)
-  tab = by_page(five_gaps)
+  tab = open_by_page(five_gaps)
   start_parish(tab, "Elm")
   for key in "g b q".words() {
     press_with_alt(tab, "v v {key}")
@@ -101,7 +101,7 @@ fn is_in_sight(tab: BrowserTab, selector: Str, box: Str) -> Bool {
 test "ten gaps fit on a laptop, with the chosen page in sight however many there are" {
   set_time_limit(120s)
   (volumes, last_page) = each((3, 18), (8, 200))
-  tab = by_page(crowd(10, volumes, last_page))
+  tab = open_by_page(crowd(10, volumes, last_page))
   for key in ["b", "g"] {
     press_with_alt(tab, key)
     expect tab.count(css(".wanted")) == 10 and is_in_sight(tab, ".chosen-page ul", "#errands")
@@ -115,7 +115,7 @@ test "ten gaps fit on a laptop, with the chosen page in sight however many there
 
 test "keys scroll to more gaps and back, and leave the line and its selection alone" {
   set_time_limit(120s)
-  tab = by_page(crowd(14, 3, 18))
+  tab = open_by_page(crowd(14, 3, 18))
   stop_mid_line(tab)
   (first, last) = (".wanted:first-child", ".wanted:last-child")
   expect tab.is_visible("More") and not is_in_sight(tab, last, "#errands")
@@ -140,7 +140,7 @@ const thrice_named = "searched once: Wm & Mary Hartley, Jos & Alice Heartlie, Th
 
 test "marking a page is one look for each family on it, and is undone as one" {
   set_time_limit(120s)
-  tab = by_page(five_gaps)
+  tab = open_by_page(five_gaps)
   press_with_alt(tab, "q o")
   expect shown(tab, ".looks") == List.filled(4, "searched once")
   expect shown(tab, ".fruitless li") == ["v1 p3, {thrice_named}"]
@@ -156,7 +156,7 @@ test "marking a page is one look for each family on it, and is undone as one" {
 
 test "a page's search adds to a nil line, and is struck out and restored as one" {
   set_time_limit(120s)
-  tab = by_page("{five_gaps}\nnil v1 p2 Holt")
+  tab = open_by_page("{five_gaps}\nnil v1 p2 Holt")
   press_with_alt(tab, "g o")
   expect shown(tab, ".who") == ["Hartley Wm & Mary", "Heartlie Jos & Alice"]
   expect shown(tab, ".looks") == ["searched once", "searched once"]
@@ -174,7 +174,7 @@ test "a page's search adds to a nil line, and is struck out and restored as one"
 
 test "a marked page comes back for a family that's sought there later" {
   set_time_limit(120s)
-  tab = by_page(five_gaps)
+  tab = open_by_page(five_gaps)
   press_with_alt(tab, "g t")
   expect not pages(tab).contains("v1 p2")
   enter(tab, "v1 p1 1760 9jun Job s Robt + Ann Ogden\np3 1766 9aug Saml s Robt + Ann Ogden")
@@ -185,7 +185,7 @@ test "a marked page comes back for a family that's sought there later" {
 
 test "a page that's marked in two tabs has been searched twice" {
   set_time_limit(120s)
-  tab = by_page(five_gaps)
+  tab = open_by_page(five_gaps)
   other = open_tab("/")
   press_with_alt(other, "q")
   press_with_alt(tab, "q o")

@@ -43,3 +43,4 @@ header.counted { flex-wrap: wrap; gap: 0 0.5rem; height: auto; min-height: 2.6re
 .why { color: var(--muted-foreground); font-size: 0.8rem }
 .buttons { display: flex; flex-wrap: wrap; gap: 0.2rem 0.3rem; margin: 0.3rem 0 0.15rem }
 .buttons p { width: 100% }
+.there { margin-left: -0.3rem; padding-inline: 0.3rem }

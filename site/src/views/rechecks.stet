@@ -94,6 +94,7 @@ view Errand(recheck: Recheck, at: Size) {
           <p class="eyebrow">"Found nothing? Mark it searched:"</p>
           <KeyButton command={:searched_once} label="Once"/>
           <KeyButton command={:searched_twice} label="Twice"/>
+          <KeyButton command={:turn_there} label="Found one? Turn there" class="ghost there"/>
         </div>
       }
     </article>

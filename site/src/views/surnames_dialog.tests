@@ -1,6 +1,6 @@
 import test_tabs { BrowserTab, css, open_tab }
 import ../steps {
-  by_page, enter, exported, five_gaps, is_still_mid_line, pages, press_with_alt, shown,
+  open_by_page, enter, exported, five_gaps, is_still_mid_line, pages, press_with_alt, shown,
   start_parish, stop_mid_line,
 }
 
@@ -46,7 +46,7 @@ test "surnames narrow the pages, are saved with their parish, and search for nob
 
 test "they hold for later families and for Watch for, until none are given" {
   set_time_limit(120s)
-  tab = by_page(five_gaps)
+  tab = open_by_page(five_gaps)
   give(tab, "Sugden")
   expect shown(tab, ".nothing") == ["No pages to recheck for these surnames."]
   enter(tab, "v1 p6 1780 Job s Hy Lee\n1782 Job s Hy Lee\nAnn d Wm Sugdon\np7 1790 Ann d Wm Sugdon")
@@ -59,7 +59,7 @@ test "they hold for later families and for Watch for, until none are given" {
 
 test "she can add to her surnames or give up, and is then back where she was in the line" {
   set_time_limit(120s)
-  tab = by_page(five_gaps)
+  tab = open_by_page(five_gaps)
   stop_mid_line(tab)
   give(tab, "Holt")
   expect is_still_mid_line(tab)
