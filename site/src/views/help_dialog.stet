@@ -28,8 +28,12 @@ const examples: List<(Text, Text)> = [
 ]
 
 const rules: List<Text> = [
-  "A page leaves a gap when the searches that count for its family come to two. The strip shows it as to recheck while any gap lists it.",
+  "A page leaves a gap when the searches that count for its family come to two. The strip shows it as to recheck while a gap that's shown lists it.",
   "A gap's Once and Twice count for its family alone, or for nobody if regrouping leaves it unclear whose they were.",
+  "By page, Once and Twice mark the chosen page alone, for just the families that it shows then. That's one look for each, and one search to strike out or undo.",
+  "The chosen page stays chosen until it leaves the list. Then the next is chosen, or else the first. Choosing or marking it never changes where entries are filed.",
+  "Your surnames hide other families' gaps from “Recheck now”, which doesn't count as searching for them. The transcript, the matches, the timelines and the export stay whole.",
+  "Turning to the chosen page, or the chosen gap's first, takes the register that the gaps there all want. Where you left off is kept until you return, or type your way to another page.",
   "A nil line counts for each family, now or later, whose surname matches one of its words. With no words, or only “anyone”, it counts for all.",
   "A search that's struck out counts for nobody, but stays in the list and the export.",
   "If you correct a surname or a parent to a different name, that entry and its dittos are matched afresh. The rest of the family stay accepted, and rejections stand.",

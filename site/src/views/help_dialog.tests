@@ -23,6 +23,8 @@ test "F1 shows the keys, which do nothing behind it" with test_tabs {
   tab.press("f1")
   expect tab.is_visible("Reject the match")
   expect tab.is_visible("Pick the search above") and tab.has_text(css(".rules"), "its family alone")
+  expect tab.is_visible("Return to where I left off")
+  expect tab.has_text(css(".rules"), "the chosen page alone")
   tab.press("alt+r")
   tab.press("escape")
   expect tab.is_focused("Entry") and shown(tab, ".count") == ["1 of 3"]
