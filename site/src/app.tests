@@ -37,6 +37,9 @@ test "no command moves the caret from the middle of a line, unless it's to go el
   set_time_limit(120s)
   tab = open_tab("/")
   tab.resize(each(800, 1280), 760)
+
+  // The commands switch the list part of the way through, so they're tried from each side.
+  if each(false, true) { tab.press("alt+v") }
   stop_mid_line(tab)
   for command in Command.all.filter(it => not leaving.has(it)) {
     tab.press(command.keys)

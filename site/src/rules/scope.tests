@@ -76,3 +76,16 @@ test "a gap's search that was saved without its family is read by its words" {
 
   expect counted(notebook) == [[0], [2]]
 }
+
+test "a gap's search that was saved before pages could be marked still counts for its family alone" {
+  saved =
+    `{"parish":"Elm","transcript":{"entries":[]},"position":{"volume":1},"marks":[{"searched":`
+      + `[{"pages":{"volume":1,"first":1,"last":3},"times":"twice","sought":"Wm Hartley",`
+      + `"family":{"couple":{"surname":"Hartley","father":"Wm"},"entries":[0]},"is_struck":false}]}]}`
+  var notebook = json.decode<Notebook>(saved)
+  for father in ["Wm Hartley", "Jos Hartley"] {
+    notebook.apply(interpret(notebook, "p1 1760 Ann d {father}"))
+  }
+
+  expect counted(notebook) == [[0]] and notebook.surnames.is_empty() and notebook.left_off is none
+}
