@@ -8,40 +8,40 @@ import ./rechecking
 import ./searching
 import ./turning
 
-pub table Command | keys: Str | label: Str {
-  accept          | "alt+a"   | "Accept the match"
-  reject          | "alt+r"   | "Reject the match"
-  next_match      | "alt+j"   | "Show the next match"
-  previous_match  | "alt+k"   | "Show the match before"
-  undo            | "alt+z"   | "Undo the last match or search"
-  undo_match      | "alt+m"   | "Undo the entry's match"
-  switch_list     | "alt+v"   | "Recheck by page, or by gap"
-  next_gap        | "alt+g"   | "Go to the next gap, or the next page"
-  previous_page   | "alt+b"   | "Choose the page before"
-  busiest_page    | "alt+q"   | "Choose the page with most gaps"
-  scroll_down     | "alt+down" | "Scroll the rechecks down"
-  scroll_up       | "alt+up"  | "Scroll the rechecks up"
-  searched_once   | "alt+o"   | "Mark the gap or the page as searched once"
-  searched_twice  | "alt+t"   | "Mark the gap or the page as searched twice"
+pub table Command | keys: Str   | label: Str {
+  accept          | "alt+a"     | "Accept the match"
+  reject          | "alt+r"     | "Reject the match"
+  next_match      | "alt+j"     | "Show the next match"
+  previous_match  | "alt+k"     | "Show the match before"
+  undo            | "alt+z"     | "Undo the last match or search"
+  undo_match      | "alt+m"     | "Undo the entry's match"
+  switch_list     | "alt+v"     | "Recheck by page, or by gap"
+  next_gap        | "alt+g"     | "Go to the next gap, or the next page"
+  previous_page   | "alt+b"     | "Choose the page before"
+  busiest_page    | "alt+q"     | "Choose the page with most gaps"
+  scroll_down     | "alt+down"  | "Scroll the rechecks down"
+  scroll_up       | "alt+up"    | "Scroll the rechecks up"
+  searched_once   | "alt+o"     | "Mark the gap or the page as searched once"
+  searched_twice  | "alt+t"     | "Mark the gap or the page as searched twice"
   turn_there      | "alt+enter" | "Turn the entry line to the chosen page"
-  go_back         | "alt+d"   | "Return to where I left off"
-  surnames        | "alt+f"   | "Give my surnames, to see only their gaps"
-  search_above    | "alt+h"   | "Pick the search above"
-  search_below    | "alt+l"   | "Pick the search below"
-  strike_search   | "alt+y"   | "Strike out the search, or restore it"
-  entry_above     | "up"      | "Select the entry above"
-  entry_below     | "down"    | "Select the entry below"
-  correct         | "alt+c"   | "Correct the entry"
-  strike          | "alt+x"   | "Strike out the entry, or restore it"
-  find            | "alt+s"   | "Find in the transcript"
-  export_text     | "alt+w"   | "Export as text"
-  parishes        | "alt+p"   | "Open or start a parish"
-  closing_time    | ""        | "Set the closing time"
-  palette         | "mod+k"   | "Run a command by its name"
-  help            | "f1"      | "Show the shorthand and the keys"
-  back            | "escape"  | "Go back to typing"
+  go_back         | "alt+d"     | "Return to where I left off"
+  surnames        | "alt+f"     | "Give my surnames, to see only their gaps"
+  search_above    | "alt+h"     | "Pick the search above"
+  search_below    | "alt+l"     | "Pick the search below"
+  strike_search   | "alt+y"     | "Strike out the search, or restore it"
+  entry_above     | "up"        | "Select the entry above"
+  entry_below     | "down"      | "Select the entry below"
+  correct         | "alt+c"     | "Correct the entry"
+  strike          | "alt+x"     | "Strike out the entry, or restore it"
+  find            | "alt+s"     | "Find in the transcript"
+  export_text     | "alt+w"     | "Export as text"
+  parishes        | "alt+p"     | "Open or start a parish"
+  closing_time    | ""          | "Set the closing time"
+  palette         | "mod+k"     | "Run a command by its name"
+  help            | "f1"        | "Show the shorthand and the keys"
+  back            | "escape"    | "Go back to typing"
   // The earlier command gets the key, so Escape only runs this from the entry line's own handler.
-  give_up         | "escape"  | "Give up the correction"
+  give_up         | "escape"    | "Give up the correction"
 }
 
 pub live listed =

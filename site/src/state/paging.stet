@@ -48,7 +48,10 @@ pub fn choose(at: Size) {
 pub fn move(step: Int) {
   if not @is_by_page { return say_by_gap() }
   if @stops.is_empty() { return rechecking.say_none_left() }
-  if @stops is [only] { return desk.say("{only.at.reference()} is the only page to recheck.") }
+  if @stops is [only] {
+    return desk.say("{only.at.reference()} is the only page to recheck.")
+  }
+
   choose((@position + step).floor_mod(@stops.size))
 }
 
@@ -64,4 +67,6 @@ pub fn mark_searched(times: Times) {
   desk.say("{mark.summary()}.")
 }
 
-fn say_by_gap() { desk.say("There's no page to choose while you recheck by gap.") }
+fn say_by_gap() {
+  desk.say("There's no page to choose while you recheck by gap.")
+}

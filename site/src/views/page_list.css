@@ -3,7 +3,15 @@
 ul { margin: 0; padding: 0; list-style: none }
 li { margin: 0 }
 
-.stops { display: flex; flex-wrap: wrap; gap: 2px; min-height: 1.2rem; max-height: 25dvh }
+.stops {
+  display: flex;
+  flex-wrap: wrap;
+  gap: 2px;
+  min-height: 1.5rem;
+  max-height: 25dvh;
+  padding-top: 2px;
+  border-top: 1px solid var(--rule);
+}
 
 .stop {
   display: block;

@@ -5,6 +5,7 @@ import ../rules/couple { Couple }
 import ../rules/place { PageId }
 import ../rules/recheck { Recheck }
 import ../state/paging
+import ../state/store
 import ./books { Books }
 import ./key_button { KeyButton }
 
@@ -13,7 +14,7 @@ const most_in_sight = 10
 
 pub view PageList() {
   task follow_chosen {
-    restart on paging.current
+    restart on paging.current, store.open.surnames
 
     Window.scroll("errands", 0, 0)
     await next_draw()
