@@ -61,3 +61,4 @@ li { margin: 0 }
 
 .marks { display: flex; flex-wrap: wrap; align-items: center; gap: 0.2rem 0.3rem; margin: 0.2rem 0 }
 .marks p { margin-right: auto }
+.there { margin-left: -0.3rem; padding-inline: 0.3rem }

@@ -68,7 +68,6 @@ pub view ChosenPage() {
       if paging.gaps.size > most_in_sight {
         <KeyButton command={:scroll_down} label="More" class="ghost"/>
       }
-      <KeyButton command={:turn_there} label="Turn" class="ghost"/>
     </div>
     <ul>
       for n, it in paging.gaps key n { <Wanted recheck={it} at={at}/> }
@@ -77,6 +76,7 @@ pub view ChosenPage() {
       <p class="eyebrow">"Found none?"</p>
       <KeyButton command={:searched_once} label="Once"/>
       <KeyButton command={:searched_twice} label="Twice"/>
+      <KeyButton command={:turn_there} label="Found one? Turn there" class="ghost there"/>
     </div>
   </article>
 }
