@@ -1,10 +1,13 @@
 // Turns the gaps inside out, so that she can open each page once and look for everyone on it.
+import ./family { Family }
+import ./gaps { Gap }
 import ./line { Heading }
-import ./marks { Pages, Search, Times }
+import ./marks { Mark, Pages, Search, Times }
 import ./names
 import ./notebook { Notebook }
 import ./place { PageId }
 import ./recheck { Recheck, lists }
+import ./scope { counts_for, is_meant }
 import ./typing { carry_forward }
 
 // A page to recheck, and how many gaps list it.
@@ -21,12 +24,28 @@ pub fn stops(shown: [Recheck]) -> List<Stop> {
     stop.gaps == shown.count(it => lists(it.open, stop.at.volume, stop.at.page))
   }
 
+  pages = pages_in(shown.flat_map(it => it.open))
+  pages.keys().sorted().map(at => Stop { at, gaps: shown.count(it => it.wants(at)) })
+}
+
+fn pages_in(ranges: [Pages]) -> Set<PageId> {
+  claim every at: PageId { result.has(at) == lists(ranges, at.volume, at.page) }
+
   var pages = Set<PageId>()
-  for range in shown.flat_map(it => it.open) {
-    for page in range.first..=range.last { pages.add(PageId { volume: range.volume, page }) }
+  for done, range in ranges {
+    invariant every at: PageId { pages.has(at) == lists(ranges[..done], at.volume, at.page) }
+
+    for page in range.first..=range.last {
+      invariant every at: PageId {
+        is_added = at.volume == range.volume and range.first <= at.page < page
+        pages.has(at) == (lists(ranges[..done], at.volume, at.page) or is_added)
+      }
+
+      pages.add(PageId { volume: range.volume, page })
+    }
   }
 
-  pages.keys().sorted().map(at => Stop { at, gaps: shown.count(it => it.wants(at)) })
+  pages
 }
 
 // They're in order of surname, with each family's together.
@@ -60,23 +79,68 @@ pub fn busiest(all: [Stop]) -> Size? {
 
 // Says that she has looked through this page for all these gaps, and found nothing. It's a single
 // search, so it's one look however many of them are, or come to be, in the same family.
-pub fn searched(at: PageId, gaps: [Recheck], times: Times) -> Search {
+pub fn searched(at: PageId, gaps: [Recheck], times: Times) -> Mark {
   require gaps.size > 0
+  claim result is :searched([search])
+    and search.times == times
+    and search.pages == Pages { volume: at.volume, first: at.page, last: at.page }
+
+  // For each family, it counts just as the search of one of these gaps would, however they regroup.
+  claim result is :searched([search]) and every families: List<Family> {
+    every family in families {
+      counts_for(search, family, families)
+        == any it in gaps { is_meant(family, it.gap.sought_family(), families) }
+    }
+  }
+
+  // One look never ends a page.
+  claim if times == :once and result is :searched(searches) {
+    not recheck.is_searched_twice(searches, at.volume, at.page)
+  }
 
   sought = gaps.map(it => it.gap.sought_family())
   titles = Map.of(gaps, it => (it.gap.family, it.gap.parents.title())).values()
-  Search {
-    pages: Pages { volume: at.volume, first: at.page, last: at.page },
-    times,
-    sought: titles.join(", "),
-    family: sought[0],
-    others: sought[1..],
+  :searched([
+    Search {
+      pages: Pages { volume: at.volume, first: at.page, last: at.page },
+      times,
+      sought: titles.join(", "),
+      family: sought[0],
+      others: sought[1..],
+    },
+  ])
+}
+
+// Whether the gap has this family's first entry and names.
+spec fn is_home(family: Family, gap: Gap) -> Bool {
+  family.members.has(gap.family) and family.couple() == gap.parents
+}
+
+// However alike other families are, marking a page counts for none that wasn't shown on it.
+pub proof fn spares_others(at: PageId, gaps: [Recheck], times: Times, families: [Family]) {
+  require gaps.size > 0
+  require every it in gaps {
+    any family in families { is_home(family, it.gap) }
+  }
+
+  claim searched(at, gaps, times) is :searched([search]) and every family in families {
+    if counts_for(search, family, families) {
+      any it in gaps { is_home(family, it.gap) }
+    }
   }
 }
 
 // Where entering this page's reference would take the line, in the register that its gaps all want.
 pub fn heading_at(at: PageId, shown: [Recheck], notebook: Notebook) -> Heading {
+  spec there = shown.filter(it => lists(it.open, at.volume, at.page))
+  spec typed = Heading { volume: at.volume, page: at.page }
   claim result.volume == at.volume and result.page == at.page
+  claim if there.size > 0
+      and every it in there { it.gap.missing_kind() == there[0].gap.missing_kind() } {
+    result == carry_forward(notebook, Heading { ..typed, kind: there[0].gap.missing_kind() })
+  } else {
+    result == carry_forward(notebook, typed)
+  }
 
   wanted = shown.filter(it => it.wants(at)).map(it => it.gap.missing_kind())
   kind = if wanted.size > 0 and wanted.all(it => it == wanted[0]) { some(wanted[0]) } else { none }

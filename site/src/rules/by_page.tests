@@ -64,7 +64,7 @@ test "after any session, the pages have each gap wherever it's listed, and nowhe
 }
 
 fn mark_page(edit notebook: Notebook, at: PageId, times: Times) {
-  notebook.apply(:mark(:searched([searched(at, gaps_on(at, Survey(notebook).rechecks), times)])))
+  notebook.apply(:mark(searched(at, gaps_on(at, Survey(notebook).rechecks), times)))
 }
 
 // Whose gaps the page has, with a 1 for each that has been searched once.
@@ -114,7 +114,8 @@ test "after any session, a page's search counts for just the families that it wa
   found = Survey(play(opening, steps).notebook)
   for stop in stops(found.rechecks) {
     there = gaps_on(stop.at, found.rechecks)
-    counted = scope.of(searched(stop.at, there, :once), found.families)
+    :searched([search]) = searched(stop.at, there, :once) else panic("it's not one search")
+    counted = scope.of(search, found.families)
     for family in found.families {
       expect counted.has(family) == there.any(it => it.gap.family == family.id)
     }

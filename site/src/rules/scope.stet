@@ -37,8 +37,8 @@ pub fn of(search: Search, families: [Family]) -> Scope {
   claim is_scope_of(result, search, families)
 
   // Whatever the names, one gap's search never ends two families' gaps, nor a struck one any.
-  claim if search.family is not none {
-    families.count(it => result.has(it)) <= 1 + search.others.size
+  claim if search.family is not none and search.others.is_empty() {
+    families.count(it => result.has(it)) <= 1
   }
 
   claim if search.is_struck {

@@ -94,7 +94,7 @@ fn Session.take_step(edit self, step: Step) {
       all = Survey(@notebook).rechecks
       stops = by_page.stops(all)
       at = stops[choose(which, stops.size) else return].at
-      @mark(:searched([by_page.searched(at, by_page.gaps_on(at, all), times)]))
+      @mark(by_page.searched(at, by_page.gaps_on(at, all), times))
     }
     :strike_or_restore_search(which) => {
       at = choose(which, @searches().size) else return

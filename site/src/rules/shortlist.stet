@@ -22,9 +22,9 @@ spec fn is_shown(it: Recheck, surnames: [Text]) -> Bool {
 
 pub fn Shortlist.new(survey: Survey, surnames: [Text]) -> Shortlist {
   spec all = survey.rechecks
-  claim result.open == all.filter(it => is_shown(it, surnames) and it.status() == :open)
-  claim result.waiting
-    == all.filter(it => is_shown(it, surnames) and it.status() == :not_transcribed)
+  spec hers = all.filter(it => is_shown(it, surnames))
+  claim result.open == hers.filter(it => it.status() == :open)
+  claim result.waiting == hers.filter(it => it.status() == :not_transcribed)
 
   // Each gap that's left to look for is either shown or counted as hidden.
   claim result.open.size + result.hidden_open == all.count(it => it.status() == :open)
@@ -33,6 +33,11 @@ pub fn Shortlist.new(survey: Survey, surnames: [Text]) -> Shortlist {
 
   mine = surnames.map(given => names.surname(given))
   shown = survey.rechecks.filter(it => mine.is_empty() or is_among(it.gap.parents.surname, mine))
+  prove every it in all {
+    (mine.is_empty() or is_among(it.gap.parents.surname, mine)) == is_shown(it, surnames)
+  }
+
+  prove shown == hers
   open = shown.filter(it => it.status() == :open)
   waiting = shown.filter(it => it.status() == :not_transcribed)
   Shortlist {
@@ -47,6 +52,8 @@ pub fn Shortlist.new(survey: Survey, surnames: [Text]) -> Shortlist {
 }
 
 fn is_among(written: Str, mine: [Name]) -> Bool {
+  claim result == any it in mine { are_alike(it, names.surname(written)) }
+
   surname = names.surname(written)
   mine.any(it => are_alike(it, surname))
 }

@@ -83,11 +83,10 @@ pub fn Survey.new(notebook: Notebook) -> Survey {
 
 // Whether it's one of this family's gaps, less just the pages that were searched twice for them.
 spec fn is_gap_of(it: Recheck, family: Family, families: [Family], searches: [Search]) -> Bool {
+  own = searches.filter(search => counts_for(search, family, families))
   gaps.find(family).has(it.gap)
-    and recheck.leaves_out_searched(
-      it,
-      searches.filter(search => counts_for(search, family, families)),
-    )
+    and recheck.leaves_out_searched(it, own)
+    and it.searched_pages == own.map(search => search.pages)
 }
 
 // Sorting the families doesn't change whom a search counts for.

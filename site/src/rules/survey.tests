@@ -203,7 +203,7 @@ test "as families come and grow, each gap loses just the pages searched twice fo
         page = PageId { volume: 1, page: 1 + chance.below(3) }
         there = by_page.gaps_on(page, before.rechecks)
         if there.is_empty() { continue }
-        notebook.apply(:mark(:searched([by_page.searched(page, there, times)])))
+        notebook.apply(:mark(by_page.searched(page, there, times)))
         for whose, couple in couples {
           if grown[whose] >= 2 and there.any(it => it.gap.sought().contains(couple)) {
             looks.get_or_insert((whose, page.page), 0) += times.count

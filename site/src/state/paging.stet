@@ -1,7 +1,7 @@
 // Rechecking by page, and the page that's chosen. Choosing one never changes where entries go.
 import storage
 import ../rules/by_page
-import ../rules/marks { Mark, Times }
+import ../rules/marks { Times }
 import ../rules/place { PageId }
 import ./desk
 import ./rechecking
@@ -62,7 +62,7 @@ pub fn choose_busiest() {
 
 pub fn mark_searched(times: Times) {
   at = @current else return rechecking.say_none_left()
-  mark = Mark.searched([by_page.searched(at, @gaps, times)])
+  mark = by_page.searched(at, @gaps, times)
   store.apply(:mark(mark))
   desk.say("{mark.summary()}.")
 }
