@@ -3,6 +3,7 @@ import json { Json }
 import ./lapses { Lapse }
 import ./line { Heading }
 import ./marks { Decision, Mark, Search }
+import ./moves { Move }
 import ./place { Place }
 import ./records { Record }
 import ./transcript { Transcript, Wording, keeps }
@@ -10,6 +11,7 @@ import ./transcript { Transcript, Wording, keeps }
 pub type Change =
   | add(text: Text, place: Place)
   | correct(id: Size, text: Text, place: Place)
+  | move(Move)
   | strike(id: Size, is_struck: Bool)
   | turn_to(Heading)
   | visit(Heading)
@@ -51,7 +53,7 @@ pub fn Notebook.apply(edit self, change: Change) {
 
   // Making or undoing a match or a search, or striking out a search, doesn't touch the transcript.
   // Nor does turning to a page, or giving surnames.
-  claim if change is not :add(_, _) | :correct(_, _, _) | :strike(_, _) {
+  claim if change is not :add(_, _) | :correct(_, _, _) | :move(_) | :strike(_, _) {
     identical(@transcript, old @transcript)
   }
 
@@ -64,15 +66,20 @@ pub fn Notebook.apply(edit self, change: Change) {
       and not entry.is_struck
   }
 
-  // Only a correction of an entry changes the wording or the page that it shows.
+  // Only a correction of an entry changes the wording that it shows. Only that, or a move that
+  // names it, changes its place.
   claim every id, entry in was {
     @transcript.entries[id].wording == match change {
       :correct(corrected, text, place) if corrected == id => Wording { text, place }
+      :move(it) if it.first <= id <= it.last => Wording {
+        ..entry.wording,
+        place: it.destination(entry.wording.place),
+      }
       else => entry.wording
     }
   }
 
-  // Only the entry that's named is struck out or restored, and never by a correction.
+  // Only the entry that's named is struck out or restored, and never by a correction or a move.
   claim every id, entry in was {
     @transcript.entries[id].is_struck == match change {
       :strike(struck, is_struck) if struck == id => is_struck
@@ -81,12 +88,12 @@ pub fn Notebook.apply(edit self, change: Change) {
   }
 
   // A new mark goes last, an undo takes away just that mark, and striking out changes one search.
-  // A correction only ends the acceptances of the entries that it renames.
+  // A correction or a move only ends the acceptances of the entries that it renames.
   claim match change {
     :mark(mark) => @marks == old @marks + [mark]
     :unmark(mark) => is_undone(mark, old @marks, @marks)
     :strike_search(id, is_struck) => is_struck_alone(id, is_struck, old @marks, @marks)
-    :correct(_, _, _) => {
+    :correct(_, _, _) | :move(_) => {
       lapsed = lapses.find(
         old @transcript,
         records.read_all(old @transcript),
@@ -104,6 +111,9 @@ pub fn Notebook.apply(edit self, change: Change) {
     :correct(id, _, place)
         if id == was.size - 1 and is_at(old @position, was[id].wording.place) => {
       is_at(@position, place)
+    }
+    :move(it) if it.last == was.size - 1 and is_at(old @position, was[it.last].wording.place) => {
+      is_at(@position, @transcript.entries[it.last].wording.place)
     }
     :turn_to(position) | :visit(position) => @position == position
     :go_back => @position == (old @left_off else old @position)
@@ -128,16 +138,14 @@ pub fn Notebook.apply(edit self, change: Change) {
       @move_to(heading_of(place))
     }
     :correct(id, text, place) => {
-      // A page or a year that was wrong on the newest entry shouldn't carry on to the next.
-      is_newest = id == @transcript.entries.size - 1
-      if is_newest and @position == heading_of(@transcript.entries[id].wording.place) {
-        @move_to(heading_of(place))
-      }
-
-      (before, decisions) = (copy @transcript, @decisions())
+      before = copy @transcript
       @transcript.correct(id, text, place)
-      lapsed = lapses.find(before, records.read_all(before), @transcript, decisions)
-      @marks = lapses.release(lapsed, @marks)
+      @follow_revision(before, id)
+    }
+    :move(it) => {
+      before = copy @transcript
+      @transcript.refile(it)
+      @follow_revision(before, it.last)
     }
     :strike(id, is_struck) => @transcript.set_struck(id, is_struck)
     :turn_to(position) => @move_to(position)
@@ -158,6 +166,18 @@ pub fn Notebook.apply(edit self, change: Change) {
   }
 }
 
+// Brings the line and the marks up to date after a correction or a move, whose last entry is `id`.
+fn Notebook.follow_revision(edit self, before: Transcript, id: Size) {
+  // A page or a year that was wrong on the newest entry shouldn't carry on to the next.
+  is_newest = id == before.entries.size - 1
+  if is_newest and @position == heading_of(before.entries[id].wording.place) {
+    @move_to(heading_of(@transcript.entries[id].wording.place))
+  }
+
+  lapsed = lapses.find(before, records.read_all(before), @transcript, @decisions())
+  @marks = lapses.release(lapsed, @marks)
+}
+
 fn Notebook.move_to(edit self, position: Heading) {
   if position.volume != @position.volume or position.page != @position.page { @left_off = none }
   @position = position
@@ -165,10 +185,12 @@ fn Notebook.move_to(edit self, position: Heading) {
 
 // The acceptances that this change would end. `all` has the records as they stand.
 pub fn Notebook.lapses_from(self, change: Change, all: [Record]) -> List<Lapse> {
-  :correct(id, text, place) = change else return []
-  var corrected = copy @transcript
-  corrected.correct(id, text, place)
-  lapses.find(@transcript, all, corrected, @decisions())
+  if change is not :correct(_, _, _) | :move(_) { return [] }
+
+  var revised = copy @transcript
+  if change is :correct(id, text, place) { revised.correct(id, text, place) }
+  if change is :move(it) { revised.refile(it) }
+  lapses.find(@transcript, all, revised, @decisions())
 }
 
 // Whether `now` is `was` without the latest mark that equals this one, if there is one.

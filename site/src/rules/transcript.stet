@@ -1,5 +1,6 @@
 // What has been typed. A transcript only grows, and knows nothing of names, matches or families.
 import json { Json }
+import ./moves { Move }
 import ./place { Place }
 
 pub data Wording { text: Text, place: Place }
@@ -65,33 +66,76 @@ pub fn Transcript.correct(edit self, id: Size, text: Str, place: Place) {
   was = copy @entries[id].wording
   if was.text == text and was.place == place { return }
 
-  gone_ahead: List<Size> = if place.is_with(was.place) { [] } else { @moved_from_under(id) }
+  gone_ahead: List<Link> = if place.is_with(was.place) { [] } else { @moved_from_under([id]) }
   @entries[id].above = @entry_above(id, place)
   @entries[id].earlier.push(was)
   @entries[id].wording = Wording { text, place }
+  @rejoin(gone_ahead)
+}
 
-  // Lines that were typed under a wrong heading can be moved in any order.
-  for other in gone_ahead {
-    if @nearest_above(other, @entries[other].wording.place) == id { @entries[other].above = id }
+// Files each entry of a run at its new place, and its old one under it.
+pub fn Transcript.refile(edit self, move: Move) {
+  require move.last < @entries.size
+
+  leaving = move.ids().filter(id => {
+    place = @entries[id].wording.place
+    not place.is_with(move.destination(place))
+  })
+
+  gone_ahead = @moved_from_under(leaving).filter(it => not @copies_within(move, it.entry))
+
+  // In this order, each entry finds those before it already at their new places.
+  for id in move.first..=move.last {
+    was = copy @entries[id].wording
+    place = move.destination(was.place)
+    if place == was.place { continue }
+
+    if not @copies_within(move, id) { @entries[id].above = @entry_above(id, place) }
+    @entries[id].earlier.push(was)
+    @entries[id].wording.place = place
   }
+
+  @rejoin(gone_ahead)
+}
+
+// Whether both this entry and the one that it copies are in the run.
+fn Transcript.copies_within(self, move: Move, id: Size) -> Bool {
+  move.has(id) and @entries[id].above is some(above) and move.has(above)
 }
 
 spec fn is_same_or_under(id: Size, was: Entry, now: Entry) -> Bool {
   now == was or (was.earlier.size > 0 and now == Entry { ..was, above: id })
 }
 
-// The entries that would be right under this one, if they hadn't been moved.
-fn Transcript.moved_from_under(self, id: Size) -> List<Size> {
-  claim every it in result { id < it < @entries.size and @entries[it].earlier.size > 0 }
+data Link { entry: Size, above: Size }
 
-  var moved = List<Size>()
-  for other in id + 1..@entries.size {
-    typed_at = @entries[other].earlier.first()?.place else continue
-    has_moved = not typed_at.is_with(@entries[other].wording.place)
-    if has_moved and @nearest_above(other, typed_at) == id { moved.push(other) }
+// The entries that would be right under one of these, if they hadn't been moved.
+fn Transcript.moved_from_under(self, ids: [Size]) -> List<Link> {
+  claim every it in result {
+    ids.has(it.above)
+      and it.above < it.entry < @entries.size
+      and @entries[it.entry].earlier.size > 0
+  }
+
+  var moved = List<Link>()
+  for entry in (ids.min() else return []) + 1..@entries.size {
+    typed_at = @entries[entry].earlier.first()?.place else continue
+    if typed_at.is_with(@entries[entry].wording.place) { continue }
+    above = @nearest_above(entry, typed_at) else continue
+    if ids.has(above) { moved.push(Link { entry, above }) }
   }
 
   moved
+}
+
+// Lines that were typed under a wrong heading can be moved in any order. So one that went ahead
+// copies its old neighbor again, once it's right under it again.
+fn Transcript.rejoin(edit self, gone_ahead: [Link]) {
+  for it in gone_ahead {
+    if @nearest_above(it.entry, @entries[it.entry].wording.place) == it.above {
+      @entries[it.entry].above = it.above
+    }
+  }
 }
 
 // An entry that's struck out stays in the transcript, but takes no part in any family.
