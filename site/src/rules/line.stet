@@ -19,9 +19,18 @@ pub fn Heading.has_reference(self) -> Bool { @volume is not none or @page is not
 
 // Such as "v2 p2, 1773, burials", less any part that isn't known yet.
 pub fn Heading.summary(self) -> Text {
-  reference = [@volume.map(it => "v{it}"), @page.map(it => "p{it}")].filter_map(it => it).join(" ")
   year = if @year is some(known) { ", {known}" } else { "" }
-  "{reference}{year}, {(@kind else :baptism).plural}"
+  "{@reference()}{year}, {(@kind else :baptism).plural}"
+}
+
+// Such as "p3, 1766" or "burials", with nothing that was left out.
+pub fn Heading.given_parts(self) -> Text {
+  parts: List<Text> = [@reference(), @year.map(it => "{it}") else "", @kind?.plural else ""]
+  parts.filter(it => not it.is_empty()).join(", ")
+}
+
+fn Heading.reference(self) -> Text {
+  [@volume.map(it => "v{it}"), @page.map(it => "p{it}")].filter_map(it => it).join(" ")
 }
 
 // This heading, with whatever it leaves out taken from the other.

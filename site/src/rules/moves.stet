@@ -1,6 +1,7 @@
 // Refiling a run of entries that were typed under the wrong heading.
 import ./line { Heading }
 import ./place { Place }
+import ./transcript { Entry }
 
 // `first` and `last` are the ids at the run's ends.
 pub data Move { first: Size, last: Size, to: Heading } where first <= last
@@ -17,4 +18,24 @@ pub fn Move.destination(self, from: Place) -> Place {
     year: @to.year else from.year,
     kind: @to.kind else from.kind,
   }
+}
+
+// How many entries of the run aren't there already.
+pub fn Move.count(self, entries: [Entry]) -> Size {
+  entries[@first..=@last].count(it => @destination(it.wording.place) != it.wording.place)
+}
+
+// Such as "Moved 3 entries to p3, 1766." `entries` are as they stand before the move.
+pub fn Move.sentence(self, verb: Str, entries: [Entry]) -> Text {
+  moving = @count(entries)
+  staying = @last - @first + 1 - moving
+  there = if staying == 1 { "is there already" } else { "are there already" }
+  if moving == 0 { return "Nothing to move. {@numbers()} {there}." }
+
+  aside = if staying == 0 { "" } else { " The other {staying} {there}." }
+  "{verb} {moving.with_noun("entry", "entries")} to {@to.given_parts()}.{aside}"
+}
+
+fn Move.numbers(self) -> Text {
+  if @first == @last { "No. {@first + 1}" } else { "Nos. {@first + 1}–{@last + 1}" }
 }

@@ -2,11 +2,11 @@ import random
 import ./marks { Decision }
 import ./notebook { Notebook }
 import ./records
-import ./typing { notebook_of }
+import ./typing { interpret, notebook_of }
 
 // Moves the entries with these numbers to where this heading says.
 fn move(edit notebook: Notebook, first: Size, last: Size, to: Str) {
-  notebook.apply(:move(Move { first: first - 1, last: last - 1, to: line.split(to).heading }))
+  notebook.apply(interpret(notebook, "move {first}-{last} {to}"))
 }
 
 fn places(notebook: Notebook) -> List<Text> {
@@ -40,6 +40,20 @@ test "an entry keeps the place that it's moved from, and one that's there alread
   move(edit notebook, 1, 2, "v1 p2")
   move(edit notebook, 3, 4, "1762")
   expect notebook == before
+}
+
+test "a move says how many entries go where, and counts none that's there already" {
+  notebook = notebook_of("Test", scattered)
+  (text, said) = each(
+    ("move 1-4 1748/9", "Moved 4 entries to 1749."),
+    ("move 2 d 1770 p7 v3", "Moved 1 entry to v3 p7, 1770, burials."),
+    ("move 1-3 v2", "Moved 2 entries to v2. The other 1 is there already."),
+    ("move 2-4 d", "Moved 1 entry to burials. The other 2 are there already."),
+    ("move 3-4 v2 d", "Nothing to move. Nos. 3–4 are there already."),
+    ("move 2 p2", "Nothing to move. No. 2 is there already."),
+  )
+  expect interpret(notebook, text) is :move(it)
+    and it.sentence("Moved", notebook.transcript.entries) == said
 }
 
 test "the line goes along only if it's at the newest entry, and the run has that" {

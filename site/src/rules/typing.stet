@@ -2,25 +2,33 @@
 import unicode
 import ./line { Heading, Line }
 import ./marks { Pages, Search, Times }
+import ./moves { Move }
 import ./notebook { Change, Notebook, heading_of, is_at }
 import ./place { PageNumber, Place, Volume, max_number }
 import ./transcript { Entry }
 
 // A line is never refused for its names, only for want of a page reference.
-pub table Refusal  | advice: Str {
-  blank            | "Type an entry, and press Enter."
-  no_volume        | "Which volume is this? Begin with its number, the page and the year: v1 p1 1753."
-  no_page          | "Which page is this? Begin with its number: p1."
-  no_year          | "Which year is this? Begin with it: 1753."
-  stray_reference  | "Put v1 p14 1762 b first, each once and with no commas. Pages go from 1 to 9999."
-  bad_search       | "A fruitless search goes: nil v1 p12-15 twice any Holt. v1 and twice are optional."
-  empty_correction | "A correction needs some words. To be rid of an entry, strike it out."
+pub table Refusal    | advice: Str {
+  blank              | "Type an entry, and press Enter."
+  no_volume          | "Which volume is this? Begin with its number, the page and the year: v1 p1 1753."
+  no_page            | "Which page is this? Begin with its number: p1."
+  no_year            | "Which year is this? Begin with it: 1753."
+  stray_reference    | "Put v1 p14 1762 b first, each once and with no commas. Pages go from 1 to 9999."
+  bad_search         | "A fruitless search goes: nil v1 p12-15 twice any Holt. v1 and twice are optional."
+  empty_correction   | "A correction needs some words. To be rid of an entry, strike it out."
+  bad_move           | "A move goes: move 12-23 p15 1763. First comes one entry's number, or the first and the last."
+  no_such_entry      | "There's no entry with that number. The transcript has them under “No.”"
+  backward_move      | "Those numbers run backward. Put the lower one first."
+  aimless_move       | "Where to? Add a volume, a page, a year or a register: v1 p15 1763 b."
+  cluttered_move     | "After the numbers, put only v1 p15 1763 b or some of them, with no commas. Pages go from 1 to 9999."
+  move_in_correction | "Cancel this correction before you move entries."
 }
 
 // `correcting` is the entry that the line is a new wording for.
 pub fn interpret(notebook: Notebook, text: Str, correcting: Size? = none) -> Change fails Refusal {
   spec typed = line.split(text)
   spec is_search = correcting is none and text.trim_start().cut(' ').0.lower_ascii() == "nil"
+  spec is_move = not is_search and is_move_line(typed)
   spec has_words = typed.date is not none or not typed.words.is_empty() or not typed.note.is_empty()
   spec has_stray = typed.has_stray_reference() or (correcting is none and has_stray_nil(typed))
 
@@ -28,18 +36,24 @@ pub fn interpret(notebook: Notebook, text: Str, correcting: Size? = none) -> Cha
   claim if succeeds and result is :add(kept, _) { kept == text and correcting is none }
   claim if succeeds and result is :correct(id, kept, _) { kept == text and correcting == id }
 
-  // A line with words in it becomes an entry or a correction. No line strikes, decides or undoes.
+  // A line with words in it becomes an entry or a correction, unless it's a search or a move. No
+  // line strikes, decides or undoes.
   claim if succeeds {
     match result {
-      :add(_, _) | :correct(_, _, _) => has_words and not is_search and not has_stray
+      :add(_, _) | :correct(_, _, _) =>
+        has_words and not is_search and not is_move and not has_stray
       :turn_to(_) => correcting is none and not has_words and not is_search
       :mark(:searched([_])) => is_search
+      :move(it) => is_move
+        and correcting is none
+        and it.last < notebook.transcript.entries.size
+        and it.to != Heading {}
       else => false
     }
   }
 
   // It's only refused for a misplaced reference or nil, or for want of a volume, a page or a year.
-  claim if has_words and not is_search {
+  claim if has_words and not is_search and not is_move {
     found = carry_forward(notebook, typed.heading)
     is_placed = found.volume is not none and found.page is not none and found.year is not none
     succeeds == (not has_stray and (is_placed or correcting is not none))
@@ -69,6 +83,11 @@ pub fn interpret(notebook: Notebook, text: Str, correcting: Size? = none) -> Cha
   }
 
   parts = line.split(text)
+  if is_move_line(parts) {
+    if correcting is not none { fail Refusal.move_in_correction }
+    return :move(read_move(text, notebook.transcript.entries.size))
+  }
+
   if correcting is none and has_stray_nil(parts) { fail Refusal.bad_search }
   if parts.has_stray_reference() { fail Refusal.stray_reference }
   if correcting is some(id) {
@@ -255,6 +274,37 @@ fn read_pages(word: Str, volume: Volume) -> Pages? {
   first = try line.numbered(from, "p")
   last = if to is some(number) { try line.numbered(number.trim_prefix("p"), "") } else { first }
   if first <= last { Pages { volume, first, last } } else { none }
+}
+
+// This includes a mistyped one, such as "move5-7 1766" or "p3 move 5-7", which would otherwise be
+// taken for an entry.
+fn is_move_line(parts: Line) -> Bool {
+  words = parts.words.join(" ").lower_ascii()
+  rest = words.strip_prefix("move") else return false
+  has_number = rest.trim_start().bytes is ['0'..='9', ..]
+  opens_line = parts.heading == Heading {} and rest.bytes is [] | [' ' | ':' | '.' | '-', ..]
+  parts.date is none and (has_number or opens_line)
+}
+
+// Reads "move 12-23 p15 1763", in a transcript of `count` entries.
+fn read_move(text: Str, count: Size) -> Move {
+  words = unicode.words(text).map(word => word.replace("–", "-"))
+  [verb, numbers, ..] = words else fail Refusal.bad_move
+  if verb.lower_ascii() != "move" { fail Refusal.bad_move }
+
+  (from, to) = numbers.cut('-')
+  (first, last) = (read_id(from, count), read_id(to else from, count))
+  if last < first { fail Refusal.backward_move }
+
+  target = line.split(words[2..].join(" "))
+  if not target.is_only_heading() or text.has(',') or text.has(';') { fail Refusal.cluttered_move }
+  if target.heading == Heading {} { fail Refusal.aimless_move }
+  Move { first, last, to: target.heading }
+}
+
+fn read_id(number: Str, count: Size) -> Size {
+  n = number.parse_digits(10) else fail Refusal.bad_move
+  if 1 <= n <= count { n - 1 } else { fail Refusal.no_such_entry }
 }
 
 // A notebook in which each of these lines has been entered.

@@ -47,6 +47,7 @@ pub fn enter() {
   }
 
   lapsed = lapses.notice(store.open.lapses_from(change, store.survey.records))
+  moved = if change is :move(it) { it.sentence("Moved", store.entries) } else { "" }
   store.apply(change)
   @draft.set(Draft {})
   browsing.reset()
@@ -54,6 +55,7 @@ pub fn enter() {
   match change {
     :add(_, place) => say("Added {number(store.entries.size - 1)} on {place.reference()}.")
     :correct(id, _, place) => say("Saved {number(id)} on {place.reference()}.")
+    :move(_) => say(moved)
     :mark(mark) => say("{mark.summary()}.")
     else => say("")
   }
