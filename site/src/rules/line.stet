@@ -43,6 +43,16 @@ pub fn Heading.over(self, other: Heading) -> Heading {
   }
 }
 
+// This heading, less the parts that the other gives too.
+pub fn Heading.changes_from(self, other: Heading) -> Heading {
+  Heading {
+    volume: if @volume == other.volume { none } else { @volume },
+    page: if @page == other.page { none } else { @page },
+    year: if @year == other.year { none } else { @year },
+    kind: if @kind == other.kind { none } else { @kind },
+  }
+}
+
 pub data Line {
   heading: Heading = Heading {},
   date: TypedDate? = none,

@@ -96,6 +96,20 @@ test "a ditto that's left behind still copies the entry that has moved" {
   expect readings(notebook)[2] == "Jas, son of Wm Holt, baptized 1760"
 }
 
+test "a correction moves a moved entry only by the parts of its heading that she changes" {
+  var notebook = notebook_of("Test", scattered)
+  move(edit notebook, 1, 2, "v3 p7 1770 m")
+  (text, filed) = each(
+    ("v1 p1 1760 b A B", "v3 p7 1770 m"),
+    ("1760 b v1 p1 A Bee", "v3 p7 1770 m"),
+    ("A Bee", "v3 p7 1770 m"),
+    ("v1 p8 1760 b A B", "v3 p8 1770 m"),
+    ("v2 p1 1761 d A B", "v2 p7 1761 d"),
+  )
+  notebook.apply(interpret(notebook, text, correcting: 0))
+  expect places(notebook)[0] == filed and notebook.transcript.entries[0].wording.text == text
+}
+
 const run_lines: List<Text> = ["3apr Ann d Wm Holt", `9 Jas s "`, `Dan s Hy "`, ", a blot"]
 const wrong_headings: List<Text> = ["p41", "p4", "p13", "v2 p14", "p14 d", "p14 m", "p14 1706"]
 

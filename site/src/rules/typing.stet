@@ -67,13 +67,15 @@ pub fn interpret(notebook: Notebook, text: Str, correcting: Size? = none) -> Cha
 
   claim if succeeds and result is :turn_to(to) { to == carry_forward(notebook, typed.heading) }
 
-  // A correction stays where its entry was, apart from what it names.
+  // A correction stays where its entry was, apart from what it names and its entry's words didn't.
   claim if succeeds and result is :correct(id, _, place) {
     filed = notebook.transcript.entries[id].wording.place
-    place.volume == (typed.heading.volume else filed.volume)
-      and place.page == (typed.heading.page else filed.page)
-      and place.year == (typed.heading.year else filed.year)
-      and place.kind == (typed.heading.kind else filed.kind)
+    (had, has) = (line.split(notebook.transcript.entries[id].wording.text).heading, typed.heading)
+    place.volume
+        == (if has.volume == had.volume { filed.volume } else { has.volume else filed.volume })
+      and place.page == (if has.page == had.page { filed.page } else { has.page else filed.page })
+      and place.year == (if has.year == had.year { filed.year } else { has.year else filed.year })
+      and place.kind == (if has.kind == had.kind { filed.kind } else { has.kind else filed.kind })
   }
 
   (first_word, rest) = text.trim_start().cut(' ')
@@ -92,8 +94,11 @@ pub fn interpret(notebook: Notebook, text: Str, correcting: Size? = none) -> Cha
   if parts.has_stray_reference() { fail Refusal.stray_reference }
   if correcting is some(id) {
     if parts.is_only_heading() { fail Refusal.empty_correction }
-    was = heading_of(notebook.transcript.entries[id].wording.place)
-    return :correct(id, text, complete(parts.heading.over(was)))
+
+    // A moved entry's words may still begin with its old heading, which mustn't take it back.
+    was = notebook.transcript.entries[id].wording
+    named = parts.heading.changes_from(line.split(was.text).heading)
+    return :correct(id, text, complete(named.over(heading_of(was.place))))
   }
 
   position = carry_forward(notebook, parts.heading)

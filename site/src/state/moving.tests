@@ -143,6 +143,19 @@ test "a move that puts a ditto under other parents says that its acceptance has 
     == ["Moved 1 entry to p1. The acceptance of no. 7 has lapsed, and it's matched afresh."]
 }
 
+test "correcting a name doesn't take a moved entry back to the page that its words begin with" {
+  set_time_limit(120s)
+  tab = open_seven()
+  enter(tab, "move 3-7 p15 1763")
+  tab.click("Select entry 3")
+  tab.press("alt+c")
+  tab.type("Entry", "{tab.value("Entry")}e")
+  expect tab.value("Entry") == "p2 1762 1jun Ruth d Geo + Grace Lumbe"
+  expect place(tab) == "vol. 1, page 15, year 1763, baptisms"
+  tab.press("enter")
+  expect shown(tab, ".notice") == ["Saved no. 3 on v1 p15."] and rows(tab)[2] == "3 v1 p15 1763 Bap"
+}
+
 test "a move doesn't take along an entry that another tab adds while it's being typed" {
   set_time_limit(120s)
   (tab, other) = (open_seven(), open_tab("/"))
