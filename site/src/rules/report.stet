@@ -49,9 +49,7 @@ fn entry_text(entry: Entry, record: Record) -> Text {
     text.add("\n    read as: {record.sentence()}")
   }
 
-  for was in entry.earlier {
-    text.add("\n    was, on {was.place.reference()}: {was.text}")
-  }
+  for was in entry.past() { text.add("\n    {was}") }
 
   text
 }

@@ -86,7 +86,12 @@ test "after any session, the export has all that she typed, rejected and searche
     typed.push("[no. {id + 1}, v{at.volume} p{at.page}, {at.year} {at.kind.name}] {entry.now.text}")
     if entry.is_struck { typed.push("    struck out") }
     for was in entry.earlier {
-      typed.push("    was, on v{was.place.volume} p{was.place.page}: {was.text}")
+      from = "v{was.place.volume} p{was.place.page}"
+      if was.is_moved_from {
+        typed.push("    moved from {from}, {was.place.year}, {was.place.kind.name}s")
+      } else {
+        typed.push("    was, on {from}: {was.text}")
+      }
     }
   }
 

@@ -25,6 +25,7 @@ pub type Step =
   | enter(Draft)
   | read_on(Draft)
   | correct(which: Pick, draft: Draft)
+  | move(which: Pick, more: Pick, parts: Pick, draft: Draft)
   | strike_or_restore(which: Pick)
   | decide(which: Pick, verdict: Verdict)
   | note_search(volume: Pick, first: Pick, more: Pick, times: Times)
@@ -33,7 +34,7 @@ pub type Step =
   | strike_or_restore_search(which: Pick)
   | undo(which: Pick)
 
-pub data Typed { text: Text, place: Place, date: Date, child: Text }
+pub data Typed { text: Text, place: Place, date: Date, child: Text, is_moved_from: Bool = false }
 pub data Copied { now: Typed, earlier: List<Typed> = [], is_struck: Bool = false }
 pub data Session { notebook: Notebook, entries: List<Copied> = [], marks: List<Mark> = [] }
 
@@ -62,12 +63,16 @@ fn Session.take_step(edit self, step: Step) {
     }
     :correct(which, draft) => {
       id = choose(which, @entries.size) else return
-      typed = with_heading(draft)
+      typed = corrected(@entries[id].now, with_heading(draft))
       before = records.read_all(@notebook.transcript)
       @type_line(typed.text, correcting: id)
       @follow_lapses(before)
       was = replace(edit @entries[id].now, typed)
       if was.text != typed.text { @entries[id].earlier.push(was) }
+    }
+    :move(which, more, parts, draft) => {
+      first = choose(which, @entries.size) else return
+      @move(first, first + more % (@entries.size - first), 1 + parts % 15, with_heading(draft).place)
     }
     :strike_or_restore(which) => {
       id = choose(which, @entries.size) else return
@@ -116,6 +121,48 @@ fn Session.take_step(edit self, step: Step) {
       _ = @marks.remove(@marks.find_last_where(it => it == mark) else panic("it was just there"))
     }
   }
+}
+
+// `parts` has a bit for each part of the place that she gives.
+fn Session.move(edit self, first: Size, last: Size, parts: Int, to: Place) {
+  is_given = [1, 2, 4, 8].map(bit => (parts & bit) != 0)
+  var text = "move {first + 1}-{last + 1}"
+  for at, word in heading(to).words().list() {
+    if is_given[at] { text.add(" {word}") }
+  }
+
+  before = records.read_all(@notebook.transcript)
+  @type_line(text)
+  @follow_lapses(before)
+  for id in first..=last {
+    var place = copy @entries[id].now.place
+    if is_given[0] { place.volume = to.volume }
+    if is_given[1] { place.page = to.page }
+    if is_given[2] { place.year = to.year }
+    if is_given[3] { place.kind = to.kind }
+    if place == @entries[id].now.place { continue }
+
+    was = copy @entries[id].now
+    @entries[id].earlier.push(Typed { ..was, is_moved_from: true })
+    @entries[id].now = was.filed_at(place)
+  }
+}
+
+fn Typed.filed_at(self, place: Place) -> Typed {
+  Typed { ..self, place, date: Date { ..@date, year: place.year } }
+}
+
+// A word of the heading that she leaves as it was doesn't undo a move.
+fn corrected(was: Typed, typed: Typed) -> Typed {
+  (had, has) = (was.text.words().list(), typed.text.words().list())
+  if not had[0].starts_with("v") { return typed }
+
+  var place = copy typed.place
+  if has[0] == had[0] { place.volume = was.place.volume }
+  if has[1] == had[1] { place.page = was.place.page }
+  if has[2] == had[2] { place.year = was.place.year }
+  if has[3] == had[3] { place.kind = was.place.kind }
+  typed.filed_at(place)
 }
 
 // notebook.tests says which acceptances lapse. Here, no mark may go unless its entry was reworded.

@@ -15,6 +15,19 @@ pub data Entry {
   is_struck: Bool = false,
 }
 
+// A line for each earlier wording. Only a move leaves the words as they were, and it may have
+// changed just the year or the register, so its line gives the whole place.
+pub fn Entry.past(self) -> List<Text> {
+  List.filled_by(@earlier.size, at => {
+    (text, place) = (@earlier[at].text, @earlier[at].place)
+    if text == (@earlier.get(at + 1) else @wording).text {
+      "moved from {place.reference()}, {place.year}, {place.kind.plural}"
+    } else {
+      "was, on {place.reference()}: {text}"
+    }
+  })
+}
+
 // Every wording that an entry has had, oldest first.
 spec fn history(entry: Entry) -> [Wording] { entry.earlier + [entry.wording] }
 

@@ -65,6 +65,7 @@ test "one entry moves alone, keeps its year and its number, and leaves the line 
   enter(tab, "move 4 p1")
   expect rows(tab) == before[..2] + ["4 v1 p1 1762 Bap", "3 v1 p2 1762 Bap"] + before[4..]
   expect place(tab) == first_place and shown(tab, ".notice") == ["Moved 1 entry to p1."]
+  expect shown(tab, ".earlier") == ["moved from v1 p2, 1762, baptisms"]
 }
 
 test "acceptances outlast a move, and a search stays on its page" {
@@ -153,6 +154,8 @@ test "correcting a name doesn't take a moved entry back to the page that its wor
   expect tab.value("Entry") == "p2 1762 1jun Ruth d Geo + Grace Lumbe"
   expect place(tab) == "vol. 1, page 15, year 1763, baptisms"
   tab.press("enter")
+  expect shown(tab, ".earlier")[..2]
+    == ["moved from v1 p2, 1762, baptisms", "was, on v1 p15: p2 1762 1jun Ruth d Geo + Grace Lumb"]
   expect shown(tab, ".notice") == ["Saved no. 3 on v1 p15."] and rows(tab)[2] == "3 v1 p15 1763 Bap"
 }
 

@@ -59,8 +59,8 @@ view EntryRow(row: Row, starts_page: Bool) {
       } else if record.problem is not none {
         <small class="flag">"not matched"</small>
       }
-      for at, was in store.entries[record.id].earlier key at {
-        <small class="earlier">"was, on {was.place.reference()}: {was.text}"</small>
+      for at, was in store.entries[record.id].past() key at {
+        <small class="earlier">{was}</small>
       }
     </td>
     <td class="serial">
