@@ -25,6 +25,10 @@ const examples: List<(Text, Text)> = [
   ),
   ("v1", "A volume alone goes to its last transcribed page, as after a recheck."),
   ("nil p12-15 twice any Hartley", "A fruitless search. Leave out “twice” if you looked once."),
+  (
+    "move 4-6 p15 1763",
+    "Moves entries 4 to 6, or just one, to any of a volume, a page, a year and a register.",
+  ),
 ]
 
 const rules: List<Text> = [
@@ -38,6 +42,8 @@ const rules: List<Text> = [
   "A search that's struck out counts for nobody, but stays in the list and the export.",
   "If you correct a surname or a parent to a different name, that entry and its dittos are matched afresh. The rest of the family stay accepted, and rejections stand.",
   "Turning to another volume, before its first transcribed page, takes that page's register unless you type one.",
+  "A move keeps each entry's number, its words and whatever you leave out, and dittos within the run copy what they did. Searches stay on their pages. To put entries back, move them again.",
+  "Correcting a moved entry doesn't move it back. A page or a year in its words only counts if you change it.",
 ]
 
 pub view HelpDialog(on.close) {
