@@ -20,7 +20,7 @@ pub table Refusal    | advice: Str {
   no_such_entry      | "There's no entry with that number. The transcript has them under “No.”"
   backward_move      | "Those numbers run backward. Put the lower one first."
   aimless_move       | "Where to? Add a volume, a page, a year or a register: v1 p15 1763 b."
-  cluttered_move     | "After the numbers, put only v1 p15 1763 b or some of them, with no commas. Pages go from 1 to 9999."
+  cluttered_move     | "After the numbers, put only where they go, such as v1 p15 1763 b, with no commas. Pages go from 1 to 9999."
   move_in_correction | "Cancel this correction before you move entries."
 }
 

@@ -6,8 +6,10 @@ import ../state/desk
 import ../state/store
 
 pub view TranscriptTable() {
+  live filed_at = store.entries.get(browsing.current else -1)?.wording.place
+
   task follow_current {
-    restart on browsing.current, browsing.table.total
+    restart on browsing.current, browsing.table.total, @filed_at
 
     if browsing.current is some(id) { Window.reveal_row("transcript", "{id + 1}") }
   }

@@ -112,3 +112,12 @@ test "a page reference is shown in full, however many figures it has" {
     expect (reference, tab.overflows_horizontally(css(".entry-row .page"))) == (reference, false)
   }
 }
+
+test "the newest entry stays in sight when it's moved" {
+  set_time_limit(120s)
+  tab = open_tab("/")
+  tab.resize(1366, 768)
+  enter(tab, "move 42-53 {each("1790", "v3 p9")}")
+  (row, table) = (tab.bounding_box("Select entry 53"), tab.bounding_box(css(".transcript")))
+  expect table.y < row.y and row.y + row.height <= table.y + table.height
+}
