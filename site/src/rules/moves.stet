@@ -1,5 +1,6 @@
 // Refiling a run of entries that were typed under the wrong heading.
 import ./line { Heading }
+import ./notebook { heading_of, is_at }
 import ./place { Place }
 import ./transcript { Entry }
 
@@ -12,6 +13,9 @@ pub fn Move.ids(self) -> List<Size> { List<Size>.filled_by(@last - @first + 1, n
 
 // Where an entry of the run goes from this place.
 pub fn Move.destination(self, from: Place) -> Place {
+  // The claims about moves call this, and so would share a slip in it.
+  claim is_at(@to.over(heading_of(from)), result)
+
   Place {
     volume: @to.volume else from.volume,
     page: @to.page else from.page,

@@ -22,7 +22,10 @@ pub fn of(notebook: Notebook, survey: Survey, text: Str, correcting: Size?) -> P
   match change {
     :add(_, place) => of_entry(notebook, all, all.size, Wording { text, place })
     :correct(id, _, place) => of_entry(notebook, all, id, Wording { text, place })
-    :move(it) => Preview { position, message: it.sentence("Enter moves", notebook.transcript.entries) }
+    :move(it) => Preview {
+      position,
+      message: it.sentence("Enter moves", notebook.transcript.entries),
+    }
     :turn_to(next) => Preview { position: next, message: "Enter turns to here." }
     :mark(:searched([search])) => {
       whom = scope.of(search, survey.families).sentence(survey.families)

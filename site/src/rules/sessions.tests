@@ -72,7 +72,12 @@ fn Session.take_step(edit self, step: Step) {
     }
     :move(which, more, parts, draft) => {
       first = choose(which, @entries.size) else return
-      @move(first, first + more % (@entries.size - first), 1 + parts % 15, with_heading(draft).place)
+      @move(
+        first,
+        first + more % (@entries.size - first),
+        1 + parts % 15,
+        with_heading(draft).place,
+      )
     }
     :strike_or_restore(which) => {
       id = choose(which, @entries.size) else return

@@ -89,6 +89,26 @@ pub fn Transcript.correct(edit self, id: Size, text: Str, place: Place) {
 // Files each entry of a run at its new place, and its old one under it.
 pub fn Transcript.refile(edit self, move: Move) {
   require move.last < @entries.size
+  spec before = old @entries
+  claim @entries.size == before.size
+
+  // Every entry that it names is refiled, and no other. None is reworded, struck out or restored.
+  claim every id, was in before { is_refiled(move, id, was, @entries[id]) }
+
+  // Within the run, each entry has the same one above it.
+  claim every id in move.first..=move.last {
+    if before[id].above is some(above) and move.first <= above <= move.last {
+      @entries[id].above == above
+    }
+  }
+
+  // An entry outside it isn't touched at all, unless it was moved or corrected before.
+  claim every id, was in before {
+    move.first <= id <= move.last or was.earlier.size > 0 or @entries[id] == was
+  }
+
+  // If they're all there already, nothing changes.
+  claim if move.count(before) == 0 { @entries == before }
 
   leaving = move.ids().filter(id => {
     place = @entries[id].wording.place
@@ -99,6 +119,21 @@ pub fn Transcript.refile(edit self, move: Move) {
 
   // In this order, each entry finds those before it already at their new places.
   for id in move.first..=move.last {
+    invariant @entries.size == before.size
+    invariant every at, was in before {
+      if move.first <= at < id {
+        is_refiled(move, at, was, @entries[at])
+      } else {
+        @entries[at] == was
+      }
+    }
+
+    invariant every at in move.first..id {
+      if before[at].above is some(above) and move.has(above) { @entries[at].above == above }
+    }
+
+    invariant if move.count(before) == 0 { @entries == before }
+
     was = copy @entries[id].wording
     place = move.destination(was.place)
     if place == was.place { continue }
@@ -109,6 +144,19 @@ pub fn Transcript.refile(edit self, move: Move) {
   }
 
   @rejoin(gone_ahead)
+}
+
+spec fn is_refiled(move: Move, id: Size, was: Entry, now: Entry) -> Bool {
+  place = if move.first <= id <= move.last {
+    move.destination(was.wording.place)
+  } else {
+    was.wording.place
+  }
+
+  now.wording == Wording { ..was.wording, place }
+    and now.is_struck == was.is_struck
+    and now.earlier
+      == (if place == was.wording.place { was.earlier } else { was.earlier + [was.wording] })
 }
 
 // Whether both this entry and the one that it copies are in the run.
@@ -144,6 +192,13 @@ fn Transcript.moved_from_under(self, ids: [Size]) -> List<Link> {
 // Lines that were typed under a wrong heading can be moved in any order. So one that went ahead
 // copies its old neighbor again, once it's right under it again.
 fn Transcript.rejoin(edit self, gone_ahead: [Link]) {
+  claim @entries.size == old @entries.size
+  claim every id, was in old @entries {
+    @entries[id] == was or any it in gone_ahead {
+      it.entry == id and @entries[id] == Entry { ..was, above: it.above }
+    }
+  }
+
   for it in gone_ahead {
     if @nearest_above(it.entry, @entries[it.entry].wording.place) == it.above {
       @entries[it.entry].above = it.above
