@@ -26,6 +26,10 @@ pub fn Move.destination(self, from: Place) -> Place {
 
 // How many entries of the run aren't there already.
 pub fn Move.count(self, entries: [Entry]) -> Size {
+  claim (result == 0) == every id in @first..=@last {
+    @destination(entries[id].wording.place) == entries[id].wording.place
+  }
+
   entries[@first..=@last].count(it => @destination(it.wording.place) != it.wording.place)
 }
 
