@@ -13,6 +13,12 @@ pub fn enter(tab: BrowserTab, lines: Str) {
 
 pub fn shown(tab: BrowserTab, selector: Str) -> List<Text> { tab.texts(css(selector)) }
 
+// Whether all of the element is within the box that scrolls it, and on the screen.
+pub fn is_in_sight(tab: BrowserTab, selector: Str, box: Str) -> Bool {
+  (inner, outer) = (tab.bounding_box(css(selector)), tab.bounding_box(css(box)))
+  outer.y - 1.0 <= inner.y and inner.y + inner.height <= min(outer.y + outer.height + 1.0, 768.0)
+}
+
 pub fn hold_with_alt(tab: BrowserTab, key: Str) {
   tab.key_down("alt")
   tab.key_down(key)

@@ -1,6 +1,6 @@
 import test_tabs { BrowserTab, css, open_tab }
 import ../steps {
-  is_still_mid_line, stop_mid_line, open_by_page, chosen_page, enter, exported, five_gaps, load,
+  is_in_sight, is_still_mid_line, stop_mid_line, open_by_page, chosen_page, enter, exported, five_gaps, load,
   pages, place, press_with_alt, shown, start_parish,
 }
 
@@ -90,12 +90,6 @@ fn crowd(families: Size, volumes: Int, last_page: Int) -> Text {
   lines.add("v1 p{last_page} 1766 b Job s Tho Lee\n")
   for volume in 3..=volumes { lines.add("v{volume} p1 1760 d Job Lee\n") }
   lines
-}
-
-// Whether all of the element is within the box that scrolls it, and on the screen.
-fn is_in_sight(tab: BrowserTab, selector: Str, box: Str) -> Bool {
-  (inner, outer) = (tab.bounding_box(css(selector)), tab.bounding_box(css(box)))
-  outer.y - 1.0 <= inner.y and inner.y + inner.height <= min(outer.y + outer.height + 1.0, 768.0)
 }
 
 test "ten gaps fit on a laptop, with the chosen page in sight however many there are" {

@@ -1,0 +1,64 @@
+// Which gap is chosen, and so whom a search is recorded for.
+import test_tabs { BrowserTab, open_tab }
+import ../steps {
+  enter, exported, is_in_sight, is_still_mid_line, load, press_with_alt, shown, stop_mid_line,
+}
+
+with test_tabs
+
+const nine: List<Text> = [
+  "Ackroyd", "Binns", "Clegg", "Dyson", "Eastwood", "Fielden", "Gledhill", "Holt", "Ogden",
+]
+
+const chosen_card = ".errand[aria-current=true]"
+
+// Each of the nine has a gap of v1 p1–3, and the Holts' is chosen.
+fn open_at_holts() -> BrowserTab {
+  tab = open_tab("/")
+  tab.resize(1366, 768)
+  elder = nine.map(it => "v1 p1 1760 b 3apr John s Wm + Mary {it}")
+  younger = nine.map(it => "p3 1766 3apr Jas s Wm + Mary {it}")
+  load(tab, (elder + younger).join("\n"))
+  press_with_alt(tab, "g g g g g g g")
+  tab
+}
+
+// Such as "Holt, 1760–1766", if the chosen gap is in sight.
+fn chosen_in_sight(tab: BrowserTab) -> Text? {
+  sought = try shown(tab, "{chosen_card} .sought").first()
+  if not is_in_sight(tab, chosen_card, "#errands") { return none }
+  "{try sought.cut_text("Wm & Mary ").1}"
+}
+
+fn exported_searches(tab: BrowserTab) -> List<Text> {
+  (exported(tab).cut_text("FRUITLESS SEARCHES\n").1 else "").lines()[1..].map(it => "{it}")
+}
+
+test "a gap that's narrowed stays chosen, and is the one that's marked" {
+  set_time_limit(120s)
+  tab = open_at_holts()
+  tab.press("alt+enter")
+  enter(tab, "p2 1761 3jan Ann d Wm + Mary Holt")
+  expect chosen_in_sight(tab) == "Holt, 1761–1766" and shown(tab, "{chosen_card} h3") == ["v1 p2–3"]
+
+  tab.press("alt+t")
+  expect shown(tab, ".notice") == ["Marked v1 p2–3 as searched twice for Wm & Mary Holt."]
+  expect exported_searches(tab)
+    == ["v1 p2–3, searched twice: Baptism of a child of Wm & Mary Holt, 1761–1766"]
+  expect exported(tab).lines().count(it => it.ends_with("Recheck v1 p1–3.")) == 8
+  expect chosen_in_sight(tab) == "Ackroyd, 1760–1766"
+}
+
+test "after a gap ends the next is chosen, and undoing its search chooses it again" {
+  set_time_limit(120s)
+  tab = open_at_holts()
+  stop_mid_line(tab)
+  tab.press("alt+t")
+  expect chosen_in_sight(tab) == "Ogden, 1760–1766"
+  tab.press("alt+z")
+  expect chosen_in_sight(tab) == "Holt, 1760–1766"
+  tab.press("alt+o")
+  expect is_still_mid_line(tab)
+  expect exported_searches(tab)
+    == ["v1 p1–3, searched once: Baptism of a child of Wm & Mary Holt, 1760–1766"]
+}
