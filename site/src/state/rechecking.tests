@@ -1,5 +1,9 @@
 // Which gap is chosen, and so whom a search is recorded for.
+import json
+import random
 import test_tabs { BrowserTab, open_tab }
+import ../rules/shelf { Shelf }
+import ../rules/survey { Survey }
 import ../steps {
   enter, exported, is_in_sight, is_still_mid_line, load, press_with_alt, shown, stop_mid_line,
 }
@@ -13,11 +17,11 @@ const nine: List<Text> = [
 const chosen_card = ".errand[aria-current=true]"
 
 // Each of the nine has a gap of v1 p1–3, and the Holts' is chosen.
-fn open_at_holts() -> BrowserTab {
+fn open_at_holts(last_year: Int = 1766) -> BrowserTab {
   tab = open_tab("/")
   tab.resize(1366, 768)
   elder = nine.map(it => "v1 p1 1760 b 3apr John s Wm + Mary {it}")
-  younger = nine.map(it => "p3 1766 3apr Jas s Wm + Mary {it}")
+  younger = nine.map(it => "p3 {last_year} 3apr Jas s Wm + Mary {it}")
   load(tab, (elder + younger).join("\n"))
   press_with_alt(tab, "g g g g g g g")
   tab
@@ -61,4 +65,62 @@ test "after a gap ends the next is chosen, and undoing its search chooses it aga
   expect is_still_mid_line(tab)
   expect exported_searches(tab)
     == ["v1 p1–3, searched once: Baptism of a child of Wm & Mary Holt, 1760–1766"]
+}
+
+data Listed { surname: Text, from: Int, to: Int }
+
+fn Listed.label(self) -> Text { "{@surname}, {@from}–{@to}" }
+
+fn saved_survey(tab: BrowserTab) -> Survey {
+  Survey(json.decode<Shelf>(tab.stored(:unsent, "shelf") else "").notebooks[0])
+}
+
+fn listed(tab: BrowserTab) -> List<Listed> {
+  saved_survey(tab).rechecks.filter(it => it.status() == :open).map(it => {
+    Listed { surname: it.gap.parents.surname, from: it.gap.from.year, to: it.gap.to.year }
+  })
+}
+
+// The earliest that's left of the chosen gap, or else of the next, or else the first in the list.
+fn successor(choice: Listed, before: [Listed], now: [Listed]) -> Listed {
+  for was in before[(before.find(choice) else panic("it was listed"))..] {
+    left = now.filter(it => it.surname == was.surname and was.from <= it.from and it.to <= was.to)
+    if left.min_by(it => it.from) is some(earliest) { return earliest }
+  }
+
+  now[0]
+}
+
+test "whatever she does, the right gap is chosen and in sight, and only it is marked" {
+  set_time_limit(240s)
+  var chance = random.new(each(1, 2, 3))
+  tab = open_at_holts(last_year: 1772)
+  var choice = listed(tab)[7]
+  for step in 0..20 {
+    before = listed(tab)
+    surname = if chance.below(3) > 0 { copy choice.surname } else { nine[chance.below(nine.size)] }
+    keys = ["g", "o", "t", "z", "z", "v v", "child", "child", "child", "nil"][chance.below(10)]
+    match keys {
+      "child" => {
+        year = [1761, 1766, 1771][chance.below(3)]
+        enter(tab, "p2 {year} 3apr {"Ann".repeat(step + 1)} d Wm + Mary {surname}")
+      }
+      "nil" => enter(tab, "nil p1-3 twice {surname} {nine[chance.below(nine.size)]}")
+      else => press_with_alt(tab, keys)
+    }
+
+    if keys is "o" | "t" {
+      expect saved_survey(tab).searches.last()?.sought.ends_with(choice.label()) == true
+      expect shown(tab, ".notice")[0].ends_with(" for Wm & Mary {choice.surname}.")
+    }
+
+    now = listed(tab)
+    choice = match (keys, now.first_where(it => not before.has(it))) {
+      ("g", _) => now[((now.find(choice) else panic("it's listed")) + 1) % now.size]
+      ("z", some(returned)) => returned
+      else => successor(choice, before, now)
+    }
+
+    expect (step, keys, chosen_in_sight(tab)) == (step, keys, choice.label())
+  }
 }
