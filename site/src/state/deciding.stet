@@ -2,6 +2,7 @@
 import ../rules/marks { Decision, Mark, Verdict }
 import ./browsing
 import ./desk
+import ./rechecking
 import ./store
 
 live matches = store.survey.matches
@@ -44,7 +45,7 @@ pub fn undo_for_entry() { undo(@last_decision.map(it => Mark.decided(it))) }
 
 fn undo(take found: Mark?) {
   mark = found else return desk.say("There's nothing to undo.")
-  store.apply(:unmark(mark))
+  if mark is :searched(_) { rechecking.undo_search(mark) } else { store.apply(:unmark(mark)) }
   desk.say("Undone: {mark.summary()}.")
   if mark is :decided(decision) {
     @paged = @matches.find_where(it => it.entry == decision.entry) else @paged

@@ -8,6 +8,7 @@ import ../rules/typing
 import ./browsing
 import ./deciding
 import ./paging
+import ./rechecking
 import ./searching
 import ./store
 
@@ -108,6 +109,7 @@ pub fn open_parish(at: Size) {
   give_up_correction()
   deciding.show_newest()
   paging.reset()
+  rechecking.reset()
   store.open_parish(at)
   say("")
 }

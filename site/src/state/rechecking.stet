@@ -1,8 +1,8 @@
 // The gap that's being looked into, and marking its pages as searched.
 import browser
+import ../rules/by_gap
 import ../rules/gaps { Gap }
-import ../rules/marks { Times }
-import ../rules/place { Kind }
+import ../rules/marks { Mark, Times }
 import ../rules/scope
 import ../rules/shortlist { Shortlist }
 import ./desk
@@ -11,24 +11,24 @@ import ./store
 pub live shown = Shortlist(store.survey, store.open.surnames)
 pub live open = @shown.open
 
-// A gap is remembered by what it's about, since typing can move it up or down the list.
-var chosen: (Kind, List<Size>)? = none
+// The chosen gap and those after it. Typing can move it up or down the list, or end it.
+var onward: List<Gap> = []
 
-pub live position = @open.find_where(it => @chosen == identity(it.gap)) else 0
+pub live position = by_gap.position(@open, @onward)
 pub live current = @open.get(@position)
 
-fn identity(gap: Gap) -> (Kind, List<Size>) { (gap.missing_kind(), gap.entries) }
+pub fn choose(at: Size) { @onward = @open[at..].map(it => it.gap) }
 
-pub fn choose(at: Int) { @chosen = @open.get(at).map(it => identity(it.gap)) }
+pub fn reset() { @onward = [] }
 
 // A new gap mustn't take the place of the one whose pages she's turning.
 task hold_current {
-  restart on @current
+  restart on @open
 
   choose(@position)
 }
 
-// The list scrolls only for this key. In a narrow window, that takes the entry line out of sight.
+// In a narrow window, this takes the entry line out of sight, so only a key or a click does it.
 pub fn choose_next() {
   if @open.is_empty() { return say_none_left() }
   choose((@position + 1) % @open.size)
@@ -54,8 +54,14 @@ pub fn narrow(text: Str) {
 pub fn say_none_left() { desk.say("There are no pages to recheck.") }
 
 pub fn mark_searched(times: Times) {
-  recheck = @current else return say_none_left()
+  recheck = copy (@current else return say_none_left())
   mark = recheck.searched(times)
   store.apply(:mark(mark))
-  desk.say("{mark.summary()}.")
+  desk.say("{mark.summary()} for {recheck.gap.parents.title()}.")
+}
+
+pub fn undo_search(mark: Mark) {
+  before = @open.map(it => it.gap)
+  store.apply(:unmark(mark))
+  if by_gap.first_returned(@open, before) is some(at) { choose(at) }
 }

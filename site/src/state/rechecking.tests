@@ -1,7 +1,7 @@
 // Which gap is chosen, and so whom a search is recorded for.
 import json
 import random
-import test_tabs { BrowserTab, open_tab }
+import test_tabs { BrowserTab, css, open_tab }
 import ../rules/shelf { Shelf }
 import ../rules/survey { Survey }
 import ../steps {
@@ -123,4 +123,56 @@ test "whatever she does, the right gap is chosen and in sight, and only it is ma
 
     expect (step, keys, chosen_in_sight(tab)) == (step, keys, choice.label())
   }
+}
+
+// Sixty gaps for the Holts' burials, and then the Ogdens', which has been searched twice.
+const long_list = "v1 p1 1760 d Job Lee\nv2 p1 b {"John s Wm Holt\n".repeat(61)}"
+  + "John s Wm + Mary Ogden\np3 1766 Jas s Wm + Mary Ogden\nnil p1-3 twice Ogden"
+
+test "a gap far down the list is shown, and in a narrow window the entry line stays where it is" {
+  set_time_limit(120s)
+  tab = open_tab("/")
+  tab.resize(each(800, 1366), 768)
+  load(tab, long_list)
+  stop_mid_line(tab)
+  line = tab.bounding_box("Entry")
+  for (key, surname) in [("z", "Ogden"), ("t", "Holt"), ("z", "Ogden")] {
+    press_with_alt(tab, key)
+    (card, list) = (tab.bounding_box(css(chosen_card)), tab.bounding_box(css("#errands")))
+    expect list.y - 1.0 <= card.y and card.y + card.height <= list.y + list.height
+    expect tab.has_text(css(chosen_card), surname) and tab.bounding_box("Entry") == line
+  }
+
+  expect is_still_mid_line(tab)
+}
+
+test "the choice moves on when her surnames or another tab take the gap away" {
+  set_time_limit(120s)
+  (tab, other) = (open_at_holts(), open_tab("/"))
+  enter(other, "nil p1-3 twice Holt")
+  expect chosen_in_sight(tab) == "Ogden, 1760–1766"
+  tab.press("alt+f")
+  tab.type(css("dialog input"), "Binns Clegg")
+  tab.press("enter")
+  expect chosen_in_sight(tab) == "Binns, 1760–1766"
+}
+
+test "marking a gap that she has scrolled away from brings it back into sight" {
+  set_time_limit(120s)
+  tab = open_at_holts()
+  press_with_alt(tab, "up up")
+  expect chosen_in_sight(tab) is none
+  tab.press("alt+o")
+  expect chosen_in_sight(tab) == "Holt, 1760–1766"
+  expect shown(tab, ".notice") == ["Marked v1 p1–3 as searched once for Wm & Mary Holt."]
+}
+
+test "striking out a search keeps it in sight, and doesn't change the choice" {
+  set_time_limit(120s)
+  tab = open_at_holts()
+  enter(tab, "nil p1-3 twice Binns")
+  press_with_alt(tab, "h y")
+  expect tab.is_visible("9 gaps") and is_in_sight(tab, ".fruitless [aria-current=true]", "#errands")
+  tab.press("alt+t")
+  expect shown(tab, ".notice") == ["Marked v1 p1–3 as searched twice for Wm & Mary Holt."]
 }

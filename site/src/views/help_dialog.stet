@@ -33,6 +33,7 @@ const examples: List<(Text, Text)> = [
 
 const rules: List<Text> = [
   "A page leaves a gap when the searches that count for its family come to two. The strip shows it as to recheck while a gap that's shown lists it.",
+  "The chosen gap stays chosen as it narrows. When it leaves the list, the next is chosen, or else the first. Undoing a search chooses the gap that comes back.",
   "A gap's Once and Twice count for its family alone, or for nobody if regrouping leaves it unclear whose they were.",
   "By page, Once and Twice mark the chosen page alone, for just the families that it shows then. That's one look for each, and one search to strike out or undo.",
   "The chosen page stays chosen until it leaves the list. Then the next is chosen, or else the first. Choosing or marking it never changes where entries are filed.",

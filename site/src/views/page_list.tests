@@ -1,7 +1,7 @@
 import test_tabs { BrowserTab, css, open_tab }
 import ../steps {
-  is_in_sight, is_still_mid_line, stop_mid_line, open_by_page, chosen_page, enter, exported, five_gaps, load,
-  pages, place, press_with_alt, shown, start_parish,
+  is_in_sight, is_still_mid_line, stop_mid_line, open_by_page, chosen_page, enter, exported,
+  five_gaps, load, pages, place, press_with_alt, shown, start_parish,
 }
 
 with test_tabs

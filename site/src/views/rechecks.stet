@@ -1,8 +1,10 @@
 // The last column: which pages to turn back to, while the book is still here.
+import browser
 import ../rules/marks { references }
 import ../rules/recheck { Recheck }
 import ../state/paging
 import ../state/rechecking
+import ../state/searching
 import ../state/store
 import ./books { Books }
 import ./key_button { KeyButton }
@@ -12,6 +14,23 @@ import ./searches { Searches }
 pub view Rechecks() {
   live waiting = rechecking.shown.waiting
   live is_narrowed = not store.open.surnames.is_empty()
+
+  task follow_choice {
+    run while not paging.is_by_page
+    restart on rechecking.current?.gap
+
+    await next_draw()
+    show_chosen()
+  }
+
+  // It's kept in sight as it moves or is searched, unless she's busy with a search further down.
+  task follow_changes {
+    run while not paging.is_by_page
+    restart on rechecking.position, rechecking.current
+
+    await next_draw()
+    if searching.picked is none { show_chosen() }
+  }
 
   <header class="counted">
     <h2>"Recheck now"</h2>
@@ -71,6 +90,17 @@ pub view Rechecks() {
     }
     <Searches/>
   </div>
+}
+
+// Only the list scrolls, so the entry line stays in sight in a narrow window.
+fn show_chosen() {
+  if rechecking.current is none { return }
+  row = document.query_selector("#errands .spaced:has(> [aria-current=true])")
+    else return Window.scroll_to_row("errands", "{rechecking.position}", 0.0)
+
+  box = row.closest("#errands") else panic("a gap is always drawn in the list")
+  (inner, outer) = (row.get_bounding_client_rect(), box.get_bounding_client_rect())
+  box.scroll_by(top: min(inner.top - outer.top, max(inner.bottom - outer.bottom, 0.0)))
 }
 
 view Errand(recheck: Recheck, at: Size) {
