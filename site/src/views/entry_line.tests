@@ -1,5 +1,5 @@
 import test_tabs { css, open_tab }
-import ../steps { enter, load, shown, three_gaps }
+import ../steps { enter, load, place, shown, three_gaps }
 
 with test_tabs
 
@@ -117,4 +117,36 @@ test "turning to an early page of the burials buries a child, and makes no gap" 
   enter(tab, "v2 p10 1770 d 3apr Grace w Geo Lumb\nv1 p3\nv2 p4 1764 5may Ruth d Geo Lumb")
   expect shown(tab, ".subject") == ["Ruth, daughter of Geo Lumb, buried 5 May 1764"]
   expect tab.is_visible("3 gaps") and not tab.has_text(css("#errands"), "Lumb")
+}
+
+const john = "v1 p1 1760 b 3apr John s Wm + Mary Hartley"
+
+test "a heading with its register spelled out, or in a capital, turns to the burials" {
+  set_time_limit(120s)
+  tab = open_tab("/")
+  load(tab, "{john}\np2 1766 3apr Jas s Wm + Mary Hartley")
+  enter(tab, "v2 p1 1763 {each("burials", "Burial", "D")}\n5may Peter s Wm + Mary Hartley")
+  expect tab.is_visible("3 entries")
+  expect shown(tab, ".subject") == ["Peter, son of Wm and Mary Hartley, buried 5 May 1763"]
+  expect shown(tab, ".errand h3") == ["v1 p1–2", "v1 p1–2"]
+  expect shown(tab, ".sought") == [
+    "Baptism of a child of Wm & Mary Hartley, 1760–1766",
+    "Baptism of Peter, child of Wm & Mary Hartley, 1760–1763",
+  ]
+}
+
+test "a heading with one word too many is refused, but not a remark or an initial" {
+  set_time_limit(120s)
+  tab = open_tab("/")
+  load(tab, john)
+  for text in ["p3 176", "v2 p1 1763 bur"] {
+    enter(tab, text)
+    expect tab.value("Entry") == text and tab.is_visible("1 entry")
+    expect place(tab) == "vol. 1, page 1, year 1760, baptisms"
+    expect tab.has_text(css(".notice"), "last word") and tab.has_text(css(".caution"), "last word")
+  }
+
+  enter(tab, "p3, foot of page torn\np4 D Hartley 64y")
+  expect tab.is_visible("3 entries") and place(tab) == "vol. 1, page 4, year 1760, baptisms"
+  expect shown(tab, ".subject") == ["D Hartley, aged 64, baptized 1760"]
 }
