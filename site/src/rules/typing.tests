@@ -176,6 +176,67 @@ test "however she writes a heading, the next entry goes there or the heading is 
   }
 }
 
+fn draw_register(edit chance: random.Rng, kind: Kind) -> Text {
+  word = one_of(edit chance, [kind.letter, kind.name, kind.plural])
+  one_of(edit chance, [word, word.upper_ascii(), "{word[..1].upper_ascii()}{word[1..]}"])
+}
+
+test "a register's name or capital does just what its letter does, in a heading or a move" (
+  place: Place,
+  seed: Int,
+) {
+  var chance = random.new(seed)
+  notebook = notebook_of("Test", "v1 p3 1760 m A B")
+  for _ in 0..50 {
+    var parts: List<Text> = ["v{place.volume}", "p{place.page}", "{place.year}"]
+    parts.retain(_ => chance.below(3) > 0)
+    parts.push("@")
+    chance.shuffle(edit parts)
+
+    form = one_of(edit chance, ["", "move 1 "]) + parts.join(one_of(edit chance, partings))
+    text = form.replace("@", draw_register(edit chance, place.kind))
+    expect (text, outcome(notebook, text))
+      == (text, outcome(notebook, form.replace("@", place.kind.letter)))
+  }
+}
+
+fn outcome(notebook: Notebook, text: Str) -> (Change?, Refusal?) {
+  (some(interpret(notebook, text) catch refusal { return (none, refusal) }), none)
+}
+
+// A letter is dropped, doubled or mistyped, or the word is cut short.
+fn mistype(edit chance: random.Rng, word: Str) -> Text {
+  at = chance.below(word.size)
+  (before, after) = (word[..at], word[at + 1..])
+  one_of(edit chance, [
+    "{before}{after}",
+    "{word[..=at]}{word[at..]}",
+    "{before}x{after}",
+    word[..=at],
+  ])
+}
+
+test "a heading with a slip in its last word never becomes an entry" (place: Place, seed: Int) {
+  var chance = random.new(seed)
+  notebook = notebook_of("Test", "v1 p3 1760")
+  for _ in 0..50 {
+    var parts: List<Text> = [
+      "v{place.volume}",
+      "p{place.page}",
+      "{place.year}",
+      draw_register(edit chance, place.kind),
+    ]
+    chance.shuffle(edit parts)
+    parts[3] = mistype(edit chance, parts[3])
+
+    // Before a word that isn't part of a heading, a capital is someone's initial.
+    if parts[2] is "B" | "M" | "D" { continue }
+
+    text = parts.join(" ")
+    expect (text, outcome(notebook, text).0 is none | some(:turn_to(_))) == (text, true)
+  }
+}
+
 test "a search isn't noted for other pages than she typed, or taken for an entry" {
   notebook = notebook_of("Test", "v1 p3 1760")
   text =
