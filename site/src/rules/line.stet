@@ -53,9 +53,11 @@ pub fn Heading.changes_from(self, other: Heading) -> Heading {
   }
 }
 
+// `date_size` is how many words the date took, which is two for one such as "3 apr".
 pub data Line {
   heading: Heading = Heading {},
   date: TypedDate? = none,
+  date_size: Size = 0,
   words: List<Text> = [],
   note: Text = "",
 }
@@ -99,7 +101,7 @@ fn words_of(body: Str) -> List<Text> {
   words
 }
 
-// Returns how many words it used, which is two for a date such as "3 apr".
+// Returns how many words it used.
 fn Line.read_heading_word(edit self) -> Int {
   word = copy (@words.first() else return 0)
   if @heading.volume is none and numbered(word, "v") is some(volume) {
@@ -108,19 +110,38 @@ fn Line.read_heading_word(edit self) -> Int {
     @heading.page = page
   } else if @heading.year is none and read_year(word) is some(year) {
     @heading.year = year
-  } else if @heading.kind is none and Kind.all.first_where(it => it.letter == word) is some(kind) {
+  } else if @heading.kind is none and @register(word) is some(kind) {
     @heading.kind = kind
   } else if @date is none and spaced_date(@words) is some(date) {
-    @date = date
+    (@date, @date_size) = (date, 2)
     return 2
   } else if @date is none and dates.read(word) is some(date) {
-    @date = date
+    (@date, @date_size) = (date, 1)
   } else {
     return 0
   }
 
   1
 }
+
+// The register that the next word gives. A capital may be someone's initial, as in "D Hartley", so
+// it only counts in a line that's all heading.
+fn Line.register(self, word: Str) -> Kind? {
+  kind =
+    Kind.all.first_where(it => it.letter == word.lower_ascii()) else return register_named(word)
+  is_all_heading = @date is none and (@words[1..] + @note_words()).all(it => is_place_word(it))
+  if word == kind.letter or is_all_heading { kind } else { none }
+}
+
+fn register_named(word: Str) -> Kind? {
+  Kind.all.first_where(it => it.name == word.lower_ascii().trim_suffix("s"))
+}
+
+fn is_place_word(word: Str) -> Bool {
+  numbered(word, "v") is not none or numbered(word, "p") is not none or read_year(word) is not none
+}
+
+fn Line.note_words(self) -> List<Text> { words_of(@note.replace(",", " ").replace(";", " ")) }
 
 // In "3 May d Wm Hartley", May is the daughter. In "3 May d Mary w Wm Holt", it's the month.
 fn spaced_date(words: [Text]) -> TypedDate? {
@@ -146,10 +167,26 @@ pub fn Line.is_only_heading(self) -> Bool {
   @date is none and @words.is_empty() and @note.is_empty()
 }
 
+// Whether it's a heading with just one other word, such as "p3 176" or "p1 1763 bur". That's too
+// little for an entry, and is most likely a year or a register that's mistyped.
+pub fn Line.has_odd_word(self) -> Bool {
+  is_placed = @heading.has_reference() or @heading.year is not none
+  is_placed and @date_size + @words.size == 1 and @note.is_empty()
+}
+
 // Whether part of a heading wasn't read as one, such as p0, "page 14", a p15 among the names, or
 // the page in "v1, p14". If it were passed over, entries would be filed in the wrong place.
 pub fn Line.has_stray_reference(self) -> Bool {
-  @words.any(word => is_reference(word)) or @opens_with_reference() or @is_cut_by_comma()
+  @has_stray_page() or @heading.over(@cut_off().heading) != @heading
+}
+
+// The same for just a volume or a page, and not a year or a register.
+pub fn Line.has_stray_page(self) -> Bool {
+  rest = @cut_off()
+  @words.any(word => is_reference(word))
+    or @opens_with_reference()
+    or rest.opens_with_reference()
+    or @heading.over(rest.heading).reference() != @heading.reference()
 }
 
 const reference_labels: List<Text> = [
@@ -176,10 +213,16 @@ fn Line.opens_with_reference(self) -> Bool {
   }
 }
 
-// Whether the remark follows straight on from the heading, and begins with a part that it lacks.
-fn Line.is_cut_by_comma(self) -> Bool {
-  if not @words.is_empty() or (@heading == Heading {} and @date is none) { return false }
+// A remark that follows straight on from a heading may be the rest of it, so it's read as a line.
+fn Line.cut_off(self) -> Line {
+  if not @words.is_empty() or (@heading == Heading {} and @date is none) { return Line {} }
 
-  rest = split(@note.replace(",", " ").replace(";", " "))
-  rest.opens_with_reference() or @heading.over(rest.heading) != @heading
+  words = @note_words()
+  rest = split(words.join(" "))
+
+  // A register's name can just begin a sentence, as in ", baptism of a stranger".
+  is_sentence = words is [first, _, ..]
+    and register_named(first) is not none
+    and rest.words.size == words.size - 1
+  if is_sentence { Line {} } else { rest }
 }

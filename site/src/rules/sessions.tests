@@ -232,7 +232,10 @@ fn heading(place: Place) -> Text {
 fn body(draft: Draft) -> Text {
   day = if date_of(draft).month is some(month) { "9.{month} " } else { "" }
   who = if kinds[draft.kind % kinds.size] == :marriage { "" } else { "{child_of(draft)} ch " }
-  "{day}{who}{couples[draft.couple % couples.size]}"
+  words = "{day}{who}{couples[draft.couple % couples.size]}"
+
+  // After a heading, one word is refused unless it has a remark.
+  if words == `"` { "{words}, as above" } else { words }
 }
 
 pub fn Session.searches(self) -> List<Search> {

@@ -7,13 +7,14 @@ import ./notebook { Change, Notebook, heading_of, is_at }
 import ./place { PageNumber, Place, Volume, max_number }
 import ./transcript { Entry }
 
-// A line is never refused for its names, only for want of a page reference.
+// A line is never refused for its names, only for a heading that's wanting or might be misread.
 pub table Refusal    | advice: Str {
   blank              | "Type an entry, and press Enter."
   no_volume          | "Which volume is this? Begin with its number, the page and the year: v1 p1 1753."
   no_page            | "Which page is this? Begin with its number: p1."
   no_year            | "Which year is this? Begin with it: 1753."
   stray_reference    | "Put v1 p14 1762 b first, each once and with no commas. Pages go from 1 to 9999."
+  odd_word           | "That last word isn't a year or a register, such as 1762 or burials. For an entry, add the names, or a comma and a remark."
   bad_search         | "A fruitless search goes: nil v1 p12-15 twice any Holt. v1 and twice are optional."
   empty_correction   | "A correction needs some words. To be rid of an entry, strike it out."
   bad_move           | "A move goes: move 12-23 p15 1763. First comes one entry's number, or the first and the last."
@@ -30,7 +31,9 @@ pub fn interpret(notebook: Notebook, text: Str, correcting: Size? = none) -> Cha
   spec is_search = correcting is none and text.trim_start().cut(' ').0.lower_ascii() == "nil"
   spec is_move = not is_search and is_move_line(typed)
   spec has_words = typed.date is not none or not typed.words.is_empty() or not typed.note.is_empty()
-  spec has_stray = typed.has_stray_reference() or (correcting is none and has_stray_nil(typed))
+  spec has_stray = typed.has_stray_reference()
+    or typed.has_odd_word()
+    or (correcting is none and has_stray_nil(typed))
 
   // What's kept is the very text that was typed.
   claim if succeeds and result is :add(kept, _) { kept == text and correcting is none }
@@ -52,7 +55,8 @@ pub fn interpret(notebook: Notebook, text: Str, correcting: Size? = none) -> Cha
     }
   }
 
-  // It's only refused for a misplaced reference or nil, or for want of a volume, a page or a year.
+  // It's only refused for a misplaced reference or nil, for a heading with one other word, or for
+  // want of a volume, a page or a year.
   claim if has_words and not is_search and not is_move {
     found = carry_forward(notebook, typed.heading)
     is_placed = found.volume is not none and found.page is not none and found.year is not none
@@ -92,6 +96,7 @@ pub fn interpret(notebook: Notebook, text: Str, correcting: Size? = none) -> Cha
 
   if correcting is none and has_stray_nil(parts) { fail Refusal.bad_search }
   if parts.has_stray_reference() { fail Refusal.stray_reference }
+  if parts.has_odd_word() { fail Refusal.odd_word }
   if correcting is some(id) {
     if parts.is_only_heading() { fail Refusal.empty_correction }
 
@@ -257,7 +262,7 @@ fn has_unread_part(sought: Str) -> Bool {
   squeezed = sought.replace("–", "-").replace(" ", "")
   squeezed.bytes is ['-', '0'..='9', ..] | ['t', 'o', '0'..='9', ..]
     or parts.heading.has_reference()
-    or parts.has_stray_reference()
+    or parts.has_stray_page()
     or parts.words.any(word => read_times(word) == :twice)
 }
 

@@ -229,12 +229,35 @@ test "a heading with a slip in its last word never becomes an entry" (place: Pla
     chance.shuffle(edit parts)
     parts[3] = mistype(edit chance, parts[3])
 
-    // Before a word that isn't part of a heading, a capital is someone's initial.
-    if parts[2] is "B" | "M" | "D" { continue }
+    // In a line that isn't all heading, a capital is someone's initial.
+    if parts[..3].any(it => it is "B" | "M" | "D") { continue }
 
     text = parts.join(" ")
-    expect (text, outcome(notebook, text).0 is none | some(:turn_to(_))) == (text, true)
+    expect (if outcome(notebook, text).0 is some(:add(kept, _)) { kept } else { "" }) == ""
   }
+}
+
+test "one other word after a volume, a page or a year is refused, even a date or in a correction" {
+  notebook = notebook_of("Test", "v1 p3 1760 A B")
+  text = each("p3 176", "p3 17", "v2 bur", "1763 mar", "p4 d burials", "p4 Ann,", "1763 1764")
+  expect interpret(notebook, text) fails :odd_word
+  expect interpret(notebook, text, correcting: 0) fails :odd_word
+}
+
+test "a register's name counts before an entry, but a capital is an initial there" {
+  expect places("v1 p3 1760\nBURIALS 3apr Hy Lee\nM Lee\np4 B Lee 64y\n3apr M\nB, torn")
+    == ["v1 p3 1760 d", "v1 p3 1760 d", "v1 p4 1760 d", "v1 p4 1760 d", "v1 p4 1760 d"]
+}
+
+test "a word with no place before it, or with a date or a remark, is still kept" {
+  text = each("Ann", "b Ann", "p3 3apr Ann", "p3 Ann, torn", "p3 3 apr", "p3, burial of a stranger")
+  expect places("v1 p3 1760\n{text}") == ["v1 p3 1760 b"]
+}
+
+test "a register that's cut off by a comma isn't passed over, though a search may name one" {
+  expect places("v1 p3 1760\np4, burials 5may Hy Lee") fails :stray_reference
+  sought = each("baptisms, 1760 to 1765", "1760, burials")
+  expect notebook_of("Test", "nil v1 p4 {sought}").searches().map(it => it.sought) == [sought]
 }
 
 test "a search isn't noted for other pages than she typed, or taken for an entry" {
