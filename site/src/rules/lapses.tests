@@ -82,6 +82,16 @@ test "a ditto that's moved under other parents lapses" {
   expect notebook.marks.is_empty() and groups(notebook) == [[0, 2], [1]]
 }
 
+fn lumbs(first: Str, second: Str) -> Text {
+  "1760 b 3apr John s {first} Lumb\np3 1766 3apr Ann d {second} Lumb"
+}
+
+test "correcting the spelling of a mother who's named alone leaves the acceptance" {
+  var notebook = all_accepted(lumbs("Margaret", "Margaret"))
+  correct(edit notebook, 1, "p3 1766 3apr Ann d Margret Lumb")
+  expect notebook.decisions() == [Decision { entry: 1, anchor: 0, verdict: :accepted }]
+}
+
 const siblings = "v1 p1 1760 {ann}\n1761 {ann}\n1762 {ann}\n1763 {ann}"
 
 test "two families that she parted stay apart when either's first entry leaves" {
