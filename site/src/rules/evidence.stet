@@ -56,6 +56,10 @@ fn Evidence.agree(edit self, found: Name, known: Name) -> Bool {
 
 // Clerks often left out the mother. But if no father is named, the child isn't a married couple's.
 fn Evidence.same_parents(edit self, people: People, family: Family) -> Bool {
+  if people.lone_parent() is some(parent) and family.lone_parent() is some(known) {
+    return @agree(parent, known)
+  }
+
   if (people.man is none) != (family.father is none) { return false }
   if people.man is some(man) and family.father is some(father) and not @agree(man, father) {
     return false

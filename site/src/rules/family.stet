@@ -47,8 +47,7 @@ pub fn Family.add(edit self, record: Record, people: People) {
 
   @members.push(record.id)
   if people.surname.is_clear() and not @surname.is_clear() { @surname = people.surname }
-  prefer_clear(edit @father, people.man)
-  prefer_clear(edit @mother, people.woman)
+  @name_parents(people)
 
   event = Event { id: record.id, date: record.date }
   match (record.place.kind, people.subject) {
@@ -59,6 +58,23 @@ pub fn Family.add(edit self, record: Record, people: People) {
     (:burial, none) => @is_mother_buried = true
   }
 }
+
+fn Family.name_parents(edit self, people: People) {
+  if people.lone_parent() is none or @lone_parent() is none {
+    prefer_clear(edit @father, people.man)
+    prefer_clear(edit @mother, people.woman)
+    return
+  }
+
+  // They're one person, who may have been read as the father once and as the mother another time.
+  is_father = (@mother is none and people.woman is none)
+    or (@father else people.man)?.is_surely_male() == true
+  var parent = @lone_parent()
+  prefer_clear(edit parent, people.lone_parent())
+  (@father, @mother) = if is_father { (parent, none) } else { (none, parent) }
+}
+
+pub fn Family.lone_parent(self) -> Name? { couple.only(@father, @mother) }
 
 fn prefer_clear(edit known: Name?, offered: Name?) {
   name = offered else return

@@ -53,6 +53,8 @@ pub fn sort_key(written: Str) -> Text { letters_of(written) }
 
 pub fn Name.is_female(self) -> Bool { @known?.is_female else false }
 
+pub fn Name.is_surely_male(self) -> Bool { @is_clear() and @known?.is_female == false }
+
 pub fn Name.is_clear(self) -> Bool { not @is_doubtful and not @is_illegible }
 
 pub fn Name.is_unreadable(self) -> Bool { @letters.all(letter => letter is '_' | '*') }

@@ -42,6 +42,11 @@ pub fn People.couple(self) -> Couple {
   Couple { surname: @surname.written, father: @man?.written, mother: @woman?.written }
 }
 
+// A child's only named parent. Reading her as the father is just a guess, if she's misspelled.
+pub fn People.lone_parent(self) -> Name? {
+  if @tie.is_child() { couple.only(@man, @woman) } else { none }
+}
+
 pub table Problem | advice: Str {
   no_names        | "There are no names in it."
   no_surname      | "It needs a forename and a surname. Use * for one that you can't read."
