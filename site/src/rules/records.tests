@@ -110,6 +110,16 @@ test "a month with a full stop, or with no day, isn't taken for a forename" {
   ]
 }
 
+test "a blotted word after a day is a name if the person needs it, or if no month fits it" {
+  (text, reading) = each(
+    ("3 J_n s Wm + Mary Hartley", "J_n, son of Wm and Mary Hartley"),
+    ("3 M_ry Ann d Tho + Eliz Holt", "M_ry Ann, daughter of Tho and Eliz Holt"),
+    ("d 3 J_n Hartley 64y", "J_n Hartley, aged 64"),
+  )
+  expect read_lines(:baptism, ["5may Ann d Tho + Eliz Holt", text])[1].sentence()
+    == "{reading}, baptized 3 May 1760"
+}
+
 const month_names =
   "January February March April May June July August September October November December"
 

@@ -150,3 +150,14 @@ test "a heading with one word too many is refused, but not a remark or an initia
   expect tab.is_visible("3 entries") and place(tab) == "vol. 1, page 4, year 1760, baptisms"
   expect shown(tab, ".subject") == ["D Hartley, aged 64, baptized 1760"]
 }
+
+test "a blotted month isn't the child's forename, so a name that's given twice is noticed" {
+  set_time_limit(120s)
+  tab = open_tab("/")
+  load(tab, "{john}\np2 1762 5may Ann d Tho + Eliz Holt")
+  enter(tab, "{each("3 J_n", "3 Ju_", "3j_n")} John s Wm + Mary Hartley")
+  expect shown(tab, ".subject") == ["John, son of Wm and Mary Hartley, baptized 1762"]
+  expect shown(tab, ".waiting li") == [
+    "Burial of John, child of Wm & Mary Hartley, 1760–1762. Those years aren't all transcribed yet.",
+  ]
+}
