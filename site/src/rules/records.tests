@@ -156,6 +156,54 @@ const full_lines: List<(Kind, Text)> = [
   (:burial, "Wm Holt 64y"),
 ]
 
+// Each month's first three letters, with every choice of them blotted.
+fn blotted_months() -> List<Text> {
+  var all = Set<Text>()
+  for name in month_names.words() {
+    for blots in 1..8 {
+      all.add(
+        List.filled_by(3, at => if (blots & (1 << at)) != 0 { "_" } else { name[at..=at] }).join("")
+      )
+    }
+  }
+
+  all.keys()
+}
+
+test "any blotted month before a whole name reads just as an unknown month does" {
+  for (kind, names) in full_lines + [(:baptism, `Job s "`), (:burial, "d Mary w Wm Holt")] {
+    unknown = read_lines(kind, [john, "3._ {names}"])[1]
+    for month in blotted_months() {
+      lower = month.lower_ascii()
+      for date in [
+        "3 {month}",
+        "3{lower}",
+        "3.{month}",
+        "3 {lower}.",
+        "3 {month}?",
+        "1_{lower}",
+        "*{lower}",
+      ] {
+        record = read_lines(kind, [john, "{date} {names}"])[1]
+        expect (date, record.sentence()) == (date, unknown.sentence())
+      }
+    }
+  }
+}
+
+test "any such letters are still a forename, if the person has no other" {
+  for (kind, names) in full_lines + [(:baptism, `Job s "`), (:baptism, "Ann d Wm Holt + Sue Lee")] {
+    (forename, rest) = names.cut(' ')
+    for day in ["3 ", "3 1760 ", ""] {
+      plain = read_lines(kind, [john, "{day}{names}"])[1].sentence()
+      for name in blotted_months() + ["_o__", "__an"] {
+        expect read_lines(kind, [john, "{day}{name} {rest else ""}"])[1].sentence()
+          == "{name}{plain.trim_prefix(forename)}"
+      }
+    }
+  }
+}
+
 fn roles(record: Record) -> List<Text> {
   it = record.people else return []
   [it.subject, it.man, it.woman, it.surname, it.maiden_name].map(
