@@ -1,5 +1,6 @@
 // The date of an entry, whose day or month may be missing or illegible.
 import ./place { Year }
+import ./spelling
 
 const months: List<Text> = [
   "January", "February", "March", "April", "May", "June", "July", "August", "September", "October",
@@ -44,14 +45,29 @@ pub fn read_month(word: Str) -> Month? {
   Month.of((try months.find_where(name => name.lower_ascii().starts_with(letters))) + 1)
 }
 
+// Three letters with _ among them that could begin a month's name, and perhaps a full stop.
+pub fn is_blotted_month(word: Str) -> Bool {
+  letters = word.replace("?", "").trim_suffix(".").lower_ascii()
+  letters.size == 3 and letters.has('_') and not letters.has('*') and months.any(name => {
+    spelling.could_be_same(letters.char_list(), name[..3].lower_ascii().char_list())
+  })
+}
+
+// What comes before the blotted month that a word ends in, such as the 3 of 3j_n.
+pub fn before_blotted_month(word: Str) -> Text? {
+  plain = word.replace("?", "").trim_suffix(".")
+  day = plain.first_bytes(max(plain.size - 3, 0))
+  if is_blotted_month(plain[day.size..]) { "{day.trim_suffix(".").trim_suffix("/")}" } else { none }
+}
+
 // A date as it's typed. One with no month of its own is in the month of the entry above.
 pub data TypedDate { day: Day?, month: Month?, has_own_month: Bool, is_month_alone: Bool = false }
 
 const day_signs = ascii_set("0123456789_*")
 
-// Reads 3apr, 3.4, 3/4, 3, 1_apr, 3?apr, 3._ or apr, and returns none for anything else.
+// Reads 3apr, 3.4, 3/4, 3, 1_apr, 3?apr, 3._, 3j_n or apr, and returns none for anything else.
 pub fn read(word: Str) -> TypedDate? {
-  plain = word.replace("?", "")
+  plain = if before_blotted_month(word) is some(it) { "{it}._" } else { word.replace("?", "") }
 
   // With a capital and no day, a month is taken for a name, such as May.
   if plain == plain.lower_ascii() and read_month(plain) is some(alone) {

@@ -115,7 +115,7 @@ fn Line.read_heading_word(edit self) -> Int {
   } else if @date is none and spaced_date(@words) is some(date) {
     (@date, @date_size) = (date, 2)
     return 2
-  } else if @date is none and dates.read(word) is some(date) {
+  } else if @date is none and joined_date(@words) is some(date) {
     (@date, @date_size) = (date, 1)
   } else {
     return 0
@@ -147,8 +147,29 @@ fn Line.note_words(self) -> List<Text> { words_of(@note.replace(",", " ").replac
 fn spaced_date(words: [Text]) -> TypedDate? {
   [day, month, ..] = words else return none
   is_daughter = words is [_, "May", "d", ..] and people.find_tie(words[3..]) is none
-  if dates.read_month(month) is none or is_daughter { return none }
-  dates.read("{day}{month}")
+  is_month = (dates.read_month(month) is not none and not is_daughter)
+    or (dates.is_blotted_month(month) and has_full_name(words[2..]))
+  if is_month { dates.read("{day}{month}") } else { none }
+}
+
+// With no figure in it, a day and a blotted month may be a name, as __an may be Joan.
+fn joined_date(words: [Text]) -> TypedDate? {
+  word = try words.first()
+  may_be_name =
+    dates.before_blotted_month(word) is some(day) and not day.bytes.any(it => it.is_digit())
+  if may_be_name and not has_full_name(words[1..]) { none } else { dates.read(word) }
+}
+
+// Whether the words after a date give someone a forename and a surname. More of the heading may
+// come first, though the d of "d Wm Hartley" is a daughter's.
+fn has_full_name(words: [Text]) -> Bool {
+  start = words.find_where(word => not is_heading_word(word)) else return false
+  is_daughter = words[..start].has("d") and people.find_tie(words[start..]) is none
+  not is_daughter and people.has_full_name(words[start..])
+}
+
+fn is_heading_word(word: Str) -> Bool {
+  is_place_word(word) or Kind.all.any(it => it.letter == word) or register_named(word) is not none
 }
 
 pub fn numbered(word: Str, letter: Str) -> PageNumber? {

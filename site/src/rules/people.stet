@@ -80,7 +80,7 @@ fn attach_doubts(words: [Text]) -> List<Text> {
   var attached = List<Text>()
   for word in words {
     is_named = attached is [.., given, last] and not is_link(given) and not is_link(last)
-    if is_named and word is "?" | "(?)" | "[?]" {
+    if is_named and is_doubt(word) {
       attached[attached.size - 1].add(" {word}")
     } else {
       attached.push(word)
@@ -89,6 +89,20 @@ fn attach_doubts(words: [Text]) -> List<Text> {
 
   attached
 }
+
+fn is_doubt(word: Str) -> Bool { word is "?" | "(?)" | "[?]" }
+
+// Whether the first person has a forename, and a surname of their own or from their kin.
+pub fn has_full_name(typed_words: [Text]) -> Bool {
+  words = attach_doubts(typed_words).filter(word => not is_age(word) and word != "of")
+  if is_doubt(words.first() else "") { return false }
+
+  own_size = words.find_where(word => is_link(word)) else words.size
+  has_kin = find_tie(words) is some((1, _)) and words.size > 2
+  own_size > 1 or (own_size == 1 and has_kin and not lacks_surname(words[2..]))
+}
+
+fn lacks_surname(kin: [Text]) -> Bool { kin != [ditto] and (kin.size == 1 or kin is [_, "+", _]) }
 
 // Whether it's one of the signs that go between people.
 fn is_link(word: Str) -> Bool { word == "+" or Tie.all.any(tie => tie.sign == word) }
@@ -134,9 +148,7 @@ fn read_relative(tie: Tie, own_words: [Text], kin_words: [Text], above: read Peo
   var own: List<Text> = own_words, kin = kin_words.filter(word => word != "of")
 
   // In "John Hartley s Wm + Mary", the parents take their surname from the child.
-  if own.size > 1 and kin != [ditto] and (kin.size == 1 or kin is [_, "+", _]) {
-    kin.push(own.remove(own.size - 1))
-  }
+  if own.size > 1 and lacks_surname(kin) { kin.push(own.remove(own.size - 1)) }
 
   is_same_couple = kin == [ditto] or kin == [ditto, ditto, ditto]
   couple = if is_same_couple { copy_couple(tie, above) } else { read_couple(tie, kin, above) }

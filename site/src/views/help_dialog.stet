@@ -42,6 +42,7 @@ const rules: List<Text> = [
   "A nil line counts for each family, now or later, whose surname matches one of its words. With no words, or only “anyone”, it counts for all.",
   "A search that's struck out counts for nobody, but stays in the list and the export.",
   "If you correct a surname or a parent to a different name, that entry and its dittos are matched afresh. The rest of the family stay accepted, and rejections stand.",
+  "A blotted month, as in 3j_n or 3._, is unknown. In 3 J_n John, it's a month only if the person has a forename and a surname without it.",
   "Turning to another volume, before its first transcribed page, takes that page's register unless you type one.",
   "A move keeps each entry's number, its words and whatever you leave out, and dittos within the run copy what they did. Searches stay on their pages. To put entries back, move them again.",
   "Correcting a moved entry doesn't move it back. A page or a year in its words only counts if you change it.",
