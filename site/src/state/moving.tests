@@ -168,3 +168,42 @@ test "a move doesn't take along an entry that another tab adds while it's being 
   expect rows(other)[4..6] == ["8 v1 p2 1762 Bap", "5 v1 p3 1762 Bap"] and rows(tab) == rows(other)
   expect place(tab) == first_place
 }
+
+// Ruth's parents are a ditto of Ann's, and her match with Ann is accepted.
+fn open_with_ruth(page: Str) -> BrowserTab {
+  tab = open_tab("/")
+  john = "v1 p1 1760 b 3apr John s Wm + Mary Hartley"
+  load(tab, "{john}\n{page} 5may Ann d Tho + Eliz Holt\n7 Ruth d \"")
+  tab.press("alt+a")
+  tab
+}
+
+test "a ditto that's taken away and put back under the same parents is still accepted" {
+  set_time_limit(120s)
+  tab = open_with_ruth("p1")
+  (away, back) = each(
+    ("move 3 v2", "move 3 v1"),
+    ("move 3 v2", "move 1-2 v2"),
+    (`v2 7 Ruth d "`, `v1 7 Ruth d "`),
+  )
+  for text in [away, back] {
+    if not text.starts_with("move") { tab.press("alt+c") }
+    enter(tab, text)
+    expect not tab.has_text(css(".notice"), "lapsed")
+    tab.reload()
+  }
+
+  expect shown(tab, ".subject") == ["Ruth, daughter of Tho and Eliz Holt, baptized 7 May 1760"]
+  expect shown(tab, ".reasons") == ["Accepted no. 3 with no. 2."]
+}
+
+test "if it comes back under other parents, its acceptance lapses then" {
+  set_time_limit(120s)
+  tab = open_with_ruth("p2")
+  enter(tab, "move 3 v2\nmove 3 v1 p1")
+  expect shown(tab, ".notice")
+    == ["Moved 1 entry to v1 p1. The acceptance of no. 3 has lapsed, and it's matched afresh."]
+  expect shown(tab, ".asking .subject")
+    == ["Ruth, daughter of Wm and Mary Hartley, baptized 7 Apr 1760"]
+  expect shown(tab, ".asking .family h3") == ["Wm & Mary Hartley"]
+}
