@@ -1,3 +1,4 @@
+import json
 import random
 import ./grouping { Grouping }
 import ./survey { Survey }
@@ -64,6 +65,63 @@ test "after any corrections, each entry is with its parents, and only the rename
         expect (found.family_of(a)?.id == found.family_of(b)?.id) == (now[a] == now[b])
         expect (accepted[a] == accepted[b])
           == (accepted_before[a] == accepted_before[b] and was[a] == now[a] and was[b] == now[b])
+      }
+    }
+  }
+}
+
+// Each but the first two needs an entry above it, and the last can't be read at all.
+const forms: List<Text> = [
+  "Ann d Wm + Mary Holt",
+  "Ann d Tho + Sue Lee",
+  `Ann d "`,
+  `Ann d "`,
+  `Ann d " + " "`,
+  "Ann d Wm",
+]
+
+const destinations: List<Text> = ["v1", "v1", "v2", "v3", "p1", "p2", "b", "b", "m"]
+
+test "however names are hidden and come back, an acceptance lapses just when they've changed" (
+  seed: Int,
+) {
+  var chance = random.new(seed), notebook = notebook_of("Test", "v1 p1 1760 {forms[0]}")
+  for _ in 0..5 {
+    notebook.apply(interpret(notebook, forms[chance.below(forms.size - 1)]))
+  }
+
+  for it in Survey(notebook).matches {
+    notebook.apply(:mark(:decided(Decision {
+      entry: it.entry,
+      anchor: it.anchor,
+      verdict: :accepted,
+    })))
+  }
+
+  var surnames = Survey(notebook).records.map(it => it.people?.surname.written)
+  for _ in 0..12 {
+    before = Grouping(surnames.size, notebook.decisions()).labels
+    (id, to) = (chance.below(surnames.size), destinations[chance.below(destinations.size)])
+    notebook.apply(
+      if chance.below(3) == 0 {
+        interpret(notebook, "{to} {forms[chance.below(forms.size)]}", correcting: id)
+      } else {
+        interpret(notebook, "move {id + 1}-{id + 1 + chance.below(surnames.size - id)} {to}")
+      }
+    )
+
+    // It's saved and loaded at each step, so nothing can be remembered anywhere else.
+    notebook = json.decode<Notebook>(json.encode(notebook))
+    was = copy surnames
+    for it in Survey(notebook).records {
+      if it.people is some(people) { surnames[it.id] = people.surname.written }
+    }
+
+    after = Grouping(surnames.size, notebook.decisions()).labels
+    for a in 0..surnames.size {
+      for b in 0..a {
+        expect (after[a] == after[b])
+          == (before[a] == before[b] and was[a] == surnames[a] and was[b] == surnames[b])
       }
     }
   }
