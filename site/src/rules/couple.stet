@@ -41,13 +41,22 @@ fn could_be_one(a: read Text?, b: read Text?) -> Bool {
 // Takes the other's names for those that are left out or can't be read.
 pub fn Couple.fill_from(edit self, other: Couple) {
   if is_unknown(@surname) { @surname = other.surname }
-  if @lone_parent() is some(parent) and other.lone_parent() is not none {
-    if is_unknown(parent) { (@father, @mother) = (other.father, other.mother) }
+
+  // A parent who's named alone isn't given a partner, unless he's a father and the other has both.
+  is_other_alone = other.lone_parent() is not none
+  if @lone_parent() is some(parent) and (is_other_alone or @is_lone_mother()) {
+    if is_other_alone and is_unknown(parent) { (@father, @mother) = (other.father, other.mother) }
     return
   }
 
   if is_unknown(@father else "") and other.father is not none { @father = other.father }
   if is_unknown(@mother else "") and other.mother is not none { @mother = other.mother }
+}
+
+// Whether none of the three names is left out or wholly illegible.
+pub spec fn Couple.is_whole(self) -> Bool {
+  (some(father), some(mother)) = (@father, @mother) else return false
+  not is_unknown(@surname) and not is_unknown(father) and not is_unknown(mother)
 }
 
 fn is_unknown(name: Str) -> Bool { names.surname(name).is_unreadable() }

@@ -4,7 +4,6 @@ import ./grouping { Grouping }
 import ./marks { Decision, Mark }
 import ./matching
 import ./records { Record, number }
-import ./transcript { Entry, Transcript }
 
 // `heir` is an entry that stays in the family, and takes this one's place in its decisions.
 pub data Lapse { entry: Size, heir: Size? }
@@ -26,61 +25,97 @@ spec fn have_staying_heirs(lapses: [Lapse]) -> Bool {
   }
 }
 
-// Every entry is compared, since correcting one also renames those that ditto it. `before` has the
-// records of `was`.
-pub fn find(
-  was: Transcript,
+// An entry's names, or if they can't be read, those that it last had when they could.
+pub fn last_known(id: Size, all: [Record], hidden: Map<Size, Couple>) -> Couple? {
+  all[id].people?.couple() else hidden.get(id)
+}
+
+// The names to keep after a correction or a move. They can't be worked out later, since a ditto's
+// depend on what was above it at the time.
+pub fn hidden_names(
   before: [Record],
-  now: Transcript,
+  now: [Record],
+  hidden: Map<Size, Couple>,
+) -> Map<Size, Couple> {
+  claim every id, record in now {
+    last_known(id, now, result) == (record.people?.couple() else last_known(id, before, hidden))
+  }
+
+  var kept = Map<Size, Couple>()
+  for id, record in now {
+    if record.people is none and last_known(id, before, hidden) is some(names) { kept[id] = names }
+  }
+
+  kept
+}
+
+// Every entry is compared, since correcting one also renames those that ditto it.
+pub fn find(
+  before: [Record],
+  now: [Record],
+  hidden: Map<Size, Couple>,
   decisions: [Decision],
 ) -> List<Lapse> {
   claim have_staying_heirs(result)
+  claim every it in result {
+    is_renamed(now[it.entry], last_known(it.entry, before, hidden))
+  }
 
   accepted = decisions.filter(it => it.verdict == :accepted)
-  all = records.reread(was, before, now)
-  leaving = renamed(was, before, all, accepted)
-  leaving.map(entry => Lapse { entry, heir: heir_of(entry, leaving, accepted, all) })
+  leaving = renamed(before, now, hidden, accepted)
+  leaving.map(entry => Lapse { entry, heir: heir_of(entry, leaving, accepted, now) })
+}
+
+// Whether its names can be read, and aren't those that it last had. If it had all three, they don't
+// even match.
+spec fn is_renamed(record: Record, last: Couple?) -> Bool {
+  names = record.people?.couple() else return false
+  had = last else return true
+  names != had and not (had.is_whole() and names.could_be(had))
 }
 
 // The accepted entries whose names no longer match what they were.
-fn renamed(was: Transcript, before: [Record], now: [Record], accepted: [Decision]) -> List<Size> {
+fn renamed(
+  before: [Record],
+  now: [Record],
+  hidden: Map<Size, Couple>,
+  accepted: [Decision],
+) -> List<Size> {
+  claim every id in result {
+    id < now.size and is_renamed(now[id], last_known(id, before, hidden))
+  }
+
   var changed = List<Size>()
-  for id, record in before {
-    if record.people?.couple() == now[id].people?.couple() { continue }
+  for id, record in now {
+    invariant every it in changed {
+      it < now.size and now[it].people?.couple() != last_known(it, before, hidden)
+    }
+
+    if record.people?.couple() == last_known(id, before, hidden) { continue }
     if accepted.any(it => it.is_about(id)) { changed.push(id) }
   }
 
   if changed.is_empty() { return [] }
 
-  (known, labels) = (last_known(was, before), Grouping(before.size, accepted).labels)
+  labels = Grouping(before.size, accepted).labels
   changed.filter(id => {
     // While its names can't be read it's in no family, so it's judged once they can.
-    couple = now[id].people?.couple() else return false
-    var taken_for = copy (known[id] else return true)
-
-    // A name that was left out or illegible was accepted as the family's.
-    for other, label in labels {
-      if label == labels[id] and known[other] is some(kin) { taken_for.fill_from(kin) }
-    }
-
-    not couple.could_be(taken_for)
+    names = now[id].people?.couple() else return false
+    not names.could_be(taken_for(id, before, hidden, labels))
   })
 }
 
-// Each entry's couple. Where a mistyped correction has hidden it, it's from an earlier wording.
-fn last_known(transcript: Transcript, all: [Record]) -> List<Couple?> {
-  var mended = List<Record>()
-  for id, entry in transcript.entries {
-    var record = copy all[id]
-    for wording in reverse entry.earlier + [entry.wording] {
-      if record.people is not none { break }
-      record = records.read(Entry { wording, above: entry.above }, mended)
-    }
+// A name that was left out or illegible was accepted as the family's. So are those of an entry that
+// was saved as unreadable before hidden names were kept.
+fn taken_for(id: Size, all: [Record], hidden: Map<Size, Couple>, labels: [Size]) -> Couple {
+  claim if last_known(id, all, hidden) is some(had) and had.is_whole() { result == had }
 
-    mended.push(record)
+  var names = last_known(id, all, hidden) else Couple { surname: "*" }
+  for other, label in labels {
+    if label == labels[id] and last_known(other, all, hidden) is some(kin) { names.fill_from(kin) }
   }
 
-  mended.map(it => it.people?.couple())
+  names
 }
 
 // The first of the entries that stay, and that only it or others who leave were holding together.

@@ -1,3 +1,4 @@
+import json
 import random
 import ./marks { Verdict }
 import ./names
@@ -82,6 +83,37 @@ test "a ditto that's moved under other parents lapses" {
   var notebook = all_accepted("1760 Sue d Tho Holt\np2 {ann}\n1762 Job s \"")
   correct(edit notebook, 2, `p1 Job s "`)
   expect notebook.marks.is_empty() and groups(notebook) == [[0, 2], [1]]
+}
+
+test "a ditto that's away is judged by the names that it had, though their source has changed" {
+  var notebook = all_accepted("1760 {ann}\n1761 {ann}\n1762 Job s \"")
+  correct(edit notebook, 2, `v2 Job s "`)
+  correct(edit notebook, 1, "Ann d Tho Holt")
+  expect notebook.decisions() == [Decision { entry: 2, anchor: 0, verdict: :accepted }]
+  correct(edit notebook, 2, `v1 Job s "`)
+  expect notebook.marks.is_empty()
+}
+
+test "it's judged by its own names, and not by an older wording or another spelling of its family's" {
+  lines = "1762 Sue d Wm H_rtley\n1760 {ann}\n1761 Jas s Wm Hartly\n1763 Job s Wm Hartley"
+  var notebook = all_accepted(lines)
+  correct(edit notebook, 3, `Job s Tho Lee` + "\n" + `Job s "`)
+  decide(edit notebook, :accepted, 3, 1)
+  marks = copy notebook.marks
+  correct(edit notebook, 3, `v2 Job s "` + "\n" + `v1 Job s "`)
+  expect notebook.marks == marks and groups(notebook) == [[0, 1, 2, 3]]
+}
+
+test "a ditto that was saved with nothing to copy, and no hidden names, is judged as its family" {
+  var notebook = all_accepted("1760 Sue d Tho Holt\np2 {ann}\n1762 Job s \"")
+  correct(edit notebook, 2, `v2 Job s "`)
+  saved = json.encode(notebook).cut_text(`,"hidden_names"`).0 + "}"
+  notebook = json.decode<Notebook>(saved)
+  expect notebook.hidden_names.is_empty()
+
+  (page, accepted) = each(("p2", 1), ("p1", 0))
+  correct(edit notebook, 2, "v1 {page} Job s \"")
+  expect notebook.marks.size == accepted
 }
 
 fn lumbs(first: Str, second: Str) -> Text {

@@ -1,5 +1,6 @@
 // All that's saved about one parish, and every change that can be made to it.
 import json { Json }
+import ./couple { Couple }
 import ./lapses { Lapse }
 import ./line { Heading }
 import ./marks { Decision, Mark, Search }
@@ -26,6 +27,8 @@ pub data SearchId { mark: Size, part: Size }
 
 // `position` is what carries forward to the next entry. While she visits pages to recheck,
 // `left_off` is where it was before. If there are `surnames`, only their gaps are shown.
+// `hidden_names` has the former names of each entry that a correction or a move has left
+// unreadable.
 pub type Notebook {
   pub readonly parish: Text,
   pub readonly transcript: Transcript = Transcript(),
@@ -33,6 +36,7 @@ pub type Notebook {
   pub readonly marks: List<Mark> = [],
   pub readonly surnames: List<Text> = [],
   pub readonly left_off: Heading? = none,
+  pub readonly hidden_names: Map<Size, Couple> = Map(),
 }
   claim every method {
     @parish == old @parish and keeps(old @transcript, @transcript)
@@ -43,7 +47,7 @@ pub Notebook is Json
 pub fn Notebook.new(parish: Str) -> Notebook {
   claim result.parish == parish and result.position == Heading {}
   claim result.transcript.entries.is_empty() and result.marks.is_empty()
-  claim result.surnames.is_empty() and result.left_off is none
+  claim result.surnames.is_empty() and result.left_off is none and result.hidden_names.is_empty()
 
   Notebook { parish }
 }
@@ -94,16 +98,23 @@ pub fn Notebook.apply(edit self, change: Change) {
     :unmark(mark) => is_undone(mark, old @marks, @marks)
     :strike_search(id, is_struck) => is_struck_alone(id, is_struck, old @marks, @marks)
     :correct(_, _, _) | :move(_) => {
-      lapsed = lapses.find(
-        old @transcript,
-        records.read_all(old @transcript),
-        @transcript,
-        old @decisions(),
-      )
+      before = records.read_all(old @transcript)
+      now = records.reread(old @transcript, before, @transcript)
+      lapsed = lapses.find(before, now, old @hidden_names, old @decisions())
       lapses.are_released(lapsed, old @marks, @marks)
     }
     else => @marks == old @marks
   }
+
+  // Only a correction or a move can hide an entry's names, and then they're kept.
+  claim @hidden_names
+    == if change is :correct(_, _, _) | :move(_) {
+      before = records.read_all(old @transcript)
+      now = records.reread(old @transcript, before, @transcript)
+      lapses.hidden_names(before, now, old @hidden_names)
+    } else {
+      old @hidden_names
+    }
 
   // What carries forward is the newest entry's place, until she turns to another.
   claim match change {
@@ -166,7 +177,7 @@ pub fn Notebook.apply(edit self, change: Change) {
   }
 }
 
-// Brings the line and the marks up to date after a correction or a move, whose last entry is `id`.
+// Brings all else up to date after a correction or a move, whose last entry is `id`.
 fn Notebook.follow_revision(edit self, before: Transcript, id: Size) {
   // A page or a year that was wrong on the newest entry shouldn't carry on to the next.
   is_newest = id == before.entries.size - 1
@@ -174,8 +185,10 @@ fn Notebook.follow_revision(edit self, before: Transcript, id: Size) {
     @move_to(heading_of(@transcript.entries[id].wording.place))
   }
 
-  lapsed = lapses.find(before, records.read_all(before), @transcript, @decisions())
-  @marks = lapses.release(lapsed, @marks)
+  was = records.read_all(before)
+  now = records.reread(before, was, @transcript)
+  @marks = lapses.release(lapses.find(was, now, @hidden_names, @decisions()), @marks)
+  @hidden_names = lapses.hidden_names(was, now, @hidden_names)
 }
 
 fn Notebook.move_to(edit self, position: Heading) {
@@ -190,7 +203,7 @@ pub fn Notebook.lapses_from(self, change: Change, all: [Record]) -> List<Lapse> 
   var revised = copy @transcript
   if change is :correct(id, text, place) { revised.correct(id, text, place) }
   if change is :move(it) { revised.refile(it) }
-  lapses.find(@transcript, all, revised, @decisions())
+  lapses.find(all, records.reread(@transcript, all, revised), @hidden_names, @decisions())
 }
 
 // Whether `now` is `was` without the latest mark that equals this one, if there is one.

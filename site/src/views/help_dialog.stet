@@ -5,7 +5,10 @@ import ../state/commands
 // The tests type these in order, so each is known to work.
 const examples: List<(Text, Text)> = [
   ("v1 p14 1762", "The volume, page and year. Each carries forward, and can begin any line."),
-  ("b", "The register, which carries forward too: b baptisms, m marriages, d burials. The word will do."),
+  (
+    "b",
+    "The register, which carries forward too: b baptisms, m marriages, d burials. The word will do.",
+  ),
   (
     "3apr John s Wm + Mary Hartley, weaver",
     "A son, or with d a daughter. A remark follows a comma.",
