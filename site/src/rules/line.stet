@@ -43,23 +43,27 @@ pub fn Heading.over(self, other: Heading) -> Heading {
   }
 }
 
-// This heading, less the parts that the other gives too.
-pub fn Heading.changes_from(self, other: Heading) -> Heading {
-  Heading {
-    volume: if @volume == other.volume { none } else { @volume },
-    page: if @page == other.page { none } else { @page },
-    year: if @year == other.year { none } else { @year },
-    kind: if @kind == other.kind { none } else { @kind },
-  }
-}
-
-// `date_size` is how many words the date took, which is two for one such as "3 apr".
+// `kind_word` is the register as it was typed. `date_size` is how many words the date took, which
+// is two for one such as "3 apr".
 pub data Line {
   heading: Heading = Heading {},
+  kind_word: Text = "",
   date: TypedDate? = none,
   date_size: Size = 0,
   words: List<Text> = [],
   note: Text = "",
+}
+
+// This line's heading, less the parts that the other gives too. The register goes by its word,
+// since an entry that was saved before "burials" was understood may have been filed as a baptism.
+pub fn Line.changes_from(self, other: Line) -> Heading {
+  (has, had) = (@heading, other.heading)
+  Heading {
+    volume: if has.volume == had.volume { none } else { has.volume },
+    page: if has.page == had.page { none } else { has.page },
+    year: if has.year == had.year { none } else { has.year },
+    kind: if @kind_word == other.kind_word { none } else { has.kind },
+  }
 }
 
 const note_signs = ascii_set(",;")
@@ -111,7 +115,7 @@ fn Line.read_heading_word(edit self) -> Int {
   } else if @heading.year is none and read_year(word) is some(year) {
     @heading.year = year
   } else if @heading.kind is none and @register(word) is some(kind) {
-    @heading.kind = kind
+    (@heading.kind, @kind_word) = (kind, word)
   } else if @date is none and spaced_date(@words) is some(date) {
     (@date, @date_size) = (date, 2)
     return 2
@@ -129,8 +133,10 @@ fn Line.read_heading_word(edit self) -> Int {
 fn Line.register(self, word: Str) -> Kind? {
   kind =
     Kind.all.first_where(it => it.letter == word.lower_ascii()) else return register_named(word)
+  if word == kind.letter { return kind }
+
   is_all_heading = @date is none and (@words[1..] + @note_words()).all(it => is_place_word(it))
-  if word == kind.letter or is_all_heading { kind } else { none }
+  if is_all_heading { kind } else { none }
 }
 
 fn register_named(word: Str) -> Kind? {

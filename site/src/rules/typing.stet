@@ -74,12 +74,18 @@ pub fn interpret(notebook: Notebook, text: Str, correcting: Size? = none) -> Cha
   // A correction stays where its entry was, apart from what it names and its entry's words didn't.
   claim if succeeds and result is :correct(id, _, place) {
     filed = notebook.transcript.entries[id].wording.place
-    (had, has) = (line.split(notebook.transcript.entries[id].wording.text).heading, typed.heading)
+    earlier = line.split(notebook.transcript.entries[id].wording.text)
+    (had, has) = (earlier.heading, typed.heading)
     place.volume
         == (if has.volume == had.volume { filed.volume } else { has.volume else filed.volume })
       and place.page == (if has.page == had.page { filed.page } else { has.page else filed.page })
       and place.year == (if has.year == had.year { filed.year } else { has.year else filed.year })
-      and place.kind == (if has.kind == had.kind { filed.kind } else { has.kind else filed.kind })
+      and place.kind
+        == (if typed.kind_word == earlier.kind_word {
+          filed.kind
+        } else {
+          has.kind else filed.kind
+        })
   }
 
   (first_word, rest) = text.trim_start().cut(' ')
@@ -102,7 +108,7 @@ pub fn interpret(notebook: Notebook, text: Str, correcting: Size? = none) -> Cha
 
     // A moved entry's words may still begin with its old heading, which mustn't take it back.
     was = notebook.transcript.entries[id].wording
-    named = parts.heading.changes_from(line.split(was.text).heading)
+    named = parts.changes_from(line.split(was.text))
     return :correct(id, text, complete(named.over(heading_of(was.place))))
   }
 

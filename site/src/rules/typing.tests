@@ -249,6 +249,16 @@ test "a register's name counts before an entry, but a capital is an initial ther
     == ["v1 p3 1760 d", "v1 p3 1760 d", "v1 p4 1760 d", "v1 p4 1760 d", "v1 p4 1760 d"]
 }
 
+test "an entry that was filed as a baptism despite its words stays one, until she retypes that word" {
+  var notebook = Notebook("Test")
+  notebook.apply(:add("burials Hy Lee", Place { volume: 2, page: 1, year: 1763, kind: :baptism }))
+  expect readings(notebook) == ["Hy Lee, baptized 1763"]
+  notebook.apply(interpret(notebook, "burials Hy Lea", correcting: 0))
+  expect readings(notebook) == ["Hy Lea, baptized 1763"]
+  notebook.apply(interpret(notebook, "d Hy Lea", correcting: 0))
+  expect readings(notebook) == ["Hy Lea, buried 1763"]
+}
+
 test "a word with no place before it, or with a date or a remark, is still kept" {
   text = each("Ann", "b Ann", "p3 3apr Ann", "p3 Ann, torn", "p3 3 apr", "p3, burial of a stranger")
   expect places("v1 p3 1760\n{text}") == ["v1 p3 1760 b"]
