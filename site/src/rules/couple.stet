@@ -42,7 +42,7 @@ fn could_be_one(a: read Text?, b: read Text?) -> Bool {
 pub fn Couple.fill_from(edit self, other: Couple) {
   if is_unknown(@surname) { @surname = other.surname }
 
-  // A parent who's named alone isn't given a partner, unless he's a father and the other has both.
+  // Two parents who are each named alone are one person, and a lone mother has no husband to add.
   is_other_alone = other.lone_parent() is not none
   if @lone_parent() is some(parent) and (is_other_alone or @is_lone_mother()) {
     if is_other_alone and is_unknown(parent) { (@father, @mother) = (other.father, other.mother) }

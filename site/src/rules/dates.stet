@@ -55,6 +55,8 @@ pub fn is_blotted_month(word: Str) -> Bool {
 
 // What comes before the blotted month that a word ends in, such as the 3 of 3j_n.
 pub fn before_blotted_month(word: Str) -> Text? {
+  if not word.has('_') { return none }
+
   plain = word.replace("?", "").trim_suffix(".")
   day = plain.first_bytes(max(plain.size - 3, 0))
   if is_blotted_month(plain[day.size..]) { "{day.trim_suffix(".").trim_suffix("/")}" } else { none }

@@ -131,17 +131,15 @@ fn Line.read_heading_word(edit self) -> Int {
 // The register that the next word gives. A capital may be someone's initial, as in "D Hartley", so
 // it only counts in a line that's all heading.
 fn Line.register(self, word: Str) -> Kind? {
-  kind =
-    Kind.all.first_where(it => it.letter == word.lower_ascii()) else return register_named(word)
+  lower = word.lower_ascii()
+  kind = Kind.all.first_where(it => it.letter == lower) else return register_named(word)
   if word == kind.letter { return kind }
 
   is_all_heading = @date is none and (@words[1..] + @note_words()).all(it => is_place_word(it))
   if is_all_heading { kind } else { none }
 }
 
-fn register_named(word: Str) -> Kind? {
-  Kind.all.first_where(it => it.name == word.lower_ascii().trim_suffix("s"))
-}
+fn register_named(word: Str) -> Kind? { Kind.from_name(word.lower_ascii().trim_suffix("s")) }
 
 fn is_place_word(word: Str) -> Bool {
   numbered(word, "v") is not none or numbered(word, "p") is not none or read_year(word) is not none
