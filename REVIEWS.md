@@ -1,5 +1,7 @@
 # Reviews
 
+The first review's second bug and the second review's four have been fixed. The owner chose to leave the other cases, and README.md's limits give those that can mislead.
+
 ## 2027-01-08, of 605b870
 
 I read the rules and the state, and drove the page by page tests and as built, in Chromium. I tried moves there and back, in parts and over struck entries; odd `move`, `nil` and heading lines; corrections of illegible names; two tabs, reloads, and full or unreadable storage; and keys under dialogs. In parishes of 800 and 3,000 accepted entries, I moved a run to p9999 and to 2762, and every entry between registers. The slowest step took 2.3 s. No wording or page reference was lost, nothing panicked, and no proved rule failed.
