@@ -1,8 +1,8 @@
 // Steps that the page tests share.
 import json
 import test_tabs { BrowserTab, css, open_tab }
+import ./rules/helpers { notebook_of }
 import ./rules/shelf { Shelf }
-import ./rules/typing { notebook_of }
 
 pub fn enter(tab: BrowserTab, lines: Str) {
   for text in lines.lines() {
@@ -37,32 +37,6 @@ pub fn start_parish(tab: BrowserTab, name: Str) {
 pub fn load(tab: BrowserTab, lines: Str) {
   tab.store(:unsent, "shelf", json.encode(Shelf(notebook_of("Test", lines))))
 }
-
-// Three matches to decide, and three gaps of v1 p1–3: Wm Hartley's, Tho Holt's and Jos Hartley's.
-pub const three_gaps = """
-  v1 p1 1760 b 3apr John s Wm + Mary Hartley
-  5may Ann d Tho + Eliz Holt
-  7may Isaac s Jos + Alice Hartley
-  p2 1763 1jun Ruth d Geo + Grace Lumb
-  p3 1766 3jun Jas s Wm + Mary Hartley
-  5jul Sarah d Tho + Eliz Holt
-  7jul Ellen d Jos + Alice Hartley
-  """
-
-// Wm Hartley has gaps on v1 p1–3, v1 p3–5 and v2 p1–2, Tho Holt on v1 p1–3, and Jos Heartlie on
-// v1 p2–4.
-pub const five_gaps = """
-  v1 p1 1760 b 3apr John s Wm + Mary Hartley
-  5may Ann d Tho + Eliz Holt
-  p2 1763 1jun Ruth d Geo + Grace Lumb
-  7jul Isaac s Jos + Alice Heartlie
-  p3 1766 3jun Jas s Wm + Mary Hartley
-  5jul Sarah d Tho + Eliz Holt
-  p4 1769 7sep Ellen d Jos + Alice Heartlie
-  p5 1772 2aug Jas s Wm + Mary Hartley
-  v2 p1 1765 d 4jan Grace w Geo Lumb
-  p2 1773 9mar Mary w Robt Clegg
-  """
 
 pub fn press_with_alt(tab: BrowserTab, keys: Str) {
   for key in keys.words() { tab.press("alt+{key}") }

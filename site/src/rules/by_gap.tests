@@ -1,5 +1,5 @@
+import ./helpers { notebook_of }
 import ./survey { Survey }
-import ./typing { notebook_of }
 
 fn listed(lines: Str) -> List<Recheck> {
   Survey(notebook_of("Test", lines)).rechecks.filter(it => it.status() == :open)

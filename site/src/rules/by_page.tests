@@ -1,10 +1,10 @@
-import ../steps { five_gaps }
-import ./marks { Decision }
+import ./helpers { decide, notebook_of }
 import ./notebook { Notebook }
+import ./parishes { five_gaps }
 import ./scope
 import ./sessions { Draft, Step, play }
 import ./survey { Survey }
-import ./typing { interpret, notebook_of }
+import ./typing { interpret }
 
 fn gaps_of(lines: Str) -> List<Recheck> { Survey(notebook_of("Test", lines)).rechecks }
 
@@ -77,14 +77,14 @@ test "a page's search is one look for two families that become one" {
   lines =
     "v1 p1 1760 Ann d Wm Holt\np3 1766 Jas s Wm Holt\n1767 Sue d Wm Holt\np5 1773 Job s Wm Holt"
   var notebook = notebook_of("Test", lines)
-  parted = Decision { entry: 2, anchor: 0, verdict: :rejected }
-  notebook.apply(:mark(:decided(Decision { entry: 1, anchor: 0, verdict: :accepted })))
-  notebook.apply(:mark(:decided(Decision { entry: 3, anchor: 2, verdict: :accepted })))
-  notebook.apply(:mark(:decided(parted)))
+  decide(edit notebook, :accepted, 1, 0)
+  decide(edit notebook, :accepted, 3, 2)
+  decide(edit notebook, :rejected, 2, 0)
+  rejection = copy notebook.marks[2]
   mark_page(edit notebook, v1(3), :once)
   expect notebook.searches().map(it => it.sought) == ["Wm Holt, Wm Holt"]
 
-  notebook.apply(:unmark(:decided(parted)))
+  notebook.apply(:unmark(rejection))
   expect Survey(notebook).families.size == 1
   expect looks(notebook, v1(3)) == ["Wm Holt 1", "Wm Holt 1"]
 }

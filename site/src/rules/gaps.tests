@@ -1,7 +1,7 @@
 import random
+import ./helpers { notebook_of }
 import ./matching
 import ./records
-import ./typing { notebook_of }
 
 // Each line is completed as a child of Wm Holt.
 fn gaps_of(lines: [Text]) -> List<Gap> {

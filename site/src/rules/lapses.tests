@@ -1,24 +1,14 @@
 import json
 import random
-import ./marks { Verdict }
+import ./helpers { accept, correct, decide, notebook_of }
 import ./names
 import ./notebook { Notebook }
 import ./survey { Survey }
-import ./typing { interpret, notebook_of }
-
-fn decide(edit notebook: Notebook, verdict: Verdict, entry: Size, anchor: Size) {
-  notebook.apply(:mark(:decided(Decision { entry, anchor, verdict })))
-}
 
 fn all_accepted(lines: Str) -> Notebook {
   var notebook = notebook_of("Test", "v1 p1\n{lines}")
-  for it in Survey(notebook).matches { decide(edit notebook, :accepted, it.entry, it.anchor) }
+  accept(edit notebook, Survey(notebook).matches)
   notebook
-}
-
-// Each line is a further correction of the same entry.
-fn correct(edit notebook: Notebook, id: Size, lines: Str) {
-  for text in lines.lines() { notebook.apply(interpret(notebook, text, correcting: id)) }
 }
 
 fn groups(notebook: Notebook) -> List<List<Size>> {

@@ -3,7 +3,7 @@ import ./evidence { Evidence }
 import ./family { Family }
 import ./family_rules { follows, homes, is_matchable }
 import ./grouping { Grouping, refines }
-import ./marks { Decision }
+import ./marks { Decision, Mark, Verdict }
 import ./names { Name }
 import ./people { People }
 import ./place { Kind }
@@ -12,6 +12,10 @@ import ./records { Record }
 // A suggestion that `entry` belongs to the family whose first entry is `anchor`. `members` has
 // `entry` and those already accepted with it, which would all go together.
 pub data Match { entry: Size, anchor: Size, members: List<Size>, evidence: Evidence }
+
+pub fn Match.decided(self, verdict: Verdict) -> Mark {
+  :decided(Decision { entry: @entry, anchor: @anchor, verdict })
+}
 
 // The families include the matches, which are listed with the newest entries first.
 pub data Assembly { families: List<Family>, matches: List<Match> }

@@ -1,8 +1,8 @@
 import random
+import ./helpers { notebook_of }
 import ./marks { Verdict, references }
 import ./records
 import ./survey { Survey }
-import ./typing { notebook_of }
 
 fn assembled(lines: Str, decisions: [Decision] = []) -> Assembly {
   assemble(records.read_all(notebook_of("Test", "v1 p1\n{lines}").transcript), decisions)

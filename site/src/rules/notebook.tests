@@ -1,8 +1,9 @@
 import json
 import random
 import ./grouping { Grouping }
+import ./helpers { accept, notebook_of }
 import ./survey { Survey }
-import ./typing { interpret, notebook_of }
+import ./typing { interpret }
 
 // Two ways to write each couple. The others differ from the first in just one name.
 const couples: List<List<Text>> = [
@@ -38,13 +39,7 @@ test "after any corrections, each entry is with its parents, and only the rename
   }
 
   for _ in 0..4 {
-    for it in Survey(notebook).matches.filter(_ => chance.below(4) > 0) {
-      notebook.apply(:mark(:decided(Decision {
-        entry: it.entry,
-        anchor: it.anchor,
-        verdict: :accepted,
-      })))
-    }
+    accept(edit notebook, Survey(notebook).matches.filter(_ => chance.below(4) > 0))
 
     (was, accepted_before) = (meant(typed), Grouping(typed.size, notebook.decisions()).labels)
     id = chance.below(typed.size)
@@ -90,13 +85,7 @@ test "however names are hidden and come back, an acceptance lapses just when the
     notebook.apply(interpret(notebook, forms[chance.below(forms.size - 1)]))
   }
 
-  for it in Survey(notebook).matches {
-    notebook.apply(:mark(:decided(Decision {
-      entry: it.entry,
-      anchor: it.anchor,
-      verdict: :accepted,
-    })))
-  }
+  accept(edit notebook, Survey(notebook).matches)
 
   var surnames = Survey(notebook).records.map(it => it.people?.surname.written)
   for _ in 0..12 {

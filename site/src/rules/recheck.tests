@@ -1,8 +1,8 @@
 import ./couple { Couple }
 import ./dates { Date }
+import ./helpers { notebook_of }
 import ./marks { references }
 import ./records
-import ./typing { notebook_of }
 
 // Seeks a burial between 1 June 1762 and 1 June 1765.
 fn planned(lines: Str) -> Recheck {

@@ -1,8 +1,8 @@
 import random
-import ./marks { Decision }
+import ./helpers { decide, lines_under, notebook_of }
 import ./place { Place }
 import ./sessions { Draft, Step, play }
-import ./typing { interpret, notebook_of }
+import ./typing { interpret }
 
 test "the export has every wording, decision, gap and fruitless search" {
   lines = """
@@ -16,7 +16,7 @@ test "the export has every wording, decision, gap and fruitless search" {
   var notebook = notebook_of("St Mary's, Elm", lines)
   notebook.apply(interpret(notebook, `1jun Jno  s "`, correcting: 1))
   notebook.apply(:strike(3, true))
-  notebook.apply(:mark(:decided(Decision { entry: 2, anchor: 0, verdict: :rejected })))
+  decide(edit notebook, :rejected, 2, 0)
 
   expected = """
     TRANSCRIPT
@@ -64,11 +64,6 @@ test "any text is exported as it was typed, beside its page" (typed: List<(Text,
       "v{place.volume} p{place.page}, {place.year} {place.kind.name}] {text}\n"
     )
   }
-}
-
-fn lines_under(title: Str, report: Str) -> List<Text> {
-  rest = report.cut_text("\n{title}\n").1 else panic("the section is missing")
-  rest.cut_text("\n\n").0.lines()[1..].map(it => "{it}").filter(it => it != "None.")
 }
 
 test "after any session, the export has all that she typed, rejected and searched" (

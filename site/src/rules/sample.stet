@@ -1,5 +1,4 @@
 // An invented parish, with thirty of its sixty years transcribed.
-import ./marks { Decision }
 import ./matching
 import ./notebook { Notebook }
 import ./records
@@ -19,16 +18,13 @@ pub fn notebook() -> Notebook {
 }
 
 fn transcribe() -> Notebook {
-  var sample = typing.notebook_of("St Oswald, Cold Harrow", lines)
-  matches = matching.assemble(records.read_all(sample.transcript), []).matches
-  for it in reverse matches[undecided_matches..] {
-    sample.apply(:mark(:decided(Decision {
-      entry: it.entry,
-      anchor: it.anchor,
-      verdict: :accepted,
-    })))
+  var sample = Notebook("St Oswald, Cold Harrow")
+  for text in lines.lines() {
+    if not text.is_blank() { sample.apply(typing.interpret(sample, text)) }
   }
 
+  matches = matching.assemble(records.read_all(sample.transcript), []).matches
+  for it in reverse matches[undecided_matches..] { sample.apply(:mark(it.decided(:accepted))) }
   for text in searches { sample.apply(typing.interpret(sample, text)) }
   sample
 }

@@ -1,8 +1,8 @@
 import json
-import ./marks { Decision }
+import ./helpers { decide, notebook_of }
 import ./notebook { Notebook }
 import ./survey { Survey }
-import ./typing { interpret, notebook_of }
+import ./typing { interpret }
 
 // The gap between Ann and Jas has been searched with Alt+T.
 fn searched() -> Notebook {
@@ -25,13 +25,9 @@ fn counted(notebook: Notebook) -> List<List<Size>> {
   found.families.filter(it => scope.has(it)).map(it => it.members)
 }
 
-fn reject(edit notebook: Notebook, entry: Size) {
-  notebook.apply(:mark(:decided(Decision { entry, anchor: 0, verdict: :rejected })))
-}
-
 test "a gap's search counts for nobody while its entries are in two families of those names" {
   var notebook = searched()
-  reject(edit notebook, 2)
+  decide(edit notebook, :rejected, 2, 0)
   expect counted(notebook).is_empty()
   notebook.apply(:unmark(notebook.marks[1]))
   expect counted(notebook) == [[0, 1, 2, 3]]
@@ -39,7 +35,7 @@ test "a gap's search counts for nobody while its entries are in two families of 
 
 test "it stays with a family that only loses a bystander, or has an entry struck out" {
   var notebook = searched()
-  reject(edit notebook, 3)
+  decide(edit notebook, :rejected, 3, 0)
   expect counted(notebook) == [[0, 1, 2]]
   for id in [0, 3] { notebook.apply(:strike(id, true)) }
   expect counted(notebook) == [[1, 2]]
@@ -48,7 +44,7 @@ test "it stays with a family that only loses a bystander, or has an entry struck
 test "it doesn't follow a rejected entry to another couple" {
   var notebook = searched()
   notebook.apply(interpret(notebook, "p1 1755 Sue d Wm + Alice Hartley"))
-  reject(edit notebook, 2)
+  decide(edit notebook, :rejected, 2, 0)
   expect Survey(notebook).family_of(2)?.id == 5 and counted(notebook) == [[0, 1]]
 }
 

@@ -1,9 +1,9 @@
-import ../steps { five_gaps }
+import ./helpers { notebook_of }
 import ./page_map
+import ./parishes { five_gaps }
 import ./report
 import ./scope { surnames_in }
 import ./sessions { Draft, Step, play }
-import ./typing { notebook_of }
 
 fn narrowed(lines: Str, typed: Str) -> Shortlist {
   Shortlist(Survey(notebook_of("Test", lines)), surnames_in(typed))

@@ -1,10 +1,11 @@
 import random
 import ./by_page
-import ./marks { Decision, Pages, SoughtFamily, Times }
+import ./helpers { accept, notebook_of }
+import ./marks { Pages, SoughtFamily, Times }
 import ./place { Kind, PageId }
 import ./sessions { Draft, Session, Step, Typed, play }
 import ./timeline { Timeline }
-import ./typing { interpret, notebook_of }
+import ./typing { interpret }
 
 test "after any session, the notebook and its records say what she did" (
   opening: List<Draft>,
@@ -192,13 +193,7 @@ test "as families come and grow, each gap loses just the pages searched twice fo
         notebook.apply(:mark(it.searched(times)))
         for (_, page) in pages_in(it.open) { looks.get_or_insert((at, page), 0) += times.count }
       }
-      2 => if before.matches.get(at) is some(it) {
-        notebook.apply(:mark(:decided(Decision {
-          entry: it.entry,
-          anchor: it.anchor,
-          verdict: :accepted,
-        })))
-      }
+      2 => if before.matches.get(at) is some(it) { accept(edit notebook, [it]) }
       3 => {
         page = PageId { volume: 1, page: 1 + chance.below(3) }
         there = by_page.gaps_on(page, before.rechecks)

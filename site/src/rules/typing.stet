@@ -322,13 +322,3 @@ fn read_id(number: Str, count: Size) -> Size {
   n = number.parse_digits(10) else fail Refusal.bad_move
   if 1 <= n <= count { n - 1 } else { fail Refusal.no_such_entry }
 }
-
-// A notebook in which each of these lines has been entered.
-pub fn notebook_of(parish: Str, lines: Str) -> Notebook {
-  var notebook = Notebook(parish)
-  for text in lines.lines() {
-    if not text.is_blank() { notebook.apply(interpret(notebook, text)) }
-  }
-
-  notebook
-}

@@ -1,31 +1,24 @@
 import random
+import ./helpers { notebook_of, one_of, outcome, places_of, readings }
 import ./place { Kind }
-import ./records
-
-fn places(lines: Str) -> List<Text> {
-  notebook_of("Test", lines).transcript.entries.map(entry => {
-    place = entry.wording.place
-    "{place.reference()} {place.year} {place.kind.letter}"
-  })
-}
 
 test "the volume, page, year and kind carry forward" {
-  expect places("v1 p3 1760 A B\nC D\np4\nE F\n1761 d G H\nI J")
+  expect places_of("v1 p3 1760 A B\nC D\np4\nE F\n1761 d G H\nI J")
     == ["v1 p3 1760 b", "v1 p3 1760 b", "v1 p4 1760 b", "v1 p4 1761 d", "v1 p4 1761 d"]
 }
 
 test "a year that's set by itself outlasts turning the page" {
-  expect places("p3\nv1\n1760 A B\n1765\np4 C D").last() == "v1 p4 1765 b"
+  expect places_of("p3\nv1\n1760 A B\n1765\np4 C D").last() == "v1 p4 1765 b"
 }
 
 test "turning back picks up that page's year, and a volume alone goes to its last page" {
-  expect places("v1 p3 1760 A B\np9 1770 C D\nv2 p1 1755 m E F\nv1 p4 G H\nv1 I J")[3..]
+  expect places_of("v1 p3 1760 A B\np9 1770 C D\nv2 p1 1755 m E F\nv1 p4 G H\nv1 I J")[3..]
     == ["v1 p4 1760 b", "v1 p9 1770 b"]
 }
 
 test "a burial on a page before its volume's first transcribed one is filed as a burial" {
   lines = "v1 p3 1766 b A B\nv2 p10 1770 d C D\nv1 p3\nv2 p4 1764 5may Ruth d Geo Lumb"
-  expect places(lines).last() == "v2 p4 1764 d"
+  expect places_of(lines).last() == "v2 p4 1764 d"
 }
 
 test "a volume's first entry gives only its register, and only if she comes from another" {
@@ -36,7 +29,7 @@ test "a volume's first entry gives only its register, and only if she comes from
     ("v2 p12\nv2 p4", "v2 p4 1775 m"),
     ("v3 p4", "v3 p4 1766 b"),
   )
-  expect places("{lines}\n{turn}\nI J").last() == filed
+  expect places_of("{lines}\n{turn}\nI J").last() == filed
 }
 
 test "an entry that's struck out doesn't give its volume's register" {
@@ -58,11 +51,11 @@ test "wherever she turns, an entry is filed in its volume's register" (
 }
 
 test "an entry is refused until it has a volume, a page and a year" {
-  expect places("A B") fails :no_volume
-  expect places("v1 A B") fails :no_page
-  expect places("v1 p1 A B") fails :no_year
-  expect places("v1 p7 1760 A B\nv2 C D") fails :no_page
-  expect places("v1 p7 1760\np8a C D") fails :stray_reference
+  expect places_of("A B") fails :no_volume
+  expect places_of("v1 A B") fails :no_page
+  expect places_of("v1 p1 A B") fails :no_year
+  expect places_of("v1 p7 1760 A B\nv2 C D") fails :no_page
+  expect places_of("v1 p7 1760\np8a C D") fails :stray_reference
 }
 
 test "a line that can't be read is kept all the same, spaces and all" {
@@ -91,9 +84,9 @@ test "nil notes a fruitless search, and doesn't turn the page" {
 
 test "a space after the v or the p doesn't file an entry under the page before" {
   heading = each("v1 p 14", "p. 14", "v 1 p 14")
-  expect places("v1 p3 1760\n{heading} A B\nC D") == ["v1 p14 1760 b", "v1 p14 1760 b"]
-  expect places("v1 p3 1760\nA B p 14") fails :stray_reference
-  expect places("v1 p3 1760\nd John P 64") == ["v1 p3 1760 d"]
+  expect places_of("v1 p3 1760\n{heading} A B\nC D") == ["v1 p14 1760 b", "v1 p14 1760 b"]
+  expect places_of("v1 p3 1760\nA B p 14") fails :stray_reference
+  expect places_of("v1 p3 1760\nd John P 64") == ["v1 p3 1760 d"]
 }
 
 test "a search counts as twice with a capital, or a comma after it" {
@@ -137,20 +130,18 @@ test "a line is kept on the open page, whatever follows its first name" (rest: T
 
 test "a page that's spelled out, or comes after a comma, isn't passed over" {
   heading = each("v1, p14", "p14, 1762", "page 14", "vol. 2 page 14", "P 14", "(p14) A B")
-  expect places("v1 p3 1760\n{heading}\nC D") fails :stray_reference
+  expect places_of("v1 p3 1760\n{heading}\nC D") fails :stray_reference
 }
 
 test "a name or a remark that only looks like a page is kept" {
   text = each("John Page 64", "Page 64y", "2may, see p4", "p3, p4 is missing", ", p4 is torn")
-  expect places("v1 p3 1760\n{text}") == ["v1 p3 1760 b"]
+  expect places_of("v1 p3 1760\n{text}") == ["v1 p3 1760 b"]
 }
 
 const volume_words: List<Text> = ["v", "V", "vol", "Vol", "volume"]
 const page_words: List<Text> = ["p", "P", "pg", "pp", "page", "Page", "f", "fol", "folio"]
 const joints: List<Text> = ["", "", "", " ", ".", ". ", ":", ": ", "-", " #"]
 const partings: List<Text> = [" ", " ", ", ", ",", "; ", "\t"]
-
-fn one_of(edit chance: random.Rng, choices: [Text]) -> Text { choices[chance.below(choices.size)] }
 
 test "however she writes a heading, the next entry goes there or the heading is refused" (
   place: Place,
@@ -167,7 +158,7 @@ test "however she writes a heading, the next entry goes there or the heading is 
     chance.shuffle(edit parts)
 
     heading = parts.join(one_of(edit chance, partings))
-    filed = places("v1 p3 1760\n{heading}\nA B") catch refusal {
+    filed = places_of("v1 p3 1760\n{heading}\nA B") catch refusal {
       expect (heading, refusal) == (heading, :stray_reference)
       continue
     }
@@ -198,10 +189,6 @@ test "a register's name or capital does just what its letter does, in a heading 
     expect (text, outcome(notebook, text))
       == (text, outcome(notebook, form.replace("@", place.kind.letter)))
   }
-}
-
-fn outcome(notebook: Notebook, text: Str) -> (Change?, Refusal?) {
-  (some(interpret(notebook, text) catch refusal { return (none, refusal) }), none)
 }
 
 // A letter is dropped, doubled or mistyped, or the word is cut short.
@@ -245,7 +232,7 @@ test "one other word after a volume, a page or a year is refused, even a date or
 }
 
 test "a register's name counts before an entry, but a capital is an initial there" {
-  expect places("v1 p3 1760\nBURIALS 3apr Hy Lee\nM Lee\np4 B Lee 64y\n3apr M\nB, torn")
+  expect places_of("v1 p3 1760\nBURIALS 3apr Hy Lee\nM Lee\np4 B Lee 64y\n3apr M\nB, torn")
     == ["v1 p3 1760 d", "v1 p3 1760 d", "v1 p4 1760 d", "v1 p4 1760 d", "v1 p4 1760 d"]
 }
 
@@ -261,11 +248,11 @@ test "an entry that was filed as a baptism despite its words stays one, until sh
 
 test "a word with no place before it, or with a date or a remark, is still kept" {
   text = each("Ann", "b Ann", "p3 3apr Ann", "p3 Ann, torn", "p3 3 apr", "p3, burial of a stranger")
-  expect places("v1 p3 1760\n{text}") == ["v1 p3 1760 b"]
+  expect places_of("v1 p3 1760\n{text}") == ["v1 p3 1760 b"]
 }
 
 test "a register that's cut off by a comma isn't passed over, though a search may name one" {
-  expect places("v1 p3 1760\np4, burials 5may Hy Lee") fails :stray_reference
+  expect places_of("v1 p3 1760\np4, burials 5may Hy Lee") fails :stray_reference
   sought = each("baptisms, 1760 to 1765", "1760, burials")
   expect notebook_of("Test", "nil v1 p4 {sought}").searches().map(it => it.sought) == [sought]
 }
@@ -278,7 +265,7 @@ test "a search isn't noted for other pages than she typed, or taken for an entry
 }
 
 test "a month before a misplaced nil doesn't make it an entry" {
-  expect places("v1 p3 1760\np4 sep nil") fails :bad_search
+  expect places_of("v1 p3 1760\np4 sep nil") fails :bad_search
 }
 
 test "what she sought may have years, and anything at all after a comma" {
@@ -314,56 +301,6 @@ test "however she writes a search, it's noted for just those pages or refused" (
   }
 }
 
-fn readings(notebook: Notebook) -> List<Text> {
-  records.read_all(notebook.transcript).map(it => it.sentence())
-}
-
-test "a ditto keeps its parents when a wrong page is corrected from the bottom up" {
-  var notebook = notebook_of("Test", "v1 p13 1760 Job s Tho Lee\np41 Ann d Wm Holt\nJas s \"")
-  notebook.apply(interpret(notebook, `p14 Jas s "`, correcting: 2))
-  notebook.apply(interpret(notebook, "p14 Ann d Wm Holt", correcting: 1))
-  expect readings(notebook)[2] == "Jas, son of Wm Holt, baptized 1760"
-}
-
-test "correcting a year doesn't change what a ditto copies" {
-  var notebook = notebook_of("Test", "v1 p13 1760 Job s Tho Lee\nAnn d Wm Holt\nJas s \"")
-  notebook.apply(:strike(1, true))
-  notebook.apply(interpret(notebook, `1761 Jas s "`, correcting: 2))
-  expect readings(notebook)[2] == "Jas, son of Wm Holt, baptized 1761"
-}
-
-test "a ditto that's moved copies from its new page, and one that stays isn't disturbed" {
-  lines = "v1 p5 1760 Job s Tho Lee\np9 Ann d Wm Holt\nJas s \"\np5 Dan s \""
-  var notebook = notebook_of("Test", lines)
-  notebook.apply(interpret(notebook, `p5 Jas s "`, correcting: 2))
-  expect readings(notebook)[2] == "Jas, son of Tho Lee, baptized 1760"
-  notebook.apply(interpret(notebook, `p9 Jas s "`, correcting: 2))
-  notebook.apply(interpret(notebook, "p5 Ann d Wm Holt", correcting: 1))
-  expect readings(notebook)[2..]
-    == ["Jas, son of Wm Holt, baptized 1760", "Dan, son of Tho Lee, baptized 1760"]
-}
-
-const run_lines: List<Text> = ["3apr Ann d Wm Holt", `9 Jas s "`, `Dan s Hy "`, ", a blot"]
-
-test "lines that are moved to the right place, in any order, read as if they were typed there" (
-  seed: Int,
-) {
-  var chance = random.new(seed)
-  (before, right) = ("v1 p13 1760 b 1jan Job s Tho Lee", "v1 p14 1760 b")
-  wrong = one_of(edit chance, ["p41", "p4", "p13", "v2 p14", "p14 d", "p14 1706"])
-  var run = List<Text>()
-  for _ in 0..=chance.below(6) { run.push(one_of(edit chance, run_lines)) }
-
-  var notebook = notebook_of("Test", "{before}\n{wrong}\n{run.join("\n")}")
-  var order = List<Size>.filled_by(run.size, at => at)
-  chance.shuffle(edit order)
-  for at in order {
-    notebook.apply(interpret(notebook, "{right} {run[at]}", correcting: at + 1))
-  }
-
-  expect readings(notebook) == readings(notebook_of("Test", "{before}\n{right}\n{run.join("\n")}"))
-}
-
 const four_entries = "v1 p1 1760 A B\nC D\nE F\nG H"
 
 test "a move's numbers are the transcript's, and its place is written as in a heading" {
@@ -387,16 +324,11 @@ test "a move that's wrong is refused, with the reason" {
     (:cluttered_move, "move 2 1766 Holt|move 2 p3 3apr|move 2 to p3|move 2 p3, 1766|move 2 p3;"),
   ]
   for (reason, lines) in wrong {
-    for text in lines.split('|') { expect (text, refusal_of(notebook, text)) == (text, reason) }
+    for text in lines.split('|') { expect (text, outcome(notebook, text).1) == (text, reason) }
   }
 
   expect interpret(Notebook("Test"), "move 1 p3") fails :no_such_entry
   expect interpret(notebook, "move 2-4 1766", correcting: 0) fails :move_in_correction
-}
-
-fn refusal_of(notebook: Notebook, text: Str) -> Refusal? {
-  _ = interpret(notebook, text) catch refusal { return refusal }
-  none
 }
 
 test "whatever follows move, the line is a move or is refused" (rest: Text) {
@@ -413,5 +345,5 @@ test "a name or a remark that only looks like a move is kept" {
     "Move* Holt",
     ", move 1 p4",
   )
-  expect places("v1 p3 1760\n{text}") == ["v1 p3 1760 b"]
+  expect places_of("v1 p3 1760\n{text}") == ["v1 p3 1760 b"]
 }

@@ -1,5 +1,5 @@
 // The match that's being asked about, and making and undoing marks.
-import ../rules/marks { Decision, Mark, Verdict }
+import ../rules/marks { Mark, Verdict }
 import ./browsing
 import ./desk
 import ./rechecking
@@ -34,7 +34,7 @@ pub fn page(step: Int) {
 
 pub fn decide(verdict: Verdict) {
   it = @asked else return desk.say("There's no match to decide here.")
-  mark = Mark.decided(Decision { entry: it.entry, anchor: it.anchor, verdict })
+  mark = it.decided(verdict)
   store.apply(:mark(mark))
   desk.say("{mark.summary()}.")
 }

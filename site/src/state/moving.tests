@@ -1,5 +1,6 @@
 // Move lines, as they are typed at the desk.
 import test_tabs { BrowserTab, css, open_tab }
+import ../rules/parishes { john }
 import ../steps { enter, exported, load, place, press_with_alt, shown, start_parish }
 
 with test_tabs
@@ -172,7 +173,6 @@ test "a move doesn't take along an entry that another tab adds while it's being 
 // Ruth's parents are a ditto of Ann's, and her match with Ann is accepted.
 fn open_with_ruth(page: Str) -> BrowserTab {
   tab = open_tab("/")
-  john = "v1 p1 1760 b 3apr John s Wm + Mary Hartley"
   load(tab, "{john}\n{page} 5may Ann d Tho + Eliz Holt\n7 Ruth d \"")
   tab.press("alt+a")
   tab

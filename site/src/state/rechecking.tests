@@ -2,6 +2,7 @@
 import json
 import random
 import test_tabs { BrowserTab, css, open_tab }
+import ../rules/helpers { lines_under }
 import ../rules/shelf { Shelf }
 import ../rules/survey { Survey }
 import ../steps {
@@ -34,10 +35,6 @@ fn chosen_in_sight(tab: BrowserTab) -> Text? {
   "{try sought.cut_text("Wm & Mary ").1}"
 }
 
-fn exported_searches(tab: BrowserTab) -> List<Text> {
-  (exported(tab).cut_text("FRUITLESS SEARCHES\n").1 else "").lines()[1..].map(it => "{it}")
-}
-
 test "a gap that's narrowed stays chosen, and is the one that's marked" {
   set_time_limit(120s)
   tab = open_at_holts()
@@ -47,7 +44,7 @@ test "a gap that's narrowed stays chosen, and is the one that's marked" {
 
   tab.press("alt+t")
   expect shown(tab, ".notice") == ["Marked v1 p2–3 as searched twice for Wm & Mary Holt."]
-  expect exported_searches(tab)
+  expect lines_under("FRUITLESS SEARCHES", exported(tab))
     == ["v1 p2–3, searched twice: Baptism of a child of Wm & Mary Holt, 1761–1766"]
   expect exported(tab).lines().count(it => it.ends_with("Recheck v1 p1–3.")) == 8
   expect chosen_in_sight(tab) == "Ackroyd, 1760–1766"
@@ -63,7 +60,7 @@ test "after a gap ends the next is chosen, and undoing its search chooses it aga
   expect chosen_in_sight(tab) == "Holt, 1760–1766"
   tab.press("alt+o")
   expect is_still_mid_line(tab)
-  expect exported_searches(tab)
+  expect lines_under("FRUITLESS SEARCHES", exported(tab))
     == ["v1 p1–3, searched once: Baptism of a child of Wm & Mary Holt, 1760–1766"]
 }
 

@@ -1,7 +1,8 @@
 import test_tabs { css }
+import ../rules/parishes { five_gaps }
 import ../steps {
-  chosen_page, enter, five_gaps, is_still_mid_line, open_by_page, pages, place, press_with_alt,
-  shown, stop_mid_line,
+  chosen_page, enter, is_still_mid_line, open_by_page, pages, place, press_with_alt, shown,
+  stop_mid_line,
 }
 
 with test_tabs

@@ -1,5 +1,6 @@
 import test_tabs { css, open_tab }
-import ../steps { enter, load, place, shown, three_gaps }
+import ../rules/parishes { john, three_gaps }
+import ../steps { enter, load, place, shown }
 
 with test_tabs
 
@@ -118,8 +119,6 @@ test "turning to an early page of the burials buries a child, and makes no gap" 
   expect shown(tab, ".subject") == ["Ruth, daughter of Geo Lumb, buried 5 May 1764"]
   expect tab.is_visible("3 gaps") and not tab.has_text(css("#errands"), "Lumb")
 }
-
-const john = "v1 p1 1760 b 3apr John s Wm + Mary Hartley"
 
 test "a heading with its register spelled out, or in a capital, turns to the burials" {
   set_time_limit(120s)

@@ -1,11 +1,10 @@
 import test_tabs { css, open_tab }
-import ../rules/records
-import ../rules/typing
+import ../rules/helpers { notebook_of, readings }
 import ../steps { shown }
 
 test "each example means what the help says" {
-  notebook = typing.notebook_of("Help", examples.map(it => it.0).join("\n"))
-  expect records.read_all(notebook.transcript).map(it => it.sentence()) == [
+  notebook = notebook_of("Help", examples.map(it => it.0).join("\n"))
+  expect readings(notebook) == [
     "John, son of Wm and Mary Hartley, baptized 3 Apr 1762",
     "Ann, daughter of Tho and Mary Hartley, baptized 17 Apr 1762",
     "Ruth, daughter of Tho and Mary Hartley, baptized 17 Apr 1762",

@@ -1,7 +1,8 @@
 import test_tabs { BrowserTab, css, open_tab }
+import ../rules/parishes { five_gaps }
 import ../steps {
-  is_in_sight, is_still_mid_line, stop_mid_line, open_by_page, chosen_page, enter, exported,
-  five_gaps, load, pages, place, press_with_alt, shown, start_parish,
+  chosen_page, enter, exported, is_in_sight, is_still_mid_line, load, open_by_page, pages, place,
+  press_with_alt, shown, start_parish, stop_mid_line,
 }
 
 with test_tabs

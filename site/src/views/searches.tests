@@ -1,7 +1,6 @@
 import test_tabs { css, open_tab }
-import ../steps {
-  enter, exported, is_still_mid_line, load, press_with_alt, shown, stop_mid_line, three_gaps,
-}
+import ../rules/parishes { three_gaps }
+import ../steps { enter, exported, is_still_mid_line, load, press_with_alt, shown, stop_mid_line }
 
 with test_tabs
 

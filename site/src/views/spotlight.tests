@@ -1,5 +1,6 @@
 import test_tabs { BrowserTab, css, open_tab }
-import ../steps { enter, hold_with_alt, load, press_with_alt, shown, three_gaps }
+import ../rules/parishes { three_gaps }
+import ../steps { enter, hold_with_alt, load, press_with_alt, shown }
 
 with test_tabs
 

@@ -1,7 +1,8 @@
 import test_tabs { BrowserTab, css, open_tab }
+import ../rules/parishes { five_gaps }
 import ../steps {
-  open_by_page, enter, exported, five_gaps, is_still_mid_line, pages, press_with_alt, shown,
-  start_parish, stop_mid_line,
+  enter, exported, is_still_mid_line, open_by_page, pages, press_with_alt, shown, start_parish,
+  stop_mid_line,
 }
 
 with test_tabs
