@@ -62,6 +62,14 @@ pub fn is_still_mid_line(tab: BrowserTab) -> Bool {
   probed == "Ann d Wmx Holt"
 }
 
+// A tab in which she has started a new parish, and typed these lines.
+pub fn open_new_parish(lines: Str) -> BrowserTab {
+  tab = open_tab("/")
+  start_parish(tab, "Elm")
+  enter(tab, lines)
+  tab
+}
+
 // A laptop's tab that has these lines, and is rechecking by page.
 pub fn open_by_page(lines: Str) -> BrowserTab {
   tab = open_tab("/")

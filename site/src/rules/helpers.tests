@@ -4,6 +4,7 @@ import ./marks { Decision, Verdict }
 import ./matching { Match }
 import ./notebook { Change, Notebook }
 import ./records
+import ./survey { Survey }
 import ./typing { Refusal, interpret }
 
 // A notebook in which each of these lines has been entered.
@@ -37,6 +38,18 @@ pub fn decide(edit notebook: Notebook, verdict: Verdict, entry: Size, anchor: Si
 
 pub fn accept(edit notebook: Notebook, matches: [Match]) {
   for it in matches { notebook.apply(:mark(it.decided(:accepted))) }
+}
+
+// A notebook that has these lines from v1 p1 on, with every match accepted.
+pub fn all_accepted(lines: Str) -> Notebook {
+  var notebook = notebook_of("Test", "v1 p1\n{lines}")
+  accept(edit notebook, Survey(notebook).matches)
+  notebook
+}
+
+// The entries of each family.
+pub fn groups(notebook: Notebook) -> List<List<Size>> {
+  Survey(notebook).families.map(it => it.members.sorted()).sorted()
 }
 
 // Where each entry is filed, such as "v1 p3 1760 b".

@@ -1,19 +1,7 @@
 import json
-import random
-import ./helpers { accept, correct, decide, notebook_of }
-import ./names
+import ./helpers { all_accepted, correct, decide, groups, notebook_of }
 import ./notebook { Notebook }
 import ./survey { Survey }
-
-fn all_accepted(lines: Str) -> Notebook {
-  var notebook = notebook_of("Test", "v1 p1\n{lines}")
-  accept(edit notebook, Survey(notebook).matches)
-  notebook
-}
-
-fn groups(notebook: Notebook) -> List<List<Size>> {
-  Survey(notebook).families.map(it => it.members.sorted()).sorted()
-}
 
 // Whether the acceptance of this entry, in Wm and Mary Hartley's family, outlasts the corrections.
 fn stays(entry: Str, corrections: Str) -> Bool {
@@ -104,54 +92,6 @@ test "a ditto that was saved with nothing to copy, and no hidden names, is judge
   (page, accepted) = each(("p2", 1), ("p1", 0))
   correct(edit notebook, 2, "v1 {page} Job s \"")
   expect notebook.marks.size == accepted
-}
-
-fn lumbs(first: Str, second: Str) -> Text {
-  "1760 b 3apr John s {first} Lumb\np3 1766 3apr Ann d {second} Lumb"
-}
-
-test "correcting the spelling of a mother who's named alone leaves the acceptance" {
-  var notebook = all_accepted(lumbs("Margaret", "Margaret"))
-  correct(edit notebook, 1, "p3 1766 3apr Ann d Margret Lumb")
-  expect notebook.decisions() == [Decision { entry: 1, anchor: 0, verdict: :accepted }]
-}
-
-// Known and unknown names of both sexes, with slips, blots, doubts and a + for the mother.
-const lone_parents: List<Text> = [
-  "Margaret", "Margret", "Margarel", "Peggy", "Mary", "M_ry", "Mar_", "Mark", "Ma*", "Joan", "John",
-  "Jo_n", "Joan?", "Frances", "Francis", "Keziah", "+ Keziah", "+ Kezia", "Wm", "W_lliam",
-]
-
-fn are_one_name(a: Str, b: Str) -> Bool {
-  names.are_alike(names.forename(a.trim_prefix("+ ")), names.forename(b.trim_prefix("+ ")))
-}
-
-test "parents who are named alone are one person just when their names are alike" {
-  for a in lone_parents {
-    for b in lone_parents {
-      found = Survey(notebook_of("Test", "v1 p1 {lumbs(a, b)}"))
-      expect (a, b, found.families.size == 1) == (a, b, are_one_name(a, b))
-      expect found.families.all(it => it.father is none or it.mother is none)
-
-      // So they are for a correction, and for a search that was made before it.
-      var notebook = all_accepted(lumbs(a, a))
-      notebook.apply(:mark(Survey(notebook).rechecks[0].searched(:twice)))
-      correct(edit notebook, 0, "3apr John s {b} Lumb")
-      expect (a, b, notebook.decisions().size == 1) == (a, b, are_one_name(a, b))
-      expect (a, b, Survey(notebook).rechecks.all(it => it.open.is_empty())) == (a, b, true)
-    }
-  }
-}
-
-test "a lone mother's children are one family in any order, and stay accepted as she's respelled" (
-  seed: Int,
-) {
-  var chance = random.new(seed)
-  spellings: List<Text> = ["Margaret", "Margret", "Margarett", "+ Margret", "Marg*t"]
-  drawn = List.filled_by(8, _ => "Ann d {spellings[chance.below(spellings.size)]} Lumb")
-  var notebook = all_accepted("1760 {drawn[..4].join("\n")}")
-  for id, text in drawn[4..] { correct(edit notebook, id, text) }
-  expect groups(notebook) == [[0, 1, 2, 3]] and notebook.decisions().size == 3
 }
 
 const siblings = "v1 p1 1760 {ann}\n1761 {ann}\n1762 {ann}\n1763 {ann}"

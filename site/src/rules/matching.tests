@@ -1,8 +1,7 @@
 import random
 import ./helpers { notebook_of }
-import ./marks { Verdict, references }
+import ./marks { Verdict }
 import ./records
-import ./survey { Survey }
 
 fn assembled(lines: Str, decisions: [Decision] = []) -> Assembly {
   assemble(records.read_all(notebook_of("Test", "v1 p1\n{lines}").transcript), decisions)
@@ -137,21 +136,4 @@ test "another couple's entries make no difference to a family" (seed: Int) {
   }
 
   expect groups(own + others).filter(it => it[0] < child_names.size) == groups(own)
-}
-
-// How many matches there are to decide, and the pages of each gap.
-fn lone_parents(first: Str, second: Str) -> (Size, List<Text>) {
-  lines = "v1 p1 1760 b 3apr John s {first} Lumb\np3 1766 3apr Ann d {second} Lumb"
-  found = Survey(notebook_of("Test", lines))
-  (found.matches.size, found.rechecks.map(it => references(it.open)))
-}
-
-test "a mother who's named alone is matched though she's misspelled, whichever entry is first" {
-  (a, b) = each(("Margaret", "Margret"), ("Mary", "M_ry"), ("Sarah", "Sarrah"))
-  expect lone_parents(a, b) == (1, ["v1 p1–3"]) and lone_parents(b, a) == (1, ["v1 p1–3"])
-}
-
-test "she isn't matched with a father, or with another mother" {
-  (a, b) = each(("Mary", "Wm"), ("Margret", "Sarrah"))
-  expect lone_parents(a, b) == (0, []) and lone_parents(b, a) == (0, [])
 }

@@ -1,8 +1,8 @@
 import test_tabs { BrowserTab, css, open_tab }
-import ../rules/parishes { five_gaps }
+import ../rules/parishes { five_gaps, john }
 import ../steps {
-  chosen_page, enter, exported, is_in_sight, is_still_mid_line, load, open_by_page, pages, place,
-  press_with_alt, shown, start_parish, stop_mid_line,
+  chosen_page, enter, exported, is_in_sight, is_still_mid_line, load, open_by_page, open_new_parish,
+  pages, place, press_with_alt, shown, start_parish, stop_mid_line,
 }
 
 with test_tabs
@@ -186,4 +186,16 @@ test "a page that's marked in two tabs has been searched twice" {
   press_with_alt(tab, "q o")
   press_with_alt(other, "o")
   expect chosen_page(tab) == "v1 p4" and chosen_page(other) == "v1 p4"
+}
+
+test "with just one page, the keys for the next and the one before say so" {
+  set_time_limit(120s)
+  tab = open_new_parish("{john}\n1766 3apr Jas s Wm + Mary Hartley")
+  tab.press("alt+v")
+  for key in ["g", "b"] {
+    press_with_alt(tab, key)
+    expect shown(tab, ".notice") == ["v1 p1 is the only page to recheck."]
+    tab.press("alt+q")
+    expect shown(tab, ".notice") == ["Chose v1 p1, with 1 gap."]
+  }
 }

@@ -1,6 +1,8 @@
 import test_tabs { css, open_tab }
-import ../rules/parishes { three_gaps }
-import ../steps { enter, exported, is_still_mid_line, load, press_with_alt, shown, stop_mid_line }
+import ../rules/parishes { john, three_gaps }
+import ../steps {
+  enter, exported, is_still_mid_line, load, open_new_parish, press_with_alt, shown, stop_mid_line,
+}
 
 with test_tabs
 
@@ -75,4 +77,21 @@ test "a picked search is still the one struck out after another tab undoes an ea
   for key in ["up", "alt+m"] { other.press(key) }
   tab.press("alt+y")
   expect other.has_text(css(".crossed"), "Whitaker") and shown(tab, ".count") == ["1 of 4"]
+}
+
+test "a gap in two volumes has a search for each, struck out singly and undone together" {
+  set_time_limit(120s)
+  tab = open_new_parish("{john}\np2 1763 3apr Ann d Tho + Eliz Holt")
+  enter(tab, "v2 p1 1764 b 3apr Job s Hy Lee\np2 1766 3apr Jas s Wm + Mary Hartley")
+  expect shown(tab, ".errand h3") == ["v1 p1–2, v2 p1–2"]
+  tab.press("alt+t")
+  expect shown(tab, ".notice")
+    == ["Marked v1 p1–2, v2 p1–2 as searched twice for Wm & Mary Hartley."]
+  expect tab.is_visible("0 gaps") and tab.count(css(".fruitless li")) == 2
+
+  tab.press("alt+y")
+  expect shown(tab, ".crossed").map(it => "{it.cut(',').0}") == ["v2 p1–2"]
+  expect shown(tab, ".errand h3") == ["v2 p1–2"]
+  tab.press("alt+z")
+  expect tab.count(css(".fruitless li")) == 0 and shown(tab, ".errand h3") == ["v1 p1–2, v2 p1–2"]
 }

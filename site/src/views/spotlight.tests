@@ -1,6 +1,6 @@
 import test_tabs { BrowserTab, css, open_tab }
-import ../rules/parishes { three_gaps }
-import ../steps { enter, hold_with_alt, load, press_with_alt, shown }
+import ../rules/parishes { john, three_gaps }
+import ../steps { enter, hold_with_alt, load, open_new_parish, press_with_alt, shown }
 
 with test_tabs
 
@@ -153,4 +153,48 @@ test "a ditto's acceptance lapses too, even one that another tab made during the
     "Saved no. 8 on v1 p2. The acceptances of no. 8, no. 9 have lapsed, and they're matched afresh.",
   ]
   expect shown(other, ".spotlight .unconfirmed") == ["Betty", "Job"]
+}
+
+test "a first entry starts a family, and leaves nothing to undo and no search to pick" {
+  set_time_limit(120s)
+  tab = open_new_parish(john)
+  expect shown(tab, ".reasons") == ["It starts a family of its own."]
+  tab.press("alt+z")
+  expect shown(tab, ".notice") == ["There's nothing to undo."]
+  tab.press("alt+h")
+  expect shown(tab, ".notice") == ["There's no search to pick."]
+  tab.press("alt+x")
+  expect shown(tab, ".reasons") == ["It's struck out, so it's in no family."]
+}
+
+test "a baptism that's too soon or too late is only possible, and the reasons say why" {
+  set_time_limit(120s)
+  tab = open_new_parish("{john}\n3aug Ann d Wm + Mary Hartley")
+  names = "Hartley agrees · Wm agrees · Mary agrees"
+  expect shown(tab, ".spotlight .eyebrow") == ["Possible match · no. 2 · v1 p1"]
+  expect shown(tab, ".reasons") == ["{names} · but under 8 months from another baptism"]
+  enter(tab, "p2 1773 3apr Jas s Wm + Mary Hartley")
+  expect shown(tab, ".spotlight .eyebrow") == ["Possible match · no. 3 · v1 p2"]
+  expect shown(tab, ".reasons") == ["{names} · but nothing of theirs since 1760"]
+}
+
+test "a burial that names no parents is likely if a child's name and age fit" {
+  set_time_limit(120s)
+  tab = open_new_parish("{john}\nv2 p1 1765 d 9jun John Hartley 5y")
+  expect shown(tab, ".spotlight .eyebrow") == ["Likely match · no. 2 · v2 p1"]
+  expect shown(tab, ".reasons")
+    == ["Hartley agrees · their John was baptized in 1760 · the age fits"]
+}
+
+test "a marriage that's found later is offered the accepted children together" {
+  set_time_limit(120s)
+  tab = open_new_parish("{john}\np2 1762 5may Ann d Wm + Mary Hartley")
+  tab.press("alt+a")
+  enter(tab, "v2 p1 1758 m 20jun Wm Hartley + Mary Sugden")
+  expect shown(tab, ".spotlight .eyebrow") == ["Likely match · no. 1 · v1 p1"]
+  expect shown(tab, ".reasons")[0].ends_with(" · takes 1 accepted entry with it")
+  tab.press("alt+r")
+  expect shown(tab, ".notice") == ["Rejected no. 1 with no. 3."]
+  expect shown(tab, ".all-families h3") == ["Wm & Mary Hartley"]
+  expect shown(tab, ".all-families .title small") == ["2 children"]
 }

@@ -1,5 +1,6 @@
 import test_tabs { css, open_tab }
-import ../steps { enter, hold_with_alt, shown }
+import ../rules/parishes { john }
+import ../steps { enter, hold_with_alt, open_new_parish, shown }
 
 with test_tabs
 
@@ -120,4 +121,14 @@ test "the newest entry stays in sight when it's moved" {
   enter(tab, "move 42-53 {each("1790", "v3 p9")}")
   (row, table) = (tab.bounding_box("Select entry 53"), tab.bounding_box(css(".transcript")))
   expect table.y < row.y and row.y + row.height <= table.y + table.height
+}
+
+test "an entry that can't be matched is flagged, and selecting it says why" {
+  set_time_limit(120s)
+  tab = open_new_parish("{john}\n5may Wm + Mary Holt")
+  tab.press("up")
+  expect shown(tab, "{selected} .flag") == ["not matched"]
+  expect shown(tab, "#reading.caution") == [
+    "This is kept, but not matched. Put s or d before the parents, or begin with m for a marriage.",
+  ]
 }
