@@ -1,7 +1,7 @@
 // Turns the gaps inside out, so that she can open each page once and look for everyone on it.
 import ./family { Family }
 import ./gaps { Gap }
-import ./line { Heading }
+import ./heading { Heading }
 import ./marks { Mark, Pages, Search, Times }
 import ./names
 import ./notebook { Notebook }

@@ -38,16 +38,18 @@ pub fn Date.label(self) -> Text {
   if @day is some(day) { "{day} {month} {@year}" } else { "{month} {@year}" }
 }
 
+fn without_doubt_or_stop(word: Str) -> Text { word.replace("?", "").trim_suffix(".") }
+
 // Any three or more letters from the start of a month's name, and perhaps a full stop.
 pub fn read_month(word: Str) -> Month? {
-  letters = word.replace("?", "").trim_suffix(".").lower_ascii()
+  letters = without_doubt_or_stop(word).lower_ascii()
   if letters.size < 3 { return none }
   Month.of((try months.find_where(name => name.lower_ascii().starts_with(letters))) + 1)
 }
 
 // Three letters with _ among them that could begin a month's name, and perhaps a full stop.
 pub fn is_blotted_month(word: Str) -> Bool {
-  letters = word.replace("?", "").trim_suffix(".").lower_ascii()
+  letters = without_doubt_or_stop(word).lower_ascii()
   letters.size == 3 and letters.has('_') and not letters.has('*') and months.any(name => {
     spelling.could_be_same(letters.char_list(), name[..3].lower_ascii().char_list())
   })
@@ -57,7 +59,7 @@ pub fn is_blotted_month(word: Str) -> Bool {
 pub fn before_blotted_month(word: Str) -> Text? {
   if not word.has('_') { return none }
 
-  plain = word.replace("?", "").trim_suffix(".")
+  plain = without_doubt_or_stop(word)
   day = plain.first_bytes(max(plain.size - 3, 0))
   if is_blotted_month(plain[day.size..]) { "{day.trim_suffix(".").trim_suffix("/")}" } else { none }
 }

@@ -5,43 +5,9 @@
 // Every word of the heading may be left out, and they can come in any order.
 import unicode
 import ./dates { TypedDate }
+import ./heading { Heading }
 import ./people
-import ./place { Kind, PageNumber, Volume, Year }
-
-pub data Heading {
-  volume: Volume? = none,
-  page: PageNumber? = none,
-  year: Year? = none,
-  kind: Kind? = none,
-}
-
-pub fn Heading.has_reference(self) -> Bool { @volume is not none or @page is not none }
-
-// Such as "v2 p2, 1773, burials", less any part that isn't known yet.
-pub fn Heading.summary(self) -> Text {
-  year = if @year is some(known) { ", {known}" } else { "" }
-  "{@reference()}{year}, {(@kind else :baptism).plural}"
-}
-
-// Such as "p3, 1766" or "burials", with nothing that was left out.
-pub fn Heading.given_parts(self) -> Text {
-  parts: List<Text> = [@reference(), @year.map(it => "{it}") else "", @kind?.plural else ""]
-  parts.filter(it => not it.is_empty()).join(", ")
-}
-
-fn Heading.reference(self) -> Text {
-  [@volume.map(it => "v{it}"), @page.map(it => "p{it}")].filter_map(it => it).join(" ")
-}
-
-// This heading, with whatever it leaves out taken from the other.
-pub fn Heading.over(self, other: Heading) -> Heading {
-  Heading {
-    volume: @volume else other.volume,
-    page: @page else other.page,
-    year: @year else other.year,
-    kind: @kind else other.kind,
-  }
-}
+import ./place { Kind, PageNumber, Year }
 
 // `kind_word` is the register as it was typed. `date_size` is how many words the date took, which
 // is two for one such as "3 apr".
@@ -139,13 +105,13 @@ fn Line.register(self, word: Str) -> Kind? {
   if is_all_heading { kind } else { none }
 }
 
-fn register_named(word: Str) -> Kind? { Kind.from_name(word.lower_ascii().trim_suffix("s")) }
+pub fn register_named(word: Str) -> Kind? { Kind.from_name(word.lower_ascii().trim_suffix("s")) }
 
 fn is_place_word(word: Str) -> Bool {
   numbered(word, "v") is not none or numbered(word, "p") is not none or read_year(word) is not none
 }
 
-fn Line.note_words(self) -> List<Text> { words_of(@note.replace(",", " ").replace(";", " ")) }
+pub fn Line.note_words(self) -> List<Text> { words_of(@note.replace(",", " ").replace(";", " ")) }
 
 // In "3 May d Wm Hartley", May is the daughter. In "3 May d Mary w Wm Holt", it's the month.
 fn spaced_date(words: [Text]) -> TypedDate? {
@@ -190,64 +156,4 @@ fn read_year(word: Str) -> Year? {
 
 pub fn Line.is_only_heading(self) -> Bool {
   @date is none and @words.is_empty() and @note.is_empty()
-}
-
-// Whether it's a heading with just one other word, such as "p3 176" or "p1 1763 bur". That's too
-// little for an entry, and is most likely a year or a register that's mistyped.
-pub fn Line.has_odd_word(self) -> Bool {
-  is_placed = @heading.has_reference() or @heading.year is not none
-  is_placed and @date_size + @words.size == 1 and @note.is_empty()
-}
-
-// Whether part of a heading wasn't read as one, such as p0, "page 14", a p15 among the names, or
-// the page in "v1, p14". If it were passed over, entries would be filed in the wrong place.
-pub fn Line.has_stray_reference(self) -> Bool {
-  @has_stray_page() or @heading.over(@cut_off().heading) != @heading
-}
-
-// The same for just a volume or a page, and not a year or a register.
-pub fn Line.has_stray_page(self) -> Bool {
-  rest = @cut_off()
-  @words.any(word => is_reference(word))
-    or @opens_with_reference()
-    or rest.opens_with_reference()
-    or @heading.over(rest.heading).reference() != @heading.reference()
-}
-
-const reference_labels: List<Text> = [
-  "v", "vol", "volume", "p", "pg", "pp", "page", "f", "fo", "fol", "folio",
-]
-
-// A label and then a figure, whatever the punctuation.
-fn is_reference(word: Str) -> Bool {
-  plain = unpunctuated(word)
-  reference_labels.any(label => plain.strip_prefix(label) is some(['0'..='9', ..]))
-}
-
-fn unpunctuated(word: Str) -> List<u8> {
-  word.lower_ascii().bytes.filter(it => it is 'a'..='z' | '0'..='9')
-}
-
-// Only the first word can be a label by itself, since "John Page 64" is a name and an age.
-fn Line.opens_with_reference(self) -> Bool {
-  match @words {
-    [label, number, ..] if unpunctuated(number).all(it => it.is_digit()) =>
-      is_reference("{label}{number}")
-    [word, ..] => is_reference(word)
-    [] => false
-  }
-}
-
-// A remark that follows straight on from a heading may be the rest of it, so it's read as a line.
-fn Line.cut_off(self) -> Line {
-  if not @words.is_empty() or (@heading == Heading {} and @date is none) { return Line {} }
-
-  words = @note_words()
-  rest = split(words.join(" "))
-
-  // A register's name can just begin a sentence, as in ", baptism of a stranger".
-  is_sentence = words is [first, _, ..]
-    and register_named(first) is not none
-    and rest.words.size == words.size - 1
-  if is_sentence { Line {} } else { rest }
 }

@@ -38,11 +38,4 @@ test "a day by itself is in the month above, unless the year has changed" {
   expect dates.resolve(split("14").date, 1761, Date { year: 1760, month: 12 }).label() == "1761"
 }
 
-test "a page that can't be read is noticed" {
-  word = each("p0", "p12a", "v10000")
-  expect split("{word} John Smith").has_stray_reference()
-  expect split("John Smith p15").has_stray_reference()
-  expect not split("p15 Peter Vine, see p3").has_stray_reference()
-}
-
 test "any text can be split" (text: Text) { _ = split(text) }

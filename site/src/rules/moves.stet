@@ -1,6 +1,5 @@
 // Refiling a run of entries that were typed under the wrong heading.
-import ./line { Heading }
-import ./notebook { heading_of, is_at }
+import ./heading { Heading, heading_of, is_at }
 import ./place { Place }
 import ./transcript { Entry }
 

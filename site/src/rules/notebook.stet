@@ -1,8 +1,8 @@
 // All that's saved about one parish, and every change that can be made to it.
 import json { Json }
 import ./couple { Couple }
+import ./heading { Heading, heading_of, is_at }
 import ./lapses { Lapse }
-import ./line { Heading }
 import ./marks { Decision, Mark, Search }
 import ./moves { Move }
 import ./place { Place }
@@ -225,17 +225,6 @@ spec fn is_struck_alone(id: SearchId, is_struck: Bool, was: [Mark], now: [Mark])
     and every at, it in before {
       after[at] == (if at == id.part { Search { ..it, is_struck } } else { it })
     }
-}
-
-pub spec fn is_at(position: Heading, place: Place) -> Bool {
-  position.volume == place.volume
-    and position.page == place.page
-    and position.year == place.year
-    and position.kind == place.kind
-}
-
-pub fn heading_of(place: Place) -> Heading {
-  Heading { volume: place.volume, page: place.page, year: place.year, kind: place.kind }
 }
 
 pub fn Notebook.decisions(self) -> List<Decision> {

@@ -1,6 +1,6 @@
 // Says what Enter will do with a line, before it's pressed.
-import ./line { Heading }
-import ./notebook { Change, Notebook, heading_of }
+import ./heading { Heading, heading_of }
+import ./notebook { Notebook }
 import ./records { Record }
 import ./scope
 import ./survey { Survey }

@@ -1,9 +1,11 @@
 // Works out what pressing Enter on a line would do.
 import unicode
-import ./line { Heading, Line }
+import ./heading { Heading, heading_of, is_at }
+import ./line { Line }
 import ./marks { Pages, Search, Times }
+import ./mistyped
 import ./moves { Move }
-import ./notebook { Change, Notebook, heading_of, is_at }
+import ./notebook { Change, Notebook }
 import ./place { PageNumber, Place, Volume, max_number }
 import ./transcript { Entry }
 
@@ -31,8 +33,8 @@ pub fn interpret(notebook: Notebook, text: Str, correcting: Size? = none) -> Cha
   spec is_search = correcting is none and text.trim_start().cut(' ').0.lower_ascii() == "nil"
   spec is_move = not is_search and is_move_line(typed)
   spec has_words = typed.date is not none or not typed.words.is_empty() or not typed.note.is_empty()
-  spec has_stray = typed.has_stray_reference()
-    or typed.has_odd_word()
+  spec has_stray = mistyped.unread_heading_part(typed) is not none
+    or mistyped.is_heading_and_one_word(typed)
     or (correcting is none and has_stray_nil(typed))
 
   // What's kept is the very text that was typed.
@@ -101,8 +103,8 @@ pub fn interpret(notebook: Notebook, text: Str, correcting: Size? = none) -> Cha
   }
 
   if correcting is none and has_stray_nil(parts) { fail Refusal.bad_search }
-  if parts.has_stray_reference() { fail Refusal.stray_reference }
-  if parts.has_odd_word() { fail Refusal.odd_word }
+  if mistyped.unread_heading_part(parts) is not none { fail Refusal.stray_reference }
+  if mistyped.is_heading_and_one_word(parts) { fail Refusal.odd_word }
   if correcting is some(id) {
     if parts.is_only_heading() { fail Refusal.empty_correction }
 
@@ -268,7 +270,7 @@ fn has_unread_part(sought: Str) -> Bool {
   squeezed = sought.replace("–", "-").replace(" ", "")
   squeezed.bytes is ['-', '0'..='9', ..] | ['t', 'o', '0'..='9', ..]
     or parts.heading.has_reference()
-    or parts.has_stray_page()
+    or mistyped.unread_heading_part(parts) == :volume_or_page
     or parts.words.any(word => read_times(word) == :twice)
 }
 

@@ -1,5 +1,5 @@
 // The one field that everything is typed in, with what it's taken to mean.
-import ../rules/line { Heading }
+import ../rules/heading { Heading }
 import ../rules/records
 import ../state/browsing
 import ../state/commands
