@@ -1,4 +1,5 @@
 // Turns the gaps inside out, so that she can open each page once and look for everyone on it.
+import ./carry { carry_forward }
 import ./family { Family }
 import ./gaps { Gap }
 import ./heading { Heading }
@@ -8,7 +9,6 @@ import ./notebook { Notebook }
 import ./place { PageId }
 import ./recheck { Recheck, lists }
 import ./scope { counts_for, is_meant }
-import ./typing { carry_forward }
 
 // A page to recheck, and how many gaps list it.
 pub data Stop { key at: PageId, gaps: Size }

@@ -4,8 +4,9 @@ import ./marks { Decision, Verdict }
 import ./matching { Match }
 import ./notebook { Change, Notebook }
 import ./records
+import ./refusal { Refusal }
 import ./survey { Survey }
-import ./typing { Refusal, interpret }
+import ./typing { interpret }
 
 // A notebook in which each of these lines has been entered.
 pub fn notebook_of(parish: Str, lines: Str) -> Notebook {

@@ -2,6 +2,7 @@
 import ./heading { Heading, heading_of }
 import ./notebook { Notebook }
 import ./records { Record }
+import ./refusal { Refusal }
 import ./scope
 import ./survey { Survey }
 import ./transcript { Entry, Wording }
@@ -15,7 +16,7 @@ pub fn of(notebook: Notebook, survey: Survey, text: Str, correcting: Size?) -> P
   position = if correcting is some(id) { heading_of(all[id].place) } else { notebook.position }
   change = typing.interpret(notebook, text, correcting) catch refusal {
     is_unplaced = refusal == :blank and position.volume is none
-    message = if is_unplaced { typing.Refusal.no_volume.advice } else { refusal.advice }
+    message = if is_unplaced { Refusal.no_volume.advice } else { refusal.advice }
     return Preview { position, message, is_warning: refusal != :blank }
   }
 
