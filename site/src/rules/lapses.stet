@@ -1,4 +1,5 @@
-// An acceptance was given for the names that an entry had, so it lapses if they're corrected away.
+// An acceptance was given for the names that an entry had, so it lapses if they change. A
+// correction can reword them, and either that or a move can change what a ditto copies.
 import ./couple { Couple }
 import ./grouping { Grouping }
 import ./marks { Decision, Mark }
@@ -49,7 +50,7 @@ pub fn hidden_names(
   kept
 }
 
-// Every entry is compared, since correcting one also renames those that ditto it.
+// Every entry is compared, since correcting or moving one also renames those that ditto it.
 pub fn find(
   before: [Record],
   now: [Record],

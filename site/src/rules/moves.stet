@@ -1,10 +1,14 @@
 // Refiling a run of entries that were typed under the wrong heading.
 import ./heading { Heading, heading_of, is_at }
 import ./place { Place }
-import ./transcript { Entry }
 
 // `first` and `last` are the ids at the run's ends.
 pub data Move { first: Size, last: Size, to: Heading } where first <= last
+
+// The move that a correction makes, though it's usually to where the entry is.
+pub fn of_one(id: Size, place: Place) -> Move {
+  Move { first: id, last: id, to: heading_of(place) }
+}
 
 pub fn Move.has(self, id: Size) -> Bool { @first <= id <= @last }
 
@@ -23,18 +27,8 @@ pub fn Move.destination(self, from: Place) -> Place {
   }
 }
 
-// How many entries of the run aren't there already.
-pub fn Move.count(self, entries: [Entry]) -> Size {
-  claim (result == 0) == every id in @first..=@last {
-    @destination(entries[id].wording.place) == entries[id].wording.place
-  }
-
-  entries[@first..=@last].count(it => @destination(it.wording.place) != it.wording.place)
-}
-
-// Such as "Moved 3 entries to p3, 1766." `entries` are as they stand before the move.
-pub fn Move.sentence(self, verb: Str, entries: [Entry]) -> Text {
-  moving = @count(entries)
+// Such as "Moved 3 entries to p3, 1766." `moving` is how many aren't there already.
+pub fn Move.sentence(self, verb: Str, moving: Size) -> Text {
   staying = @last - @first + 1 - moving
   there = if staying == 1 { "is there already" } else { "are there already" }
   if moving == 0 { return "Nothing to move. {@numbers()} {there}." }

@@ -34,7 +34,7 @@ test "a move says how many entries go where, and counts none that's there alread
     ("move 2 p2", "Nothing to move. No. 2 is there already."),
   )
   expect interpret(notebook, text) is :move(it)
-    and it.sentence("Moved", notebook.transcript.entries) == said
+    and it.sentence("Moved", notebook.transcript.count_moving(it)) == said
 }
 
 test "the line goes along only if it's at the newest entry, and the run has that" {

@@ -6,7 +6,7 @@ import ./lapses { Lapse }
 import ./marks { Decision, Mark, Search }
 import ./moves { Move }
 import ./place { Place }
-import ./records { Record }
+import ./records
 import ./transcript { Transcript, Wording, keeps }
 
 pub type Change =
@@ -52,7 +52,8 @@ pub fn Notebook.new(parish: Str) -> Notebook {
   Notebook { parish }
 }
 
-pub fn Notebook.apply(edit self, change: Change) {
+// Returns the acceptances that the change has ended.
+pub fn Notebook.apply(edit self, change: Change) -> ignorable List<Lapse> {
   spec was = old @transcript.entries
 
   // Making or undoing a match or a search, or striking out a search, doesn't touch the transcript.
@@ -101,10 +102,12 @@ pub fn Notebook.apply(edit self, change: Change) {
       before = records.read_all(old @transcript)
       now = records.reread(old @transcript, before, @transcript)
       lapsed = lapses.find(before, now, old @hidden_names, old @decisions())
-      lapses.are_released(lapsed, old @marks, @marks)
+      result == lapsed and lapses.are_released(lapsed, old @marks, @marks)
     }
     else => @marks == old @marks
   }
+
+  claim if change is not :correct(_, _, _) | :move(_) { result.is_empty() }
 
   // Only a correction or a move can hide an entry's names, and then they're kept.
   claim @hidden_names
@@ -148,16 +151,8 @@ pub fn Notebook.apply(edit self, change: Change) {
       @transcript.add(text, place)
       @move_to(heading_of(place))
     }
-    :correct(id, text, place) => {
-      before = copy @transcript
-      @transcript.correct(id, text, place)
-      @follow_revision(before, id)
-    }
-    :move(it) => {
-      before = copy @transcript
-      @transcript.refile(it)
-      @follow_revision(before, it.last)
-    }
+    :correct(id, text, place) => return @revise(moves.of_one(id, place), text)
+    :move(it) => return @revise(it)
     :strike(id, is_struck) => @transcript.set_struck(id, is_struck)
     :turn_to(position) => @move_to(position)
     :visit(position) => {
@@ -175,35 +170,32 @@ pub fn Notebook.apply(edit self, change: Change) {
     }
     :narrow(surnames) => @surnames = surnames
   }
+
+  []
 }
 
-// Brings all else up to date after a correction or a move, whose last entry is `id`.
-fn Notebook.follow_revision(edit self, before: Transcript, id: Size) {
+// Makes a move or a correction, and brings the entry line and the acceptances up to date with it.
+fn Notebook.revise(edit self, move: Move, text: Text? = none) -> List<Lapse> {
+  before = copy @transcript
+  @transcript.revise(move, text)
+
   // A page or a year that was wrong on the newest entry shouldn't carry on to the next.
-  is_newest = id == before.entries.size - 1
-  if is_newest and @position == heading_of(before.entries[id].wording.place) {
-    @move_to(heading_of(@transcript.entries[id].wording.place))
+  is_newest = move.last == before.entries.size - 1
+  if is_newest and @position == heading_of(before.entries[move.last].wording.place) {
+    @move_to(heading_of(@transcript.entries[move.last].wording.place))
   }
 
   was = records.read_all(before)
   now = records.reread(before, was, @transcript)
-  @marks = lapses.release(lapses.find(was, now, @hidden_names, @decisions()), @marks)
+  lapsed = lapses.find(was, now, @hidden_names, @decisions())
+  @marks = lapses.release(lapsed, @marks)
   @hidden_names = lapses.hidden_names(was, now, @hidden_names)
+  lapsed
 }
 
 fn Notebook.move_to(edit self, position: Heading) {
   if position.volume != @position.volume or position.page != @position.page { @left_off = none }
   @position = position
-}
-
-// The acceptances that this change would end. `all` has the records as they stand.
-pub fn Notebook.lapses_from(self, change: Change, all: [Record]) -> List<Lapse> {
-  if change is not :correct(_, _, _) | :move(_) { return [] }
-
-  var revised = copy @transcript
-  if change is :correct(id, text, place) { revised.correct(id, text, place) }
-  if change is :move(it) { revised.refile(it) }
-  lapses.find(all, records.reread(@transcript, all, revised), @hidden_names, @decisions())
 }
 
 // Whether `now` is `was` without the latest mark that equals this one, if there is one.

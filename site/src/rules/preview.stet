@@ -25,7 +25,7 @@ pub fn of(notebook: Notebook, survey: Survey, text: Str, correcting: Size?) -> P
     :correct(id, _, place) => of_entry(notebook, all, id, Wording { text, place })
     :move(it) => Preview {
       position,
-      message: it.sentence("Enter moves", notebook.transcript.entries),
+      message: it.sentence("Enter moves", notebook.transcript.count_moving(it)),
     }
     :turn_to(next) => Preview { position: next, message: "Enter turns to here." }
     :mark(:searched([search])) => {

@@ -32,8 +32,8 @@ pub fn read_all(transcript: Transcript) -> List<Record> {
   records
 }
 
-// The same as read_all(now), after a correction. `before` has the records of `was`, and only those
-// that could have changed are read again.
+// The same as read_all(now), after a correction or a move. `before` has the records of `was`, and
+// only those that could have changed are read again.
 pub fn reread(was: Transcript, before: [Record], now: Transcript) -> List<Record> {
   var records = List<Record>(), disturbed = Set<Size>()
   for id, entry in now.entries {

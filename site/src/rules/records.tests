@@ -1,4 +1,5 @@
 import random
+import ./moves
 import ./place { Kind }
 
 fn read_lines(kind: Kind, lines: [Text]) -> List<Record> {
@@ -275,7 +276,7 @@ test "reading again after a correction gives what reading it all would" (seed: I
 
   for _ in 0..8 {
     (was, (text, place)) = (copy transcript, draw_entry(edit chance))
-    transcript.correct(chance.below(8), text, place)
+    transcript.revise(moves.of_one(chance.below(8), place), text)
     expect reread(was, read_all(was), transcript) == read_all(transcript)
   }
 }

@@ -1,5 +1,6 @@
 // Every parish's notebook. This is the value that's saved, and nothing on it can be thrown away.
 import json { Json }
+import ./lapses { Lapse }
 import ./notebook { Change, Notebook }
 import ./transcript { keeps }
 
@@ -21,7 +22,7 @@ pub fn Shelf.start_parish(edit self, name: Str) -> Size {
   @notebooks.size - 1
 }
 
-pub fn Shelf.apply(edit self, at: Size, change: Change) {
+pub fn Shelf.apply(edit self, at: Size, change: Change) -> List<Lapse> {
   // The change is made once, to that parish alone, so all that Notebook.apply claims holds here.
   claim @notebooks.size == old @notebooks.size
   claim @notebooks[at] == changed(old @notebooks[at], change)

@@ -59,41 +59,21 @@ pub fn Transcript.add(edit self, text: Str, place: Place) {
   @entries.push(Entry { wording: Wording { text, place }, above })
 }
 
-// Gives an entry a new wording, and files the old one under it.
-pub fn Transcript.correct(edit self, id: Size, text: Str, place: Place) {
-  require id < @entries.size
-  claim @entries.size == old @entries.size
-  claim @entries[id].wording.text == text and @entries[id].wording.place == place
-  claim @entries[id].is_struck == old @entries[id].is_struck
-
-  // Another entry stays as it was, though one that has been corrected may come to copy this one.
-  claim every other in 0..@entries.size {
-    other == id or is_same_or_under(id, old @entries[other], @entries[other])
-  }
-
-  // Its dittos mean what they did, unless it goes to another page or register.
-  claim if place.is_with(old @entries[id].wording.place) {
-    @entries[id].above == old @entries[id].above
-  }
-
-  was = copy @entries[id].wording
-  if was.text == text and was.place == place { return }
-
-  gone_ahead: List<Link> = if place.is_with(was.place) { [] } else { @moved_from_under([id]) }
-  @entries[id].above = @entry_above(id, place)
-  @entries[id].earlier.push(was)
-  @entries[id].wording = Wording { text, place }
-  @rejoin(gone_ahead)
-}
-
-// Files each entry of a run at its new place, and its old one under it.
-pub fn Transcript.refile(edit self, move: Move) {
+// Makes a move, or a correction, which is a move of one entry that also gives it a new `text`. Each
+// entry that changes has its old wording filed under it.
+//
+// Lines that were typed under a wrong heading can be put right in any order. If a ditto goes first,
+// it copies whatever is above it at its new place, until its old neighbor follows. So this notes
+// the entries that have gone ahead of those that are leaving, and afterward ties them to those
+// again.
+pub fn Transcript.revise(edit self, move: Move, text: Text? = none) {
   require move.last < @entries.size
   spec before = old @entries
   claim @entries.size == before.size
 
-  // Every entry that it names is refiled, and no other. None is reworded, struck out or restored.
-  claim every id, was in before { is_refiled(move, id, was, @entries[id]) }
+  // Every entry that it names is revised, and no other. None is struck out or restored, and only a
+  // correction rewords one.
+  claim every id, was in before { is_revised(move, text, id, was, @entries[id]) }
 
   // Within the run, each entry has the same one above it.
   claim every id in move.first..=move.last {
@@ -102,27 +82,34 @@ pub fn Transcript.refile(edit self, move: Move) {
     }
   }
 
-  // An entry outside it isn't touched at all, unless it was moved or corrected before.
-  claim every id, was in before {
-    move.first <= id <= move.last or was.earlier.size > 0 or @entries[id] == was
+  // One entry's dittos mean what they did, unless it goes to another page or register.
+  claim if move.first == move.last {
+    (was, now) = (before[move.first], @entries[move.first])
+    if now.wording.place.is_with(was.wording.place) { now.above == was.above }
   }
 
-  // If they're all there already, nothing changes.
-  claim if move.count(before) == 0 { @entries == before }
+  // An entry outside the run isn't touched at all, unless it was moved or corrected before. Then it
+  // may come to copy one in the run.
+  claim every id, was in before {
+    move.first <= id <= move.last or is_same_or_under(move, was, @entries[id])
+  }
+
+  // If they're all there already, a move changes nothing.
+  claim if text is none and old @count_moving(move) == 0 { @entries == before }
 
   leaving = move.ids().filter(id => {
     place = @entries[id].wording.place
     not place.is_with(move.destination(place))
   })
 
-  gone_ahead = @moved_from_under(leaving).filter(it => not @copies_within(move, it.entry))
+  gone_ahead = @gone_ahead_of(leaving).filter(it => not @copies_within(move, it.entry))
 
   // In this order, each entry finds those before it already at their new places.
   for id in move.first..=move.last {
     invariant @entries.size == before.size
     invariant every at, was in before {
       if move.first <= at < id {
-        is_refiled(move, at, was, @entries[at])
+        is_revised(move, text, at, was, @entries[at])
       } else {
         @entries[at] == was
       }
@@ -132,31 +119,50 @@ pub fn Transcript.refile(edit self, move: Move) {
       if before[at].above is some(above) and move.has(above) { @entries[at].above == above }
     }
 
-    invariant if move.count(before) == 0 { @entries == before }
+    invariant if text is none and old @count_moving(move) == 0 { @entries == before }
 
     was = copy @entries[id].wording
-    place = move.destination(was.place)
-    if place == was.place { continue }
+    now = Wording { text: text else was.text, place: move.destination(was.place) }
+    if now == was { continue }
 
-    if not @copies_within(move, id) { @entries[id].above = @entry_above(id, place) }
+    if not @copies_within(move, id) { @entries[id].above = @entry_above(id, now.place) }
     @entries[id].earlier.push(was)
-    @entries[id].wording.place = place
+    @entries[id].wording = now
   }
 
   @rejoin(gone_ahead)
 }
 
-spec fn is_refiled(move: Move, id: Size, was: Entry, now: Entry) -> Bool {
-  place = if move.first <= id <= move.last {
-    move.destination(was.wording.place)
+spec fn is_revised(move: Move, text: Text?, id: Size, was: Entry, now: Entry) -> Bool {
+  wording = if move.first <= id <= move.last {
+    Wording { text: text else was.wording.text, place: move.destination(was.wording.place) }
   } else {
-    was.wording.place
+    was.wording
   }
 
-  now.wording == Wording { ..was.wording, place }
+  now.wording == wording
     and now.is_struck == was.is_struck
     and now.earlier
-      == (if place == was.wording.place { was.earlier } else { was.earlier + [was.wording] })
+      == (if wording == was.wording { was.earlier } else { was.earlier + [was.wording] })
+}
+
+spec fn is_same_or_under(move: Move, was: Entry, now: Entry) -> Bool {
+  now == was
+    or (was.earlier.size > 0
+      and now.above is some(above)
+      and move.first <= above <= move.last
+      and now == Entry { ..was, above })
+}
+
+// How many entries of the run aren't there already.
+pub fn Transcript.count_moving(self, move: Move) -> Size {
+  claim (result == 0) == every id in move.first..=move.last {
+    move.destination(@entries[id].wording.place) == @entries[id].wording.place
+  }
+
+  @entries[move.first..=move.last].count(
+    it => move.destination(it.wording.place) != it.wording.place
+  )
 }
 
 // Whether both this entry and the one that it copies are in the run.
@@ -164,14 +170,10 @@ fn Transcript.copies_within(self, move: Move, id: Size) -> Bool {
   move.has(id) and @entries[id].above is some(above) and move.has(above)
 }
 
-spec fn is_same_or_under(id: Size, was: Entry, now: Entry) -> Bool {
-  now == was or (was.earlier.size > 0 and now == Entry { ..was, above: id })
-}
-
 data Link { entry: Size, above: Size }
 
 // The entries that would be right under one of these, if they hadn't been moved.
-fn Transcript.moved_from_under(self, ids: [Size]) -> List<Link> {
+fn Transcript.gone_ahead_of(self, ids: [Size]) -> List<Link> {
   claim every it in result {
     ids.has(it.above)
       and it.above < it.entry < @entries.size
@@ -189,8 +191,7 @@ fn Transcript.moved_from_under(self, ids: [Size]) -> List<Link> {
   moved
 }
 
-// Lines that were typed under a wrong heading can be moved in any order. So one that went ahead
-// copies its old neighbor again, once it's right under it again.
+// An entry that went ahead copies its old neighbor again, if it's now right under it.
 fn Transcript.rejoin(edit self, gone_ahead: [Link]) {
   claim @entries.size == old @entries.size
   claim every id, was in old @entries {

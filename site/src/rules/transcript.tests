@@ -7,8 +7,8 @@ fn on_page(page: PageNumber, kind: Kind = :baptism) -> Place {
 test "a correction keeps the first wording and its page" {
   var transcript = Transcript()
   transcript.add("  Jhon  s Wm ", on_page(3))
-  transcript.correct(0, "John s Wm", on_page(4))
-  transcript.correct(0, "John s Wm", on_page(4))
+  transcript.revise(moves.of_one(0, on_page(4)), text: "John s Wm")
+  transcript.revise(moves.of_one(0, on_page(4)), text: "John s Wm")
   expect transcript.entries[0].earlier == [Wording { text: "  Jhon  s Wm ", place: on_page(3) }]
   expect transcript.entries[0].wording.place.reference() == "v1 p4"
 }

@@ -47,21 +47,21 @@ pub fn enter() {
     return
   }
 
-  lapsed = lapses.notice(store.open.lapses_from(change, store.survey.records))
-  moved = if change is :move(it) { it.sentence("Moved", store.entries) } else { "" }
-  store.apply(change)
+  // A move's entries are counted first, since afterward they're all there already.
+  moving = if change is :move(it) { store.open.transcript.count_moving(it) } else { 0 }
+  lapsed = store.apply(change)
   @draft.set(Draft {})
   browsing.reset()
   deciding.show_newest()
   match change {
     :add(_, place) => say("Added {number(store.entries.size - 1)} on {place.reference()}.")
     :correct(id, _, place) => say("Saved {number(id)} on {place.reference()}.")
-    :move(_) => say(moved)
+    :move(it) => say(it.sentence("Moved", moving))
     :mark(mark) => say("{mark.summary()}.")
     else => say("")
   }
 
-  if lapsed is some(sentence) { say("{@notice} {sentence}") }
+  if lapses.notice(lapsed) is some(sentence) { say("{@notice} {sentence}") }
 }
 
 pub fn begin_correction() {

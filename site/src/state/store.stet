@@ -1,6 +1,7 @@
 // The notebooks that are saved in the browser, and which one this tab has open.
 import router
 import storage
+import ../rules/lapses { Lapse }
 import ../rules/notebook { Change }
 import ../rules/sample
 import ../rules/shelf { Shelf }
@@ -46,7 +47,8 @@ pub fn existing(id: Size?) -> Size? {
   if (try id) < @entries.size { id } else { none }
 }
 
-pub fn apply(change: Change) {
+// Returns the acceptances that the change has ended.
+pub fn apply(change: Change) -> ignorable List<Lapse> {
   at = @position
   @saved.change(it => it.apply(at, change))
 }
