@@ -1,5 +1,5 @@
 // Follows the chosen gap as the list changes, so that a search isn't marked for another family.
-import ./gaps { Gap }
+import ./gaps { Gap, Sibling }
 import ./recheck { Recheck }
 
 // Where the chosen gap is now. `onward` has it and those after it, as they were last listed. If
@@ -15,19 +15,17 @@ pub fn position(shown: [Recheck], onward: [Gap]) -> Size {
 // An entry in the middle of a gap can leave a part at either end, and the earlier is taken.
 fn find(shown: [Recheck], was: Gap) -> Size? {
   shown.find_where(it => is_same(it.gap, was))
-    else shown.find_where(it => shares_end(it.gap, was, 0))
-    else shown.find_where(it => shares_end(it.gap, was, 1))
+    else shown.find_where(it => shares_child(it.gap, was, :elder))
+    else shown.find_where(it => shares_child(it.gap, was, :younger))
 }
 
 fn is_same(a: Gap, b: Gap) -> Bool {
   a.entries == b.entries and a.missing_kind() == b.missing_kind()
 }
 
-// `end` is 0 for the elder child, and 1 for the younger.
-fn shares_end(a: Gap, b: Gap, end: Size) -> Bool {
-  a.entries.size == 2
-    and b.entries.size == 2
-    and a.entries[end] == b.entries[end]
+fn shares_child(a: Gap, b: Gap, which: Sibling) -> Bool {
+  a.sibling(which) is some(id)
+    and b.sibling(which) == id
     and a.missing_kind() == b.missing_kind()
     and a.parents.could_be(b.parents)
 }

@@ -133,6 +133,14 @@ fn between(family: Family, elder: Event, younger: Event, take sign: Sign) -> Gap
   }
 }
 
+pub type Sibling = elder | younger
+
+// The entry of the child at one end, if the gap is between two.
+pub fn Gap.sibling(self, which: Sibling) -> Size? {
+  [elder, younger] = @entries else return none
+  if which == :elder { elder } else { younger }
+}
+
 pub fn Gap.missing_kind(self) -> Kind {
   if @sign is :name_reused(_) { :burial } else { :baptism }
 }

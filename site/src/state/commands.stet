@@ -3,7 +3,7 @@ import widgets/shortcuts
 import ./browsing
 import ./deciding
 import ./desk
-import ./paging
+import ./lists
 import ./rechecking
 import ./searching
 import ./turning
@@ -76,15 +76,12 @@ pub fn run(command: Command) {
     :previous_match => deciding.page(-1)
     :undo => deciding.undo_last()
     :undo_match => deciding.undo_for_entry()
-    :switch_list => paging.switch_list()
-    :next_gap if paging.is_by_page => paging.move(1)
+    :switch_list => lists.switch()
     :next_gap => rechecking.choose_next()
-    :previous_page => paging.move(-1)
-    :busiest_page => paging.choose_busiest()
-    :scroll_down => rechecking.scroll(1)
-    :scroll_up => rechecking.scroll(-1)
-    :searched_once if paging.is_by_page => paging.mark_searched(:once)
-    :searched_twice if paging.is_by_page => paging.mark_searched(:twice)
+    :previous_page => rechecking.choose_previous_page()
+    :busiest_page => rechecking.choose_busiest_page()
+    :scroll_down => lists.scroll(1)
+    :scroll_up => lists.scroll(-1)
     :searched_once => rechecking.mark_searched(:once)
     :searched_twice => rechecking.mark_searched(:twice)
     :turn_there => turning.turn_there()

@@ -2,7 +2,7 @@
 import ../rules/marks { Mark, Verdict }
 import ./browsing
 import ./desk
-import ./rechecking
+import ./gap_choice
 import ./store
 
 live matches = store.survey.matches
@@ -45,7 +45,7 @@ pub fn undo_for_entry() { undo(@last_decision.map(it => Mark.decided(it))) }
 
 fn undo(take found: Mark?) {
   mark = found else return desk.say("There's nothing to undo.")
-  if mark is :searched(_) { rechecking.undo_search(mark) } else { store.apply(:unmark(mark)) }
+  if mark is :searched(_) { gap_choice.undo_search(mark) } else { store.apply(:unmark(mark)) }
   desk.say("Undone: {mark.summary()}.")
   if mark is :decided(decision) {
     @paged = @matches.find_where(it => it.entry == decision.entry) else @paged

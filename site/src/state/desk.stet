@@ -7,7 +7,6 @@ import ../rules/records { number }
 import ../rules/typing
 import ./browsing
 import ./deciding
-import ./paging
 import ./rechecking
 import ./searching
 import ./store
@@ -108,7 +107,6 @@ pub fn give_up_correction() {
 pub fn open_parish(at: Size) {
   give_up_correction()
   deciding.show_newest()
-  paging.reset()
   rechecking.reset()
   store.open_parish(at)
   say("")

@@ -1,67 +1,51 @@
-// The gap that's being looked into, and marking its pages as searched.
-import browser
-import ../rules/by_gap
-import ../rules/gaps { Gap }
-import ../rules/marks { Mark, Times }
-import ../rules/scope
-import ../rules/shortlist { Shortlist }
+// Passes each command on to the list that's showing.
+import ../rules/marks { Times }
+import ../rules/place { PageId }
 import ./desk
-import ./store
+import ./gap_choice
+import ./lists
+import ./page_choice
 
-pub live shown = Shortlist(store.survey, store.open.surnames)
-pub live open = @shown.open
-
-// The chosen gap and those after it. Typing can move it up or down the list, or end it.
-var onward: List<Gap> = []
-
-pub live position = by_gap.position(@open, @onward)
-pub live current = @open.get(@position)
-
-pub fn choose(at: Size) { @onward = @open[at..].map(it => it.gap) }
-
-pub fn reset() { @onward = [] }
-
-// A new gap mustn't take the place of the one whose pages she's turning.
-task hold_current {
-  restart on @open
-
-  choose(@position)
+// The chosen page, or the first that the chosen gap still lists.
+pub live page_to_open = match lists.showing {
+  :by_gap =>
+    gap_choice.current?.open.first().map(it => PageId { volume: it.volume, page: it.first })
+  :by_page => page_choice.current
 }
 
-// In a narrow window, this takes the entry line out of sight, so only a key or a click does it.
 pub fn choose_next() {
-  if @open.is_empty() { return say_none_left() }
-  choose((@position + 1) % @open.size)
-  Window.reveal_row("errands", "{@position}")
+  match lists.showing {
+    :by_gap => gap_choice.choose_next()
+    :by_page => page_choice.step(1)
+  }
 }
 
-// It goes by most of the box's height, so that no gap is passed over unread.
-pub fn scroll(direction: Int) {
-  box = document.get_element_by_id("errands") else panic("the column is always drawn")
-  before = box.scroll_top
-  box.scroll_by(top: direction * box.client_height * 3 / 4)
-  Window.scroll_into_view("errands")
-  side = if direction > 0 { "below" } else { "above" }
-  desk.say(if box.scroll_top == before { "There's no more {side}." } else { "" })
+pub fn choose_previous_page() {
+  match lists.showing {
+    :by_gap => say_no_pages()
+    :by_page => page_choice.step(-1)
+  }
 }
 
-pub fn narrow(text: Str) {
-  surnames = scope.surnames_in(text)
-  store.apply(:narrow(surnames))
-  desk.say(if surnames.is_empty() { "Showing every gap." } else { "Showing only your surnames." })
+pub fn choose_busiest_page() {
+  match lists.showing {
+    :by_gap => say_no_pages()
+    :by_page => page_choice.choose_busiest()
+  }
 }
 
-pub fn say_none_left() { desk.say("There are no pages to recheck.") }
+fn say_no_pages() {
+  desk.say("There's no page to choose while you recheck by gap.")
+}
 
 pub fn mark_searched(times: Times) {
-  recheck = copy (@current else return say_none_left())
-  mark = recheck.searched(times)
-  store.apply(:mark(mark))
-  desk.say("{mark.summary()} for {recheck.gap.parents.title()}.")
+  match lists.showing {
+    :by_gap => gap_choice.mark_searched(times)
+    :by_page => page_choice.mark_searched(times)
+  }
 }
 
-pub fn undo_search(mark: Mark) {
-  before = @open.map(it => it.gap)
-  store.apply(:unmark(mark))
-  if by_gap.first_returned(@open, before) is some(at) { choose(at) }
+pub fn reset() {
+  page_choice.reset()
+  gap_choice.reset()
 }

@@ -1,20 +1,13 @@
 // Turning the entry line to the page that's being rechecked, and back to where she left off.
 import ../rules/by_page
-import ../rules/place { PageId }
 import ./desk
-import ./paging
+import ./lists
 import ./rechecking
 import ./store
 
-live target = if paging.is_by_page {
-  paging.current
-} else {
-  rechecking.current?.open.first().map(it => PageId { volume: it.volume, page: it.first })
-}
-
 pub fn turn_there() {
-  at = @target else return rechecking.say_none_left()
-  store.apply(:visit(by_page.heading_at(at, rechecking.open, store.open)))
+  at = rechecking.page_to_open else return lists.say_none_left()
+  store.apply(:visit(by_page.heading_at(at, lists.open, store.open)))
   arrive("Turned to")
 }
 

@@ -1,19 +1,21 @@
 // Each volume as a strip of its pages.
+import ../rules/marks { Pages }
 import ../rules/page_map { Book, Shade }
-import ../rules/place { PageId }
-import ../state/paging
-import ../state/rechecking
+import ../state/lists
 import ../state/store
 
 // With more pages than this, there's no room to number them.
 const most_numbered = 18
 
-pub view Books() {
-  live books = page_map.books(store.survey, rechecking.open)
+// `chosen` has the pages to highlight, which are a gap's or else just one.
+pub view Books(chosen: [Pages], is_one_page: Bool = false) {
+  live books = page_map.books(store.survey, lists.open)
 
   if @books.is_empty() { return }
   <div class="books">
-    for book in @books { <Strip book={book}/> }
+    for book in @books {
+      <Strip book={book} chosen={chosen} is_one_page={is_one_page}/>
+    }
     <p class="shades">
       for shade in [Shade.transcribed, :to_recheck, :searched_twice] {
         <span><i class="{shade.name}"></i>{shade.label}</span>
@@ -22,11 +24,7 @@ pub view Books() {
   </div>
 }
 
-view Strip(book: Book) {
-  fn is_current(at: PageId) -> Bool {
-    if paging.is_by_page { paging.current == at } else { rechecking.current?.wants(at) else false }
-  }
-
+view Strip(book: Book, chosen: [Pages], is_one_page: Bool) {
   (first, last) = book.years
 
   <p class="caption">
@@ -44,8 +42,8 @@ view Strip(book: Book) {
     for leaf in book.leaves {
       <span
         class="{leaf.shade.name}"
-        class.current={is_current(PageId { volume: book.volume, page: leaf.page })}
-        class.alone={paging.is_by_page}
+        class.current={chosen.any(it => it.has(book.volume, leaf.page))}
+        class.alone={is_one_page}
         data-tip="v{book.volume} p{leaf.page}: {leaf.shade.label}"
       >
         "{leaf.page}"

@@ -1,31 +1,37 @@
 // "Recheck now" by page: the pages to open, and everyone who's sought on the chosen one.
-import browser
 import ../rules/by_page { Stop }
 import ../rules/couple { Couple }
+import ../rules/marks { Pages }
 import ../rules/place { PageId }
 import ../rules/recheck { Recheck }
-import ../state/paging
+import ../state/page_choice
 import ../state/store
 import ./books { Books }
 import ./key_button { KeyButton }
+import ./scrolling { show_in_box }
 
 // No more gaps than this are sure to be in sight on a laptop.
 const most_in_sight = 10
 
 pub view PageList() {
+  live chosen: List<Pages> = match page_choice.current {
+    some(at) => [Pages { volume: at.volume, first: at.page, last: at.page }]
+    none => []
+  }
+
   task follow_chosen {
-    restart on paging.current, store.open.surnames
+    restart on page_choice.current, store.open.surnames
 
     Window.scroll("errands", 0, 0)
     await next_draw()
-    center_in_box(".overview .current")
-    center_in_box(".overview [aria-current=true]")
+    show_in_box(".overview .current", ".overview", :center)
+    show_in_box(".overview [aria-current=true]", ".overview", :center)
   }
 
-  <div class="overview"><Books/></div>
-  if paging.stops.is_empty() { return }
+  <div class="overview"><Books chosen={@chosen} is_one_page/></div>
+  if page_choice.stops.is_empty() { return }
   <ul class="overview stops" aria-label="Pages, with their numbers of gaps">
-    for at, stop in paging.stops { <StopButton stop={stop} at={at}/> }
+    for at, stop in page_choice.stops { <StopButton stop={stop} at={at}/> }
   </ul>
   <div class="moves">
     <KeyButton command={:previous_page} label="Before" class="ghost"/>
@@ -34,24 +40,16 @@ pub view PageList() {
   </div>
 }
 
-// Only its own box scrolls, so the entry line stays in sight in a narrow window.
-fn center_in_box(selector: Str) {
-  item = document.query_selector(selector) else return
-  box = item.closest(".overview") else return
-  (inner, outer) = (item.get_bounding_client_rect(), box.get_bounding_client_rect())
-  box.scroll_by(top: inner.top - outer.top - (outer.height - inner.height) / 2.0)
-}
-
 view StopButton(stop: Stop, at: Size) {
   <li>
     // Keys do this, so Tab needn't stop at every page.
     <button
       class="plain stop"
       aria-label="{stop.at.reference()}, {stop.gaps.with_noun("gap", "gaps")}"
-      aria-current={paging.current == stop.at}
+      aria-current={page_choice.current == stop.at}
       tabindex="-1"
       on.mousedown={event.prevent_default()}
-      on.click={paging.choose(at)}
+      on.click={page_choice.choose(at)}
     >
       "{stop.at.reference()} "<b>"{stop.gaps}"</b>
     </button>
@@ -59,18 +57,18 @@ view StopButton(stop: Stop, at: Size) {
 }
 
 pub view ChosenPage() {
-  at = paging.current else return
+  at = page_choice.current else return
 
   <article class="chosen-page" aria-label="Chosen page">
     <div class="title">
       <h3>{at.reference()}</h3>
-      <small>{paging.gaps.size.with_noun("gap", "gaps")}</small>
-      if paging.gaps.size > most_in_sight {
+      <small>{page_choice.gaps.size.with_noun("gap", "gaps")}</small>
+      if page_choice.gaps.size > most_in_sight {
         <KeyButton command={:scroll_down} label="More" class="ghost"/>
       }
     </div>
     <ul>
-      for n, it in paging.gaps key n { <Wanted recheck={it} at={at}/> }
+      for n, it in page_choice.gaps key n { <Wanted recheck={it} at={at}/> }
     </ul>
     <div class="marks">
       <p class="eyebrow">"Found none?"</p>

@@ -1,12 +1,12 @@
 import widgets/dialog
-import ../state/rechecking
+import ../state/lists
 import ../state/store
 
 pub view SurnamesDialog(on.close) {
   var text = store.open.surnames.join(", ")
 
   fn submit() {
-    rechecking.narrow(@text)
+    lists.narrow(@text)
     on.close()
   }
 

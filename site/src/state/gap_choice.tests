@@ -173,3 +173,13 @@ test "striking out a search keeps it in sight, and doesn't change the choice" {
   tab.press("alt+t")
   expect shown(tab, ".notice") == ["Marked v1 p1–3 as searched twice for Wm & Mary Holt."]
 }
+
+test "if restoring a search ends the chosen gap, the next one comes into sight in its place" {
+  set_time_limit(120s)
+  tab = open_at_holts()
+  enter(tab, "nil p1-3 twice Ackroyd")
+  press_with_alt(tab, "y g g")
+  expect chosen_in_sight(tab) == "Ackroyd, 1760–1766"
+  tab.press("alt+y")
+  expect chosen_in_sight(tab) == "Binns, 1760–1766"
+}

@@ -1,36 +1,27 @@
-// Rechecking by page, and the page that's chosen. Choosing one never changes where entries go.
+// Rechecking by page: the page that's chosen, and marking it as searched. Choosing one never
+// changes where entries go.
 import storage
 import ../rules/by_page
 import ../rules/marks { Times }
 import ../rules/place { PageId }
 import ./desk
-import ./rechecking
+import ./lists
 import ./store
 
-live choice = storage.slot("by-page", false, shows_notice: false)
-
-pub live is_by_page = @choice.value
-
-pub fn switch_list() {
-  @choice.set(not @is_by_page)
-  desk.say(if @is_by_page { "Rechecking by page." } else { "Rechecking by gap." })
-  Window.scroll("errands", 0, 0)
-}
-
-pub live stops = by_page.stops(rechecking.open)
+pub live stops = by_page.stops(lists.open)
 
 // It's still the page that's open on her desk after a reload.
 live chosen = storage.slot<PageId?>("page", none, area: :tab, shows_notice: false)
 
 live position = by_page.position(@stops, @chosen.value)
 pub live current = @stops.get(@position)?.at
-pub live gaps = if @current is some(at) { by_page.gaps_on(at, rechecking.open) } else { [] }
+pub live gaps = if @current is some(at) { by_page.gaps_on(at, lists.open) } else { [] }
 
 pub fn reset() { @chosen.set(none) }
 
 // A page that comes into the list mustn't take the place of the one that she's reading.
 task hold_current {
-  run while @is_by_page
+  run while lists.showing == :by_page
   restart on @current, @chosen.value
 
   if @chosen.value != @current { @chosen.set(@current) }
@@ -45,28 +36,22 @@ pub fn choose(at: Size) {
   Window.scroll_into_view("errands")
 }
 
-pub fn move(step: Int) {
-  if not @is_by_page { return say_by_gap() }
-  if @stops.is_empty() { return rechecking.say_none_left() }
+pub fn step(direction: Int) {
+  if @stops.is_empty() { return lists.say_none_left() }
   if @stops is [only] {
     return desk.say("{only.at.reference()} is the only page to recheck.")
   }
 
-  choose((@position + step).floor_mod(@stops.size))
+  choose((@position + direction).floor_mod(@stops.size))
 }
 
 pub fn choose_busiest() {
-  if not @is_by_page { return say_by_gap() }
-  choose(by_page.busiest(@stops) else return rechecking.say_none_left())
+  choose(by_page.busiest(@stops) else return lists.say_none_left())
 }
 
 pub fn mark_searched(times: Times) {
-  at = @current else return rechecking.say_none_left()
+  at = @current else return lists.say_none_left()
   mark = by_page.searched(at, @gaps, times)
   store.apply(:mark(mark))
   desk.say("{mark.summary()}.")
-}
-
-fn say_by_gap() {
-  desk.say("There's no page to choose while you recheck by gap.")
 }
