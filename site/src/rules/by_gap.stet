@@ -4,7 +4,7 @@ import ./recheck { Recheck }
 
 // Where the chosen gap is now. `onward` has it and those after it, as they were last listed. If
 // nothing is left of it, the next is taken, or else the first.
-pub fn position(shown: [Recheck], onward: [Gap]) -> Size {
+pub fn chosen_index(shown: [Recheck], onward: [Gap]) -> Size {
   for was in onward {
     if find(shown, was) is some(at) { return at }
   }

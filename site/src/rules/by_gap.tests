@@ -18,7 +18,7 @@ const parish = """
 
 fn chosen_after(at: Size, lines: Str) -> Text {
   now = listed("{parish}\n{lines}")
-  now[position(now, listed(parish)[at..].map(it => it.gap))].gap.sought()
+  now[chosen_index(now, listed(parish)[at..].map(it => it.gap))].gap.sought()
 }
 
 test "what's left of a pause stays chosen, and of two parts the earlier" {

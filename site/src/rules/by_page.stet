@@ -59,7 +59,7 @@ pub fn gaps_on(at: PageId, shown: [Recheck]) -> List<Recheck> {
 }
 
 // Where the chosen page is in the list. If it has left, the next is taken, or else the first.
-pub fn position(all: [Stop], chosen: PageId?) -> Size {
+pub fn chosen_index(all: [Stop], chosen: PageId?) -> Size {
   at = chosen else return 0
   all.find_where(it => it.at >= at) else 0
 }

@@ -34,7 +34,7 @@ test "a page is searched once only for the families that its search counts for" 
 test "a chosen page that has left the list gives way to the next, or else the first" {
   all = stops(gaps_of("{five_gaps}\nnil v1 p3 twice\nnil v1 p5 twice\nnil v2 p2 twice"))
   chosen = [v1(2), v1(3), v1(5), PageId { volume: 2, page: 2 }]
-  expect chosen.map(at => all[position(all, at)].at.reference())
+  expect chosen.map(at => all[chosen_index(all, at)].at.reference())
     == ["v1 p2", "v1 p4", "v2 p1", "v1 p1"]
 }
 

@@ -67,8 +67,8 @@ const by_form = index_forms()
 
 fn index_forms() -> Map<Text, Forename> {
   var index = Map<Text, Forename>()
-  for position, forms in men + women {
-    forename = Forename { usual: forms.cut(' ').0, is_female: position >= men.size }
+  for at, forms in men + women {
+    forename = Forename { usual: forms.cut(' ').0, is_female: at >= men.size }
     for form in forms.words() { index[form] = forename }
   }
 

@@ -130,7 +130,7 @@ fn propose(records: [Record], order: [Size], edit grouping: Grouping) -> List<Ma
     edit namesakes = by_surname.get_or_insert(surname.written, Namesakes {})
     namesakes.catch_up(surname, families)
 
-    ranked = rank(records[group.id], families, namesakes.positions, grouping.decisions)
+    ranked = rank(records[group.id], families, namesakes.indexes, grouping.decisions)
     if join_first(group.id, ranked, families, edit grouping) is some((at, evidence)) {
       matches.push(Match {
         entry: group.id,
@@ -169,12 +169,12 @@ fn people_of(member: Record) -> read People {
 
 // The families whose surname is or may become like one spelling, out of the first `compared`.
 // Comparing each spelling with each family only once keeps a large parish quick.
-data Namesakes { positions: List<Size> = [], compared: Size = 0 }
+data Namesakes { indexes: List<Size> = [], compared: Size = 0 }
 
 fn Namesakes.catch_up(edit self, surname: Name, families: [Family]) {
   for at in @compared..families.size {
     known = families[at].surname
-    if not known.is_clear() or names.compare(surname, known) is not none { @positions.push(at) }
+    if not known.is_clear() or names.compare(surname, known) is not none { @indexes.push(at) }
   }
 
   @compared = families.size
@@ -185,11 +185,11 @@ fn Namesakes.catch_up(edit self, surname: Name, families: [Family]) {
 fn rank(
   record: Record,
   families: [Family],
-  positions: [Size],
+  indexes: [Size],
   decisions: [Decision],
 ) -> List<(Size, Evidence)> {
   people = people_of(record)
-  fitting = positions.filter_map(at => some((at, try evidence.weigh(record, people, families[at]))))
+  fitting = indexes.filter_map(at => some((at, try evidence.weigh(record, people, families[at]))))
   fitting.sorted_by(((at, found)) => {
     family = families[at]
     is_outcast = family.members.size == 1

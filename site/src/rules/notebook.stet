@@ -149,12 +149,12 @@ pub fn Notebook.apply(edit self, change: Change) -> ignorable List<Lapse> {
   match change {
     :add(text, place) => {
       @transcript.add(text, place)
-      @move_to(heading_of(place))
+      @turn_to(heading_of(place))
     }
     :correct(id, text, place) => return @revise(moves.of_one(id, place), text)
     :move(it) => return @revise(it)
     :strike(id, is_struck) => @transcript.set_struck(id, is_struck)
-    :turn_to(position) => @move_to(position)
+    :turn_to(position) => @turn_to(position)
     :visit(position) => {
       if @left_off is none { @left_off = @position }
       @position = position
@@ -182,7 +182,7 @@ fn Notebook.revise(edit self, move: Move, text: Text? = none) -> List<Lapse> {
   // A page or a year that was wrong on the newest entry shouldn't carry on to the next.
   is_newest = move.last == before.entries.size - 1
   if is_newest and @position == heading_of(before.entries[move.last].wording.place) {
-    @move_to(heading_of(@transcript.entries[move.last].wording.place))
+    @turn_to(heading_of(@transcript.entries[move.last].wording.place))
   }
 
   was = records.read_all(before)
@@ -193,7 +193,8 @@ fn Notebook.revise(edit self, move: Move, text: Text? = none) -> List<Lapse> {
   lapsed
 }
 
-fn Notebook.move_to(edit self, position: Heading) {
+// Turns the entry line, as typing does.
+fn Notebook.turn_to(edit self, position: Heading) {
   if position.volume != @position.volume or position.page != @position.page { @left_off = none }
   @position = position
 }

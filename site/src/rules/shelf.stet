@@ -14,7 +14,7 @@ pub Shelf is Json
 
 pub fn Shelf.new(take first: Notebook) -> Shelf { Shelf { notebooks: [first] } }
 
-// Returns the new notebook's position.
+// Returns the new notebook's index.
 pub fn Shelf.start_parish(edit self, name: Str) -> Size {
   claim result == old @notebooks.size and @notebooks == old @notebooks + [Notebook(name)]
 

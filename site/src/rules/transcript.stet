@@ -5,7 +5,7 @@ import ./place { Place }
 
 pub data Wording { text: Text, place: Place }
 
-// An entry's id is its position in the transcript. `above` is the entry that its ditto marks copy.
+// An entry's id is its index in the transcript. `above` is the entry that its ditto marks copy.
 // That's only set as entries are typed or moved, so that slipping in a missed entry can't change
 // what they mean.
 pub data Entry {

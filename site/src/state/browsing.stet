@@ -57,12 +57,12 @@ pub fn reset() {
 }
 
 // The first press selects the newest entry, or the last one that Find shows.
-pub fn move(step: Int) {
+pub fn step(direction: Int) {
   ids = @table.matching_rows().filter_map(row => Size.of(row.number - 1))
   at = ids.find_where(id => @current == id) else {
     if ids.last() is some(id) { select(id) }
     return
   }
 
-  select(ids[(if @selected is none { at } else { at + step }).clamp(0, ids.size - 1)])
+  select(ids[(if @selected is none { at } else { at + direction }).clamp(0, ids.size - 1)])
 }

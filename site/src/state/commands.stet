@@ -16,7 +16,7 @@ pub table Command | keys: Str   | label: Str {
   undo            | "alt+z"     | "Undo the last match or search"
   undo_match      | "alt+m"     | "Undo the entry's match"
   switch_list     | "alt+v"     | "Recheck by page, or by gap"
-  next_gap        | "alt+g"     | "Go to the next gap, or the next page"
+  next_recheck    | "alt+g"     | "Go to the next gap, or the next page"
   previous_page   | "alt+b"     | "Choose the page before"
   busiest_page    | "alt+q"     | "Choose the page with most gaps"
   scroll_down     | "alt+down"  | "Scroll the rechecks down"
@@ -72,12 +72,12 @@ pub fn run(command: Command) {
   match command {
     :accept => deciding.decide(:accepted)
     :reject => deciding.decide(:rejected)
-    :next_match => deciding.page(1)
-    :previous_match => deciding.page(-1)
+    :next_match => deciding.step(1)
+    :previous_match => deciding.step(-1)
     :undo => deciding.undo_last()
     :undo_match => deciding.undo_for_entry()
     :switch_list => lists.switch()
-    :next_gap => rechecking.choose_next()
+    :next_recheck => rechecking.choose_next()
     :previous_page => rechecking.choose_previous_page()
     :busiest_page => rechecking.choose_busiest_page()
     :scroll_down => lists.scroll(1)
@@ -87,11 +87,11 @@ pub fn run(command: Command) {
     :turn_there => turning.turn_there()
     :go_back => turning.go_back()
     :surnames => @sheet = :surnames
-    :search_above => searching.move(-1)
-    :search_below => searching.move(1)
+    :search_above => searching.step(-1)
+    :search_below => searching.step(1)
     :strike_search => searching.toggle_struck()
-    :entry_above => browsing.move(-1)
-    :entry_below => browsing.move(1)
+    :entry_above => browsing.step(-1)
+    :entry_below => browsing.step(1)
     :correct => desk.begin_correction()
     :strike => desk.toggle_struck()
     :find => Window.focus_match(".find input", 0)

@@ -7,15 +7,15 @@ import ./store
 
 live matches = store.survey.matches
 
-// How far she has paged through the matches. A new entry takes her back to the newest.
-var paged = 0
+// How far she has stepped through the matches. A new entry takes her back to the newest.
+var stepped_to = 0
 
-pub live position: Size? = match browsing.selected {
+pub live index: Size? = match browsing.selected {
   some(id) => @matches.find_where(it => it.members.has(id))
-  none => Size.of(min(@paged, @matches.size - 1))
+  none => Size.of(min(@stepped_to, @matches.size - 1))
 }
 
-pub live asked = @matches.get(@position else -1)
+pub live asked = @matches.get(@index else -1)
 
 // A decision about the current entry itself comes before one that names it as a family's first.
 pub live last_decision = {
@@ -24,11 +24,11 @@ pub live last_decision = {
     else decisions.last_where(it => browsing.current == it.anchor)
 }
 
-pub fn show_newest() { @paged = 0 }
+pub fn show_newest() { @stepped_to = 0 }
 
-pub fn page(step: Int) {
+pub fn step(direction: Int) {
   if @matches.is_empty() or desk.correcting is not none { return }
-  @paged = if @position is some(at) { (at + step).floor_mod(@matches.size) } else { 0 }
+  @stepped_to = if @index is some(at) { (at + direction).floor_mod(@matches.size) } else { 0 }
   browsing.reset()
 }
 
@@ -48,6 +48,6 @@ fn undo(take found: Mark?) {
   if mark is :searched(_) { gap_choice.undo_search(mark) } else { store.apply(:unmark(mark)) }
   desk.say("Undone: {mark.summary()}.")
   if mark is :decided(decision) {
-    @paged = @matches.find_where(it => it.entry == decision.entry) else @paged
+    @stepped_to = @matches.find_where(it => it.entry == decision.entry) else @stepped_to
   }
 }

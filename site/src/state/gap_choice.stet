@@ -9,8 +9,8 @@ import ./store
 // The chosen gap and those after it. Typing can move it up or down the list, or end it.
 var onward: List<Gap> = []
 
-pub live position = by_gap.position(lists.open, @onward)
-pub live current = lists.open.get(@position)
+pub live index = by_gap.chosen_index(lists.open, @onward)
+pub live current = lists.open.get(@index)
 
 pub fn choose(at: Size) { @onward = lists.open[at..].map(it => it.gap) }
 
@@ -20,14 +20,14 @@ pub fn reset() { @onward = [] }
 task hold_current {
   restart on lists.open
 
-  choose(@position)
+  choose(@index)
 }
 
 // In a narrow window, this takes the entry line out of sight, so only a key or a click does it.
 pub fn choose_next() {
   if lists.open.is_empty() { return lists.say_none_left() }
-  choose((@position + 1) % lists.open.size)
-  Window.reveal_row("errands", "{@position}")
+  choose((@index + 1) % lists.open.size)
+  Window.reveal_row("rechecks", "{@index}")
 }
 
 pub fn mark_searched(times: Times) {

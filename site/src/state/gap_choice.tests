@@ -15,7 +15,7 @@ const nine: List<Text> = [
   "Ackroyd", "Binns", "Clegg", "Dyson", "Eastwood", "Fielden", "Gledhill", "Holt", "Ogden",
 ]
 
-const chosen_card = ".errand[aria-current=true]"
+const chosen_card = ".gap-card[aria-current=true]"
 
 // Each of the nine has a gap of v1 p1–3, and the Holts' is chosen.
 fn open_at_holts(last_year: Int = 1766) -> BrowserTab {
@@ -31,7 +31,7 @@ fn open_at_holts(last_year: Int = 1766) -> BrowserTab {
 // Such as "Holt, 1760–1766", if the chosen gap is in sight.
 fn chosen_in_sight(tab: BrowserTab) -> Text? {
   sought = try shown(tab, "{chosen_card} .sought").first()
-  if not is_in_sight(tab, chosen_card, "#errands") { return none }
+  if not is_in_sight(tab, chosen_card, "#rechecks") { return none }
   "{try sought.cut_text("Wm & Mary ").1}"
 }
 
@@ -135,7 +135,7 @@ test "a gap far down the list is shown, and in a narrow window the entry line st
   line = tab.bounding_box("Entry")
   for (key, surname) in [("z", "Ogden"), ("t", "Holt"), ("z", "Ogden")] {
     press_with_alt(tab, key)
-    (card, list) = (tab.bounding_box(css(chosen_card)), tab.bounding_box(css("#errands")))
+    (card, list) = (tab.bounding_box(css(chosen_card)), tab.bounding_box(css("#rechecks")))
     expect list.y - 1.0 <= card.y and card.y + card.height <= list.y + list.height
     expect tab.has_text(css(chosen_card), surname) and tab.bounding_box("Entry") == line
   }
@@ -169,7 +169,8 @@ test "striking out a search keeps it in sight, and doesn't change the choice" {
   tab = open_at_holts()
   enter(tab, "nil p1-3 twice Binns")
   press_with_alt(tab, "h y")
-  expect tab.is_visible("9 gaps") and is_in_sight(tab, ".fruitless [aria-current=true]", "#errands")
+  expect tab.is_visible("9 gaps")
+    and is_in_sight(tab, ".fruitless [aria-current=true]", "#rechecks")
   tab.press("alt+t")
   expect shown(tab, ".notice") == ["Marked v1 p1–3 as searched twice for Wm & Mary Holt."]
 }

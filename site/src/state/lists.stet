@@ -22,15 +22,15 @@ pub live open = @shown.open
 pub fn switch() {
   @is_by_page.set(not @is_by_page.value)
   desk.say(@showing.notice)
-  Window.scroll("errands", 0, 0)
+  Window.scroll("rechecks", 0, 0)
 }
 
 // It goes by most of the box's height, so that no gap is passed over unread.
 pub fn scroll(direction: Int) {
-  box = document.get_element_by_id("errands") else panic("the column is always drawn")
+  box = document.get_element_by_id("rechecks") else panic("the column is always drawn")
   before = box.scroll_top
   box.scroll_by(top: direction * box.client_height * 3 / 4)
-  Window.scroll_into_view("errands")
+  Window.scroll_into_view("rechecks")
   side = if direction > 0 { "below" } else { "above" }
   desk.say(if box.scroll_top == before { "There's no more {side}." } else { "" })
 }

@@ -46,7 +46,7 @@ test "a run is read back, moves to its page and year, and is there after a reloa
   expect tab.is_visible("7 entries")
   expect rows(tab) == before[..4] + ["5 v1 p3 1766 Bap", "6 v1 p3 1766 Bap", "7 v1 p3 1766 Bap"]
   expect shown(tab, ".entry-row .typed") == seven_entries.lines().map(it => "{it}")
-  expect shown(tab, ".errand h3") == ["v1 p1–3", "v1 p1–3"]
+  expect shown(tab, ".gap-card h3") == ["v1 p1–3", "v1 p1–3"]
   expect shown(tab, ".sought") == [
     "Baptism of a child of Wm & Mary Hartley, 1760–1766",
     "Baptism of a child of Tho & Eliz Holt, 1760–1766",
@@ -76,7 +76,7 @@ test "acceptances outlast a move, and a search stays on its page" {
   enter(tab, "nil v1 p2 twice\nmove 5-7 p3 1766")
   expect tab.count(css(".asking")) == 0
   expect shown(tab, ".fruitless li") == ["v1 p2, searched twice"]
-  expect shown(tab, ".errand h3") == ["v1 p1, v1 p3", "v1 p1, v1 p3"]
+  expect shown(tab, ".gap-card h3") == ["v1 p1, v1 p3", "v1 p1, v1 p3"]
 }
 
 test "an entry that's struck out moves too, and a second move puts the run and the line back" {
@@ -100,7 +100,7 @@ test "baptisms that are moved to the burials leave gaps for their baptisms" {
   enter(tab, "move 5-7 v2 d")
   expect rows(tab)[4..] == [5, 6, 7].map(it => "{it} v2 p2 1762 Bur")
   expect shown(tab, ".subject") == ["Ellen, daughter of Tho and Eliz Holt, buried 17 Aug 1762"]
-  expect shown(tab, ".errand h3") == ["v1 p1–2", "v1 p1–2", "v1 p1–2"]
+  expect shown(tab, ".gap-card h3") == ["v1 p1–2", "v1 p1–2", "v1 p1–2"]
   expect shown(tab, ".sought").map(it => "{it.cut(',').0}")
     == ["Baptism of Jas", "Baptism of Sarah", "Baptism of Ellen"]
   expect place(tab) == "vol. 2, page 2, year 1762, burials"

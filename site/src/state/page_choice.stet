@@ -13,8 +13,8 @@ pub live stops = by_page.stops(lists.open)
 // It's still the page that's open on her desk after a reload.
 live chosen = storage.slot<PageId?>("page", none, area: :tab, shows_notice: false)
 
-live position = by_page.position(@stops, @chosen.value)
-pub live current = @stops.get(@position)?.at
+live index = by_page.chosen_index(@stops, @chosen.value)
+pub live current = @stops.get(@index)?.at
 pub live gaps = if @current is some(at) { by_page.gaps_on(at, lists.open) } else { [] }
 
 pub fn reset() { @chosen.set(none) }
@@ -32,8 +32,8 @@ pub fn choose(at: Size) {
   stop = copy @stops[at]
   @chosen.set(stop.at)
   desk.say("Chose {stop.at.reference()}, with {stop.gaps.with_noun("gap", "gaps")}.")
-  Window.scroll("errands", 0, 0)
-  Window.scroll_into_view("errands")
+  Window.scroll("rechecks", 0, 0)
+  Window.scroll_into_view("rechecks")
 }
 
 pub fn step(direction: Int) {
@@ -42,7 +42,7 @@ pub fn step(direction: Int) {
     return desk.say("{only.at.reference()} is the only page to recheck.")
   }
 
-  choose((@position + direction).floor_mod(@stops.size))
+  choose((@index + direction).floor_mod(@stops.size))
 }
 
 pub fn choose_busiest() {

@@ -27,9 +27,9 @@ pub fn pick(at: Size) {
 }
 
 // The first press picks the newest.
-pub fn move(step: Int) {
+pub fn step(direction: Int) {
   at = @current else return desk.say("There's no search to pick.")
-  pick(if @picked is none { at } else { (at + step).floor_mod(@searches.size) })
+  pick(if @picked is none { at } else { (at + direction).floor_mod(@searches.size) })
 }
 
 pub fn toggle_struck() {

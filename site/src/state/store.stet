@@ -32,13 +32,13 @@ live notebooks = @saved.value.notebooks
 pub live parishes = @notebooks.map(it => it.parish)
 
 // If the saved notebooks have been cleared, only the sample is left.
-pub live position: Size = match @opened_here.value else @last_opened.value {
+pub live index: Size = match @opened_here.value else @last_opened.value {
   at if 0 <= at < @notebooks.size => at
   else => 0
 }
 
-pub live is_sample = @position == 0
-pub live open = @notebooks[@position]
+pub live is_sample = @index == 0
+pub live open = @notebooks[@index]
 pub live entries = @open.transcript.entries
 pub live survey = Survey(@open)
 
@@ -49,7 +49,7 @@ pub fn existing(id: Size?) -> Size? {
 
 // Returns the acceptances that the change has ended.
 pub fn apply(change: Change) -> ignorable List<Lapse> {
-  at = @position
+  at = @index
   @saved.change(it => it.apply(at, change))
 }
 

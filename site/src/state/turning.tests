@@ -48,7 +48,7 @@ test "with no pages to recheck, marking and turning say so and change nothing" {
   set_time_limit(120s)
   tab = open_by_page(five_gaps)
   enter(tab, "nil v1 p1-5 twice\nnil v2 p1-2 twice")
-  expect shown(tab, ".column:has(#errands) .nothing")[0].starts_with("No pages to recheck.")
+  expect shown(tab, ".column:has(#rechecks) .nothing")[0].starts_with("No pages to recheck.")
   for key in ["o", "enter", "enter"] {
     press_with_alt(tab, key)
     expect shown(tab, ".notice") == ["There are no pages to recheck."]

@@ -117,7 +117,7 @@ test "turning to an early page of the burials buries a child, and makes no gap" 
   load(tab, three_gaps)
   enter(tab, "v2 p10 1770 d 3apr Grace w Geo Lumb\nv1 p3\nv2 p4 1764 5may Ruth d Geo Lumb")
   expect shown(tab, ".subject") == ["Ruth, daughter of Geo Lumb, buried 5 May 1764"]
-  expect tab.is_visible("3 gaps") and not tab.has_text(css("#errands"), "Lumb")
+  expect tab.is_visible("3 gaps") and not tab.has_text(css("#rechecks"), "Lumb")
 }
 
 test "a heading with its register spelled out, or in a capital, turns to the burials" {
@@ -127,7 +127,7 @@ test "a heading with its register spelled out, or in a capital, turns to the bur
   enter(tab, "v2 p1 1763 {each("burials", "Burial", "D")}\n5may Peter s Wm + Mary Hartley")
   expect tab.is_visible("3 entries")
   expect shown(tab, ".subject") == ["Peter, son of Wm and Mary Hartley, buried 5 May 1763"]
-  expect shown(tab, ".errand h3") == ["v1 p1–2", "v1 p1–2"]
+  expect shown(tab, ".gap-card h3") == ["v1 p1–2", "v1 p1–2"]
   expect shown(tab, ".sought") == [
     "Baptism of a child of Wm & Mary Hartley, 1760–1766",
     "Baptism of Peter, child of Wm & Mary Hartley, 1760–1763",

@@ -1,4 +1,4 @@
-.errand {
+.gap-card {
   position: relative;
   display: grid;
   gap: 0.15rem;
@@ -9,14 +9,14 @@
   overflow-wrap: anywhere;
 }
 
-.errand[aria-current="true"] {
+.gap-card[aria-current="true"] {
   border-color: var(--gap-ink);
   background: color-mix(in srgb, var(--gap-wash) 45%, var(--paper));
 }
 
-.errand h3 { color: var(--gap-ink); font: 700 1.05rem var(--font-typed) }
+.gap-card h3 { color: var(--gap-ink); font: 700 1.05rem var(--font-typed) }
 .choose { color: inherit; font: inherit }
-.errand:not([aria-current="true"]) .choose::after { content: ""; position: absolute; inset: 0 }
+.gap-card:not([aria-current="true"]) .choose::after { content: ""; position: absolute; inset: 0 }
 .sought { font: 1rem/1.25 var(--font-heading) }
 .why { color: var(--muted-foreground); font-size: 0.8rem }
 .buttons { display: flex; flex-wrap: wrap; gap: 0.2rem 0.3rem; margin: 0.3rem 0 0.15rem }

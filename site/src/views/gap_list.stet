@@ -16,7 +16,7 @@ pub view GapList() {
   // Alt+O and Alt+T mark the chosen gap, so another one is always brought into sight. The same one
   // is followed as it moves or loses pages, unless she's busy with a search further down.
   task follow_chosen {
-    restart on gap_choice.position, gap_choice.current
+    restart on gap_choice.index, gap_choice.current
 
     await next_draw()
     if gap_choice.current?.gap != @last_shown or searching.picked is none { show_chosen() }
@@ -24,24 +24,22 @@ pub view GapList() {
   }
 
   <Books chosen={gap_choice.current?.open else []}/>
-  for at, it in lists.open key at row_height 100 { <Errand recheck={it} at={at}/> }
+  for at, it in lists.open key at row_height 100 { <GapCard recheck={it} at={at}/> }
 }
 
 fn show_chosen() {
   if gap_choice.current is none { return }
 
   // Only the rows that are nearly in sight are drawn.
-  is_drawn = show_in_box("#errands .spaced:has(> [aria-current=true])", "#errands", :nearest_edge)
-  if not is_drawn {
-    Window.scroll_to_row("errands", "{gap_choice.position}", 0.0)
-  }
+  is_drawn = show_in_box("#rechecks .spaced:has(> [aria-current=true])", "#rechecks", :nearest_edge)
+  if not is_drawn { Window.scroll_to_row("rechecks", "{gap_choice.index}", 0.0) }
 }
 
-view Errand(recheck: Recheck, at: Size) {
-  is_current = at == gap_choice.position
+view GapCard(recheck: Recheck, at: Size) {
+  is_current = at == gap_choice.index
 
   <div class="spaced">
-    <article class="errand" aria-current={is_current}>
+    <article class="gap-card" aria-current={is_current}>
       <h3>
         <button
           class="plain choose"

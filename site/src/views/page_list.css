@@ -27,8 +27,8 @@ li { margin: 0 }
 .stop b { padding: 0 0.15rem; border-radius: 0.5rem; background: var(--gap-wash); color: var(--gap-ink) }
 .stop[aria-current="true"] { background: var(--gap-ink); box-shadow: none; color: var(--paper) }
 
-.moves { display: flex; flex: none; flex-wrap: wrap; justify-content: space-between; padding: 0 0.6rem }
-.moves :global(button) { gap: 0.2rem; padding-inline: 0.15rem; font-size: 0.72rem }
+.steps { display: flex; flex: none; flex-wrap: wrap; justify-content: space-between; padding: 0 0.6rem }
+.steps :global(button) { gap: 0.2rem; padding-inline: 0.15rem; font-size: 0.72rem }
 
 /* It takes the column's whole width, so that a gap seldom needs a third line. */
 .chosen-page {

@@ -22,7 +22,7 @@ pub view PageList() {
   task follow_chosen {
     restart on page_choice.current, store.open.surnames
 
-    Window.scroll("errands", 0, 0)
+    Window.scroll("rechecks", 0, 0)
     await next_draw()
     show_in_box(".overview .current", ".overview", :center)
     show_in_box(".overview [aria-current=true]", ".overview", :center)
@@ -33,9 +33,9 @@ pub view PageList() {
   <ul class="overview stops" aria-label="Pages, with their numbers of gaps">
     for at, stop in page_choice.stops { <StopButton stop={stop} at={at}/> }
   </ul>
-  <div class="moves">
+  <div class="steps">
     <KeyButton command={:previous_page} label="Before" class="ghost"/>
-    <KeyButton command={:next_gap} label="Next page" class="ghost"/>
+    <KeyButton command={:next_recheck} label="Next page" class="ghost"/>
     <KeyButton command={:busiest_page} label="Most gaps" class="ghost"/>
   </div>
 }

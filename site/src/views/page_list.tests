@@ -40,7 +40,7 @@ test "the keys go round the pages, and the choices outlast a reload" {
   press_with_alt(tab, "v b")
   expect shown(tab, ".notice") == ["There's no page to choose while you recheck by gap."]
   tab.reload()
-  expect tab.is_visible("5 gaps") and tab.count(css(".errand")) == 5
+  expect tab.is_visible("5 gaps") and tab.count(css(".gap-card")) == 5
 }
 
 test "the chosen page stays as others come and go, and gives way to the next or the first" {
@@ -99,7 +99,7 @@ test "ten gaps fit on a laptop, with the chosen page in sight however many there
   tab = open_by_page(crowd(10, volumes, last_page))
   for key in ["b", "g"] {
     press_with_alt(tab, key)
-    expect tab.count(css(".wanted")) == 10 and is_in_sight(tab, ".chosen-page ul", "#errands")
+    expect tab.count(css(".wanted")) == 10 and is_in_sight(tab, ".chosen-page ul", "#rechecks")
     expect is_in_sight(tab, ".stop[aria-current=true]", ".stops")
     expect is_in_sight(tab, ".strip .current", ".overview:has(.books)")
   }
@@ -113,22 +113,22 @@ test "keys scroll to more gaps and back, and leave the line and its selection al
   tab = open_by_page(crowd(14, 3, 18))
   stop_mid_line(tab)
   (first, last) = (".wanted:first-child", ".wanted:last-child")
-  expect tab.is_visible("More") and not is_in_sight(tab, last, "#errands")
+  expect tab.is_visible("More") and not is_in_sight(tab, last, "#rechecks")
   tab.press("alt+down")
-  expect is_in_sight(tab, last, "#errands") and not is_in_sight(tab, first, "#errands")
+  expect is_in_sight(tab, last, "#rechecks") and not is_in_sight(tab, first, "#rechecks")
   tab.press("alt+down")
   expect shown(tab, ".notice") == ["There's no more below."]
   tab.press("alt+up")
-  expect is_in_sight(tab, first, "#errands")
+  expect is_in_sight(tab, first, "#rechecks")
 
   // Another page starts at its top.
   press_with_alt(tab, "down g")
-  expect is_in_sight(tab, first, "#errands")
+  expect is_in_sight(tab, first, "#rechecks")
   expect is_still_mid_line(tab) and tab.count(css(".signs")) == 1
 
   tab.focus(each("Find", "Help"))
   tab.press("alt+down")
-  expect is_in_sight(tab, last, "#errands")
+  expect is_in_sight(tab, last, "#rechecks")
 }
 
 const thrice_named = "searched once: Wm & Mary Hartley, Jos & Alice Heartlie, Tho & Eliz Holt"
@@ -144,7 +144,7 @@ test "marking a page is one look for each family on it, and is undone as one" {
   expect chosen_page(tab) == "v1 p4" and place(tab) == "vol. 2, page 2, year 1773, burials"
 
   tab.press("alt+v")
-  expect shown(tab, ".errand h3") == ["v1 p1–2", "v1 p1–2", "v1 p2, v1 p4", "v1 p4–5", "v2 p1–2"]
+  expect shown(tab, ".gap-card h3") == ["v1 p1–2", "v1 p1–2", "v1 p2, v1 p4", "v1 p4–5", "v2 p1–2"]
   press_with_alt(tab, "v z b")
   expect chosen_page(tab) == "v1 p3" and shown(tab, ".looks") == List.filled(4, "searched once")
 }

@@ -26,7 +26,7 @@ pub view ParishDialog(on.close) {
       <p class="muted">"Or open one that's kept in this browser:"</p>
       <div class="row">
         for at, parish in store.parishes key at {
-          <button aria-current={at == store.position} on.click={open(at)}>
+          <button aria-current={at == store.index} on.click={open(at)}>
             if at == 0 { "{parish} (sample)" } else { {parish} }
           </button>
         }

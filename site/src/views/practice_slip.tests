@@ -19,5 +19,5 @@ test "doing as the slip says adds to four families and closes two gaps" with tes
     "Wm & Mary Hartley",
     "Tho & Eliz Pickles",
   ]
-  expect shown(tab, ".errand h3") == ["v1 p9–10"] and tab.count(css(".slip")) == 0
+  expect shown(tab, ".gap-card h3") == ["v1 p9–10"] and tab.count(css(".slip")) == 0
 }

@@ -19,7 +19,7 @@ pub view Rechecks() {
       :by_gap => {
         <p>{lists.open.size.with_noun("gap", "gaps")}</p>
         if lists.open.size > 1 {
-          <KeyButton command={:next_gap} label="Next gap" class="ghost next"/>
+          <KeyButton command={:next_recheck} label="Next gap" class="ghost next"/>
         }
       }
       :by_page => <p>{page_choice.stops.size.with_noun("page", "pages")}</p>
@@ -36,7 +36,7 @@ pub view Rechecks() {
   }
   if lists.showing == :by_page { <PageList/> }
   <div
-    id="errands"
+    id="rechecks"
     class="scroller {lists.showing.name}"
     tabindex="0"
     role="group"

@@ -4,11 +4,11 @@ import ../steps { enter, exported, load, press_with_alt, shown }
 
 with test_tabs
 
-const current = ".errand[aria-current=true] h3"
+const current = ".gap-card[aria-current=true] h3"
 
 test "the sample's gaps are listed with their pages, less those searched twice" {
   tab = open_tab("/")
-  expect shown(tab, ".errand h3") == ["v1 p4–6", "v1 p9–10", "v3 p2"]
+  expect shown(tab, ".gap-card h3") == ["v1 p4–6", "v1 p9–10", "v3 p2"]
   expect shown(tab, ".sought") == [
     "Baptism of a child of Wm & Mary Hartley, 1760–1765",
     "Baptism of Saml, child of Abm & Hannah Greenwood, 1772–1773",
@@ -18,7 +18,7 @@ test "the sample's gaps are listed with their pages, less those searched twice" 
   // Pages 6 to 9 were only searched for the Whitakers.
   expect shown(tab, ".strip .searched_twice") == ["7", "8"]
   enter(tab, "nil p6-9 twice Hartley or Greenwood")
-  expect shown(tab, ".errand h3") == ["v1 p4–5", "v1 p10", "v3 p2"]
+  expect shown(tab, ".gap-card h3") == ["v1 p4–5", "v1 p10", "v3 p2"]
   expect shown(tab, ".why")[0]
     == "4y 7m between Wm and Tho, where 2y 1m is usual. The rest of v1 p4–6 has been searched twice."
   expect shown(tab, `[aria-label="Volume 1"] .to_recheck`) == ["4", "5", "10"]
@@ -30,9 +30,9 @@ test "the sample's gaps are listed with their pages, less those searched twice" 
 test "typing the missed entry closes its gap, and rejecting its match opens it again" {
   tab = open_tab("/")
   enter(tab, "v3 p2 1761 8mar Jonas s Tho Pickles")
-  expect shown(tab, ".errand h3") == ["v1 p4–6", "v1 p9–10"]
+  expect shown(tab, ".gap-card h3") == ["v1 p4–6", "v1 p9–10"]
   tab.press("alt+r")
-  expect shown(tab, ".errand h3") == ["v1 p4–6", "v1 p9–10", "v3 p2"]
+  expect shown(tab, ".gap-card h3") == ["v1 p4–6", "v1 p9–10", "v3 p2"]
 }
 
 test "pages stay after one search, go after two, and come back on undo" {
@@ -42,7 +42,7 @@ test "pages stay after one search, go after two, and come back on undo" {
   expect shown(tab, current) == ["v1 p9–10"] and tab.is_visible("3 gaps")
   expect shown(tab, ".why")[1].ends_with("Searched once already.")
   tab.click("Once")
-  expect shown(tab, ".errand h3") == ["v1 p4–6", "v3 p2"] and tab.count(css(".fruitless li")) == 4
+  expect shown(tab, ".gap-card h3") == ["v1 p4–6", "v3 p2"] and tab.count(css(".fruitless li")) == 4
   tab.press("alt+z")
   expect tab.is_visible("3 gaps") and tab.is_focused("Entry")
 }
@@ -58,7 +58,7 @@ test "one key marks pages as searched twice, until none are left" {
 test "a new gap takes neither the cursor nor the place of the current one" {
   tab = open_tab("/")
   enter(tab, "p3 1758 1sep Ann d Josh + Ann Lumb")
-  expect shown(tab, ".errand h3")[0] == "v1 p1–3" and shown(tab, current) == ["v1 p4–6"]
+  expect shown(tab, ".gap-card h3")[0] == "v1 p1–3" and shown(tab, current) == ["v1 p4–6"]
   expect shown(tab, ".why")[0].ends_with("This rests on a match that's undecided.")
   expect tab.is_focused("Entry")
 }
@@ -70,12 +70,12 @@ test "a burial that's due in years not yet transcribed is something to watch for
     "Burial of Mary, child of John & Betty Hartley, 1782–1784. Those years aren't all transcribed yet.",
   ]
   enter(tab, "v3 p8 1785 1jan Job Abbot")
-  expect tab.count(css(".waiting")) == 0 and shown(tab, ".errand h3").last() == "v3 p6–8"
+  expect tab.count(css(".waiting")) == 0 and shown(tab, ".gap-card h3").last() == "v3 p6–8"
   expect shown(tab, ".why").last()?.contains("transcribed") == false
 }
 
 fn searched_once(tab: BrowserTab) -> List<Bool> {
-  shown(tab, ".errand .why").map(it => it.contains("Searched once already"))
+  shown(tab, ".gap-card .why").map(it => it.contains("Searched once already"))
 }
 
 test "a gap's search counts for its own family, and not for others of that surname" {
@@ -85,10 +85,10 @@ test "a gap's search counts for its own family, and not for others of that surna
   tab.press("alt+o")
   expect searched_once(tab) == [true, false, false]
   press_with_alt(tab, "g o g o")
-  expect shown(tab, ".errand h3") == ["v1 p1–3", "v1 p1–3", "v1 p1–3"]
+  expect shown(tab, ".gap-card h3") == ["v1 p1–3", "v1 p1–3", "v1 p1–3"]
 
   press_with_alt(tab, "a a a g o")
-  expect shown(tab, ".errand h3") == ["v1 p1–3", "v1 p1–3"] and searched_once(tab) == [true, true]
+  expect shown(tab, ".gap-card h3") == ["v1 p1–3", "v1 p1–3"] and searched_once(tab) == [true, true]
   expect shown(tab, ".all-families .family:has(.exhausted) h3") == ["Wm & Mary Hartley"]
   expect shown(tab, ".strip .to_recheck") == ["1", "2", "3"]
 }
@@ -98,11 +98,11 @@ test "a nil line counts for the surnames in it, or with no words for everyone" {
   tab = open_tab("/")
   load(tab, three_gaps)
   enter(tab, "nil p2 twice any Heartlie")
-  expect shown(tab, ".errand h3") == ["v1 p1, v1 p3", "v1 p1–3", "v1 p1, v1 p3"]
+  expect shown(tab, ".gap-card h3") == ["v1 p1, v1 p3", "v1 p1–3", "v1 p1, v1 p3"]
   enter(tab, "nil p1 twice")
-  expect shown(tab, ".errand h3") == ["v1 p3", "v1 p2–3", "v1 p3"]
+  expect shown(tab, ".gap-card h3") == ["v1 p3", "v1 p2–3", "v1 p3"]
   enter(tab, "nil p3 twice ink faded")
-  expect shown(tab, ".errand h3") == ["v1 p3", "v1 p2–3", "v1 p3"]
+  expect shown(tab, ".gap-card h3") == ["v1 p3", "v1 p2–3", "v1 p3"]
   expect shown(tab, ".strip .searched_twice") == ["1"]
   expect shown(tab, ".fruitless li").last() == "v1 p3, searched twice: ink faded"
   expect exported(tab).ends_with("v1 p3, searched twice: ink faded\n")
@@ -115,7 +115,8 @@ test "a nil line and a gap's search add up, for the family that both count for" 
   enter(tab, "nil p1-3 Holt")
   press_with_alt(tab, "g o")
   expect shown(tab, ".all-families .family:has(.exhausted) h3") == ["Tho & Eliz Holt"]
-  expect shown(tab, ".errand h3") == ["v1 p1–3", "v1 p1–3"] and searched_once(tab) == [false, false]
+  expect shown(tab, ".gap-card h3") == ["v1 p1–3", "v1 p1–3"]
+    and searched_once(tab) == [false, false]
 }
 
 // Each John after a family's first is a gap. A new family begins every thirty years.

@@ -19,7 +19,7 @@ test "an old search is struck out and restored by keys, with nothing else undone
   stop_mid_line(tab)
   press_with_alt(tab, "h y")
   expect shown(tab, ".notice") == ["Struck out v1 p1–3, searched twice. The same key restores it."]
-  expect shown(tab, ".errand h3") == ["v1 p1–3", "v1 p1–3", "v1 p1–3"]
+  expect shown(tab, ".gap-card h3") == ["v1 p1–3", "v1 p1–3", "v1 p1–3"]
   expect tab.count(css(".unconfirmed")) == 0 and is_still_mid_line(tab)
 
   tab.reload()
@@ -83,7 +83,7 @@ test "a gap in two volumes has a search for each, struck out singly and undone t
   set_time_limit(120s)
   tab = open_new_parish("{john}\np2 1763 3apr Ann d Tho + Eliz Holt")
   enter(tab, "v2 p1 1764 b 3apr Job s Hy Lee\np2 1766 3apr Jas s Wm + Mary Hartley")
-  expect shown(tab, ".errand h3") == ["v1 p1–2, v2 p1–2"]
+  expect shown(tab, ".gap-card h3") == ["v1 p1–2, v2 p1–2"]
   tab.press("alt+t")
   expect shown(tab, ".notice")
     == ["Marked v1 p1–2, v2 p1–2 as searched twice for Wm & Mary Hartley."]
@@ -91,7 +91,7 @@ test "a gap in two volumes has a search for each, struck out singly and undone t
 
   tab.press("alt+y")
   expect shown(tab, ".crossed").map(it => "{it.cut(',').0}") == ["v2 p1–2"]
-  expect shown(tab, ".errand h3") == ["v2 p1–2"]
+  expect shown(tab, ".gap-card h3") == ["v2 p1–2"]
   tab.press("alt+z")
-  expect tab.count(css(".fruitless li")) == 0 and shown(tab, ".errand h3") == ["v1 p1–2, v2 p1–2"]
+  expect tab.count(css(".fruitless li")) == 0 and shown(tab, ".gap-card h3") == ["v1 p1–2, v2 p1–2"]
 }

@@ -23,7 +23,7 @@ pub view Spotlight() {
       <FamilyCard family={family} current={record.id}/>
     }
     <div class="buttons">
-      if deciding.position is some(at) {
+      if deciding.index is some(at) {
         <KeyButton command={:accept} label="Accept" class="primary"/>
         <KeyButton command={:reject} label="Reject"/>
         <KeyButton command={:next_match} label="Next" class="ghost"/>

@@ -111,7 +111,7 @@ fn correct(tab: BrowserTab, entry: Int, text: Str) {
 test "an accepted Hartley who's corrected to a Holt is matched afresh" {
   set_time_limit(120s)
   tab = with_betty_accepted()
-  expect not tab.has_text(css("#errands"), "Wm & Mary")
+  expect not tab.has_text(css("#rechecks"), "Wm & Mary")
   correct(tab, 8, "p2 1763 2jun Betty d Willm + Mary Heartlie, weaver")
   expect tab.count(css(".asking")) == 0 and shown(tab, ".notice") == ["Saved no. 8 on v1 p2."]
 
@@ -120,7 +120,7 @@ test "an accepted Hartley who's corrected to a Holt is matched afresh" {
   expect shown(tab, ".spotlight .unconfirmed") == ["Betty"]
   expect shown(tab, ".notice")
     == ["Saved no. 8 on v1 p2. The acceptance of no. 8 has lapsed, and it's matched afresh."]
-  expect shown(tab, ".errand h3") == ["v1 p1–3", "v1 p1–3"]
+  expect shown(tab, ".gap-card h3") == ["v1 p1–3", "v1 p1–3"]
   expect shown(tab, ".sought") == [
     "Baptism of a child of Wm & Mary Hartley, 1760–1766",
     "Baptism of a child of Jos & Alice Hartley, 1760–1766",

@@ -35,7 +35,7 @@ test "surnames narrow the pages, are saved with their parish, and search for nob
   expect tab.is_visible("3 gaps") and tab.count(css(".narrowed")) == 0
   tab.press("alt+p")
   tab.click("Elm")
-  expect tab.is_visible("1 gap") and shown(tab, ".errand h3") == ["v1 p2–3"]
+  expect tab.is_visible("1 gap") and shown(tab, ".gap-card h3") == ["v1 p2–3"]
 
   give(tab, "Hartly")
   expect tab.is_visible("4 gaps") and shown(tab, ".narrowed") == ["Only Hartly: 1 gap hidden."]
