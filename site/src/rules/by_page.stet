@@ -3,11 +3,11 @@ import ./carry { carry_forward }
 import ./family { Family }
 import ./gaps { Gap }
 import ./heading { Heading }
-import ./marks { Mark, Pages, Search, Times }
+import ./marks { Mark, Search, Times }
 import ./names
 import ./notebook { Notebook }
-import ./place { PageId }
-import ./recheck { Recheck, lists }
+import ./place { PageId, Pages, lists }
+import ./recheck { Recheck }
 import ./scope { counts_for, is_meant }
 
 // A page to recheck, and how many gaps list it.
@@ -16,29 +16,27 @@ pub data Stop { key at: PageId, gaps: Size }
 pub fn stops(shown: [Recheck]) -> List<Stop> {
   // It has exactly the pages that these gaps still list, each once and in the order of the books.
   claim every at: PageId {
-    (any stop in result { stop.at == at }) == any it in shown { lists(it.open, at.volume, at.page) }
+    (any stop in result { stop.at == at }) == any it in shown { lists(it.open, at) }
   }
 
   claim every n in 1..result.size { result[n - 1].at < result[n].at }
-  claim every stop in result {
-    stop.gaps == shown.count(it => lists(it.open, stop.at.volume, stop.at.page))
-  }
+  claim every stop in result { stop.gaps == shown.count(it => lists(it.open, stop.at)) }
 
   pages = pages_in(shown.flat_map(it => it.open))
   pages.keys().sorted().map(at => Stop { at, gaps: shown.count(it => it.wants(at)) })
 }
 
 fn pages_in(ranges: [Pages]) -> Set<PageId> {
-  claim every at: PageId { result.has(at) == lists(ranges, at.volume, at.page) }
+  claim every at: PageId { result.has(at) == lists(ranges, at) }
 
   var pages = Set<PageId>()
   for done, range in ranges {
-    invariant every at: PageId { pages.has(at) == lists(ranges[..done], at.volume, at.page) }
+    invariant every at: PageId { pages.has(at) == lists(ranges[..done], at) }
 
     for page in range.first..=range.last {
       invariant every at: PageId {
         is_added = at.volume == range.volume and range.first <= at.page < page
-        pages.has(at) == (lists(ranges[..done], at.volume, at.page) or is_added)
+        pages.has(at) == (lists(ranges[..done], at) or is_added)
       }
 
       pages.add(PageId { volume: range.volume, page })
@@ -50,7 +48,7 @@ fn pages_in(ranges: [Pages]) -> Set<PageId> {
 
 // They're in order of surname, with each family's together.
 pub fn gaps_on(at: PageId, shown: [Recheck]) -> List<Recheck> {
-  claim is_permutation(result, shown.filter(it => lists(it.open, at.volume, at.page)))
+  claim is_permutation(result, shown.filter(it => lists(it.open, at)))
 
   shown.filter(it => it.wants(at)).sorted_by(it => {
     gap = it.gap
@@ -95,14 +93,14 @@ pub fn searched(at: PageId, gaps: [Recheck], times: Times) -> Mark {
 
   // One look never ends a page.
   claim if times == :once and result is :searched(searches) {
-    not recheck.is_searched_twice(searches, at.volume, at.page)
+    not recheck.is_searched_twice(searches, at)
   }
 
   sought = gaps.map(it => it.gap.sought_family())
   titles = Map.of(gaps, it => (it.gap.family, it.gap.parents.title())).values()
   :searched([
     Search {
-      pages: Pages { volume: at.volume, first: at.page, last: at.page },
+      pages: Pages.of_one(at),
       times,
       sought: titles.join(", "),
       family: sought[0],
@@ -132,7 +130,7 @@ pub proof fn spares_others(at: PageId, gaps: [Recheck], times: Times, families: 
 
 // Where entering this page's reference would take the line, in the register that its gaps all want.
 pub fn heading_at(at: PageId, shown: [Recheck], notebook: Notebook) -> Heading {
-  spec there = shown.filter(it => lists(it.open, at.volume, at.page))
+  spec there = shown.filter(it => lists(it.open, at))
   spec typed = Heading { volume: at.volume, page: at.page }
   claim result.volume == at.volume and result.page == at.page
   claim if there.size > 0

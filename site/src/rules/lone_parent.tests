@@ -1,7 +1,8 @@
 import random
 import ./helpers { all_accepted, correct, groups, notebook_of }
-import ./marks { Decision, references }
+import ./marks { Decision }
 import ./names
+import ./place { references }
 import ./survey { Survey }
 
 fn lumbs(first: Str, second: Str) -> Text {

@@ -1,6 +1,6 @@
 // What the historian has decided and searched. Marks are kept beside the transcript, never in it.
 import ./couple { Couple }
-import ./place { PageNumber, Volume }
+import ./place { Pages, references }
 import ./records { number }
 
 pub type Verdict = accepted | rejected
@@ -15,21 +15,6 @@ pub fn Decision.summary(self) -> Text {
   verb = if @verdict == :accepted { "Accepted" } else { "Rejected" }
   "{verb} {number(@entry)} with {number(@anchor)}"
 }
-
-pub data Pages { volume: Volume, first: PageNumber, last: PageNumber } where first <= last
-
-pub fn Pages.has(self, volume: Int, page: Int) -> Bool {
-  // The claims about pages searched twice call this, and so would share a slip in it.
-  claim result == (volume == @volume and any it in @first..=@last { it == page })
-
-  @volume == volume and @first <= page <= @last
-}
-
-pub fn Pages.reference(self) -> Text {
-  if @first == @last { "v{@volume} p{@first}" } else { "v{@volume} p{@first}–{@last}" }
-}
-
-pub fn references(ranges: [Pages]) -> Text { ranges.map(it => it.reference()).join(", ") }
 
 pub table Times | count: Int {
   once          | 1

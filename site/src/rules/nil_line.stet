@@ -3,9 +3,9 @@
 //     nil v2 p12-15 twice any Hartley
 import unicode
 import ./line { Line }
-import ./marks { Pages, Search, Times }
+import ./marks { Search, Times }
 import ./mistyped
-import ./place { Volume }
+import ./place { Pages, Volume }
 
 pub fn is_one(text: Str) -> Bool { text.trim_start().cut(' ').0.lower_ascii() == "nil" }
 

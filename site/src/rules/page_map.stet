@@ -1,5 +1,5 @@
 // A picture of each volume, from its first transcribed page to its last.
-import ./place { Kind, PageNumber, Place, Volume }
+import ./place { Kind, PageId, Place, Volume, lists }
 import ./recheck { Recheck, times_searched }
 import ./survey { Survey }
 
@@ -10,22 +10,22 @@ pub table Shade  | label: Str {
   searched_twice | "searched twice"
 }
 
-pub data Leaf { key page: PageNumber, shade: Shade }
+pub data Leaf { key at: PageId, shade: Shade }
 pub data Book { key volume: Volume, kinds: List<Kind>, years: (Int, Int), leaves: List<Leaf> }
 
 // A page is to recheck while a gap that's shown lists it, however often it was searched for other
 // families. Hiding that gap doesn't make it searched twice.
 spec fn has_true_shade(leaf: Leaf, volume: Volume, survey: Survey, shown: [Recheck]) -> Bool {
-  is_done =
-    recheck.is_searched_twice(survey.searches.filter(it => not it.is_struck), volume, leaf.page)
-  is_listed = any it in survey.rechecks { recheck.lists(it.open, volume, leaf.page) }
-  is_shown = any it in shown { recheck.lists(it.open, volume, leaf.page) }
-  (leaf.shade == :to_recheck) == is_shown
+  is_done = recheck.is_searched_twice(survey.searches.filter(it => not it.is_struck), leaf.at)
+  is_listed = any it in survey.rechecks { lists(it.open, leaf.at) }
+  is_shown = any it in shown { lists(it.open, leaf.at) }
+  leaf.at.volume == volume
+    and (leaf.shade == :to_recheck) == is_shown
     and (leaf.shade == :searched_twice) == (is_done and not is_listed and not is_shown)
 }
 
 spec fn shows(book: Book, place: Place) -> Bool {
-  book.volume == place.volume and any leaf in book.leaves { leaf.page == place.page }
+  book.volume == place.volume and any leaf in book.leaves { leaf.at.page == place.page }
 }
 
 pub fn books(survey: Survey, shown: [Recheck]) -> List<Book> {
@@ -63,15 +63,16 @@ pub fn books(survey: Survey, shown: [Recheck]) -> List<Book> {
     for page in pages[0]..=pages[pages.size - 1] {
       invariant every leaf in leaves { has_true_shade(leaf, volume, survey, shown) }
       invariant every it in own {
-        it.page >= page or any leaf in leaves { leaf.page == it.page }
+        it.page >= page or any leaf in leaves { leaf.at.page == it.page }
       }
 
-      is_open = open.any(range => range.has(volume, page))
-      prove is_open == any it in survey.rechecks { recheck.lists(it.open, volume, page) }
-      is_wanted = wanted.any(range => range.has(volume, page))
-      prove is_wanted == any it in shown { recheck.lists(it.open, volume, page) }
-      is_done = not is_open and times_searched(searches, volume, page) >= 2
-      leaves.push(Leaf { page, shade: shade_of(is_wanted, is_done, pages.has(page)) })
+      at = PageId { volume, page }
+      is_open = open.any(range => range.has(at))
+      prove is_open == any it in survey.rechecks { lists(it.open, at) }
+      is_wanted = wanted.any(range => range.has(at))
+      prove is_wanted == any it in shown { lists(it.open, at) }
+      is_done = not is_open and times_searched(searches, at) >= 2
+      leaves.push(Leaf { at, shade: shade_of(is_wanted, is_done, pages.has(page)) })
     }
 
     kinds = Kind.all.filter(kind => own.any(it => it.kind == kind))

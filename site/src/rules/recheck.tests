@@ -1,7 +1,7 @@
 import ./couple { Couple }
 import ./dates { Date }
 import ./helpers { notebook_of }
-import ./marks { references }
+import ./place { references }
 import ./records
 
 // Seeks a burial between 1 June 1762 and 1 June 1765.
@@ -73,6 +73,6 @@ test "a gap isn't exhausted while some of its years are still to be transcribed"
 test "an entry that's struck out doesn't date its page" {
   var notebook = notebook_of("Test", burials)
   notebook.apply(:strike(1, true))
-  expect records.read_all(notebook.transcript).filter_map(signpost_of).map(it => it.page)
+  expect records.read_all(notebook.transcript).filter_map(signpost_of).map(it => it.at.page)
     == [1, 5, 7, 9]
 }

@@ -1,7 +1,8 @@
 // The text that's exported: the transcript first, and then what has been made of it.
 import ./family { Family }
-import ./marks { Search, references }
+import ./marks { Search }
 import ./notebook { Notebook }
+import ./place { references }
 import ./recheck { Recheck }
 import ./records { Record, number }
 import ./survey { Survey }

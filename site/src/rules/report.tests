@@ -1,6 +1,6 @@
 import random
 import ./helpers { decide, lines_under, notebook_of }
-import ./place { Place }
+import ./place { PageId, Place }
 import ./sessions { Draft, Step, play }
 import ./typing { interpret }
 
@@ -141,7 +141,7 @@ test "each page from a gap's years is in its range, or she's told where else to 
   found = Survey(notebook)
   it = found.rechecks.first_where(other => other.gap.missing_kind() == :burial) else panic("no gap")
   for (year, volume, page) in register {
-    if 1763 <= year <= 1768 and not it.open.any(range => range.has(volume, page)) {
+    if 1763 <= year <= 1768 and not it.open.any(range => range.has(PageId { volume, page })) {
       expect it.status() == :not_transcribed or found.explain(it).contains("It may ")
       expect write(notebook).contains(if it.open.is_empty() { "aren't all" } else { "It may " })
     }

@@ -1,9 +1,9 @@
 // Random sessions at the archive. Beside the notebook, each keeps a plain account of what she did.
 import ./by_page
 import ./dates { Date }
-import ./marks { Decision, Mark, Pages, Search, Times, Verdict }
+import ./marks { Decision, Mark, Search, Times, Verdict }
 import ./notebook { Notebook }
-import ./place { Kind, Place }
+import ./place { Kind, Pages, Place }
 import ./records { Record }
 import ./survey { Survey }
 import ./typing { interpret }

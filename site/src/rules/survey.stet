@@ -3,9 +3,10 @@
 import ./family { Family }
 import ./family_rules
 import ./gaps { Gap }
-import ./marks { Search, references }
+import ./marks { Search }
 import ./matching { Match }
 import ./notebook { Notebook }
+import ./place { references }
 import ./recheck { Recheck, Signpost }
 import ./records { Record }
 import ./scope { Scope, counts_for }

@@ -1,8 +1,8 @@
 import random
 import ./by_page
 import ./helpers { accept, notebook_of }
-import ./marks { Pages, SoughtFamily, Times }
-import ./place { Kind, PageId }
+import ./marks { SoughtFamily, Times }
+import ./place { Kind, PageId, Pages }
 import ./sessions { Draft, Session, Step, Typed, play }
 import ./timeline { Timeline }
 import ./typing { interpret }

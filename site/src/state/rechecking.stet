@@ -1,6 +1,5 @@
 // Passes each command on to the list that's showing.
 import ../rules/marks { Times }
-import ../rules/place { PageId }
 import ./desk
 import ./gap_choice
 import ./lists
@@ -8,8 +7,7 @@ import ./page_choice
 
 // The chosen page, or the first that the chosen gap still lists.
 pub live page_to_open = match lists.showing {
-  :by_gap =>
-    gap_choice.current?.open.first().map(it => PageId { volume: it.volume, page: it.first })
+  :by_gap => gap_choice.current?.open.first().map(it => it.first_page())
   :by_page => page_choice.current
 }
 

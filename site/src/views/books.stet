@@ -1,6 +1,6 @@
 // Each volume as a strip of its pages.
-import ../rules/marks { Pages }
 import ../rules/page_map { Book, Shade }
+import ../rules/place { Pages }
 import ../state/lists
 import ../state/store
 
@@ -42,11 +42,11 @@ view Strip(book: Book, chosen: [Pages], is_one_page: Bool) {
     for leaf in book.leaves {
       <span
         class="{leaf.shade.name}"
-        class.current={chosen.any(it => it.has(book.volume, leaf.page))}
+        class.current={chosen.any(it => it.has(leaf.at))}
         class.alone={is_one_page}
-        data-tip="v{book.volume} p{leaf.page}: {leaf.shade.label}"
+        data-tip="{leaf.at.reference()}: {leaf.shade.label}"
       >
-        "{leaf.page}"
+        "{leaf.at.page}"
       </span>
     }
   </div>

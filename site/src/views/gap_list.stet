@@ -1,6 +1,6 @@
 // "Recheck now" by gap: a card for each, with its pages.
 import ../rules/gaps { Gap }
-import ../rules/marks { references }
+import ../rules/place { references }
 import ../rules/recheck { Recheck }
 import ../state/gap_choice
 import ../state/lists

@@ -1,8 +1,7 @@
 // "Recheck now" by page: the pages to open, and everyone who's sought on the chosen one.
 import ../rules/by_page { Stop }
 import ../rules/couple { Couple }
-import ../rules/marks { Pages }
-import ../rules/place { PageId }
+import ../rules/place { PageId, Pages }
 import ../rules/recheck { Recheck }
 import ../state/page_choice
 import ../state/store
@@ -14,10 +13,7 @@ import ./scrolling { show_in_box }
 const most_in_sight = 10
 
 pub view PageList() {
-  live chosen: List<Pages> = match page_choice.current {
-    some(at) => [Pages { volume: at.volume, first: at.page, last: at.page }]
-    none => []
-  }
+  live chosen: List<Pages> = if page_choice.current is some(at) { [Pages.of_one(at)] } else { [] }
 
   task follow_chosen {
     restart on page_choice.current, store.open.surnames
