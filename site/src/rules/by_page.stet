@@ -6,6 +6,7 @@ import ./heading { Heading }
 import ./marks { Mark, Search, Times }
 import ./names
 import ./notebook { Notebook }
+import ./open_pages { is_searched_twice }
 import ./place { PageId, Pages, lists }
 import ./recheck { Recheck }
 import ./scope { counts_for, is_meant }
@@ -92,9 +93,7 @@ pub fn searched(at: PageId, gaps: [Recheck], times: Times) -> Mark {
   }
 
   // One look never ends a page.
-  claim if times == :once and result is :searched(searches) {
-    not recheck.is_searched_twice(searches, at)
-  }
+  claim if times == :once and result is :searched(searches) { not is_searched_twice(searches, at) }
 
   sought = gaps.map(it => it.gap.sought_family())
   titles = Map.of(gaps, it => (it.gap.family, it.gap.parents.title())).values()

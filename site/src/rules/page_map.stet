@@ -1,6 +1,7 @@
 // A picture of each volume, from its first transcribed page to its last.
+import ./open_pages { is_searched_twice, times_searched }
 import ./place { Kind, PageId, Place, Volume, lists }
-import ./recheck { Recheck, times_searched }
+import ./recheck { Recheck }
 import ./survey { Survey }
 
 pub table Shade  | label: Str {
@@ -16,7 +17,7 @@ pub data Book { key volume: Volume, kinds: List<Kind>, years: (Int, Int), leaves
 // A page is to recheck while a gap that's shown lists it, however often it was searched for other
 // families. Hiding that gap doesn't make it searched twice.
 spec fn has_true_shade(leaf: Leaf, volume: Volume, survey: Survey, shown: [Recheck]) -> Bool {
-  is_done = recheck.is_searched_twice(survey.searches.filter(it => not it.is_struck), leaf.at)
+  is_done = is_searched_twice(survey.searches.filter(it => not it.is_struck), leaf.at)
   is_listed = any it in survey.rechecks { lists(it.open, leaf.at) }
   is_shown = any it in shown { lists(it.open, leaf.at) }
   leaf.at.volume == volume

@@ -1,5 +1,6 @@
 import ./couple { Couple }
 import ./dates { Date }
+import ./gap_range { signpost_of }
 import ./helpers { notebook_of }
 import ./place { references }
 import ./records

@@ -2,12 +2,13 @@
 // transcript.
 import ./family { Family }
 import ./family_rules
+import ./gap_range { Signpost, signpost_of }
 import ./gaps { Gap }
 import ./marks { Search }
 import ./matching { Match }
 import ./notebook { Notebook }
 import ./place { references }
-import ./recheck { Recheck, Signpost }
+import ./recheck { Recheck }
 import ./records { Record }
 import ./scope { Scope, counts_for }
 
@@ -52,7 +53,7 @@ pub fn Survey.new(notebook: Notebook) -> Survey {
 
   // Its pages are worked out from the transcript, and from the searches that count for its family.
   claim every it in result.rechecks {
-    recheck.has_range(it, result.records.filter_map(recheck.signpost_of))
+    recheck.has_range(it, result.records.filter_map(signpost_of))
   }
 
   claim every it in result.rechecks {
@@ -62,7 +63,7 @@ pub fn Survey.new(notebook: Notebook) -> Survey {
   all = records.read_all(notebook.transcript)
   assembly = matching.assemble(all, notebook.decisions())
   searches = notebook.searches()
-  signposts = all.filter_map(recheck.signpost_of)
+  signposts = all.filter_map(signpost_of)
   rechecks = plan_all(assembly.families, signposts, searches)
   spec unsorted = assembly.families
   families = assembly.families.sorted_by(it => (it.surname.written.lower_ascii(), it.start.year))
