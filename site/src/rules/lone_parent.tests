@@ -1,5 +1,6 @@
 import random
-import ./helpers { all_accepted, correct, groups, notebook_of }
+import ./couple { Couple }
+import ./helpers { all_accepted, correct, decide, groups, notebook_of }
 import ./marks { Decision }
 import ./names
 import ./place { references }
@@ -81,4 +82,52 @@ test "a lone mother's children are one family in any order, and stay accepted as
   var notebook = all_accepted("1760 {drawn[..4].join("\n")}")
   for id, text in drawn[4..] { correct(edit notebook, id, text) }
   expect groups(notebook) == [[0, 1, 2, 3]] and notebook.decisions().size == 3
+}
+
+test "a father who's named alone is matched with a couple, but a mother isn't" {
+  (alone, matches) = each(("Wm", 1), ("Mary", 0))
+  expect matches_and_gaps(alone, "Wm + Mary").0 == matches
+  expect matches_and_gaps("Wm + Mary", alone).0 == matches
+}
+
+test "a buried wife with no husband named is matched only with a lone mother" {
+  (parents, matches) = each(("Joan", 1), ("John", 0), ("Wm + Joan", 0))
+  lines = "v1 p1 1760 b Ann d {parents} Lumb\n1761 d Joan? w + Joan Lumb"
+  expect Survey(notebook_of("Test", lines)).matches.size == matches
+}
+
+test "a family takes its parents from whichever entries are accepted into it" {
+  (first, second, father, mother) = each(
+    ("Mary", "Wm + Mary", "Wm", "Mary"),
+    ("Wm + M_ry", "Mary", "Wm", "Mary"),
+    ("Margret", "Margaret", "", "Margret"),
+    ("Margret", "Margrit", "Margret", ""),
+    ("Joan?", "John", "John", ""),
+  )
+  var notebook = notebook_of("Test", "v1 p1 {lumbs(first, second)}")
+  decide(edit notebook, :accepted, 1, 0)
+  expect Survey(notebook).families
+      .map(it => (it.couple().father else "", it.couple().mother else ""))
+    == [(father, mother)]
+}
+
+fn lumb(father: Text?, mother: Text?) -> Couple { Couple { surname: "Lumb", father, mother } }
+
+fn filled(take own: Couple, other: Couple) -> Couple {
+  own.fill_from(other)
+  own
+}
+
+test "a lone mother isn't given a husband's name, though a couple may be given hers" {
+  expect filled(lumb(none, "*"), lumb("Wm", "Mary")) == lumb(none, "*")
+  expect filled(lumb("Wm", "*"), lumb(none, "Mary")) == lumb("Wm", "Mary")
+  expect filled(lumb("Wm", none), lumb("Wm", "Mary")) == lumb("Wm", "Mary")
+  expect filled(lumb("*", none), lumb(none, "Mary")) == lumb(none, "Mary")
+  expect filled(lumb("Margret", none), lumb(none, "Margaret")) == lumb("Margret", none)
+}
+
+test "an entry that names no parents may be any family's, but isn't suggested for its parents" {
+  expect lumb(none, none).could_be(each(lumb("Wm", none), lumb(none, "Mary"), lumb("Wm", "Mary")))
+  lines = "v1 p1 1760 d Ann Lumb\n1761 Ann d {each("Wm", "Mary", "Wm + Mary")} Lumb"
+  expect Survey(notebook_of("Test", lines)).matches.is_empty()
 }
