@@ -1,4 +1,5 @@
 // The names that tell one family from another, as they were written.
+import ./lone_parent { named, pairing }
 import ./names
 
 pub data Couple { surname: Text, father: Text? = none, mother: Text? = none }
@@ -8,30 +9,17 @@ pub fn Couple.title(self) -> Text {
   if parents.is_empty() { @surname } else { "{parents} {@surname}" }
 }
 
-// The parent who's named, if just one is.
-pub fn only<T: Copy>(father: T?, mother: T?) -> T? {
-  if father is none { mother } else if mother is none { father } else { none }
-}
-
-// A name that's left out or can't be read may be any. But a mother who's named alone isn't a wife.
-// Two parents who are each named alone go by their names, since a mother who's misspelled is read
-// as a father.
+// A name that's left out or can't be read may be any.
 pub fn Couple.could_be(self, other: Couple) -> Bool {
   if self == other { return true }
   if names.compare(names.surname(@surname), names.surname(other.surname)) is none { return false }
-  if @lone_parent() is some(parent) and other.lone_parent() is some(known) {
-    return could_be_one(parent, known)
+
+  match pairing(:recognize, named(@father, @mother), named(other.father, other.mother)) {
+    :one_person => could_be_one(@father else @mother, other.father else other.mother)
+    :by_role => could_be_one(@father, other.father) and could_be_one(@mother, other.mother)
+    :apart => false
   }
-
-  if @is_lone_mother() and other.father is not none { return false }
-  if other.is_lone_mother() and @father is not none { return false }
-
-  could_be_one(@father, other.father) and could_be_one(@mother, other.mother)
 }
-
-fn Couple.lone_parent(self) -> Text? { only(@father, @mother) }
-
-fn Couple.is_lone_mother(self) -> Bool { @father is none and @mother is not none }
 
 fn could_be_one(a: read Text?, b: read Text?) -> Bool {
   (some(first), some(second)) = (a, b) else return true
@@ -42,15 +30,16 @@ fn could_be_one(a: read Text?, b: read Text?) -> Bool {
 pub fn Couple.fill_from(edit self, other: Couple) {
   if is_unknown(@surname) { @surname = other.surname }
 
-  // Two parents who are each named alone are one person, and a lone mother has no husband to add.
-  is_other_alone = other.lone_parent() is not none
-  if @lone_parent() is some(parent) and (is_other_alone or @is_lone_mother()) {
-    if is_other_alone and is_unknown(parent) { (@father, @mother) = (other.father, other.mother) }
-    return
+  match pairing(:fill_in, named(@father, @mother), named(other.father, other.mother)) {
+    :one_person => if is_unknown(@father else @mother else "") {
+      (@father, @mother) = (other.father, other.mother)
+    }
+    :by_role => {
+      if is_unknown(@father else "") and other.father is not none { @father = other.father }
+      if is_unknown(@mother else "") and other.mother is not none { @mother = other.mother }
+    }
+    :apart => {}
   }
-
-  if is_unknown(@father else "") and other.father is not none { @father = other.father }
-  if is_unknown(@mother else "") and other.mother is not none { @mother = other.mother }
 }
 
 // Whether none of the three names is left out or wholly illegible.

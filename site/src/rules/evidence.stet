@@ -1,6 +1,7 @@
 // How well a record fits a family, and why.
 import ./dates { Date }
 import ./family { Family }
+import ./lone_parent { named, pairing }
 import ./names { Name }
 import ./people { People }
 import ./records { Record }
@@ -54,22 +55,17 @@ fn Evidence.agree(edit self, found: Name, known: Name) -> Bool {
   true
 }
 
-// Clerks often left out the mother. But if no father is named, the child isn't a married couple's.
 fn Evidence.same_parents(edit self, people: People, family: Family) -> Bool {
-  if people.lone_parent() is some(parent) and family.lone_parent() is some(known) {
-    return @agree(parent, known)
+  match pairing(:suggest, people.named(), named(family.father, family.mother)) {
+    :one_person => @agree_if_named(people.man else people.woman, family.father else family.mother)
+    :by_role =>
+      @agree_if_named(people.man, family.father) and @agree_if_named(people.woman, family.mother)
+    :apart => false
   }
+}
 
-  if (people.man is none) != (family.father is none) { return false }
-  if people.man is some(man) and family.father is some(father) and not @agree(man, father) {
-    return false
-  }
-
-  if people.woman is some(woman) and family.mother is some(mother) {
-    @agree(woman, mother)
-  } else {
-    people.man is not none
-  }
+fn Evidence.agree_if_named(edit self, found: read Name?, known: read Name?) -> Bool {
+  if found is some(name) and known is some(other) { @agree(name, other) } else { true }
 }
 
 fn Evidence.born_in_time(edit self, date: Date, family: Family) -> Bool {

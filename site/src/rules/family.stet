@@ -1,6 +1,7 @@
 // A couple and their children, as pieced together from a group of records.
 import ./couple { Couple }
 import ./dates { Date }
+import ./lone_parent { is_settled_as_father, named, pairing }
 import ./names { Name, are_alike }
 import ./people { People, Tie }
 import ./records { Record }
@@ -60,21 +61,16 @@ pub fn Family.add(edit self, record: Record, people: People) {
 }
 
 fn Family.name_parents(edit self, people: People) {
-  if people.lone_parent() is none or @lone_parent() is none {
+  if pairing(:gather, people.named(), named(@father, @mother)) == :one_person {
+    is_father = is_settled_as_father(@father, people.man)
+    var parent = @father else @mother
+    prefer_clear(edit parent, people.man else people.woman)
+    (@father, @mother) = if is_father { (parent, none) } else { (none, parent) }
+  } else {
     prefer_clear(edit @father, people.man)
     prefer_clear(edit @mother, people.woman)
-    return
   }
-
-  // They're one person, who may have been read as the father once and as the mother another time.
-  is_father = (@mother is none and people.woman is none)
-    or (@father else people.man)?.is_surely_male() == true
-  var parent = @lone_parent()
-  prefer_clear(edit parent, people.lone_parent())
-  (@father, @mother) = if is_father { (parent, none) } else { (none, parent) }
 }
-
-pub fn Family.lone_parent(self) -> Name? { couple.only(@father, @mother) }
 
 fn prefer_clear(edit known: Name?, offered: Name?) {
   name = offered else return

@@ -2,7 +2,6 @@ import random
 import ./couple { Couple }
 import ./helpers { all_accepted, correct, decide, groups, notebook_of }
 import ./marks { Decision }
-import ./names
 import ./place { references }
 import ./survey { Survey }
 

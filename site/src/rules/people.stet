@@ -5,6 +5,7 @@
 //     Mary w Wm Hartley            a wife, or with wid a widow
 //     Wm Hartley 64y               anyone else, perhaps with an age
 import ./couple { Couple }
+import ./lone_parent { Named, is_read_as_mother }
 import ./names { Name }
 import ./place { Kind }
 
@@ -42,9 +43,9 @@ pub fn People.couple(self) -> Couple {
   Couple { surname: @surname.written, father: @man?.written, mother: @woman?.written }
 }
 
-// A child's only named parent. Reading her as the father is just a guess, if she's misspelled.
-pub fn People.lone_parent(self) -> Name? {
-  if @tie.is_child() { couple.only(@man, @woman) } else { none }
+pub fn People.named(self) -> Named {
+  found = lone_parent.named(@man, @woman)
+  if found is :father_alone | :mother_alone and not @tie.is_child() { :spouse_alone } else { found }
 }
 
 pub table Problem | advice: Str {
@@ -185,13 +186,12 @@ fn read_couple(tie: Tie, words: [Text], above: read People?) -> People {
   people
 }
 
-// A parent who's named alone is the father, unless the name is known to be a woman's.
+// Reads "Wm Hartley", as a child's parent or a wife's husband.
 fn read_one_parent(tie: Tie, words: [Text], above: read People?) -> People {
   (given, last) = split_surname(words)
   family_name = surname(last else fail Problem.no_surname, above?.surname)
   parent = forename(given, if above?.man is none { above?.woman } else { above?.man })
-  is_mother_above = given == [ditto] and above?.man is none
-  if tie.is_child() and (is_mother_above or parent?.is_female() == true) {
+  if tie.is_child() and is_read_as_mother(parent, given == [ditto] and above?.man is none) {
     People { tie, surname: family_name, woman: parent }
   } else {
     People { tie, surname: family_name, man: parent }
