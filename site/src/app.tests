@@ -1,6 +1,7 @@
 import test_tabs { css, open_tab, wait }
+import ./rules/helpers { lines_under }
 import ./state/commands { Command }
-import ./steps { enter, is_still_mid_line, shown, stop_mid_line }
+import ./steps { enter, exported, is_still_mid_line, open_new_parish, shown, stop_mid_line }
 
 with test_tabs
 
@@ -129,4 +130,48 @@ test "saved work that can't be read is reported, and set aside" {
   expect tab.has_text(css(".alert"), "can't be read")
   enter(tab, "Ann d Wm Holt")
   expect tab.stored(:unsent, "shelf.unread") == "junk"
+}
+
+test "the example in README.md runs as shown" {
+  set_time_limit(120s)
+  lines = """
+    v1 p1 1760 b
+    3apr John s Wm + Mary Hartley, weaver
+    p2 1763 5may Ann d Tho + Eliz Holt
+    p3 1766 3jun Jas s Wm + Mary Hartley
+    """
+  tab = open_new_parish(lines)
+  expect shown(tab, ".spotlight .eyebrow") == ["Likely match · no. 3 · v1 p3"]
+  expect shown(tab, ".spotlight h3") == ["Wm & Mary Hartley"]
+  tab.press("alt+a")
+  expect shown(tab, ".gap-card h3") == ["v1 p1–3"]
+  enter(tab, "nil p1 twice any Hartley")
+  expect shown(tab, ".gap-card h3") == ["v1 p2–3"]
+  tab.press("alt+t")
+  expect tab.is_visible("0 gaps")
+
+  report = exported(tab)
+  gap = "Baptism of a child of Wm & Mary Hartley, 1760–1766"
+  expect tab.downloads().map(it => it.name) == ["elm-transcript.txt"]
+  expect lines_under("FAMILIES", report)[0] == "Wm & Mary Hartley"
+  expect lines_under("GAPS", report)[0] == gap
+  expect lines_under("FRUITLESS SEARCHES", report)
+    == ["v1 p1, searched twice: any Hartley", "v1 p2–3, searched twice: {gap}"]
+
+  more = """
+    17 Ruth d "
+    1_jul Joan? d Tho Gr*wood
+    m 20aug Wm Holt + Mary Sugden
+    d 2sep Mary w Wm Holt 64y
+    move 6-7 p4 1767
+    """
+  enter(tab, more)
+  expect shown(tab, ".notice") == ["Moved 2 entries to p4, 1767."]
+  expect exported(tab).lines().filter_map(it => some("{try it.strip_prefix("    read as: ")}"))[3..]
+    == [
+      "Ruth, daughter of Wm and Mary Hartley, baptized 17 Jun 1766",
+      "Joan?, daughter of Tho Gr*wood, baptized Jul 1766",
+      "Wm Holt and Mary Sugden, married 20 Aug 1767",
+      "Mary, wife of Wm Holt, aged 64, buried 2 Sep 1767",
+    ]
 }
